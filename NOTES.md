@@ -1,0 +1,13 @@
+# Notes
+
+## Open questions
+- **What does "answered with the minimum" return?** Here `layout` fails with `TooNarrow { minimum }`, so that nobody gets a diagram wider than they asked for without noticing. A caller who would rather overflow lays the tree out again at that width.
+- **When does a sequence "fit"?** Here it fits if its parts go on one row when each has been given all the width that it could have on a row of its own. So the outer sequence wraps first, and a part is never squeezed to keep its neighbors beside it.
+
+## Rules that must always hold
+1. I can trace exactly the sequences that my tree allows, and no others.
+2. Tracks join up: each end meets another track, a box, the entry or the exit at identical coordinates, going the same way.
+3. No track runs through a box, no boxes overlap, and tracks touch only where their ends meet.
+4. Nothing is drawn outside the width that I gave.
+5. A sequence wraps only when it doesn't fit.
+6. If my width is impossible I'm told the minimum. That width works, and nothing narrower does.
