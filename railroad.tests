@@ -1,0 +1,23 @@
+fn word(name: Str, width: Length = 40) -> Part<Text> { step(Text(name), width, 20) }
+
+fn corners(diagram: Diagram<Text>) -> List<(Int, Int)> { diagram.boxes.map(box => (box.x, box.y)) }
+
+test "a lone step is the whole diagram" {
+  diagram = layout(word("a"))
+  expect diagram.boxes == [StepBox { value: "a", x: 0, y: 0, width: 40, height: 20 }]
+  expect diagram.tracks == []
+  expect diagram.entry == Point { x: 0, y: 10 } and diagram.exit == Point { x: 40, y: 10 }
+}
+
+test "steps of different heights are centered on one track" {
+  diagram = layout(sequence([word("a"), step("tall", 30, 51)]))
+  expect corners(diagram) == [(0, 15), (60, 0)]
+  expect (diagram.width, diagram.height) == (90, 51)
+  expect diagram.tracks.map(track => (track.from, track.to))
+    == [(diagram.boxes[0].exit(), diagram.boxes[1].entry())]
+}
+
+test "an empty sequence is left where it's entered" {
+  diagram = layout(sequence<Text>([]))
+  expect diagram.entry == diagram.exit and diagram.tracks == []
+}
