@@ -8,6 +8,7 @@ import ./src/tree
 
 pub type Part<T: Owned> = tree.Part<T>
 pub type Step<T: Owned> = tree.Step<T>
+pub type Alternatives<T: Owned> = tree.Alternatives<T>
 pub type Style = tree.Style
 pub type Length = tree.Length
 pub type Padding = tree.Padding
@@ -15,8 +16,18 @@ pub type Padding = tree.Padding
 pub type Diagram<T: Owned> = geometry.Diagram<T>
 pub type StepBox<T: Owned> = geometry.StepBox<T>
 pub type Track = geometry.Track
+pub type Shape = geometry.Shape
+pub type Arc = geometry.Arc
+pub type Turn = geometry.Turn
 pub type Point = geometry.Point
 pub type Heading = geometry.Heading
+
+// A choice among nothing allows no route at all, so there would be no track to draw.
+pub data EmptyChoice {}
+
+EmptyChoice is Shown {
+  fn text(self) -> Text { "a choice needs at least one alternative" }
+}
 
 // A box of the size that you measured. `value` is yours, and comes back in the step's StepBox.
 pub fn step<T: Owned>(take value: T, width: Length, height: Length) -> Part<T> {
@@ -25,6 +36,12 @@ pub fn step<T: Owned>(take value: T, width: Length, height: Length) -> Part<T> {
 
 // Each of the parts in turn. With no parts, it's a route that passes no steps.
 pub fn sequence<T: Owned>(take parts: List<Part<T>>) -> Part<T> { :sequence(parts) }
+
+// Exactly one of the alternatives. The first is on the main line, and the others go below it.
+pub fn choice<T: Owned>(take alternatives: List<Part<T>>) -> Part<T> fails EmptyChoice {
+  if alternatives.size >= 2 { return :choice(alternatives) }
+  alternatives.pop() else fail EmptyChoice {}
+}
 
 pub fn layout<T: Owned + Copy>(part: Part<T>, style: Style = Style {}) -> Diagram<T> {
   arrange(part, style).to_diagram()

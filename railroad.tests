@@ -21,3 +21,23 @@ test "an empty sequence is left where it's entered" {
   diagram = layout(sequence<Text>([]))
   expect diagram.entry == diagram.exit and diagram.tracks == []
 }
+
+test "a choice stacks its alternatives, centered, under the first" {
+  diagram = layout(choice([word("a"), word("b", 60), word("c")]))
+  expect corners(diagram) == [(30, 0), (20, 30), (30, 60)]
+  expect (diagram.width, diagram.height) == (100, 80)
+  expect diagram.entry == Point { x: 0, y: 10 } and diagram.exit == Point { x: 100, y: 10 }
+
+  arc = Arc { center: Point { x: 0, y: 18 }, radius: 8, turn: :clockwise }
+  expect diagram.tracks.has(Track {
+    from: diagram.entry,
+    to: Point { x: 8, y: 18 },
+    heading: :right,
+    shape: :arc(arc),
+  })
+}
+
+test "a choice of one is that part, and a choice of none is refused" {
+  expect choice([word("a")]) == word("a")
+  expect choice<Text>([]) fails EmptyChoice {}
+}

@@ -1,6 +1,7 @@
 // Decides how wide each part is.
 
 import ./block { Block }
+import ./routing
 import ./tree { Part, Style }
 
 pub fn arrange<T: Owned + Copy>(part: Part<T>, style: Style) -> Block<T> {
@@ -14,5 +15,6 @@ pub fn arrange<T: Owned + Copy>(part: Part<T>, style: Style) -> Block<T> {
 
       row
     }
+    :choice(alternatives) => routing.branch(alternatives.map(each => arrange(each, style)), style)
   }
 }

@@ -1,44 +1,59 @@
 // A part that has been laid out, in coordinates of its own. A block can be put anywhere without
 // touching what's inside it, so the work doesn't grow with the depth of the tree.
 
-import ./geometry { Diagram, Point, StepBox, Track }
+import ./geometry { Arc, Diagram, Point, Shape, StepBox, Track }
 import ./tree { Step }
 
 // Routes enter at (0, 0) and leave at (width, exit_y), heading right. The block reaches from `top`,
 // which is at or above the entry, down to `bottom`.
 pub type Block<T: Owned> {
-  pub readonly width: Int = 0,
-  pub readonly top: Int = 0,
-  pub readonly bottom: Int = 0,
-  pub readonly exit_y: Int = 0,
+  pub readonly width: Int,
+  pub readonly top: Int,
+  pub readonly bottom: Int,
+  pub readonly exit_y: Int,
   step: Step<T>? = none,
   children: List<Child<T>> = [],
   tracks: List<Track> = [],
 }
 
-type Child<T: Owned> { block: Block<T>, entry: Point }
+// A block that has been given a place in another one.
+pub data Child<T: Owned> { block: Block<T>, entry: Point }
 
-pub fn Block.empty() -> Block<T> { Block {} }
+pub fn Child.exit(self) -> Point { shifted(@block.exit(), @entry) }
+pub fn Child.top(self) -> Int { @entry.y + @block.top }
+pub fn Child.bottom(self) -> Int { @entry.y + @block.bottom }
+
+pub fn Block.empty() -> Block<T> { Block { width: 0, top: 0, bottom: 0, exit_y: 0 } }
 
 pub fn Block.of_step(take step: Step<T>) -> Block<T> {
   top = -(step.height / 2)
-  Block { width: step.width, top, bottom: top + step.height, step }
+  Block { width: step.width, top, bottom: top + step.height, exit_y: 0, step }
+}
+
+pub fn Block.of_children(
+  exit: Point,
+  top: Int,
+  bottom: Int,
+  take children: List<Child<T>>,
+  take tracks: List<Track>,
+) -> Block<T> {
+  Block { width: exit.x, top, bottom, exit_y: exit.y, children, tracks }
 }
 
 pub fn Block.exit(self) -> Point { Point { x: @width, y: @exit_y } }
 
 // Lays `gap` of track from the exit, and adds `next` at the end of it.
 pub fn Block.append(edit self, gap: Int, take next: Block<T>) {
-  entry = @exit().moved(:right, gap)
+  child = Child { block: next, entry: @exit().moved(:right, gap) }
   if gap > 0 {
-    @tracks.push(Track { from: @exit(), to: entry, heading: :right })
+    @tracks.push(Track { from: @exit(), to: child.entry, heading: :right, shape: :straight })
   }
 
-  @width = entry.x + next.width
-  @top = min(@top, entry.y + next.top)
-  @bottom = max(@bottom, entry.y + next.bottom)
-  @exit_y = entry.y + next.exit_y
-  @children.push(Child { block: next, entry })
+  @width = child.exit().x
+  @exit_y = child.exit().y
+  @top = min(@top, child.top())
+  @bottom = max(@bottom, child.bottom())
+  @children.push(child)
 }
 
 // Moves the block's top left corner to (0, 0), and lists all that's in it.
@@ -68,17 +83,24 @@ fn Block.draw<T: Owned + Copy>(self, entry: Point, edit diagram: Diagram<T>) {
     })
   }
 
-  for track in @tracks {
-    diagram.tracks.push(Track {
-      ..track,
-      from: shifted(track.from, entry),
-      to: shifted(track.to, entry),
-    })
-  }
-
+  for track in @tracks { diagram.tracks.push(shifted_track(track, entry)) }
   for child in @children { child.block.draw(shifted(child.entry, entry), edit diagram) }
 }
 
 fn shifted(point: Point, origin: Point) -> Point {
   Point { x: origin.x + point.x, y: origin.y + point.y }
+}
+
+fn shifted_track(track: Track, origin: Point) -> Track {
+  shape: Shape = match track.shape {
+    :straight => :straight
+    :arc(arc) => :arc(Arc { ..arc, center: shifted(arc.center, origin) })
+  }
+
+  Track {
+    from: shifted(track.from, origin),
+    to: shifted(track.to, origin),
+    heading: track.heading,
+    shape,
+  }
 }

@@ -15,8 +15,37 @@ pub fn Point.moved(self, heading: Heading, distance: Int) -> Point {
   Point { x: @x + heading.dx * distance, y: @y + heading.dy * distance }
 }
 
+// The way that an arc turns, as it's seen on the page.
+pub type Turn = clockwise | counterclockwise
+
+pub table Heading.turned(self, turn: Turn) -> Heading {
+  :right | :clockwise        => :down
+  :down  | :clockwise        => :left
+  :left  | :clockwise        => :up
+  :up    | :clockwise        => :right
+  :right | :counterclockwise => :up
+  :up    | :counterclockwise => :left
+  :left  | :counterclockwise => :down
+  :down  | :counterclockwise => :right
+}
+
+// A quarter of a circle.
+pub data Arc { center: Point, radius: Int, turn: Turn }
+
+// A straight track is level or upright, and is never 0 long.
+pub type Shape = straight | arc(Arc)
+
 // A piece of track, which is traveled one way only. Other tracks join it only at its ends.
-pub data Track { from: Point, to: Point, heading: Heading }
+// `heading` is the direction of travel at `from`.
+pub data Track { from: Point, to: Point, heading: Heading, shape: Shape }
+
+// The direction of travel at `to`.
+pub fn Track.end_heading(self) -> Heading {
+  match @shape {
+    :straight => @heading
+    :arc(arc) => @heading.turned(arc.turn)
+  }
+}
 
 // Where a step goes. (x, y) is its top left corner.
 pub data StepBox<T: Owned> { value: T, x: Int, y: Int, width: Int, height: Int }

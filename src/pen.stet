@@ -1,0 +1,38 @@
+// Lays track the way that it will be traveled, so that each piece starts where the last one ended.
+
+import ./geometry { Arc, Heading, Point, Track, Turn }
+
+pub type Pen { radius: Int, at: Point, heading: Heading, pub readonly tracks: List<Track> }
+
+// A pen starts at a block's entry.
+pub fn Pen.new(radius: Int) -> Pen {
+  Pen { radius, at: Point { x: 0, y: 0 }, heading: :right, tracks: [] }
+}
+
+// Moves the pen without laying any track.
+pub fn Pen.jump(edit self, to: Point, heading: Heading) {
+  @at = to
+  @heading = heading
+}
+
+// Goes straight on to a point that's ahead.
+pub fn Pen.run(edit self, to: Point) {
+  if to != @at {
+    @tracks.push(Track { from: @at, to, heading: @heading, shape: :straight })
+  }
+
+  @at = to
+}
+
+// Goes straight on toward the corner at (x, y), and rounds it with an arc.
+pub fn Pen.bend(edit self, x: Int, y: Int, turn: Turn) {
+  corner = Point { x, y }
+  heading = @heading.turned(turn)
+  @run(corner.moved(@heading, -@radius))
+  arc = Arc { center: @at.moved(heading, @radius), radius: @radius, turn }
+  to = corner.moved(heading, @radius)
+  @tracks.push(Track { from: @at, to, heading: @heading, shape: :arc(arc) })
+  @jump(to, heading)
+}
+
+pub fn Pen.finish(take self) -> List<Track> { @tracks }

@@ -1,0 +1,71 @@
+// Lays tracks around blocks that already have their sizes. The tracks keep to a margin of one gap
+// on each side, and to lanes above and below the blocks.
+
+import ./block { Block, Child }
+import ./geometry { Point }
+import ./pen { Pen }
+import ./tree { Style }
+
+// Stacks two or more alternatives, with a track down the left side and one back up the right.
+//
+//     ─┬─ a ─┬─
+//      ├─ b ─┤
+//      ╰─ c ─╯
+pub fn branch<T: Owned>(take alternatives: List<Block<T>>, style: Style) -> Block<T> {
+  radius = style.radius
+  width = widest(alternatives) + 2 * style.gap()
+  exit = Point { x: width, y: alternatives[0].exit_y }
+  top = alternatives[0].top
+
+  var pen = Pen.new(radius), children = List<Child<T>>()
+  pen.bend(radius, 0, :clockwise)
+  pen.jump(Point { x: width - radius, y: exit.y + radius }, :up)
+  pen.bend(width - radius, exit.y, :clockwise)
+
+  // How far down each side's track has been laid.
+  var fork = Point { x: radius, y: radius }, join = Point { x: width - radius, y: exit.y + radius }
+  for block in take alternatives {
+    y = if children.last() is some(above) {
+      line_below(above.exit().y, above.bottom(), block.top, style)
+    } else {
+      0
+    }
+
+    child = centered(block, width, y)
+    if children.is_empty() {
+      pen.jump(Point { x: 0, y: 0 }, :right)
+      pen.run(child.entry)
+      pen.jump(child.exit(), :right)
+      pen.run(exit)
+    } else {
+      pen.jump(fork, :down)
+      pen.bend(fork.x, y, :counterclockwise)
+      pen.run(child.entry)
+      pen.jump(child.exit(), :right)
+      pen.bend(join.x, child.exit().y, :counterclockwise)
+      pen.run(join)
+      fork.y = y - radius
+      join.y = child.exit().y - radius
+    }
+
+    children.push(child)
+  }
+
+  Block.of_children(exit, top, children[children.size - 1].bottom(), children, pen.finish())
+}
+
+// The y of a line that goes under the one at `y`, whose contents reach down to `bottom`. There's
+// room between them for two arcs, and the new line's contents, which reach up by `-top`, are clear.
+fn line_below(y: Int, bottom: Int, top: Int, style: Style) -> Int {
+  max(y + 2 * style.radius, bottom + style.clearance - top)
+}
+
+fn centered<T: Owned>(take block: Block<T>, width: Int, y: Int) -> Child<T> {
+  Child { entry: Point { x: (width - block.width) / 2, y }, block }
+}
+
+fn widest<T: Owned>(blocks: [Block<T>]) -> Int {
+  var width = 0
+  for block in blocks { width = max(width, block.width) }
+  width
+}
