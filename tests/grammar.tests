@@ -1,0 +1,126 @@
+// A model of the user's tree, which says what sequences it allows without laying anything out.
+
+import railroad { Length, Part }
+import random
+
+pub type Grammar = word(Length, Length) | all_of(List<Grammar>) | one_of(List<Grammar>)
+
+// Builds the tree as a user would. Its steps are numbered from 0.
+pub fn to_part(grammar: Grammar) -> Part<Int> {
+  var count = 0
+  build(grammar, edit count)
+}
+
+fn build(grammar: Grammar, edit count: Int) -> Part<Int> {
+  match grammar {
+    :word(width, height) => railroad.step(replace(edit count, count + 1), width, height)
+    :all_of(parts) => railroad.sequence(parts.map(part => build(part, edit count)))
+    :one_of(parts) => railroad.choice(parts.map(part => build(part, edit count)))
+  }
+}
+
+// No two steps have the same number, so what can come next depends only on the step just passed.
+// That makes these four facts a full description of the sequences, however long they get.
+pub data Language {
+  allows_empty: Bool = false,
+  first: Set<Int> = Set(),
+  last: Set<Int> = Set(),
+  pairs: Set<(Int, Int)> = Set(),
+}
+
+pub fn language_of(grammar: Grammar) -> Language {
+  var count = 0
+  language(grammar, edit count)
+}
+
+fn language(grammar: Grammar, edit count: Int) -> Language {
+  match grammar {
+    :word(_, _) => {
+      number = replace(edit count, count + 1)
+      Language { first: Set.of([number]), last: Set.of([number]) }
+    }
+    :all_of(parts) => {
+      var all = Language { allows_empty: true }
+      for part in parts { all = followed(all, language(part, edit count)) }
+      all
+    }
+    :one_of(parts) => {
+      var all = Language {}
+      for part in parts { all = either(all, language(part, edit count)) }
+      all
+    }
+  }
+}
+
+fn either(a: Language, b: Language) -> Language {
+  Language {
+    allows_empty: a.allows_empty or b.allows_empty,
+    first: a.first.union(b.first),
+    last: a.last.union(b.last),
+    pairs: a.pairs.union(b.pairs),
+  }
+}
+
+fn followed(a: Language, b: Language) -> Language {
+  var pairs = a.pairs.union(b.pairs)
+  for before in a.last {
+    for after in b.first { pairs.add((before, after)) }
+  }
+
+  Language {
+    allows_empty: a.allows_empty and b.allows_empty,
+    first: if a.allows_empty { a.first.union(b.first) } else { a.first },
+    last: if b.allows_empty { a.last.union(b.last) } else { b.last },
+    pairs,
+  }
+}
+
+// Every grammar that has exactly `size` nodes, whose leaves are empty or are `word`.
+pub fn every_grammar(size: Int, word: Grammar) -> List<Grammar> {
+  if size == 1 { return [word, :all_of([])] }
+  var grammars = List<Grammar>()
+  for parts in every_list(size - 1, word) {
+    grammars.push(:all_of(parts))
+    grammars.push(:one_of(parts))
+  }
+
+  grammars
+}
+
+fn every_list(size: Int, word: Grammar) -> List<List<Grammar>> {
+  if size == 0 { return [[]] }
+  var lists = List<List<Grammar>>()
+  for first_size in 1..=size {
+    rests = every_list(size - first_size, word)
+    for first in every_grammar(first_size, word) {
+      for rest in rests { lists.push([first] + rest) }
+    }
+  }
+
+  lists
+}
+
+// A grammar of about `size` nodes. Some of its steps are far smaller than an arc.
+pub fn random_grammar(edit rng: random.Rng, size: Int) -> Grammar {
+  if size <= 1 {
+    if rng.chance(0.1) { return :all_of([]) }
+    largest = if rng.chance(0.3) { 3 } else { 90 }
+    return :word(1 + rng.below(largest), 1 + rng.below(largest))
+  }
+
+  match rng.below(3) {
+    0 => :one_of(random_list(edit rng, size - 1))
+    else => :all_of(random_list(edit rng, size - 1))
+  }
+}
+
+fn random_list(edit rng: random.Rng, size: Int) -> List<Grammar> {
+  var parts = List<Grammar>(), left = size
+  while left > 0 {
+    share = 1 + rng.below(if rng.chance(0.5) { left } else { min(left, 3) })
+    parts.push(random_grammar(edit rng, share))
+    left -= share
+  }
+
+  parts
+}

@@ -1,0 +1,34 @@
+// Tries the rules in NOTES.md on every small tree, and on large random ones.
+
+import railroad { Style }
+import random
+import ./grammar { Grammar, every_grammar, language_of, random_grammar, to_part }
+import ./inspect
+
+fn expect_rules(grammar: Grammar, style: Style) {
+  diagram = railroad.layout(to_part(grammar), style)
+  expect inspect.traced_language(diagram) == language_of(grammar)
+  inspect.expect_ends_meet(diagram)
+  inspect.expect_true_shapes(diagram, style)
+  inspect.expect_nothing_collides(diagram)
+  inspect.expect_tight_bounds(diagram)
+}
+
+// With no padding, junctions come as close together as they ever can.
+const cramped = Style { radius: 2, padding: 0, clearance: 1 }
+
+test "the rules hold for every small tree" {
+  word: Grammar = each(:word(1, 1), :word(9, 12))
+  for grammar in every_grammar(each(1..=5), word) { expect_rules(grammar, cramped) }
+}
+
+test "the rules hold for random trees and styles" (seed: u32) {
+  var rng = random.new(seed)
+  style = Style {
+    radius: 1 + rng.below(12),
+    padding: rng.below(3) * rng.below(8),
+    clearance: 1 + rng.below(3) * rng.below(12),
+  }
+
+  expect_rules(random_grammar(edit rng, 1 + rng.below(40)), style)
+}
