@@ -43,6 +43,9 @@ pub fn choice<T: Owned>(take alternatives: List<Part<T>>) -> Part<T> fails Empty
   alternatives.pop() else fail EmptyChoice {}
 }
 
+// The part, or nothing. The bypass goes above it.
+pub fn optional<T: Owned>(take part: Part<T>) -> Part<T> { :optional(part) }
+
 pub fn layout<T: Owned + Copy>(part: Part<T>, style: Style = Style {}) -> Diagram<T> {
   arrange(part, style).to_diagram()
 }

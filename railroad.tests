@@ -41,3 +41,15 @@ test "a choice of one is that part, and a choice of none is refused" {
   expect choice([word("a")]) == word("a")
   expect choice<Text>([]) fails EmptyChoice {}
 }
+
+test "an optional part has a bypass above it" {
+  diagram = layout(optional(word("a")))
+  expect corners(diagram) == [(20, 10)]
+  expect (diagram.width, diagram.height) == (80, 30)
+  expect diagram.tracks.has(Track {
+    from: Point { x: 16, y: 0 },
+    to: Point { x: 64, y: 0 },
+    heading: :right,
+    shape: :straight,
+  })
+}

@@ -16,5 +16,6 @@ pub fn arrange<T: Owned + Copy>(part: Part<T>, style: Style) -> Block<T> {
       row
     }
     :choice(alternatives) => routing.branch(alternatives.map(each => arrange(each, style)), style)
+    :optional(body) => routing.bypass(arrange(body, style), style)
   }
 }

@@ -54,6 +54,31 @@ pub fn branch<T: Owned>(take alternatives: List<Block<T>>, style: Style) -> Bloc
   Block.of_children(exit, top, children[children.size - 1].bottom(), children, pen.finish())
 }
 
+// Lays a track over the top of the body.
+//
+//      ╭─────╮
+//     ─┴─ a ─┴─
+pub fn bypass<T: Owned>(take body: Block<T>, style: Style) -> Block<T> {
+  radius = style.radius
+  width = body.width + 2 * style.gap()
+  child = centered(body, width, 0)
+  exit = Point { x: width, y: child.exit().y }
+  lane = min(-2 * radius, child.top() - style.clearance)
+
+  var pen = Pen.new(radius)
+  pen.run(child.entry)
+  pen.jump(child.exit(), :right)
+  pen.run(exit)
+
+  pen.jump(Point { x: 0, y: 0 }, :right)
+  pen.bend(radius, 0, :counterclockwise)
+  pen.bend(radius, lane, :clockwise)
+  pen.bend(width - radius, lane, :clockwise)
+  pen.bend(width - radius, exit.y, :counterclockwise)
+
+  Block.of_children(exit, lane, child.bottom(), [child], pen.finish())
+}
+
 // The y of a line that goes under the one at `y`, whose contents reach down to `bottom`. There's
 // room between them for two arcs, and the new line's contents, which reach up by `-top`, are clear.
 fn line_below(y: Int, bottom: Int, top: Int, style: Style) -> Int {

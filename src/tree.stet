@@ -7,7 +7,11 @@ pub type Padding = Int where 0 <= it <= 1 << 32
 // A step is never 0 wide, or the tracks on either side would meet and a route could skip it.
 pub data Step<T: Owned> { value: T, width: Length, height: Length }
 
-pub type Part<T: Owned> = step(Step<T>) | sequence(List<Part<T>>) | choice(Alternatives<T>)
+pub type Part<T: Owned> =
+  | step(Step<T>)
+  | sequence(List<Part<T>>)
+  | choice(Alternatives<T>)
+  | optional(Part<T>)
 
 pub type Alternatives<T: Owned> = List<Part<T>> where it.size >= 2
 

@@ -3,7 +3,11 @@
 import railroad { Length, Part }
 import random
 
-pub type Grammar = word(Length, Length) | all_of(List<Grammar>) | one_of(List<Grammar>)
+pub type Grammar =
+  | word(Length, Length)
+  | all_of(List<Grammar>)
+  | one_of(List<Grammar>)
+  | maybe(Grammar)
 
 // Builds the tree as a user would. Its steps are numbered from 0.
 pub fn to_part(grammar: Grammar) -> Part<Int> {
@@ -16,6 +20,7 @@ fn build(grammar: Grammar, edit count: Int) -> Part<Int> {
     :word(width, height) => railroad.step(replace(edit count, count + 1), width, height)
     :all_of(parts) => railroad.sequence(parts.map(part => build(part, edit count)))
     :one_of(parts) => railroad.choice(parts.map(part => build(part, edit count)))
+    :maybe(part) => railroad.optional(build(part, edit count))
   }
 }
 
@@ -49,6 +54,7 @@ fn language(grammar: Grammar, edit count: Int) -> Language {
       for part in parts { all = either(all, language(part, edit count)) }
       all
     }
+    :maybe(part) => either(language(part, edit count), Language { allows_empty: true })
   }
 }
 
@@ -84,6 +90,7 @@ pub fn every_grammar(size: Int, word: Grammar) -> List<Grammar> {
     grammars.push(:one_of(parts))
   }
 
+  for part in every_grammar(size - 1, word) { grammars.push(:maybe(part)) }
   grammars
 }
 
@@ -108,8 +115,9 @@ pub fn random_grammar(edit rng: random.Rng, size: Int) -> Grammar {
     return :word(1 + rng.below(largest), 1 + rng.below(largest))
   }
 
-  match rng.below(3) {
+  match rng.below(4) {
     0 => :one_of(random_list(edit rng, size - 1))
+    1 => :maybe(random_grammar(edit rng, size - 1))
     else => :all_of(random_list(edit rng, size - 1))
   }
 }
