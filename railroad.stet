@@ -46,6 +46,23 @@ pub fn choice<T: Owned>(take alternatives: List<Part<T>>) -> Part<T> fails Empty
 // The part, or nothing. The bypass goes above it.
 pub fn optional<T: Owned>(take part: Part<T>) -> Part<T> { :optional(part) }
 
+// The body at least once, with the separator between each pass and the next. The way back goes
+// below the body, and the separator is on it, so its steps run from right to left.
+pub fn one_or_more<T: Owned>(
+  take body: Part<T>,
+  take separator: Part<T> = :sequence([]),
+) -> Part<T> {
+  :repeat(body, separator)
+}
+
+// The same as `one_or_more`, with a bypass.
+pub fn zero_or_more<T: Owned>(
+  take body: Part<T>,
+  take separator: Part<T> = :sequence([]),
+) -> Part<T> {
+  optional(one_or_more(body, separator))
+}
+
 pub fn layout<T: Owned + Copy>(part: Part<T>, style: Style = Style {}) -> Diagram<T> {
   arrange(part, style).to_diagram()
 }

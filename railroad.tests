@@ -4,7 +4,8 @@ fn corners(diagram: Diagram<Text>) -> List<(Int, Int)> { diagram.boxes.map(box =
 
 test "a lone step is the whole diagram" {
   diagram = layout(word("a"))
-  expect diagram.boxes == [StepBox { value: "a", x: 0, y: 0, width: 40, height: 20 }]
+  expect diagram.boxes
+    == [StepBox { value: "a", x: 0, y: 0, width: 40, height: 20, heading: :right }]
   expect diagram.tracks == []
   expect diagram.entry == Point { x: 0, y: 10 } and diagram.exit == Point { x: 40, y: 10 }
 }
@@ -52,4 +53,22 @@ test "an optional part has a bypass above it" {
     heading: :right,
     shape: :straight,
   })
+}
+
+test "a separator's steps run from right to left, under the body" {
+  diagram = layout(one_or_more(word("a"), sequence([word("b"), word("c")])))
+  expect corners(diagram) == [(50, 0), (80, 30), (20, 30)]
+  expect diagram.boxes.map(box => box.heading) == [:right, :left, :left]
+  expect diagram.boxes[1].entry() == Point { x: 120, y: 40 }
+  expect diagram.boxes[1].exit() == Point { x: 80, y: 40 }
+}
+
+test "a separator inside a separator runs from left to right again" {
+  diagram = layout(one_or_more(word("a"), one_or_more(word("b"), word("c"))))
+  expect diagram.boxes.map(box => box.heading) == [:right, :left, :right]
+}
+
+test "zero or more is a loop with a bypass" {
+  expect zero_or_more(word("a")) == optional(one_or_more(word("a")))
+  expect zero_or_more(word("a"), word(",")) == optional(one_or_more(word("a"), word(",")))
 }

@@ -17,5 +17,7 @@ pub fn arrange<T: Owned + Copy>(part: Part<T>, style: Style) -> Block<T> {
     }
     :choice(alternatives) => routing.branch(alternatives.map(each => arrange(each, style)), style)
     :optional(body) => routing.bypass(arrange(body, style), style)
+    :repeat(body, separator) =>
+      routing.loop_back(arrange(body, style), arrange(separator, style), style)
   }
 }

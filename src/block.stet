@@ -1,7 +1,8 @@
 // A part that has been laid out, in coordinates of its own. A block can be put anywhere without
 // touching what's inside it, so the work doesn't grow with the depth of the tree.
 
-import ./geometry { Arc, Diagram, Point, Shape, StepBox, Track }
+import ./frame { Frame }
+import ./geometry { Diagram, Point, StepBox, Track }
 import ./tree { Step }
 
 // Routes enter at (0, 0) and leave at (width, exit_y), heading right. The block reaches from `top`,
@@ -17,11 +18,12 @@ pub type Block<T: Owned> {
 }
 
 // A block that has been given a place in another one.
-pub data Child<T: Owned> { block: Block<T>, entry: Point }
+pub data Child<T: Owned> { block: Block<T>, frame: Frame }
 
-pub fn Child.exit(self) -> Point { shifted(@block.exit(), @entry) }
-pub fn Child.top(self) -> Int { @entry.y + @block.top }
-pub fn Child.bottom(self) -> Int { @entry.y + @block.bottom }
+pub fn Child.entry(self) -> Point { @frame.origin }
+pub fn Child.exit(self) -> Point { @frame.point(@block.exit()) }
+pub fn Child.top(self) -> Int { @frame.origin.y + @block.top }
+pub fn Child.bottom(self) -> Int { @frame.origin.y + @block.bottom }
 
 pub fn Block.empty() -> Block<T> { Block { width: 0, top: 0, bottom: 0, exit_y: 0 } }
 
@@ -44,9 +46,9 @@ pub fn Block.exit(self) -> Point { Point { x: @width, y: @exit_y } }
 
 // Lays `gap` of track from the exit, and adds `next` at the end of it.
 pub fn Block.append(edit self, gap: Int, take next: Block<T>) {
-  child = Child { block: next, entry: @exit().moved(:right, gap) }
+  child = Child { block: next, frame: Frame { origin: @exit().moved(:right, gap) } }
   if gap > 0 {
-    @tracks.push(Track { from: @exit(), to: child.entry, heading: :right, shape: :straight })
+    @tracks.push(Track { from: @exit(), to: child.entry(), heading: :right, shape: :straight })
   }
 
   @width = child.exit().x
@@ -58,49 +60,32 @@ pub fn Block.append(edit self, gap: Int, take next: Block<T>) {
 
 // Moves the block's top left corner to (0, 0), and lists all that's in it.
 pub fn Block.to_diagram<T: Owned + Copy>(self) -> Diagram<T> {
-  entry = Point { x: 0, y: -@top }
+  frame = Frame { origin: Point { x: 0, y: -@top } }
   var diagram = Diagram<T> {
     width: @width,
     height: @bottom - @top,
-    entry,
-    exit: shifted(@exit(), entry),
+    entry: frame.origin,
+    exit: frame.point(@exit()),
     boxes: [],
     tracks: [],
   }
 
-  @draw(entry, edit diagram)
+  @draw(frame, edit diagram)
   diagram
 }
 
-fn Block.draw<T: Owned + Copy>(self, entry: Point, edit diagram: Diagram<T>) {
+fn Block.draw<T: Owned + Copy>(self, frame: Frame, edit diagram: Diagram<T>) {
   if @step is some(step) {
     diagram.boxes.push(StepBox {
       value: step.value,
-      x: entry.x,
-      y: entry.y + @top,
+      x: min(frame.origin.x, frame.point(@exit()).x),
+      y: frame.origin.y + @top,
       width: step.width,
       height: step.height,
+      heading: frame.heading(:right),
     })
   }
 
-  for track in @tracks { diagram.tracks.push(shifted_track(track, entry)) }
-  for child in @children { child.block.draw(shifted(child.entry, entry), edit diagram) }
-}
-
-fn shifted(point: Point, origin: Point) -> Point {
-  Point { x: origin.x + point.x, y: origin.y + point.y }
-}
-
-fn shifted_track(track: Track, origin: Point) -> Track {
-  shape: Shape = match track.shape {
-    :straight => :straight
-    :arc(arc) => :arc(Arc { ..arc, center: shifted(arc.center, origin) })
-  }
-
-  Track {
-    from: shifted(track.from, origin),
-    to: shifted(track.to, origin),
-    heading: track.heading,
-    shape,
-  }
+  for track in @tracks { diagram.tracks.push(frame.track(track)) }
+  for child in @children { child.block.draw(frame.inner(child.frame), edit diagram) }
 }

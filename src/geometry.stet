@@ -47,14 +47,17 @@ pub fn Track.end_heading(self) -> Heading {
   }
 }
 
-// Where a step goes. (x, y) is its top left corner.
-pub data StepBox<T: Owned> { value: T, x: Int, y: Int, width: Int, height: Int }
+// Where a step goes. (x, y) is its top left corner. Its heading is :right, or :left on the way back
+// around a loop.
+pub data StepBox<T: Owned> { value: T, x: Int, y: Int, width: Int, height: Int, heading: Heading }
 
 // Where the track arrives at the box.
-pub fn StepBox.entry(self) -> Point { Point { x: @x, y: @y + @height / 2 } }
+pub fn StepBox.entry(self) -> Point {
+  Point { x: if @heading == :left { @x + @width } else { @x }, y: @y + @height / 2 }
+}
 
 // Where the track leaves the box.
-pub fn StepBox.exit(self) -> Point { Point { x: @x + @width, y: @y + @height / 2 } }
+pub fn StepBox.exit(self) -> Point { @entry().moved(@heading, @width) }
 
 // Everything lies between (0, 0) and (width, height). Routes start at `entry` on the left edge, and
 // finish at `exit` on the right edge.

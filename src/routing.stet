@@ -2,6 +2,7 @@
 // on each side, and to lanes above and below the blocks.
 
 import ./block { Block, Child }
+import ./frame { Frame }
 import ./geometry { Point }
 import ./pen { Pen }
 import ./tree { Style }
@@ -34,13 +35,13 @@ pub fn branch<T: Owned>(take alternatives: List<Block<T>>, style: Style) -> Bloc
     child = centered(block, width, y)
     if children.is_empty() {
       pen.jump(Point { x: 0, y: 0 }, :right)
-      pen.run(child.entry)
+      pen.run(child.entry())
       pen.jump(child.exit(), :right)
       pen.run(exit)
     } else {
       pen.jump(fork, :down)
       pen.bend(fork.x, y, :counterclockwise)
-      pen.run(child.entry)
+      pen.run(child.entry())
       pen.jump(child.exit(), :right)
       pen.bend(join.x, child.exit().y, :counterclockwise)
       pen.run(join)
@@ -66,7 +67,7 @@ pub fn bypass<T: Owned>(take body: Block<T>, style: Style) -> Block<T> {
   lane = min(-2 * radius, child.top() - style.clearance)
 
   var pen = Pen.new(radius)
-  pen.run(child.entry)
+  pen.run(child.entry())
   pen.jump(child.exit(), :right)
   pen.run(exit)
 
@@ -79,6 +80,41 @@ pub fn bypass<T: Owned>(take body: Block<T>, style: Style) -> Block<T> {
   Block.of_children(exit, lane, child.bottom(), [child], pen.finish())
 }
 
+// Lays a track from the end of the body back to its start, by way of the separator.
+//
+//     ─╭─ a ─╮─
+//      ╰─ , ─╯
+pub fn loop_back<T: Owned>(
+  take body: Block<T>,
+  take separator: Block<T>,
+  style: Style,
+) -> Block<T> {
+  radius = style.radius
+  width = max(body.width, separator.width) + 2 * style.gap()
+  lane = line_below(body.exit_y, body.bottom, separator.top, style)
+  forward = centered(body, width, 0)
+  backward = centered_backward(separator, width, lane)
+  exit = Point { x: width, y: forward.exit().y }
+  fork = exit.moved(:left, radius)
+
+  var pen = Pen.new(radius)
+  pen.run(Point { x: radius, y: 0 })
+  pen.run(forward.entry())
+  pen.jump(forward.exit(), :right)
+  pen.run(fork)
+  pen.run(exit)
+
+  pen.jump(fork, :right)
+  pen.bend(width, exit.y, :clockwise)
+  pen.bend(width, lane, :clockwise)
+  pen.run(backward.entry())
+  pen.jump(backward.exit(), :left)
+  pen.bend(0, backward.exit().y, :clockwise)
+  pen.bend(0, 0, :clockwise)
+
+  Block.of_children(exit, forward.top(), backward.bottom(), [forward, backward], pen.finish())
+}
+
 // The y of a line that goes under the one at `y`, whose contents reach down to `bottom`. There's
 // room between them for two arcs, and the new line's contents, which reach up by `-top`, are clear.
 fn line_below(y: Int, bottom: Int, top: Int, style: Style) -> Int {
@@ -86,7 +122,14 @@ fn line_below(y: Int, bottom: Int, top: Int, style: Style) -> Int {
 }
 
 fn centered<T: Owned>(take block: Block<T>, width: Int, y: Int) -> Child<T> {
-  Child { entry: Point { x: (width - block.width) / 2, y }, block }
+  Child { frame: Frame { origin: Point { x: (width - block.width) / 2, y } }, block }
+}
+
+fn centered_backward<T: Owned>(take block: Block<T>, width: Int, y: Int) -> Child<T> {
+  Child {
+    frame: Frame { origin: Point { x: (width + block.width) / 2, y }, is_mirrored: true },
+    block,
+  }
 }
 
 fn widest<T: Owned>(blocks: [Block<T>]) -> Int {

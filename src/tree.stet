@@ -12,6 +12,8 @@ pub type Part<T: Owned> =
   | sequence(List<Part<T>>)
   | choice(Alternatives<T>)
   | optional(Part<T>)
+  // The body, and then the separator that comes between its passes.
+  | repeat(Part<T>, Part<T>)
 
 pub type Alternatives<T: Owned> = List<Part<T>> where it.size >= 2
 

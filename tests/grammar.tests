@@ -8,6 +8,7 @@ pub type Grammar =
   | all_of(List<Grammar>)
   | one_of(List<Grammar>)
   | maybe(Grammar)
+  | many(Grammar, Grammar)
 
 // Builds the tree as a user would. Its steps are numbered from 0.
 pub fn to_part(grammar: Grammar) -> Part<Int> {
@@ -21,6 +22,8 @@ fn build(grammar: Grammar, edit count: Int) -> Part<Int> {
     :all_of(parts) => railroad.sequence(parts.map(part => build(part, edit count)))
     :one_of(parts) => railroad.choice(parts.map(part => build(part, edit count)))
     :maybe(part) => railroad.optional(build(part, edit count))
+    :many(part, between) =>
+      railroad.one_or_more(build(part, edit count), build(between, edit count))
   }
 }
 
@@ -55,6 +58,10 @@ fn language(grammar: Grammar, edit count: Int) -> Language {
       all
     }
     :maybe(part) => either(language(part, edit count), Language { allows_empty: true })
+    :many(part, between) => {
+      once = language(part, edit count)
+      followed(once, any_number_of(followed(language(between, edit count), once)))
+    }
   }
 }
 
@@ -81,6 +88,10 @@ fn followed(a: Language, b: Language) -> Language {
   }
 }
 
+fn any_number_of(a: Language) -> Language {
+  Language { ..a, allows_empty: true, pairs: followed(a, a).pairs }
+}
+
 // Every grammar that has exactly `size` nodes, whose leaves are empty or are `word`.
 pub fn every_grammar(size: Int, word: Grammar) -> List<Grammar> {
   if size == 1 { return [word, :all_of([])] }
@@ -88,6 +99,8 @@ pub fn every_grammar(size: Int, word: Grammar) -> List<Grammar> {
   for parts in every_list(size - 1, word) {
     grammars.push(:all_of(parts))
     grammars.push(:one_of(parts))
+    if parts is [part] { grammars.push(:many(part, :all_of([]))) }
+    if parts is [part, between] { grammars.push(:many(part, between)) }
   }
 
   for part in every_grammar(size - 1, word) { grammars.push(:maybe(part)) }
@@ -110,14 +123,18 @@ fn every_list(size: Int, word: Grammar) -> List<List<Grammar>> {
 // A grammar of about `size` nodes. Some of its steps are far smaller than an arc.
 pub fn random_grammar(edit rng: random.Rng, size: Int) -> Grammar {
   if size <= 1 {
-    if rng.chance(0.1) { return :all_of([]) }
+    if size == 0 or rng.chance(0.1) { return :all_of([]) }
     largest = if rng.chance(0.3) { 3 } else { 90 }
     return :word(1 + rng.below(largest), 1 + rng.below(largest))
   }
 
-  match rng.below(4) {
+  match rng.below(6) {
     0 => :one_of(random_list(edit rng, size - 1))
     1 => :maybe(random_grammar(edit rng, size - 1))
+    2 => {
+      between = rng.below(size - 1)
+      :many(random_grammar(edit rng, size - 1 - between), random_grammar(edit rng, between))
+    }
     else => :all_of(random_list(edit rng, size - 1))
   }
 }

@@ -44,8 +44,8 @@ pub fn expect_ends_meet(diagram: Diagram<Int>) {
   }
 
   for box in diagram.boxes {
-    departures.add((box.entry(), :right))
-    arrivals.add((box.exit(), :right))
+    departures.add((box.entry(), box.heading))
+    arrivals.add((box.exit(), box.heading))
   }
 
   expect arrivals == departures

@@ -1,0 +1,39 @@
+// Converts from a block's own coordinates to those of whatever it's in.
+
+import ./geometry { Arc, Heading, Point, Shape, Track, Turn }
+
+// Where a block's entry goes, and whether the block is mirrored so that it runs from right to left.
+pub data Frame { origin: Point, is_mirrored: Bool = false }
+
+pub fn Frame.point(self, point: Point) -> Point {
+  Point {
+    x: if @is_mirrored { @origin.x - point.x } else { @origin.x + point.x },
+    y: @origin.y + point.y,
+  }
+}
+
+pub fn Frame.heading(self, heading: Heading) -> Heading {
+  match heading {
+    :right if @is_mirrored => :left
+    :left if @is_mirrored => :right
+    else => heading
+  }
+}
+
+fn Frame.turn(self, turn: Turn) -> Turn {
+  if not @is_mirrored { turn } else if turn == :clockwise { :counterclockwise } else { :clockwise }
+}
+
+pub fn Frame.track(self, track: Track) -> Track {
+  shape: Shape = match track.shape {
+    :straight => :straight
+    :arc(arc) => :arc(Arc { center: @point(arc.center), radius: arc.radius, turn: @turn(arc.turn) })
+  }
+
+  Track { from: @point(track.from), to: @point(track.to), heading: @heading(track.heading), shape }
+}
+
+// The frame of a block that's inside this frame's block.
+pub fn Frame.inner(self, inner: Frame) -> Frame {
+  Frame { origin: @point(inner.origin), is_mirrored: @is_mirrored != inner.is_mirrored }
+}
