@@ -2,7 +2,7 @@
 
 pub module
 
-import ./src/arrange { arrange }
+import ./src/arrange
 import ./src/geometry
 import ./src/tree
 
@@ -27,6 +27,13 @@ pub data EmptyChoice {}
 
 EmptyChoice is Shown {
   fn text(self) -> Text { "a choice needs at least one alternative" }
+}
+
+// The tree can't be drawn in the width that was given. It can be drawn in `minimum`.
+pub data TooNarrow { minimum: Int }
+
+TooNarrow is Shown {
+  fn text(self) -> Text { "the diagram needs a width of at least {@minimum}" }
 }
 
 // A box of the size that you measured. `value` is yours, and comes back in the step's StepBox.
@@ -63,6 +70,15 @@ pub fn zero_or_more<T: Owned>(
   optional(one_or_more(body, separator))
 }
 
-pub fn layout<T: Owned + Copy>(part: Part<T>, style: Style = Style {}) -> Diagram<T> {
-  arrange(part, style).to_diagram()
+// The least width that `layout` accepts for this part.
+pub fn minimum_width<T: Owned>(part: Part<T>, style: Style = Style {}) -> Int {
+  arrange.minimum_width(part, style)
+}
+
+// Lays out the part within `width`. The diagram takes only as much of that as it needs.
+pub fn layout<T: Owned + Copy>(part: Part<T>, width: Int, style: Style = Style {}) -> Diagram<T>
+    fails TooNarrow {
+  minimum = minimum_width(part, style)
+  if width < minimum { fail TooNarrow { minimum } }
+  arrange.arrange(part, width, style).to_diagram()
 }

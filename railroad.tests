@@ -3,7 +3,7 @@ fn word(name: Str, width: Length = 40) -> Part<Text> { step(Text(name), width, 2
 fn corners(diagram: Diagram<Text>) -> List<(Int, Int)> { diagram.boxes.map(box => (box.x, box.y)) }
 
 test "a lone step is the whole diagram" {
-  diagram = layout(word("a"))
+  diagram = layout(word("a"), 500)
   expect diagram.boxes
     == [StepBox { value: "a", x: 0, y: 0, width: 40, height: 20, heading: :right }]
   expect diagram.tracks == []
@@ -11,7 +11,7 @@ test "a lone step is the whole diagram" {
 }
 
 test "steps of different heights are centered on one track" {
-  diagram = layout(sequence([word("a"), step("tall", 30, 51)]))
+  diagram = layout(sequence([word("a"), step("tall", 30, 51)]), 500)
   expect corners(diagram) == [(0, 15), (60, 0)]
   expect (diagram.width, diagram.height) == (90, 51)
   expect diagram.tracks.map(track => (track.from, track.to))
@@ -19,12 +19,12 @@ test "steps of different heights are centered on one track" {
 }
 
 test "an empty sequence is left where it's entered" {
-  diagram = layout(sequence<Text>([]))
+  diagram = layout(sequence<Text>([]), 500)
   expect diagram.entry == diagram.exit and diagram.tracks == []
 }
 
 test "a choice stacks its alternatives, centered, under the first" {
-  diagram = layout(choice([word("a"), word("b", 60), word("c")]))
+  diagram = layout(choice([word("a"), word("b", 60), word("c")]), 500)
   expect corners(diagram) == [(30, 0), (20, 30), (30, 60)]
   expect (diagram.width, diagram.height) == (100, 80)
   expect diagram.entry == Point { x: 0, y: 10 } and diagram.exit == Point { x: 100, y: 10 }
@@ -44,7 +44,7 @@ test "a choice of one is that part, and a choice of none is refused" {
 }
 
 test "an optional part has a bypass above it" {
-  diagram = layout(optional(word("a")))
+  diagram = layout(optional(word("a")), 500)
   expect corners(diagram) == [(20, 10)]
   expect (diagram.width, diagram.height) == (80, 30)
   expect diagram.tracks.has(Track {
@@ -56,7 +56,7 @@ test "an optional part has a bypass above it" {
 }
 
 test "a separator's steps run from right to left, under the body" {
-  diagram = layout(one_or_more(word("a"), sequence([word("b"), word("c")])))
+  diagram = layout(one_or_more(word("a"), sequence([word("b"), word("c")])), 500)
   expect corners(diagram) == [(50, 0), (80, 30), (20, 30)]
   expect diagram.boxes.map(box => box.heading) == [:right, :left, :left]
   expect diagram.boxes[1].entry() == Point { x: 120, y: 40 }
@@ -64,11 +64,47 @@ test "a separator's steps run from right to left, under the body" {
 }
 
 test "a separator inside a separator runs from left to right again" {
-  diagram = layout(one_or_more(word("a"), one_or_more(word("b"), word("c"))))
+  diagram = layout(one_or_more(word("a"), one_or_more(word("b"), word("c"))), 500)
   expect diagram.boxes.map(box => box.heading) == [:right, :left, :right]
 }
 
 test "zero or more is a loop with a bypass" {
   expect zero_or_more(word("a")) == optional(one_or_more(word("a")))
   expect zero_or_more(word("a"), word(",")) == optional(one_or_more(word("a"), word(",")))
+}
+
+fn words(names: Str) -> Part<Text> { sequence(names.words().map(name => word(name))) }
+
+test "a sequence wraps when it's one unit too wide, and no sooner" {
+  expect corners(layout(words("a b c"), 160)) == [(0, 0), (60, 0), (120, 0)]
+
+  diagram = layout(words("a b c"), 159)
+  expect corners(diagram) == [(0, 0), (60, 0), (20, 40)]
+  expect (diagram.width, diagram.height) == (120, 60)
+  expect diagram.exit == Point { x: 120, y: 50 }
+}
+
+test "the outer sequence wraps before an inner one does" {
+  expect corners(layout(sequence([word("a"), words("b c")]), 159)) == [(0, 0), (20, 40), (80, 40)]
+}
+
+test "a wrapped separator is read from right to left, and then downward" {
+  diagram = layout(one_or_more(word("a"), words("b c d")), 160)
+  expect corners(diagram) == [(60, 0), (100, 30), (40, 30), (80, 70)]
+}
+
+test "an impossible width is answered with the minimum" {
+  part = optional(words("a b c"))
+  expect minimum_width(part) == 120
+  expect layout(part, each(119, 0, -1, Int.min_value())) fails TooNarrow { minimum: 120 }
+  expect layout(part, 120).width == 120
+  expect "{TooNarrow { minimum: 120 }}" == "the diagram needs a width of at least 120"
+}
+
+test "the largest width, steps and style don't overflow" {
+  huge = 1 << 32
+  part = zero_or_more(sequence([step("a", huge, huge), step("b", huge, huge)]))
+  style = Style { radius: huge, padding: huge, clearance: huge }
+  expect layout(part, Int.max_value(), style).width == 17 * huge
+  expect layout(part, 16 * huge, style).width == 16 * huge
 }

@@ -7,6 +7,48 @@ import ./geometry { Point }
 import ./pen { Pen }
 import ./tree { Style }
 
+// Stacks two or more rows of a sequence, with a return curve from the end of each to the next.
+//
+//     ── a ── b ─╮
+//     ╭──────────╯
+//     ╰─ c ───────
+pub fn fold<T: Owned>(take rows: List<Block<T>>, style: Style) -> Block<T> {
+  var width = 0
+  for index, row in rows {
+    width = max(width, row.width + style.margins(index, rows.size))
+  }
+
+  top = rows[0].top
+
+  var pen = Pen.new(style.radius), children = List<Child<T>>()
+  for index, row in take rows {
+    var y = 0
+    if children.last() is some(above) {
+      lane = line_below(above.exit().y, above.bottom(), 0, style)
+      y = line_below(lane, lane, row.top, style)
+      pen.bend(width, above.exit().y, :clockwise)
+      pen.bend(width, lane, :clockwise)
+      pen.bend(0, lane, :counterclockwise)
+      pen.bend(0, y, :counterclockwise)
+    }
+
+    child = Child {
+      block: row,
+      frame: Frame { origin: Point { x: style.margin_before(index), y } },
+    }
+
+    pen.run(child.entry())
+    pen.jump(child.exit(), :right)
+    children.push(child)
+  }
+
+  last = children[children.size - 1]
+  exit = Point { x: width, y: last.exit().y }
+  bottom = last.bottom()
+  pen.run(exit)
+  Block.of_children(exit, top, bottom, children, pen.finish())
+}
+
 // Stacks two or more alternatives, with a track down the left side and one back up the right.
 //
 //     ─┬─ a ─┬─

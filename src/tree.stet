@@ -28,3 +28,18 @@ pub data Style {
 
 // The length of track between neighbors in a row, and the width that curves take beside a part.
 pub fn Style.gap(self) -> Int { 2 * @radius + @padding }
+
+// In a sequence, a row needs a margin for its return curve on each side where the sequence goes on.
+// A margin is one gap, so a part takes the same width whether its neighbor is beside it or on
+// another row. That's why wrapping never makes a sequence wider.
+pub fn Style.margin_before(self, index: Int) -> Int {
+  if index > 0 { @gap() } else { 0 }
+}
+
+pub fn Style.margin_after(self, index: Int, count: Int) -> Int {
+  if index < count - 1 { @gap() } else { 0 }
+}
+
+pub fn Style.margins(self, index: Int, count: Int) -> Int {
+  @margin_before(index) + @margin_after(index, count)
+}

@@ -5,8 +5,9 @@ import random
 import ./grammar { Grammar, every_grammar, language_of, random_grammar, to_part }
 import ./inspect
 
-fn expect_rules(grammar: Grammar, style: Style) {
-  diagram = railroad.layout(to_part(grammar), style)
+fn expect_rules(grammar: Grammar, width: Int, style: Style) {
+  diagram = railroad.layout(to_part(grammar), width, style)
+  expect diagram.width <= width
   expect inspect.traced_language(diagram) == language_of(grammar)
   inspect.expect_ends_meet(diagram)
   inspect.expect_true_shapes(diagram, style)
@@ -14,15 +15,24 @@ fn expect_rules(grammar: Grammar, style: Style) {
   inspect.expect_tight_bounds(diagram)
 }
 
+// The widths at which the tree is narrowest, and at which nothing in it wraps.
+fn width_range(grammar: Grammar, style: Style) -> (Int, Int) {
+  part = to_part(grammar)
+  (railroad.minimum_width(part, style), railroad.layout(part, Int.max_value(), style).width)
+}
+
 // With no padding, junctions come as close together as they ever can.
 const cramped = Style { radius: 2, padding: 0, clearance: 1 }
 
-test "the rules hold for every small tree" {
+test "the rules hold for every small tree, at every width" {
   word: Grammar = each(:word(1, 1), :word(9, 12))
-  for grammar in every_grammar(each(1..=5), word) { expect_rules(grammar, cramped) }
+  for grammar in every_grammar(each(1..=5), word) {
+    (narrowest, widest) = width_range(grammar, cramped)
+    for width in narrowest..=widest { expect_rules(grammar, width, cramped) }
+  }
 }
 
-test "the rules hold for random trees and styles" (seed: u32) {
+test "the rules hold for random trees, styles and widths" (seed: u32) {
   var rng = random.new(seed)
   style = Style {
     radius: 1 + rng.below(12),
@@ -30,5 +40,9 @@ test "the rules hold for random trees and styles" (seed: u32) {
     clearance: 1 + rng.below(3) * rng.below(12),
   }
 
-  expect_rules(random_grammar(edit rng, 1 + rng.below(40)), style)
+  grammar = random_grammar(edit rng, 1 + rng.below(40))
+  (narrowest, widest) = width_range(grammar, style)
+  for width in [narrowest, narrowest + rng.below(widest - narrowest + 1), widest] {
+    expect_rules(grammar, width, style)
+  }
 }
