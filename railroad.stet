@@ -26,14 +26,14 @@ pub type Heading = geometry.Heading
 pub data EmptyChoice {}
 
 EmptyChoice is Shown {
-  fn text(self) -> Text { "a choice needs at least one alternative" }
+  fn text(self) -> LogLine { "a choice needs at least one alternative" }
 }
 
 // The tree can't be drawn in the width that was given. It can be drawn in `minimum`.
 pub data TooNarrow { minimum: Int }
 
 TooNarrow is Shown {
-  fn text(self) -> Text { "the diagram needs a width of at least {@minimum}" }
+  fn text(self) -> LogLine { "the diagram needs a width of at least {@minimum}" }
 }
 
 // A box of the size that you measured. `value` is yours, and comes back in the step's StepBox.
