@@ -78,6 +78,12 @@ pub fn minimum_width<T: Owned>(part: Part<T>, style: Style = Style {}) -> Int {
 // Lays out the part within `width`. The diagram takes only as much of that as it needs.
 pub fn layout<T: Owned + Copy>(part: Part<T>, width: Int, style: Style = Style {}) -> Diagram<T>
     fails TooNarrow {
+  claim if width >= minimum_width(part, style) {
+    succeeds and result.width <= width
+  } else {
+    fails TooNarrow { minimum: minimum_width(part, style) }
+  }
+
   minimum = minimum_width(part, style)
   if width < minimum { fail TooNarrow { minimum } }
   arrange.arrange(part, width, style).to_diagram()

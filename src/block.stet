@@ -16,6 +16,7 @@ pub type Block<T: Owned> {
   children: List<Child<T>> = [],
   tracks: List<Track> = [],
 }
+  claim @width >= 0
 
 // A block that has been given a place in another one.
 pub data Child<T: Owned> { block: Block<T>, frame: Frame }
@@ -39,6 +40,8 @@ pub fn Block.of_children(
   take children: List<Child<T>>,
   take tracks: List<Track>,
 ) -> Block<T> {
+  proved require exit.x >= 0
+
   Block { width: exit.x, top, bottom, exit_y: exit.y, children, tracks }
 }
 
@@ -46,6 +49,8 @@ pub fn Block.exit(self) -> Point { Point { x: @width, y: @exit_y } }
 
 // Lays `gap` of track from the exit, and adds `next` at the end of it.
 pub fn Block.append(edit self, gap: Int, take next: Block<T>) {
+  proved require gap >= 0
+
   child = Child { block: next, frame: Frame { origin: @exit().moved(:right, gap) } }
   if gap > 0 {
     @tracks.push(Track { from: @exit(), to: child.entry(), heading: :right, shape: :straight })

@@ -13,8 +13,15 @@ import ./tree { Style }
 //     ╭──────────╯
 //     ╰─ c ───────
 pub fn fold<T: Owned>(take rows: List<Block<T>>, style: Style) -> Block<T> {
+  claim any i, row in rows { result.width == row.width + style.margins(i, rows.size) }
+
   var width = 0
   for index, row in rows {
+    invariant width >= 0 and (index > 0 or width == 0)
+    invariant index == 0
+      or any i in 0..index { width == rows[i].width + style.margins(i, rows.size) }
+    invariant every i in 0..index { width >= rows[i].width + style.margins(i, rows.size) }
+
     width = max(width, row.width + style.margins(index, rows.size))
   }
 

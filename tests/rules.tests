@@ -18,7 +18,9 @@ fn expect_rules(grammar: Grammar, width: Int, style: Style) {
 // The widths at which the tree is narrowest, and at which nothing in it wraps.
 fn width_range(grammar: Grammar, style: Style) -> (Int, Int) {
   part = to_part(grammar)
-  (railroad.minimum_width(part, style), railroad.layout(part, Int.max_value(), style).width)
+  minimum = railroad.minimum_width(part, style)
+  expect railroad.layout(part, minimum, style).width == minimum
+  (minimum, railroad.layout(part, Int.max_value(), style).width)
 }
 
 // With no padding, junctions come as close together as they ever can.
