@@ -2,6 +2,7 @@
 
 pub module
 
+import ./src/area
 import ./src/arrange
 import ./src/geometry
 import ./src/tree
@@ -83,6 +84,8 @@ pub fn layout<T: Owned + Copy>(part: Part<T>, width: Int, style: Style = Style {
   } else {
     fails TooNarrow { minimum: minimum_width(part, style) }
   }
+
+  claim if succeeds { area.is_in_bounds(result) and area.has_clear_boxes(result) }
 
   minimum = minimum_width(part, style)
   if width < minimum { fail TooNarrow { minimum } }

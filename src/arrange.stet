@@ -113,6 +113,7 @@ fn fill_rows<T: Owned>(take blocks: List<Block<T>>, room: Int, style: Style) -> 
   count = blocks.size
   var rows = List<Block<T>>()
   for index, block in take blocks {
+    invariant every row in rows { not row.is_step() }
     invariant rows.size <= index and (index == 0 or rows.size >= 1)
     invariant every i, row in rows {
       row.width

@@ -1,6 +1,7 @@
 // A part that has been laid out, in coordinates of its own. A block can be put anywhere without
 // touching what's inside it, so the work doesn't grow with the depth of the tree.
 
+import ./area { Area, are_apart, is_within }
 import ./frame { Frame }
 import ./geometry { Diagram, Point, StepBox, Track }
 import ./tree { Step }
@@ -16,7 +17,14 @@ pub type Block<T: Owned> {
   children: List<Child<T>> = [],
   tracks: List<Track> = [],
 }
-  claim @width >= 0
+  claim @width >= 0 and @top <= 0 <= @exit_y <= @bottom
+  claim if @step is some(step) {
+    step.width == @width
+      and step.height == @bottom - @top
+      and @children.is_empty()
+      and @tracks.is_empty()
+  }
+  claim is_tidy(@children, @tracks, Area { left: 0, top: @top, right: @width, bottom: @bottom })
 
 // A block that has been given a place in another one.
 pub data Child<T: Owned> { block: Block<T>, frame: Frame }
@@ -25,6 +33,21 @@ pub fn Child.entry(self) -> Point { @frame.origin }
 pub fn Child.exit(self) -> Point { @frame.point(@block.exit()) }
 pub fn Child.top(self) -> Int { @frame.origin.y + @block.top }
 pub fn Child.bottom(self) -> Int { @frame.origin.y + @block.bottom }
+
+spec fn Block.area(self) -> Area { Area { left: 0, top: @top, right: @width, bottom: @bottom } }
+pub spec fn Child.area(self) -> Area { area.placed(@block.area(), @frame) }
+
+// Everything is in bounds, and nothing reaches into a child's area.
+pub spec fn is_tidy<T: Owned>(children: [Child<T>], tracks: [Track], bounds: Area) -> Bool {
+  (every track in tracks { is_within(area.of_track(track), bounds) })
+    and (every child in children { is_within(child.area(), bounds) })
+    and (every child in children {
+      every track in tracks { are_apart(area.of_track(track), child.area()) }
+    })
+    and every i in 0..children.size {
+      every j in 0..i { are_apart(children[j].area(), children[i].area()) }
+    }
+}
 
 pub fn Block.empty() -> Block<T> { Block { width: 0, top: 0, bottom: 0, exit_y: 0 } }
 
@@ -40,16 +63,19 @@ pub fn Block.of_children(
   take children: List<Child<T>>,
   take tracks: List<Track>,
 ) -> Block<T> {
-  proved require exit.x >= 0
+  proved require exit.x >= 0 and top <= 0 <= exit.y <= bottom
+  proved require is_tidy(children, tracks, Area { left: 0, top, right: exit.x, bottom })
 
   Block { width: exit.x, top, bottom, exit_y: exit.y, children, tracks }
 }
+
+pub spec fn Block.is_step(self) -> Bool { @step is not none }
 
 pub fn Block.exit(self) -> Point { Point { x: @width, y: @exit_y } }
 
 // Lays `gap` of track from the exit, and adds `next` at the end of it.
 pub fn Block.append(edit self, gap: Int, take next: Block<T>) {
-  proved require gap >= 0
+  proved require gap >= 0 and not @is_step()
 
   child = Child { block: next, frame: Frame { origin: @exit().moved(:right, gap) } }
   if gap > 0 {
@@ -65,6 +91,8 @@ pub fn Block.append(edit self, gap: Int, take next: Block<T>) {
 
 // Moves the block's top left corner to (0, 0), and lists all that's in it.
 pub fn Block.to_diagram<T: Owned + Copy>(self) -> Diagram<T> {
+  claim result.width == @width and area.is_in_bounds(result) and area.has_clear_boxes(result)
+
   frame = Frame { origin: Point { x: 0, y: -@top } }
   var diagram = Diagram<T> {
     width: @width,
@@ -80,6 +108,11 @@ pub fn Block.to_diagram<T: Owned + Copy>(self) -> Diagram<T> {
 }
 
 fn Block.draw<T: Owned + Copy>(self, frame: Frame, edit diagram: Diagram<T>) {
+  spec own = area.placed(@area(), frame)
+
+  proved require area.has_clear_boxes(diagram) and area.is_vacant(own, diagram)
+  claim area.has_clear_boxes(diagram) and area.grew_within(old diagram, diagram, own)
+
   if @step is some(step) {
     diagram.boxes.push(StepBox {
       value: step.value,
@@ -91,6 +124,20 @@ fn Block.draw<T: Owned + Copy>(self, frame: Frame, edit diagram: Diagram<T>) {
     })
   }
 
-  for track in @tracks { diagram.tracks.push(frame.track(track)) }
-  for child in @children { child.block.draw(frame.inner(child.frame), edit diagram) }
+  for track in @tracks {
+    invariant area.has_clear_boxes(diagram) and area.grew_within(old diagram, diagram, own)
+    invariant @step is not none or diagram.boxes.size == (old diagram).boxes.size
+    invariant every child in @children { area.is_vacant(area.placed(child.area(), frame), diagram) }
+
+    diagram.tracks.push(frame.track(track))
+  }
+
+  for index, child in @children {
+    invariant area.has_clear_boxes(diagram) and area.grew_within(old diagram, diagram, own)
+    invariant every i in index..@children.size {
+      area.is_vacant(area.placed(@children[i].area(), frame), diagram)
+    }
+
+    child.block.draw(frame.inner(child.frame), edit diagram)
+  }
 }

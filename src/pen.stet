@@ -2,7 +2,12 @@
 
 import ./geometry { Arc, Heading, Point, Track, Turn }
 
-pub type Pen { radius: Int, at: Point, heading: Heading, pub readonly tracks: List<Track> }
+pub type Pen {
+  pub readonly radius: Int,
+  pub readonly at: Point,
+  pub readonly heading: Heading,
+  pub readonly tracks: List<Track>,
+}
 
 // A pen starts at a block's entry.
 pub fn Pen.new(radius: Int) -> Pen {

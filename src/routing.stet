@@ -1,7 +1,8 @@
 // Lays tracks around blocks that already have their sizes. The tracks keep to a margin of one gap
 // on each side, and to lanes above and below the blocks.
 
-import ./block { Block, Child }
+import ./area { Area }
+import ./block { Block, Child, is_tidy }
 import ./frame { Frame }
 import ./geometry { Point }
 import ./pen { Pen }
@@ -29,6 +30,25 @@ pub fn fold<T: Owned>(take rows: List<Block<T>>, style: Style) -> Block<T> {
 
   var pen = Pen.new(style.radius), children = List<Child<T>>()
   for index, row in take rows {
+    invariant children.size == index
+    invariant if children.last() is some(above) {
+      not above.frame.is_mirrored
+        and above.entry().y >= 0
+        and pen.at == above.exit()
+        and above.exit().x + style.margin_after(index - 1, (old rows).size) <= width
+        and is_tidy(children, pen.tracks, Area {
+          left: 0,
+          top,
+          right: width,
+          bottom: above.bottom(),
+        })
+        and every i in 0..index - 1 { children[i].bottom() <= above.top() }
+    } else {
+      pen.at == Point { x: 0, y: 0 } and pen.tracks.is_empty()
+    }
+
+    invariant pen.heading == :right and pen.radius == style.radius
+
     var y = 0
     if children.last() is some(above) {
       lane = line_below(above.exit().y, above.bottom(), 0, style)
@@ -62,6 +82,8 @@ pub fn fold<T: Owned>(take rows: List<Block<T>>, style: Style) -> Block<T> {
 //      ├─ b ─┤
 //      ╰─ c ─╯
 pub fn branch<T: Owned>(take alternatives: List<Block<T>>, style: Style) -> Block<T> {
+  proved require alternatives.size >= 2
+
   radius = style.radius
   width = widest(alternatives) + 2 * style.gap()
   exit = Point { x: width, y: alternatives[0].exit_y }
@@ -74,7 +96,47 @@ pub fn branch<T: Owned>(take alternatives: List<Block<T>>, style: Style) -> Bloc
 
   // How far down each side's track has been laid.
   var fork = Point { x: radius, y: radius }, join = Point { x: width - radius, y: exit.y + radius }
-  for block in take alternatives {
+  for index, block in take alternatives {
+    invariant children.size == index and pen.radius == radius
+    invariant fork.x == radius and join.x == width - radius
+    invariant every child in children {
+      child.area().left >= 2 * radius and child.area().right <= width - 2 * radius
+    }
+
+    invariant if children.last() is some(above) {
+      above.entry().y >= 0
+        and exit.y <= above.exit().y
+        and 0 <= fork.y <= above.entry().y + radius
+        and 0 <= join.y <= above.exit().y + radius
+        and (every child in children { child.bottom() <= above.bottom() })
+        and (every track in pen.tracks {
+          area.of_track(track).bottom <= above.bottom()
+            or area.of_track(track).right <= radius
+            or area.of_track(track).left >= width - radius
+        })
+        and is_tidy(children, pen.tracks, Area {
+          left: 0,
+          top,
+          right: width,
+          bottom: if index == 1 { max(above.bottom(), exit.y + radius) } else { above.bottom() },
+        })
+    } else {
+      fork.y == radius and join.y == exit.y + radius and every track in pen.tracks {
+        area.is_within(area.of_track(track), Area {
+          left: 0,
+          top: 0,
+          right: radius,
+          bottom: radius,
+        })
+          or area.is_within(area.of_track(track), Area {
+            left: width - radius,
+            top: 0,
+            right: width,
+            bottom: exit.y + radius,
+          })
+      }
+    }
+
     y = if children.last() is some(above) {
       line_below(above.exit().y, above.bottom(), block.top, style)
     } else {
