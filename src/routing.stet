@@ -83,6 +83,7 @@ pub fn fold<T: Owned>(take rows: List<Block<T>>, style: Style) -> Block<T> {
 //      ╰─ c ─╯
 pub fn branch<T: Owned>(take alternatives: List<Block<T>>, style: Style) -> Block<T> {
   proved require alternatives.size >= 2
+  claim any block in alternatives { result.width == block.width + 2 * style.gap() }
 
   radius = style.radius
   width = widest(alternatives) + 2 * style.gap()
@@ -100,41 +101,31 @@ pub fn branch<T: Owned>(take alternatives: List<Block<T>>, style: Style) -> Bloc
     invariant children.size == index and pen.radius == radius
     invariant fork.x == radius and join.x == width - radius
     invariant every child in children {
-      child.area().left >= 2 * radius and child.area().right <= width - 2 * radius
+      2 * radius <= child.area().left and child.area().right <= width - 2 * radius
     }
 
+    // The first two arcs may reach below the first alternative, but they keep to the sides.
+    invariant every track in pen.tracks {
+      (index > 0 and area.of_track(track).bottom <= bottom_of(children))
+        or is_at_side(area.of_track(track), radius, width)
+    }
+
+    invariant is_tidy(children, pen.tracks, Area {
+      left: 0,
+      top,
+      right: width,
+      bottom: max(bottom_of(children), exit.y + radius),
+    })
+
+    invariant every child in children { child.bottom() <= bottom_of(children) }
     invariant if children.last() is some(above) {
       above.entry().y >= 0
         and exit.y <= above.exit().y
+        and (index == 1 or exit.y + radius <= above.exit().y)
         and 0 <= fork.y <= above.entry().y + radius
         and 0 <= join.y <= above.exit().y + radius
-        and (every child in children { child.bottom() <= above.bottom() })
-        and (every track in pen.tracks {
-          area.of_track(track).bottom <= above.bottom()
-            or area.of_track(track).right <= radius
-            or area.of_track(track).left >= width - radius
-        })
-        and is_tidy(children, pen.tracks, Area {
-          left: 0,
-          top,
-          right: width,
-          bottom: if index == 1 { max(above.bottom(), exit.y + radius) } else { above.bottom() },
-        })
     } else {
-      fork.y == radius and join.y == exit.y + radius and every track in pen.tracks {
-        area.is_within(area.of_track(track), Area {
-          left: 0,
-          top: 0,
-          right: radius,
-          bottom: radius,
-        })
-          or area.is_within(area.of_track(track), Area {
-            left: width - radius,
-            top: 0,
-            right: width,
-            bottom: exit.y + radius,
-          })
-      }
+      fork.y == radius and join.y == exit.y + radius
     }
 
     y = if children.last() is some(above) {
@@ -171,6 +162,8 @@ pub fn branch<T: Owned>(take alternatives: List<Block<T>>, style: Style) -> Bloc
 //      ╭─────╮
 //     ─┴─ a ─┴─
 pub fn bypass<T: Owned>(take body: Block<T>, style: Style) -> Block<T> {
+  claim result.width == body.width + 2 * style.gap()
+
   radius = style.radius
   width = body.width + 2 * style.gap()
   child = centered(body, width, 0)
@@ -200,6 +193,8 @@ pub fn loop_back<T: Owned>(
   take separator: Block<T>,
   style: Style,
 ) -> Block<T> {
+  claim result.width == max(body.width, separator.width) + 2 * style.gap()
+
   radius = style.radius
   width = max(body.width, separator.width) + 2 * style.gap()
   lane = line_below(body.exit_y, body.bottom, separator.top, style)
@@ -244,7 +239,13 @@ fn centered_backward<T: Owned>(take block: Block<T>, width: Int, y: Int) -> Chil
 }
 
 fn widest<T: Owned>(blocks: [Block<T>]) -> Int {
-  var width = 0
-  for block in blocks { width = max(width, block.width) }
-  width
+  blocks.map(block => block.width).max() else panic("a choice has alternatives")
+}
+
+spec fn bottom_of<T: Owned>(stack: [Child<T>]) -> Int {
+  if stack.last() is some(last) { last.bottom() } else { 0 }
+}
+
+spec fn is_at_side(a: Area, margin: Int, width: Int) -> Bool {
+  a.right <= margin or a.left >= width - margin
 }
