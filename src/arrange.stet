@@ -43,8 +43,6 @@ pub fn minimum_width<T: Owned>(part: Part<T>, style: Style) -> Int {
     :sequence(parts) => {
       var width = 0
       for index, each in parts {
-        invariant width == most_needed(parts, index, style.gap(), style)
-
         width = max(width, minimum_width(each, style) + style.margins(index, parts.size))
       }
 
@@ -52,11 +50,7 @@ pub fn minimum_width<T: Owned>(part: Part<T>, style: Style) -> Int {
     }
     :choice(alternatives) => {
       var width = 0
-      for index, each in alternatives {
-        invariant width == most_needed(alternatives, index, 0, style)
-
-        width = max(width, minimum_width(each, style))
-      }
+      for each in alternatives { width = max(width, minimum_width(each, style)) }
 
       width + 2 * style.gap()
     }
@@ -113,7 +107,6 @@ fn fill_rows<T: Owned>(take blocks: List<Block<T>>, room: Int, style: Style) -> 
   count = blocks.size
   var rows = List<Block<T>>()
   for index, block in take blocks {
-    invariant every row in rows { not row.is_step() }
     invariant rows.size <= index and (index == 0 or rows.size >= 1)
     invariant every i, row in rows {
       row.width

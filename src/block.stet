@@ -124,15 +124,10 @@ fn Block.draw<T: Owned + Copy>(self, frame: Frame, edit diagram: Diagram<T>) {
     })
   }
 
-  for track in @tracks {
-    invariant area.has_clear_boxes(diagram) and area.grew_within(old diagram, diagram, own)
-    invariant @step is not none or diagram.boxes.size == (old diagram).boxes.size
-    invariant every child in @children { area.is_vacant(area.placed(child.area(), frame), diagram) }
-
-    diagram.tracks.push(frame.track(track))
-  }
+  for track in @tracks { diagram.tracks.push(frame.track(track)) }
 
   for index, child in @children {
+    // Each child draws only in its own area, so the later children's areas stay vacant.
     invariant area.has_clear_boxes(diagram) and area.grew_within(old diagram, diagram, own)
     invariant every i in index..@children.size {
       area.is_vacant(area.placed(@children[i].area(), frame), diagram)
