@@ -27,6 +27,16 @@ fn build(grammar: Grammar, edit count: Int) -> Part<Int> {
   }
 }
 
+// The width and height of each step, in the order that they're numbered.
+pub fn step_sizes(grammar: Grammar) -> List<(Int, Int)> {
+  match grammar {
+    :word(width, height) => [(width, height)]
+    :all_of(parts) | :one_of(parts) => parts.flat_map(part => step_sizes(part))
+    :maybe(part) => step_sizes(part)
+    :many(part, between) => step_sizes(part) + step_sizes(between)
+  }
+}
+
 // No two steps have the same number, so what can come next depends only on the step just passed.
 // That makes these four facts a full description of the sequences, however long they get.
 pub data Language {

@@ -2,12 +2,14 @@
 
 import railroad { Style }
 import random
-import ./grammar { Grammar, every_grammar, language_of, random_grammar, to_part }
+import ./grammar { Grammar, every_grammar, language_of, random_grammar, step_sizes, to_part }
 import ./inspect
 
 fn expect_rules(grammar: Grammar, width: Int, style: Style) {
   diagram = railroad.layout(to_part(grammar), width, style)
   expect diagram.width <= width
+  expect diagram.boxes.map(box => box.value) == List.filled_by(diagram.boxes.size, i => i)
+  expect diagram.boxes.map(box => (box.width, box.height)) == step_sizes(grammar)
   expect inspect.traced_language(diagram) == language_of(grammar)
   inspect.expect_ends_meet(diagram)
   inspect.expect_true_shapes(diagram, style)
