@@ -11,3 +11,14 @@
 4. Nothing is drawn outside the width that I gave.
 5. A sequence wraps only when it doesn't fit.
 6. If my width is impossible I'm told the minimum. That width works, and nothing narrower does.
+
+## Other rules
+- Rows are filled in order, each with as many parts as fit. Rows after the first are indented by the distance between neighbors.
+- A sequence inside another moves to a new row as a whole, and wraps only if it doesn't fit there either.
+- After a part that has wrapped, the track carries on from that part's last row.
+- Alternatives, and a loop's body and separator, are centered on one another.
+- A track meets a box at half its height, rounded toward the top.
+- A choice of one alternative is drawn as just that alternative.
+- An empty sequence has no width, but takes a place in a row like any other part.
+- A diagram has no lead-in or end marks. Its entry and exit may be on a box, or at a fork.
+- A line that looks straight may be several tracks, end to end, in no particular order in the list.
