@@ -60,7 +60,7 @@ A `Diagram` has a `width`, a `height`, an `entry` on its left edge, an `exit` on
 - A track runs `from` one point `to` another. It starts out along its `heading`, and finishes along its `end_heading()`. An arc is a quarter circle, with a `center`, a `radius` and a `turn`.
 - A box is entered at `entry()` and left at `exit()`. Its `heading` is `:left` when it's on the way back around a loop. Boxes are listed in the tree's order.
 
-Time and memory grow in step with the size of the tree, and a million steps take up to a few seconds. Layout is recursive: in a native build a tree 30,000 levels deep works, and one of 100,000 runs out of stack and panics.
+Time and memory grow in step with the size of the tree: a million optional steps, which have 11 million tracks, take about 3 seconds and 2.3 GB. Layout is recursive: in a native build a tree 30,000 levels deep works, and one of 100,000 runs out of stack and panics.
 
 ## What's proved
 These hold for every tree, width and style, whenever `layout` doesn't panic. They're checked for the types of value that the demo and test/large.stet put in their steps, and layout never looks inside a value.
