@@ -53,7 +53,7 @@ The demo draws a longer statement as SVG, and demo/svg.stet is a renderer that y
 | `minimum_width(part, style)` | The least width that `layout` accepts. |
 | `layout(part, width, style)` | A `Diagram` that's at most that wide. It fails with `TooNarrow { minimum }`. |
 
-The style can be left out, and is then `Style { radius: 8, padding: 4, clearance: 10 }`. Neighbors in a row are two radii and the padding apart. Things that are above one another are at least the clearance apart.
+The style can be left out, and is then `Style { radius: 8, padding: 4, clearance: 10 }`. Neighbors in a row are two radii and the padding apart. Things that are above one another are at least the clearance apart. An arc has to meet the track that it leaves or joins, so between two tracks that's measured from an arc's level end.
 
 A `Diagram` has a `width`, a `height`, an `entry` on its left edge, an `exit` on its right edge, `boxes` and `tracks`.
 - Coordinates are whole numbers, from (0, 0) at the top left. Round your measurements up, or use a smaller unit.

@@ -93,6 +93,18 @@ test "a wrapped separator is read from right to left, and then downward" {
   expect corners(diagram) == [(60, 0), (100, 30), (40, 30), (80, 70)]
 }
 
+test "alternatives, bypasses, loops and rows are exactly the clearance apart" {
+  clearance = each(7, 11, 500, 1 << 32)
+  style = Style { radius: 2, clearance }
+  expect layout(choice([word("a"), word("b")]), 500, style).boxes[1].y == 20 + clearance
+  expect layout(optional(word("a")), 500, style).boxes[0].y == clearance
+  expect layout(one_or_more(word("a")), 500, style).height == 20 + clearance
+  expect layout(one_or_more(word("a"), word("b")), 500, style).boxes[1].y == 20 + clearance
+
+  // The return track runs between the rows.
+  expect layout(words("a b"), 50, style).boxes[1].y == 20 + 2 * clearance
+}
+
 test "an impossible width is answered with the minimum" {
   part = optional(words("a b c"))
   expect minimum_width(part) == 120

@@ -141,6 +141,35 @@ pub fn expect_nothing_collides(diagram: Diagram<Int>) {
   }
 }
 
+// A box is the clearance away from whatever is above or below it, and so are two lines of track.
+pub fn expect_clearance(diagram: Diagram<Int>, style: Style) {
+  pieces = pieces_of(diagram)
+  for i, box in pieces[..diagram.boxes.size] {
+    for other in pieces[i + 1..] {
+      (a, b) = (box.area, other.area)
+      if are_stacked(a, b) {
+        expect max(b.top - a.bottom, a.top - b.bottom) >= style.clearance
+      }
+    }
+  }
+
+  lines = diagram.tracks.filter_map(line_of)
+  for i, a in lines {
+    for b in lines[..i] {
+      if are_stacked(a, b) and a.top != b.top { expect (a.top - b.top).abs() >= style.clearance }
+    }
+  }
+}
+
+fn are_stacked(a: Area, b: Area) -> Bool { a.left < b.right and b.left < a.right }
+
+// A level track, or an arc flattened onto the line that it leaves or joins.
+fn line_of(track: Track) -> Area? {
+  if track.from.x == track.to.x { return none }
+  y = if track.heading is :left | :right { track.from.y } else { track.to.y }
+  area_of(Point { x: track.from.x, y }, Point { x: track.to.x, y })
+}
+
 // The diagram's size is exactly the area that's drawn on.
 pub fn expect_tight_bounds(diagram: Diagram<Int>) {
   areas = pieces_of(diagram).map(piece => piece.area) + [area_of(diagram.entry, diagram.exit)]

@@ -14,6 +14,7 @@ fn expect_rules(grammar: Grammar, width: Int, style: Style) {
   inspect.expect_ends_meet(diagram)
   inspect.expect_true_shapes(diagram, style)
   inspect.expect_nothing_collides(diagram)
+  inspect.expect_clearance(diagram, style)
   inspect.expect_tight_bounds(diagram)
 }
 
@@ -28,11 +29,15 @@ fn width_range(grammar: Grammar, style: Style) -> (Int, Int) {
 // With no padding, junctions come as close together as they ever can.
 const cramped = Style { radius: 2, padding: 0, clearance: 1 }
 
+// Here it's the clearance that keeps lines apart, and never the room that their arcs need.
+const airy = Style { radius: 1, padding: 5, clearance: 25 }
+
 test "the rules hold for every small tree, at every width" {
   word: Grammar = each(:word(1, 1), :word(9, 12))
+  style = each(cramped, airy)
   for grammar in every_grammar(each(1..=5), word) {
-    (narrowest, widest) = width_range(grammar, cramped)
-    for width in narrowest..=widest { expect_rules(grammar, width, cramped) }
+    (narrowest, widest) = width_range(grammar, style)
+    for width in narrowest..=widest { expect_rules(grammar, width, style) }
   }
 }
 
