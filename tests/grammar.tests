@@ -1,6 +1,6 @@
 // A model of the user's tree, which says what sequences it allows without laying anything out.
 
-import railroad { Length, Part }
+import railroad { Length, Part, Style }
 import random
 
 pub type Grammar =
@@ -158,4 +158,18 @@ fn random_list(edit rng: random.Rng, size: Int) -> List<Grammar> {
   }
 
   parts
+}
+
+// With no padding, junctions come as close together as they ever can.
+pub const cramped = Style { radius: 2, padding: 0, clearance: 1 }
+
+// Here it's the clearance that keeps lines apart, and never the room that their arcs need.
+pub const airy = Style { radius: 1, padding: 5, clearance: 25 }
+
+pub fn random_style(edit rng: random.Rng) -> Style {
+  Style {
+    radius: 1 + rng.below(12),
+    padding: rng.below(3) * rng.below(8),
+    clearance: 1 + rng.below(3) * rng.below(12),
+  }
 }

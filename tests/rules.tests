@@ -2,7 +2,10 @@
 
 import railroad { Style }
 import random
-import ./grammar { Grammar, every_grammar, language_of, random_grammar, step_sizes, to_part }
+import ./grammar {
+  Grammar, airy, cramped, every_grammar, language_of, random_grammar, random_style, step_sizes,
+  to_part,
+}
 import ./inspect
 
 fn expect_rules(grammar: Grammar, width: Int, style: Style) {
@@ -26,12 +29,6 @@ fn width_range(grammar: Grammar, style: Style) -> (Int, Int) {
   (minimum, railroad.layout(part, Int.max_value(), style).width)
 }
 
-// With no padding, junctions come as close together as they ever can.
-const cramped = Style { radius: 2, padding: 0, clearance: 1 }
-
-// Here it's the clearance that keeps lines apart, and never the room that their arcs need.
-const airy = Style { radius: 1, padding: 5, clearance: 25 }
-
 test "the rules hold for every small tree, at every width" {
   word: Grammar = each(:word(1, 1), :word(9, 12))
   style = each(cramped, airy)
@@ -43,12 +40,7 @@ test "the rules hold for every small tree, at every width" {
 
 test "the rules hold for random trees, styles and widths" (seed: u32) {
   var rng = random.new(seed)
-  style = Style {
-    radius: 1 + rng.below(12),
-    padding: rng.below(3) * rng.below(8),
-    clearance: 1 + rng.below(3) * rng.below(12),
-  }
-
+  style = random_style(edit rng)
   grammar = random_grammar(edit rng, 1 + rng.below(40))
   (narrowest, widest) = width_range(grammar, style)
   for width in [narrowest, narrowest + rng.below(widest - narrowest + 1), widest] {
