@@ -5,6 +5,7 @@ pub module
 import ./src/area
 import ./src/arrange
 import ./src/geometry
+import ./src/shape
 import ./src/tree
 
 pub type Part<T: Owned> = tree.Part<T>
@@ -86,6 +87,7 @@ pub fn layout<T: Owned + Copy>(part: Part<T>, width: Int, style: Style = Style {
   }
 
   claim if succeeds { area.is_in_bounds(result) and area.has_clear_boxes(result) }
+  claim if succeeds { shape.are_true(result.tracks, style.radius) }
 
   minimum = minimum_width(part, style)
   if width < minimum { fail TooNarrow { minimum } }

@@ -62,15 +62,16 @@ pub fn minimum_width<T: Owned>(part: Part<T>, style: Style) -> Int {
 
 pub fn arrange<T: Owned + Copy>(part: Part<T>, room: Int, style: Style) -> Block<T> {
   proved require room >= needed(part, style)
-  claim result.width <= room
+  claim result.width <= room and result.style == style
 
   inner_room = room - 2 * style.gap()
   match part {
-    :step(step) => Block.of_step(step)
+    :step(step) => Block.of_step(step, style)
     :sequence(parts) => {
       var blocks = List<Block<T>>()
       for index, each in parts {
         invariant blocks.size == index
+        invariant every block in blocks { block.style == style }
         invariant every i, block in blocks { block.width + style.margins(i, parts.size) <= room }
 
         proof needs_no_more(parts, parts.size, index, style.gap(), style)
@@ -78,7 +79,7 @@ pub fn arrange<T: Owned + Copy>(part: Part<T>, room: Int, style: Style) -> Block
       }
 
       var rows = fill_rows(blocks, room, style)
-      if rows.size >= 2 { routing.fold(rows, style) } else { rows.pop() else Block.empty() }
+      if rows.size >= 2 { routing.fold(rows, style) } else { rows.pop() else Block.empty(style) }
     }
     :choice(alternatives) => {
       prove every i in 0..alternatives.size { needed(alternatives[i], style) <= inner_room } by {
@@ -99,6 +100,8 @@ pub fn arrange<T: Owned + Copy>(part: Part<T>, room: Int, style: Style) -> Block
 // Joins the blocks into rows, and starts a new row only for a block that doesn't fit on the last.
 fn fill_rows<T: Owned>(take blocks: List<Block<T>>, room: Int, style: Style) -> List<Block<T>> {
   proved require every i, block in blocks { block.width + style.margins(i, blocks.size) <= room }
+  proved require every block in blocks { block.style == style }
+  claim every row in result { row.style == style }
   claim every i, row in result { row.width + style.margins(i, result.size) <= room }
 
   // There's a second row exactly when one row would be too wide.
@@ -108,6 +111,7 @@ fn fill_rows<T: Owned>(take blocks: List<Block<T>>, room: Int, style: Style) -> 
   var rows = List<Block<T>>()
   for index, block in take blocks {
     invariant rows.size <= index and (index == 0 or rows.size >= 1)
+    invariant every row in rows { row.style == style and not row.is_step() }
     invariant every i, row in rows {
       row.width
           + style.margin_before(i)
@@ -124,7 +128,7 @@ fn fill_rows<T: Owned>(take blocks: List<Block<T>>, room: Int, style: Style) -> 
     if rows.last() is some(row) and row.width + style.gap() + block.width + margins <= room {
       rows[rows.size - 1].append(style.gap(), block)
     } else {
-      var started = Block<T>.empty()
+      var started = Block<T>.empty(style)
       started.append(0, block)
       rows.push(started)
     }

@@ -4,7 +4,8 @@
 import ./area { Area, are_apart, is_within }
 import ./frame { Frame }
 import ./geometry { Diagram, Point, StepBox, Track }
-import ./tree { Step }
+import ./shape
+import ./tree { Step, Style }
 
 // Routes enter at (0, 0) and leave at (width, exit_y), heading right. The block reaches from `top`,
 // which is at or above the entry, down to `bottom`.
@@ -13,6 +14,7 @@ pub type Block<T: Owned> {
   pub readonly top: Int,
   pub readonly bottom: Int,
   pub readonly exit_y: Int,
+  pub readonly style: ProofOnly<Style>,
   step: Step<T>? = none,
   children: List<Child<T>> = [],
   tracks: List<Track> = [],
@@ -25,6 +27,8 @@ pub type Block<T: Owned> {
       and @tracks.is_empty()
   }
   claim is_tidy(@children, @tracks, Area { left: 0, top: @top, right: @width, bottom: @bottom })
+  claim every child in @children { child.block.style == @style }
+  claim shape.are_true(@tracks, @style.radius)
 
 // A block that has been given a place in another one.
 pub data Child<T: Owned> { block: Block<T>, frame: Frame }
@@ -49,11 +53,20 @@ pub spec fn is_tidy<T: Owned>(children: [Child<T>], tracks: [Track], bounds: Are
     }
 }
 
-pub fn Block.empty() -> Block<T> { Block { width: 0, top: 0, bottom: 0, exit_y: 0 } }
+pub fn Block.empty(style: Style) -> Block<T> {
+  Block { width: 0, top: 0, bottom: 0, exit_y: 0, style: proof_only(style) }
+}
 
-pub fn Block.of_step(take step: Step<T>) -> Block<T> {
+pub fn Block.of_step(take step: Step<T>, style: Style) -> Block<T> {
   top = -(step.height / 2)
-  Block { width: step.width, top, bottom: top + step.height, exit_y: 0, step }
+  Block {
+    width: step.width,
+    top,
+    bottom: top + step.height,
+    exit_y: 0,
+    style: proof_only(style),
+    step,
+  }
 }
 
 pub fn Block.of_children(
@@ -62,11 +75,14 @@ pub fn Block.of_children(
   bottom: Int,
   take children: List<Child<T>>,
   take tracks: List<Track>,
+  style: Style,
 ) -> Block<T> {
   proved require exit.x >= 0 and top <= 0 <= exit.y <= bottom
   proved require is_tidy(children, tracks, Area { left: 0, top, right: exit.x, bottom })
+  proved require every child in children { child.block.style == style }
+  proved require shape.are_true(tracks, style.radius)
 
-  Block { width: exit.x, top, bottom, exit_y: exit.y, children, tracks }
+  Block { width: exit.x, top, bottom, exit_y: exit.y, style: proof_only(style), children, tracks }
 }
 
 pub spec fn Block.is_step(self) -> Bool { @step is not none }
@@ -75,7 +91,7 @@ pub fn Block.exit(self) -> Point { Point { x: @width, y: @exit_y } }
 
 // Lays `gap` of track from the exit, and adds `next` at the end of it.
 pub fn Block.append(edit self, gap: Int, take next: Block<T>) {
-  proved require gap >= 0 and not @is_step()
+  proved require gap >= 0 and not @is_step() and next.style == @style
 
   child = Child { block: next, frame: Frame { origin: @exit().moved(:right, gap) } }
   if gap > 0 {
@@ -92,6 +108,7 @@ pub fn Block.append(edit self, gap: Int, take next: Block<T>) {
 // Moves the block's top left corner to (0, 0), and lists all that's in it.
 pub fn Block.to_diagram<T: Owned + Copy>(self) -> Diagram<T> {
   claim result.width == @width and area.is_in_bounds(result) and area.has_clear_boxes(result)
+  claim shape.are_true(result.tracks, @style.radius)
 
   frame = Frame { origin: Point { x: 0, y: -@top } }
   var diagram = Diagram<T> {
@@ -112,6 +129,8 @@ fn Block.draw<T: Owned + Copy>(self, frame: Frame, edit diagram: Diagram<T>) {
 
   proved require area.has_clear_boxes(diagram) and area.is_vacant(own, diagram)
   claim area.has_clear_boxes(diagram) and area.grew_within(old diagram, diagram, own)
+  proved require shape.are_true(diagram.tracks, @style.radius)
+  claim shape.are_true(diagram.tracks, @style.radius)
 
   if @step is some(step) {
     diagram.boxes.push(StepBox {
@@ -129,6 +148,7 @@ fn Block.draw<T: Owned + Copy>(self, frame: Frame, edit diagram: Diagram<T>) {
   for index, child in @children {
     // Each child draws only in its own area, so the later children's areas stay vacant.
     invariant area.has_clear_boxes(diagram) and area.grew_within(old diagram, diagram, own)
+    invariant shape.are_true(diagram.tracks, @style.radius)
     invariant every i in index..@children.size {
       area.is_vacant(area.placed(@children[i].area(), frame), diagram)
     }

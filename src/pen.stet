@@ -1,6 +1,7 @@
 // Lays track the way that it will be traveled, so that each piece starts where the last one ended.
 
 import ./geometry { Arc, Heading, Point, Track, Turn }
+import ./shape
 
 pub type Pen {
   pub readonly radius: Int,
@@ -8,9 +9,12 @@ pub type Pen {
   pub readonly heading: Heading,
   pub readonly tracks: List<Track>,
 }
+  claim @radius > 0 and shape.are_true(@tracks, @radius)
 
 // A pen starts at a block's entry.
 pub fn Pen.new(radius: Int) -> Pen {
+  proved require radius > 0
+
   Pen { radius, at: Point { x: 0, y: 0 }, heading: :right, tracks: [] }
 }
 
@@ -22,6 +26,8 @@ pub fn Pen.jump(edit self, to: Point, heading: Heading) {
 
 // Goes straight on to a point that's ahead.
 pub fn Pen.run(edit self, to: Point) {
+  proved require shape.is_ahead(@at, @heading, 0, to)
+
   if to != @at {
     @tracks.push(Track { from: @at, to, heading: @heading, shape: :straight })
   }
@@ -31,6 +37,8 @@ pub fn Pen.run(edit self, to: Point) {
 
 // Goes straight on toward the corner at (x, y), and rounds it with an arc.
 pub fn Pen.bend(edit self, x: Int, y: Int, turn: Turn) {
+  proved require shape.is_ahead(@at, @heading, @radius, Point { x, y })
+
   corner = Point { x, y }
   heading = @heading.turned(turn)
   @run(corner.moved(@heading, -@radius))

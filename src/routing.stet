@@ -14,6 +14,8 @@ import ./tree { Style }
 //     ╭──────────╯
 //     ╰─ c ───────
 pub fn fold<T: Owned>(take rows: List<Block<T>>, style: Style) -> Block<T> {
+  proved require every row in rows { row.style == style }
+  claim result.style == style
   claim any i, row in rows { result.width == row.width + style.margins(i, rows.size) }
 
   var width = 0
@@ -30,6 +32,7 @@ pub fn fold<T: Owned>(take rows: List<Block<T>>, style: Style) -> Block<T> {
 
   var pen = Pen.new(style.radius), children = List<Child<T>>()
   for index, row in take rows {
+    invariant every child in children { child.block.style == style }
     invariant children.size == index
     invariant if children.last() is some(above) {
       not above.frame.is_mirrored
@@ -73,7 +76,7 @@ pub fn fold<T: Owned>(take rows: List<Block<T>>, style: Style) -> Block<T> {
   exit = Point { x: width, y: last.exit().y }
   bottom = last.bottom()
   pen.run(exit)
-  Block.of_children(exit, top, bottom, children, pen.finish())
+  Block.of_children(exit, top, bottom, children, pen.finish(), style)
 }
 
 // Stacks two or more alternatives, with a track down the left side and one back up the right.
@@ -83,6 +86,8 @@ pub fn fold<T: Owned>(take rows: List<Block<T>>, style: Style) -> Block<T> {
 //      ╰─ c ─╯
 pub fn branch<T: Owned>(take alternatives: List<Block<T>>, style: Style) -> Block<T> {
   proved require alternatives.size >= 2
+  proved require every block in alternatives { block.style == style }
+  claim result.style == style
   claim any block in alternatives { result.width == block.width + 2 * style.gap() }
 
   radius = style.radius
@@ -98,6 +103,7 @@ pub fn branch<T: Owned>(take alternatives: List<Block<T>>, style: Style) -> Bloc
   // How far down each side's track has been laid.
   var fork = Point { x: radius, y: radius }, join = Point { x: width - radius, y: exit.y + radius }
   for index, block in take alternatives {
+    invariant every child in children { child.block.style == style }
     invariant children.size == index and pen.radius == radius
     invariant fork.x == radius and join.x == width - radius
     invariant every child in children {
@@ -154,7 +160,7 @@ pub fn branch<T: Owned>(take alternatives: List<Block<T>>, style: Style) -> Bloc
     children.push(child)
   }
 
-  Block.of_children(exit, top, children[children.size - 1].bottom(), children, pen.finish())
+  Block.of_children(exit, top, children[children.size - 1].bottom(), children, pen.finish(), style)
 }
 
 // Lays a track over the top of the body.
@@ -162,6 +168,8 @@ pub fn branch<T: Owned>(take alternatives: List<Block<T>>, style: Style) -> Bloc
 //      ╭─────╮
 //     ─┴─ a ─┴─
 pub fn bypass<T: Owned>(take body: Block<T>, style: Style) -> Block<T> {
+  proved require body.style == style
+  claim result.style == style
   claim result.width == body.width + 2 * style.gap()
 
   radius = style.radius
@@ -181,7 +189,7 @@ pub fn bypass<T: Owned>(take body: Block<T>, style: Style) -> Block<T> {
   pen.bend(width - radius, lane, :clockwise)
   pen.bend(width - radius, exit.y, :counterclockwise)
 
-  Block.of_children(exit, lane, child.bottom(), [child], pen.finish())
+  Block.of_children(exit, lane, child.bottom(), [child], pen.finish(), style)
 }
 
 // Lays a track from the end of the body back to its start, by way of the separator.
@@ -193,6 +201,8 @@ pub fn loop_back<T: Owned>(
   take separator: Block<T>,
   style: Style,
 ) -> Block<T> {
+  proved require body.style == style and separator.style == style
+  claim result.style == style
   claim result.width == max(body.width, separator.width) + 2 * style.gap()
 
   radius = style.radius
@@ -218,7 +228,14 @@ pub fn loop_back<T: Owned>(
   pen.bend(0, backward.exit().y, :clockwise)
   pen.bend(0, 0, :clockwise)
 
-  Block.of_children(exit, forward.top(), backward.bottom(), [forward, backward], pen.finish())
+  Block.of_children(
+    exit,
+    forward.top(),
+    backward.bottom(),
+    [forward, backward],
+    pen.finish(),
+    style,
+  )
 }
 
 // The y of a line that goes under the one at `y`, whose contents reach down to `bottom`. There's
