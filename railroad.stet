@@ -86,7 +86,11 @@ pub fn layout<T: Owned + Copy>(part: Part<T>, width: Int, style: Style = Style {
     fails TooNarrow { minimum: minimum_width(part, style) }
   }
 
-  claim if succeeds { area.is_in_bounds(result) and area.has_clear_boxes(result) }
+  claim if succeeds {
+    area.is_in_bounds(result) and area.has_clear_boxes(result, style.clearance)
+  }
+
+  claim if succeeds { area.are_all_spaced(result.tracks, style.clearance) }
   claim if succeeds { shape.are_true(result.tracks, style.radius) }
 
   minimum = minimum_width(part, style)

@@ -12,18 +12,45 @@ pub spec fn is_within(a: Area, outer: Area) -> Bool {
     and a.bottom <= outer.bottom
 }
 
-// Neither reaches inside the other, though their edges may touch.
-pub spec fn are_apart(a: Area, b: Area) -> Bool {
-  a.right <= b.left or b.right <= a.left or a.bottom <= b.top or b.bottom <= a.top
+// They're side by side, where their edges may touch, or one is the clearance above the other.
+pub spec fn are_apart(a: Area, b: Area, clearance: Int) -> Bool {
+  a.right <= b.left
+    or b.right <= a.left
+    or a.bottom + clearance <= b.top
+    or b.bottom + clearance <= a.top
 }
 
-// The rectangle that a track's ends span. A quarter circle stays inside it, as a straight does.
+// The rectangle that a track's ends span. shape.stet proves that an arc stays inside it.
 pub spec fn of_track(track: Track) -> Area {
   Area {
     left: min(track.from.x, track.to.x),
     top: min(track.from.y, track.to.y),
     right: max(track.from.x, track.to.x),
     bottom: max(track.from.y, track.to.y),
+  }
+}
+
+// The y of a level track, or of an arc's level end.
+pub spec fn level_of(track: Track) -> Int {
+  if track.heading is :left | :right { track.from.y } else { track.to.y }
+}
+
+pub spec fn is_upright(track: Track) -> Bool { track.from.x == track.to.x }
+
+// If one track is above the other, they're on the same line, as at a fork, or the clearance apart.
+pub spec fn are_spaced(a: Track, b: Track, clearance: Int) -> Bool {
+  is_upright(a)
+    or is_upright(b)
+    or of_track(a).right <= of_track(b).left
+    or of_track(b).right <= of_track(a).left
+    or level_of(a) == level_of(b)
+    or level_of(a) + clearance <= level_of(b)
+    or level_of(b) + clearance <= level_of(a)
+}
+
+pub spec fn are_all_spaced(tracks: [Track], clearance: Int) -> Bool {
+  every i in 0..tracks.size {
+    every j in 0..i { are_spaced(tracks[j], tracks[i], clearance) }
   }
 }
 
@@ -41,14 +68,15 @@ pub spec fn placed(a: Area, frame: Frame) -> Area {
   }
 }
 
-// No track runs through a box, and no two boxes overlap.
-pub spec fn has_clear_boxes<T: Owned>(diagram: Diagram<T>) -> Bool {
+// No track runs through a box, and no two boxes overlap. Nothing that's above or below a box is
+// nearer than the clearance.
+pub spec fn has_clear_boxes<T: Owned>(diagram: Diagram<T>, clearance: Int) -> Bool {
   (every box in diagram.boxes {
-    every track in diagram.tracks { are_apart(of_track(track), of_box(box)) }
+    every track in diagram.tracks { are_apart(of_track(track), of_box(box), clearance) }
   })
     and every i in 0..diagram.boxes.size {
       every j in 0..i {
-        are_apart(of_box(diagram.boxes[j]), of_box(diagram.boxes[i]))
+        are_apart(of_box(diagram.boxes[j]), of_box(diagram.boxes[i]), clearance)
       }
     }
 }
@@ -60,10 +88,10 @@ pub spec fn is_in_bounds<T: Owned>(diagram: Diagram<T>) -> Bool {
     and every track in diagram.tracks { is_within(of_track(track), bounds) }
 }
 
-// Nothing has been drawn in the area.
-pub spec fn is_vacant<T: Owned>(a: Area, diagram: Diagram<T>) -> Bool {
-  (every box in diagram.boxes { are_apart(of_box(box), a) })
-    and every track in diagram.tracks { are_apart(of_track(track), a) }
+// Nothing has been drawn in the area, or within the clearance above or below it.
+pub spec fn is_vacant<T: Owned>(a: Area, diagram: Diagram<T>, clearance: Int) -> Bool {
+  (every box in diagram.boxes { are_apart(of_box(box), a, clearance) })
+    and every track in diagram.tracks { are_apart(of_track(track), a, clearance) }
 }
 
 // The only change is that boxes and tracks have been added inside the area.

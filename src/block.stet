@@ -26,7 +26,13 @@ pub type Block<T: Owned> {
       and @children.is_empty()
       and @tracks.is_empty()
   }
-  claim is_tidy(@children, @tracks, Area { left: 0, top: @top, right: @width, bottom: @bottom })
+  claim is_tidy(
+    @children,
+    @tracks,
+    Area { left: 0, top: @top, right: @width, bottom: @bottom },
+    @style.clearance,
+  )
+  claim area.are_all_spaced(@tracks, @style.clearance)
   claim every child in @children { child.block.style == @style }
   claim shape.are_true(@tracks, @style.radius)
 
@@ -41,15 +47,21 @@ pub fn Child.bottom(self) -> Int { @frame.origin.y + @block.bottom }
 spec fn Block.area(self) -> Area { Area { left: 0, top: @top, right: @width, bottom: @bottom } }
 pub spec fn Child.area(self) -> Area { area.placed(@block.area(), @frame) }
 
-// Everything is in bounds, and nothing reaches into a child's area.
-pub spec fn is_tidy<T: Owned>(children: [Child<T>], tracks: [Track], bounds: Area) -> Bool {
+// Everything is in bounds, and nothing reaches into a child's area or the clearance above and below
+// it.
+pub spec fn is_tidy<T: Owned>(
+  children: [Child<T>],
+  tracks: [Track],
+  bounds: Area,
+  clearance: Int,
+) -> Bool {
   (every track in tracks { is_within(area.of_track(track), bounds) })
     and (every child in children { is_within(child.area(), bounds) })
     and (every child in children {
-      every track in tracks { are_apart(area.of_track(track), child.area()) }
+      every track in tracks { are_apart(area.of_track(track), child.area(), clearance) }
     })
     and every i in 0..children.size {
-      every j in 0..i { are_apart(children[j].area(), children[i].area()) }
+      every j in 0..i { are_apart(children[j].area(), children[i].area(), clearance) }
     }
 }
 
@@ -78,7 +90,13 @@ pub fn Block.of_children(
   style: Style,
 ) -> Block<T> {
   proved require exit.x >= 0 and top <= 0 <= exit.y <= bottom
-  proved require is_tidy(children, tracks, Area { left: 0, top, right: exit.x, bottom })
+  proved require is_tidy(
+    children,
+    tracks,
+    Area { left: 0, top, right: exit.x, bottom },
+    style.clearance,
+  )
+  proved require area.are_all_spaced(tracks, style.clearance)
   proved require every child in children { child.block.style == style }
   proved require shape.are_true(tracks, style.radius)
 
@@ -105,10 +123,15 @@ pub fn Block.append(edit self, gap: Int, take next: Block<T>) {
   @children.push(child)
 }
 
+pub spec fn is_well_drawn<T: Owned>(diagram: Diagram<T>, style: Style) -> Bool {
+  area.has_clear_boxes(diagram, style.clearance)
+    and area.are_all_spaced(diagram.tracks, style.clearance)
+    and shape.are_true(diagram.tracks, style.radius)
+}
+
 // Moves the block's top left corner to (0, 0), and lists all that's in it.
 pub fn Block.to_diagram<T: Owned + Copy>(self) -> Diagram<T> {
-  claim result.width == @width and area.is_in_bounds(result) and area.has_clear_boxes(result)
-  claim shape.are_true(result.tracks, @style.radius)
+  claim result.width == @width and area.is_in_bounds(result) and is_well_drawn(result, @style)
 
   frame = Frame { origin: Point { x: 0, y: -@top } }
   var diagram = Diagram<T> {
@@ -127,10 +150,8 @@ pub fn Block.to_diagram<T: Owned + Copy>(self) -> Diagram<T> {
 fn Block.draw<T: Owned + Copy>(self, frame: Frame, edit diagram: Diagram<T>) {
   spec own = area.placed(@area(), frame)
 
-  proved require area.has_clear_boxes(diagram) and area.is_vacant(own, diagram)
-  claim area.has_clear_boxes(diagram) and area.grew_within(old diagram, diagram, own)
-  proved require shape.are_true(diagram.tracks, @style.radius)
-  claim shape.are_true(diagram.tracks, @style.radius)
+  proved require is_well_drawn(diagram, @style) and area.is_vacant(own, diagram, @style.clearance)
+  claim is_well_drawn(diagram, @style) and area.grew_within(old diagram, diagram, own)
 
   if @step is some(step) {
     diagram.boxes.push(StepBox {
@@ -147,10 +168,9 @@ fn Block.draw<T: Owned + Copy>(self, frame: Frame, edit diagram: Diagram<T>) {
 
   for index, child in @children {
     // Each child draws only in its own area, so the later children's areas stay vacant.
-    invariant area.has_clear_boxes(diagram) and area.grew_within(old diagram, diagram, own)
-    invariant shape.are_true(diagram.tracks, @style.radius)
+    invariant is_well_drawn(diagram, @style) and area.grew_within(old diagram, diagram, own)
     invariant every i in index..@children.size {
-      area.is_vacant(area.placed(@children[i].area(), frame), diagram)
+      area.is_vacant(area.placed(@children[i].area(), frame), diagram, @style.clearance)
     }
 
     child.block.draw(frame.inner(child.frame), edit diagram)

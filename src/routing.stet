@@ -39,15 +39,23 @@ pub fn fold<T: Owned>(take rows: List<Block<T>>, style: Style) -> Block<T> {
         and above.entry().y >= 0
         and pen.at == above.exit()
         and above.exit().x + style.margin_after(index - 1, (old rows).size) <= width
-        and is_tidy(children, pen.tracks, Area {
-          left: 0,
-          top,
-          right: width,
-          bottom: above.bottom(),
-        })
-        and every i in 0..index - 1 { children[i].bottom() <= above.top() }
+        and is_tidy(
+          children,
+          pen.tracks,
+          Area { left: 0, top, right: width, bottom: above.bottom() },
+          style.clearance,
+        )
+        and every i in 0..index - 1 { children[i].bottom() + style.clearance <= above.top() }
     } else {
       pen.at == Point { x: 0, y: 0 } and pen.tracks.is_empty()
+    }
+
+    invariant area.are_all_spaced(pen.tracks, style.clearance)
+    invariant if children.last() is some(above) {
+      every track in pen.tracks {
+        area.of_track(track).right <= above.entry().x
+          or area.of_track(track).bottom + style.clearance <= above.top()
+      }
     }
 
     invariant pen.heading == :right and pen.radius == style.radius
@@ -116,12 +124,21 @@ pub fn branch<T: Owned>(take alternatives: List<Block<T>>, style: Style) -> Bloc
         or is_at_side(area.of_track(track), radius, width)
     }
 
-    invariant is_tidy(children, pen.tracks, Area {
-      left: 0,
-      top,
-      right: width,
-      bottom: max(bottom_of(children), exit.y + radius),
-    })
+    invariant is_tidy(
+      children,
+      pen.tracks,
+      Area { left: 0, top, right: width, bottom: max(bottom_of(children), exit.y + radius) },
+      style.clearance,
+    )
+
+    invariant area.are_all_spaced(pen.tracks, style.clearance)
+    invariant every track in pen.tracks {
+      if index == 0 {
+        area.level_of(track) == if area.of_track(track).right <= radius { 0 } else { exit.y }
+      } else {
+        area.is_upright(track) or area.level_of(track) <= bottom_of(children)
+      }
+    }
 
     invariant every child in children { child.bottom() <= bottom_of(children) }
     invariant if children.last() is some(above) {
