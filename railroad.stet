@@ -6,6 +6,7 @@ import ./src/area
 import ./src/arrange
 import ./src/geometry
 import ./src/shape
+import ./src/steps
 import ./src/tree
 
 pub type Part<T: Owned> = tree.Part<T>
@@ -92,6 +93,7 @@ pub fn layout<T: Owned + Copy>(part: Part<T>, width: Int, style: Style = Style {
 
   claim if succeeds { area.are_all_spaced(result.tracks, style.clearance) }
   claim if succeeds { shape.are_true(result.tracks, style.radius) }
+  claim if succeeds { identical(steps.of_boxes(result.boxes), steps.of_part(part)) }
 
   minimum = minimum_width(part, style)
   if width < minimum { fail TooNarrow { minimum } }

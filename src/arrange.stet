@@ -1,8 +1,9 @@
 // Decides how wide each part is, and where sequences wrap. The width is shared downward: each part
 // passes on the room that it was given, less what its own tracks need.
 
-import ./block { Block }
+import ./block { Block, steps_in }
 import ./routing
+import ./steps
 import ./tree { Part, Style }
 
 // The width that a part needs: that of its widest step, counting the tracks of all that the step is
@@ -63,6 +64,7 @@ pub fn minimum_width<T: Owned>(part: Part<T>, style: Style) -> Int {
 pub fn arrange<T: Owned + Copy>(part: Part<T>, room: Int, style: Style) -> Block<T> {
   proved require room >= needed(part, style)
   claim result.width <= room and result.style == style
+  claim identical(result.steps(), steps.of_part(part))
 
   inner_room = room - 2 * style.gap()
   match part {
@@ -71,6 +73,7 @@ pub fn arrange<T: Owned + Copy>(part: Part<T>, room: Int, style: Style) -> Block
       var blocks = List<Block<T>>()
       for index, each in parts {
         invariant blocks.size == index
+        invariant identical(steps_in(blocks), parts[..index].flat_map(done => steps.of_part(done)))
         invariant every block in blocks { block.style == style }
         invariant every i, block in blocks { block.width + style.margins(i, parts.size) <= room }
 
@@ -102,6 +105,7 @@ fn fill_rows<T: Owned>(take blocks: List<Block<T>>, room: Int, style: Style) -> 
   proved require every i, block in blocks { block.width + style.margins(i, blocks.size) <= room }
   proved require every block in blocks { block.style == style }
   claim every row in result { row.style == style }
+  claim identical(steps_in(result), steps_in(blocks))
   claim every i, row in result { row.width + style.margins(i, result.size) <= room }
 
   // There's a second row exactly when one row would be too wide.
@@ -111,6 +115,7 @@ fn fill_rows<T: Owned>(take blocks: List<Block<T>>, room: Int, style: Style) -> 
   var rows = List<Block<T>>()
   for index, block in take blocks {
     invariant rows.size <= index and (index == 0 or rows.size >= 1)
+    invariant identical(steps_in(rows), steps_in((old blocks)[..index]))
     invariant every row in rows { row.style == style and not row.is_step() }
     invariant every i, row in rows {
       row.width

@@ -5,6 +5,7 @@ import ./area { Area, are_apart, is_within }
 import ./frame { Frame }
 import ./geometry { Diagram, Point, StepBox, Track }
 import ./shape
+import ./steps { Measured }
 import ./tree { Step, Style }
 
 // Routes enter at (0, 0) and leave at (width, exit_y), heading right. The block reaches from `top`,
@@ -103,6 +104,35 @@ pub fn Block.of_children(
   Block { width: exit.x, top, bottom, exit_y: exit.y, style: proof_only(style), children, tracks }
 }
 
+// The steps that the block draws, in order.
+pub spec fn Block.steps(self) -> [Measured<T>] {
+  if @step is some(step) { return [steps.of_step(step)] }
+  @children.flat_map(child => child.block.steps())
+}
+
+pub spec fn steps_in<T: Owned>(blocks: [Block<T>]) -> [Measured<T>] {
+  blocks.flat_map(block => block.steps())
+}
+
+pub spec fn blocks_of<T: Owned>(children: [Child<T>]) -> [Block<T>] {
+  children.map(child => child.block)
+}
+
+// The block has these blocks directly inside it, and no step of its own.
+pub spec fn Block.holds(self, blocks: [Block<T>]) -> Bool {
+  not @is_step() and identical(blocks_of(@children), blocks)
+}
+
+pub proof fn has_their_steps<T: Owned>(block: Block<T>, inner: [Block<T>]) {
+  about block.holds(inner)
+
+  require block.holds(inner)
+
+  claim identical(block.steps(), steps_in(inner))
+
+  flat_map_same(block.children, child => child.block.steps(), inner, each => each.steps())
+}
+
 pub spec fn Block.is_step(self) -> Bool { @step is not none }
 
 pub fn Block.exit(self) -> Point { Point { x: @width, y: @exit_y } }
@@ -110,6 +140,7 @@ pub fn Block.exit(self) -> Point { Point { x: @width, y: @exit_y } }
 // Lays `gap` of track from the exit, and adds `next` at the end of it.
 pub fn Block.append(edit self, gap: Int, take next: Block<T>) {
   proved require gap >= 0 and not @is_step() and next.style == @style
+  claim identical(@steps(), (old self).steps() + next.steps())
 
   child = Child { block: next, frame: Frame { origin: @exit().moved(:right, gap) } }
   if gap > 0 {
@@ -132,6 +163,7 @@ pub spec fn is_well_drawn<T: Owned>(diagram: Diagram<T>, style: Style) -> Bool {
 // Moves the block's top left corner to (0, 0), and lists all that's in it.
 pub fn Block.to_diagram<T: Owned + Copy>(self) -> Diagram<T> {
   claim result.width == @width and area.is_in_bounds(result) and is_well_drawn(result, @style)
+  claim identical(steps.of_boxes(result.boxes), @steps())
 
   frame = Frame { origin: Point { x: 0, y: -@top } }
   var diagram = Diagram<T> {
@@ -152,6 +184,7 @@ fn Block.draw<T: Owned + Copy>(self, frame: Frame, edit diagram: Diagram<T>) {
 
   proved require is_well_drawn(diagram, @style) and area.is_vacant(own, diagram, @style.clearance)
   claim is_well_drawn(diagram, @style) and area.grew_within(old diagram, diagram, own)
+  claim identical(steps.of_boxes(diagram.boxes), steps.of_boxes(old diagram.boxes) + @steps())
 
   if @step is some(step) {
     diagram.boxes.push(StepBox {
@@ -166,7 +199,13 @@ fn Block.draw<T: Owned + Copy>(self, frame: Frame, edit diagram: Diagram<T>) {
 
   for track in @tracks { diagram.tracks.push(frame.track(track)) }
 
+  spec drawn = steps.of_boxes(diagram.boxes)
   for index, child in @children {
+    invariant identical(
+      steps.of_boxes(diagram.boxes),
+      drawn + @children[..index].flat_map(each => each.block.steps()),
+    )
+
     // Each child draws only in its own area, so the later children's areas stay vacant.
     invariant is_well_drawn(diagram, @style) and area.grew_within(old diagram, diagram, own)
     invariant every i in index..@children.size {

@@ -2,7 +2,7 @@
 // on each side, and to lanes above and below the blocks.
 
 import ./area { Area }
-import ./block { Block, Child, is_tidy }
+import ./block { Block, Child, blocks_of, is_tidy }
 import ./frame { Frame }
 import ./geometry { Point }
 import ./pen { Pen }
@@ -15,7 +15,7 @@ import ./tree { Style }
 //     ╰─ c ───────
 pub fn fold<T: Owned>(take rows: List<Block<T>>, style: Style) -> Block<T> {
   proved require every row in rows { row.style == style }
-  claim result.style == style
+  claim result.style == style and result.holds(rows)
   claim any i, row in rows { result.width == row.width + style.margins(i, rows.size) }
 
   var width = 0
@@ -33,7 +33,7 @@ pub fn fold<T: Owned>(take rows: List<Block<T>>, style: Style) -> Block<T> {
   var pen = Pen.new(style.radius), children = List<Child<T>>()
   for index, row in take rows {
     invariant every child in children { child.block.style == style }
-    invariant children.size == index
+    invariant children.size == index and identical(blocks_of(children), (old rows)[..index])
     invariant if children.last() is some(above) {
       not above.frame.is_mirrored
         and above.entry().y >= 0
@@ -95,7 +95,7 @@ pub fn fold<T: Owned>(take rows: List<Block<T>>, style: Style) -> Block<T> {
 pub fn branch<T: Owned>(take alternatives: List<Block<T>>, style: Style) -> Block<T> {
   proved require alternatives.size >= 2
   proved require every block in alternatives { block.style == style }
-  claim result.style == style
+  claim result.style == style and result.holds(alternatives)
   claim any block in alternatives { result.width == block.width + 2 * style.gap() }
 
   radius = style.radius
@@ -113,6 +113,7 @@ pub fn branch<T: Owned>(take alternatives: List<Block<T>>, style: Style) -> Bloc
   for index, block in take alternatives {
     invariant every child in children { child.block.style == style }
     invariant children.size == index and pen.radius == radius
+    invariant identical(blocks_of(children), (old alternatives)[..index])
     invariant fork.x == radius and join.x == width - radius
     invariant every child in children {
       2 * radius <= child.area().left and child.area().right <= width - 2 * radius
@@ -186,7 +187,7 @@ pub fn branch<T: Owned>(take alternatives: List<Block<T>>, style: Style) -> Bloc
 //     ─┴─ a ─┴─
 pub fn bypass<T: Owned>(take body: Block<T>, style: Style) -> Block<T> {
   proved require body.style == style
-  claim result.style == style
+  claim result.style == style and result.holds([body])
   claim result.width == body.width + 2 * style.gap()
 
   radius = style.radius
@@ -219,7 +220,7 @@ pub fn loop_back<T: Owned>(
   style: Style,
 ) -> Block<T> {
   proved require body.style == style and separator.style == style
-  claim result.style == style
+  claim result.style == style and result.holds([body, separator])
   claim result.width == max(body.width, separator.width) + 2 * style.gap()
 
   radius = style.radius

@@ -1,0 +1,25 @@
+// The steps of a tree and of a diagram, in order. None of this is compiled.
+
+import ./geometry { StepBox }
+import ./tree { Part, Step }
+
+// What a step and its box have in common.
+pub spec data Measured<T: Owned> { value: T, width: Int, height: Int }
+
+pub spec fn of_step<T: Owned>(step: Step<T>) -> Measured<T> {
+  Measured { value: step.value, width: step.width, height: step.height }
+}
+
+pub spec fn of_boxes<T: Owned>(boxes: [StepBox<T>]) -> [Measured<T>] {
+  boxes.map(box => Measured { value: box.value, width: box.width, height: box.height })
+}
+
+pub spec fn of_part<T: Owned>(part: Part<T>) -> [Measured<T>] {
+  match part {
+    :step(step) => [of_step(step)]
+    :sequence(parts) => parts.flat_map(each => of_part(each))
+    :choice(alternatives) => alternatives.flat_map(each => of_part(each))
+    :optional(body) => of_part(body)
+    :repeat(body, separator) => of_part(body) + of_part(separator)
+  }
+}
