@@ -4,6 +4,7 @@ pub module
 
 import ./src/area
 import ./src/arrange
+import ./src/fit
 import ./src/geometry
 import ./src/shape
 import ./src/steps
@@ -75,6 +76,8 @@ pub fn zero_or_more<T: Owned>(
 
 // The least width that `layout` accepts for this part.
 pub fn minimum_width<T: Owned>(part: Part<T>, style: Style = Style {}) -> Int {
+  claim result == fit.needed(part, style)
+
   arrange.minimum_width(part, style)
 }
 
@@ -94,6 +97,21 @@ pub fn layout<T: Owned + Copy>(part: Part<T>, width: Int, style: Style = Style {
   claim if succeeds { area.are_all_spaced(result.tracks, style.clearance) }
   claim if succeeds { shape.are_true(result.tracks, style.radius) }
   claim if succeeds { identical(steps.of_boxes(result.boxes), steps.of_part(part)) }
+  claim if succeeds {
+    result.width == fit.width(part, width, style)
+      and fit.arcs_in(result.tracks) == fit.arcs(part, width, style)
+  }
+
+  claim if succeeds {
+    (fit.arcs_in(result.tracks) == fit.unwrapped_arcs(part))
+      == (fit.unwrapped_width(part, style) <= width)
+  } by {
+    fit.stays_whole_if_it_fits(part, width, style)
+  }
+
+  claim if succeeds { result.width >= fit.needed(part, style) } by {
+    fit.takes_what_it_needs(part, width, style)
+  }
 
   minimum = minimum_width(part, style)
   if width < minimum { fail TooNarrow { minimum } }

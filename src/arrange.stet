@@ -1,39 +1,11 @@
 // Decides how wide each part is, and where sequences wrap. The width is shared downward: each part
 // passes on the room that it was given, less what its own tracks need.
 
-import ./block { Block, steps_in }
+import ./block { Block, arcs_in, steps_in }
+import ./fit { needed, needs_no_more }
 import ./routing
 import ./steps
 import ./tree { Part, Style }
-
-// The width that a part needs: that of its widest step, counting the tracks of all that the step is
-// in.
-pub spec fn needed<T: Owned>(part: Part<T>, style: Style) -> Int {
-  gap = 2 * style.radius + style.padding
-  match part {
-    :step(step) => step.width
-    :sequence(parts) => most_needed(parts, parts.size, gap, style)
-    :choice(alternatives) => most_needed(alternatives, alternatives.size, 0, style) + 2 * gap
-    :optional(body) => needed(body, style) + 2 * gap
-    :repeat(body, separator) => max(needed(body, style), needed(separator, style)) + 2 * gap
-  }
-}
-
-// The most that any of the first `count` parts needs, with `gap` for each neighbor that it has.
-spec fn most_needed<T: Owned>(parts: [Part<T>], count: Int, gap: Int, style: Style) -> Int {
-  claim result >= 0
-
-  if not 1 <= count <= parts.size { return 0 }
-  beside = (if count > 1 { gap } else { 0 }) + (if count < parts.size { gap } else { 0 })
-  max(most_needed(parts, count - 1, gap, style), needed(parts[count - 1], style) + beside)
-}
-
-proof fn needs_no_more<T: Owned>(parts: [Part<T>], count: Int, index: Int, gap: Int, style: Style) {
-  require 0 <= index < count <= parts.size
-  claim most_needed(parts, index + 1, gap, style) <= most_needed(parts, count, gap, style)
-
-  if index + 1 < count { needs_no_more(parts, count - 1, index, gap, style) }
-}
 
 // The width of the part when every sequence in it has one part on each row.
 pub fn minimum_width<T: Owned>(part: Part<T>, style: Style) -> Int {
@@ -65,6 +37,8 @@ pub fn arrange<T: Owned + Copy>(part: Part<T>, room: Int, style: Style) -> Block
   proved require room >= needed(part, style)
   claim result.width <= room and result.style == style
   claim identical(result.steps(), steps.of_part(part))
+  claim result.width == fit.width(part, room, style)
+  claim result.arcs() == fit.arcs(part, room, style)
 
   inner_room = room - 2 * style.gap()
   match part {
@@ -73,6 +47,10 @@ pub fn arrange<T: Owned + Copy>(part: Part<T>, room: Int, style: Style) -> Block
       var blocks = List<Block<T>>()
       for index, each in parts {
         invariant blocks.size == index
+        invariant widths_of(blocks) == fit.widths(parts, index, room, style)
+        invariant arcs_in(blocks)
+          == parts[..index].sum(done => fit.unwrapped_arcs(done))
+            + 4 * fit.breaks_inside(parts, index, room, style)
         invariant identical(steps_in(blocks), parts[..index].flat_map(done => steps.of_part(done)))
         invariant every block in blocks { block.style == style }
         invariant every i, block in blocks { block.width + style.margins(i, parts.size) <= room }
@@ -85,11 +63,29 @@ pub fn arrange<T: Owned + Copy>(part: Part<T>, room: Int, style: Style) -> Block
       if rows.size >= 2 { routing.fold(rows, style) } else { rows.pop() else Block.empty(style) }
     }
     :choice(alternatives) => {
-      prove every i in 0..alternatives.size { needed(alternatives[i], style) <= inner_room } by {
-        needs_no_more(alternatives, alternatives.size, i, 0, style)
+      var blocks = List<Block<T>>()
+      blocks.reserve(alternatives.size)
+      for index, each in alternatives {
+        invariant blocks.size == index
+        invariant every i, block in blocks {
+          block.width <= inner_room
+            and block.style == style
+            and block.width == fit.width(alternatives[i], inner_room, style)
+        }
+
+        invariant identical(
+          steps_in(blocks),
+          alternatives[..index].flat_map(done => steps.of_part(done)),
+        )
+        invariant arcs_in(blocks)
+          == alternatives[..index].sum(done => fit.unwrapped_arcs(done))
+            + 4 * alternatives[..index].sum(done => fit.breaks(done, inner_room, style))
+
+        proof needs_no_more(alternatives, alternatives.size, index, 0, style)
+        blocks.push(arrange(each, inner_room, style))
       }
 
-      routing.branch(alternatives.map(each => arrange(each, inner_room, style)), style)
+      routing.branch(blocks, style)
     }
     :optional(body) => routing.bypass(arrange(body, inner_room, style), style)
     :repeat(body, separator) => routing.loop_back(
@@ -108,6 +104,9 @@ fn fill_rows<T: Owned>(take blocks: List<Block<T>>, room: Int, style: Style) -> 
   claim identical(steps_in(result), steps_in(blocks))
   claim every i, row in result { row.width + style.margins(i, result.size) <= room }
 
+  claim arcs_in(result) == arcs_in(blocks)
+  claim are_rows(result, fit.rows(widths_of(blocks), blocks.size, room, style.gap()), false, style)
+
   // There's a second row exactly when one row would be too wide.
   claim (result.size >= 2) == (blocks.size >= 2 and row_width(blocks, style) > room)
 
@@ -115,6 +114,13 @@ fn fill_rows<T: Owned>(take blocks: List<Block<T>>, room: Int, style: Style) -> 
   var rows = List<Block<T>>()
   for index, block in take blocks {
     invariant rows.size <= index and (index == 0 or rows.size >= 1)
+    invariant arcs_in(rows) == arcs_in((old blocks)[..index])
+    invariant are_rows(
+      rows,
+      fit.rows(widths_of(old blocks), index, room, style.gap()),
+      index < count,
+      style,
+    )
     invariant identical(steps_in(rows), steps_in((old blocks)[..index]))
     invariant every row in rows { row.style == style and not row.is_step() }
     invariant every i, row in rows {
@@ -140,6 +146,18 @@ fn fill_rows<T: Owned>(take blocks: List<Block<T>>, room: Int, style: Style) -> 
   }
 
   rows
+}
+
+spec fn widths_of<T: Owned>(blocks: [Block<T>]) -> [Int] { blocks.map(block => block.width) }
+
+// The rows are the ones in the model. If the sequence goes on, the last row needs a margin too.
+spec fn are_rows<T: Owned>(rows: [Block<T>], model: fit.Rows, goes_on: Bool, style: Style) -> Bool {
+  last = rows.last() else return model.breaks == 0 and model.width == 0
+  count = rows.size + (if goes_on { 1 } else { 0 })
+  rows.size == model.breaks + 1
+    and model.reach == last.width + (if rows.size > 1 { style.gap() } else { 0 })
+    and (every i, row in rows { model.width >= row.width + fit.beside(i, count, style.gap()) })
+    and any i, row in rows { model.width == row.width + fit.beside(i, count, style.gap()) }
 }
 
 spec fn row_width<T: Owned>(blocks: [Block<T>], style: Style) -> Int {

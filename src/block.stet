@@ -2,6 +2,7 @@
 // touching what's inside it, so the work doesn't grow with the depth of the tree.
 
 import ./area { Area, are_apart, is_within }
+import ./fit
 import ./frame { Frame }
 import ./geometry { Diagram, Point, StepBox, Track }
 import ./shape
@@ -100,6 +101,7 @@ pub fn Block.of_children(
   proved require area.are_all_spaced(tracks, style.clearance)
   proved require every child in children { child.block.style == style }
   proved require shape.are_true(tracks, style.radius)
+  claim result.arcs() == fit.arcs_in(tracks) + arcs_in(blocks_of(children))
 
   Block { width: exit.x, top, bottom, exit_y: exit.y, style: proof_only(style), children, tracks }
 }
@@ -113,6 +115,13 @@ pub spec fn Block.steps(self) -> [Measured<T>] {
 pub spec fn steps_in<T: Owned>(blocks: [Block<T>]) -> [Measured<T>] {
   blocks.flat_map(block => block.steps())
 }
+
+// The number of arcs that the block draws.
+pub spec fn Block.arcs(self) -> Int {
+  fit.arcs_in(@tracks) + @children.sum(child => child.block.arcs())
+}
+
+pub spec fn arcs_in<T: Owned>(blocks: [Block<T>]) -> Int { blocks.sum(block => block.arcs()) }
 
 pub spec fn blocks_of<T: Owned>(children: [Child<T>]) -> [Block<T>] {
   children.map(child => child.block)
@@ -141,6 +150,7 @@ pub fn Block.exit(self) -> Point { Point { x: @width, y: @exit_y } }
 pub fn Block.append(edit self, gap: Int, take next: Block<T>) {
   proved require gap >= 0 and not @is_step() and next.style == @style
   claim identical(@steps(), (old self).steps() + next.steps())
+  claim @arcs() == (old self).arcs() + next.arcs()
 
   child = Child { block: next, frame: Frame { origin: @exit().moved(:right, gap) } }
   if gap > 0 {
@@ -164,6 +174,7 @@ pub spec fn is_well_drawn<T: Owned>(diagram: Diagram<T>, style: Style) -> Bool {
 pub fn Block.to_diagram<T: Owned + Copy>(self) -> Diagram<T> {
   claim result.width == @width and area.is_in_bounds(result) and is_well_drawn(result, @style)
   claim identical(steps.of_boxes(result.boxes), @steps())
+  claim fit.arcs_in(result.tracks) == @arcs()
 
   frame = Frame { origin: Point { x: 0, y: -@top } }
   var diagram = Diagram<T> {
@@ -185,6 +196,7 @@ fn Block.draw<T: Owned + Copy>(self, frame: Frame, edit diagram: Diagram<T>) {
   proved require is_well_drawn(diagram, @style) and area.is_vacant(own, diagram, @style.clearance)
   claim is_well_drawn(diagram, @style) and area.grew_within(old diagram, diagram, own)
   claim identical(steps.of_boxes(diagram.boxes), steps.of_boxes(old diagram.boxes) + @steps())
+  claim fit.arcs_in(diagram.tracks) == fit.arcs_in(old diagram.tracks) + @arcs()
 
   if @step is some(step) {
     diagram.boxes.push(StepBox {
@@ -205,6 +217,11 @@ fn Block.draw<T: Owned + Copy>(self, frame: Frame, edit diagram: Diagram<T>) {
       steps.of_boxes(diagram.boxes),
       drawn + @children[..index].flat_map(each => each.block.steps()),
     )
+
+    invariant fit.arcs_in(diagram.tracks)
+      == fit.arcs_in(old diagram.tracks)
+        + fit.arcs_in(@tracks)
+        + @children[..index].sum(each => each.block.arcs())
 
     // Each child draws only in its own area, so the later children's areas stay vacant.
     invariant is_well_drawn(diagram, @style) and area.grew_within(old diagram, diagram, own)

@@ -1,21 +1,32 @@
 // Lays track the way that it will be traveled, so that each piece starts where the last one ended.
 
+import ./fit
 import ./geometry { Arc, Heading, Point, Track, Turn }
 import ./shape
+
+pub spec data Count { value: Int }
 
 pub type Pen {
   pub readonly radius: Int,
   pub readonly at: Point,
   pub readonly heading: Heading,
   pub readonly tracks: List<Track>,
+  pub readonly bends: ProofOnly<Count>,
 }
+  claim @bends.value == fit.arcs_in(@tracks)
   claim @radius > 0 and shape.are_true(@tracks, @radius)
 
 // A pen starts at a block's entry.
 pub fn Pen.new(radius: Int) -> Pen {
   proved require radius > 0
 
-  Pen { radius, at: Point { x: 0, y: 0 }, heading: :right, tracks: [] }
+  Pen {
+    radius,
+    at: Point { x: 0, y: 0 },
+    heading: :right,
+    tracks: [],
+    bends: proof_only(Count { value: 0 }),
+  }
 }
 
 // Moves the pen without laying any track.
@@ -45,6 +56,7 @@ pub fn Pen.bend(edit self, x: Int, y: Int, turn: Turn) {
   arc = Arc { center: @at.moved(heading, @radius), radius: @radius, turn }
   to = corner.moved(heading, @radius)
   @tracks.push(Track { from: @at, to, heading: @heading, shape: :arc(arc) })
+  @bends = proof_only(Count { value: @bends.value + 1 })
   @jump(to, heading)
 }
 

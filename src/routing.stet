@@ -2,7 +2,7 @@
 // on each side, and to lanes above and below the blocks.
 
 import ./area { Area }
-import ./block { Block, Child, blocks_of, is_tidy }
+import ./block { Block, Child, arcs_in, blocks_of, is_tidy }
 import ./frame { Frame }
 import ./geometry { Point }
 import ./pen { Pen }
@@ -16,6 +16,8 @@ import ./tree { Style }
 pub fn fold<T: Owned>(take rows: List<Block<T>>, style: Style) -> Block<T> {
   proved require every row in rows { row.style == style }
   claim result.style == style and result.holds(rows)
+  claim result.arcs() == arcs_in(rows) + 4 * (rows.size - 1)
+  claim every i, row in rows { result.width >= row.width + style.margins(i, rows.size) }
   claim any i, row in rows { result.width == row.width + style.margins(i, rows.size) }
 
   var width = 0
@@ -34,6 +36,7 @@ pub fn fold<T: Owned>(take rows: List<Block<T>>, style: Style) -> Block<T> {
   for index, row in take rows {
     invariant every child in children { child.block.style == style }
     invariant children.size == index and identical(blocks_of(children), (old rows)[..index])
+    invariant pen.bends.value == 4 * max(index - 1, 0)
     invariant if children.last() is some(above) {
       not above.frame.is_mirrored
         and above.entry().y >= 0
@@ -96,6 +99,8 @@ pub fn branch<T: Owned>(take alternatives: List<Block<T>>, style: Style) -> Bloc
   proved require alternatives.size >= 2
   proved require every block in alternatives { block.style == style }
   claim result.style == style and result.holds(alternatives)
+  claim result.arcs() == arcs_in(alternatives) + 2 * alternatives.size
+  claim every block in alternatives { result.width >= block.width + 2 * style.gap() }
   claim any block in alternatives { result.width == block.width + 2 * style.gap() }
 
   radius = style.radius
@@ -114,6 +119,7 @@ pub fn branch<T: Owned>(take alternatives: List<Block<T>>, style: Style) -> Bloc
     invariant every child in children { child.block.style == style }
     invariant children.size == index and pen.radius == radius
     invariant identical(blocks_of(children), (old alternatives)[..index])
+    invariant pen.bends.value == 2 * max(index, 1)
     invariant fork.x == radius and join.x == width - radius
     invariant every child in children {
       2 * radius <= child.area().left and child.area().right <= width - 2 * radius
@@ -188,6 +194,7 @@ pub fn branch<T: Owned>(take alternatives: List<Block<T>>, style: Style) -> Bloc
 pub fn bypass<T: Owned>(take body: Block<T>, style: Style) -> Block<T> {
   proved require body.style == style
   claim result.style == style and result.holds([body])
+  claim result.arcs() == body.arcs() + 4
   claim result.width == body.width + 2 * style.gap()
 
   radius = style.radius
@@ -221,6 +228,7 @@ pub fn loop_back<T: Owned>(
 ) -> Block<T> {
   proved require body.style == style and separator.style == style
   claim result.style == style and result.holds([body, separator])
+  claim result.arcs() == body.arcs() + separator.arcs() + 4
   claim result.width == max(body.width, separator.width) + 2 * style.gap()
 
   radius = style.radius
