@@ -122,7 +122,10 @@ fn fill_rows<T: Owned>(take blocks: List<Block<T>>, room: Int, style: Style) -> 
       style,
     )
     invariant identical(steps_in(rows), steps_in((old blocks)[..index]))
-    invariant every row in rows { row.style == style and not row.is_step() }
+    invariant every row in rows {
+      row.style == style and not row.is_step() and row.wiring.kind == :in_turn
+    }
+
     invariant every i, row in rows {
       row.width
           + style.margin_before(i)

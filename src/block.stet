@@ -2,12 +2,15 @@
 // touching what's inside it, so the work doesn't grow with the depth of the tree.
 
 import ./area { Area, are_apart, is_within }
+import ./ends { Pose, Side }
 import ./fit
 import ./frame { Frame }
 import ./geometry { Diagram, Point, StepBox, Track }
 import ./shape
 import ./steps { Measured }
+import ./strokes
 import ./tree { Step, Style }
+import ./wiring { Wiring, is_wired }
 
 // Routes enter at (0, 0) and leave at (width, exit_y), heading right. The block reaches from `top`,
 // which is at or above the entry, down to `bottom`.
@@ -17,14 +20,17 @@ pub type Block<T: Owned> {
   pub readonly bottom: Int,
   pub readonly exit_y: Int,
   pub readonly style: ProofOnly<Style>,
-  step: Step<T>? = none,
-  children: List<Child<T>> = [],
-  tracks: List<Track> = [],
+  pub readonly wiring: ProofOnly<Wiring>,
+  pub readonly step: Step<T>? = none,
+  pub readonly children: List<Child<T>> = [],
+  pub readonly tracks: List<Track> = [],
 }
   claim @width >= 0 and @top <= 0 <= @exit_y <= @bottom
   claim if @step is some(step) {
     step.width == @width
       and step.height == @bottom - @top
+      and @top == -(step.height / 2)
+      and @exit_y == 0
       and @children.is_empty()
       and @tracks.is_empty()
   }
@@ -37,6 +43,13 @@ pub type Block<T: Owned> {
   claim area.are_all_spaced(@tracks, @style.clearance)
   claim every child in @children { child.block.style == @style }
   claim shape.are_true(@tracks, @style.radius)
+  claim strokes.make_up(@wiring.strokes, @tracks)
+  claim if @wiring.kind == :in_turn and @wiring.strokes.last() is some(last) {
+    last.end == @tracks.size
+  }
+  claim if @step is none {
+    is_wired(@wiring, @children, ends.rightward(@width, @exit_y))
+  }
 
 // A block that has been given a place in another one.
 pub data Child<T: Owned> { block: Block<T>, frame: Frame }
@@ -67,8 +80,28 @@ pub spec fn is_tidy<T: Owned>(
     }
 }
 
+pub spec fn Child.end(self, side: Side) -> Pose {
+  (x, y) = if side == :start { (0, 0) } else { (@block.width, @block.exit_y) }
+  Pose {
+    at: ends.Spot {
+      x: @frame.origin.x + (if @frame.is_mirrored { -x } else { x }),
+      y: @frame.origin.y + y,
+    },
+    heading: if @frame.is_mirrored { :left } else { :right },
+  }
+}
+
 pub fn Block.empty(style: Style) -> Block<T> {
-  Block { width: 0, top: 0, bottom: 0, exit_y: 0, style: proof_only(style) }
+  spec first = strokes.begun(wiring.entry(), [])
+  proof strokes.begin([], [], wiring.entry())
+  Block {
+    width: 0,
+    top: 0,
+    bottom: 0,
+    exit_y: 0,
+    style: proof_only(style),
+    wiring: proof_only(Wiring { kind: :in_turn, strokes: [first] }),
+  }
 }
 
 pub fn Block.of_step(take step: Step<T>, style: Style) -> Block<T> {
@@ -79,6 +112,7 @@ pub fn Block.of_step(take step: Step<T>, style: Style) -> Block<T> {
     bottom: top + step.height,
     exit_y: 0,
     style: proof_only(style),
+    wiring: proof_only(Wiring { kind: :in_turn, strokes: [] }),
     step,
   }
 }
@@ -90,6 +124,7 @@ pub fn Block.of_children(
   take children: List<Child<T>>,
   take tracks: List<Track>,
   style: Style,
+  wiring: ProofOnly<Wiring>,
 ) -> Block<T> {
   proved require exit.x >= 0 and top <= 0 <= exit.y <= bottom
   proved require is_tidy(
@@ -101,9 +136,21 @@ pub fn Block.of_children(
   proved require area.are_all_spaced(tracks, style.clearance)
   proved require every child in children { child.block.style == style }
   proved require shape.are_true(tracks, style.radius)
+  proved require strokes.make_up(wiring.strokes, tracks)
+  proved require if wiring.strokes.last() is some(last) { last.end == tracks.size }
+  proved require is_wired(wiring, children, ends.pose(exit, :right))
   claim result.arcs() == fit.arcs_in(tracks) + arcs_in(blocks_of(children))
 
-  Block { width: exit.x, top, bottom, exit_y: exit.y, style: proof_only(style), children, tracks }
+  Block {
+    width: exit.x,
+    top,
+    bottom,
+    exit_y: exit.y,
+    style: proof_only(style),
+    wiring,
+    children,
+    tracks,
+  }
 }
 
 // The steps that the block draws, in order.
@@ -148,14 +195,25 @@ pub fn Block.exit(self) -> Point { Point { x: @width, y: @exit_y } }
 
 // Lays `gap` of track from the exit, and adds `next` at the end of it.
 pub fn Block.append(edit self, gap: Int, take next: Block<T>) {
-  proved require gap >= 0 and not @is_step() and next.style == @style
+  proved require gap >= 0 and not @is_step() and @wiring.kind == :in_turn and next.style == @style
   claim identical(@steps(), (old self).steps() + next.steps())
   claim @arcs() == (old self).arcs() + next.arcs()
 
   child = Child { block: next, frame: Frame { origin: @exit().moved(:right, gap) } }
+  spec done = @wiring.strokes[..@children.size]
+  spec var last = @wiring.strokes[@children.size]
+  prove @wiring.strokes == done + [last]
   if gap > 0 {
-    @tracks.push(Track { from: @exit(), to: child.entry(), heading: :right, shape: :straight })
+    track = Track { from: @exit(), to: child.entry(), heading: :right, shape: :straight }
+    proof strokes.extend(done, last, @tracks, track)
+    spec last = strokes.extended(last, track)
+    @tracks.push(track)
   }
+
+  proof strokes.begin(done + [last], @tracks, child.end(:finish))
+  @wiring = proof_only(
+    Wiring { kind: :in_turn, strokes: done + [last] + [strokes.begun(child.end(:finish), @tracks)] }
+  )
 
   @width = child.exit().x
   @exit_y = child.exit().y

@@ -1,49 +1,66 @@
 // Lays track the way that it will be traveled, so that each piece starts where the last one ended.
 
+import ./ends { Pose }
 import ./fit
 import ./geometry { Arc, Heading, Point, Track, Turn }
 import ./shape
+import ./strokes { Stroke }
 
-pub spec data Count { value: Int }
+// What the proofs remember: the number of arcs, the finished strokes, and where this one began.
+pub spec data History { arcs: Int, done: List<Stroke>, from: Pose, first: Int }
 
 pub type Pen {
   pub readonly radius: Int,
   pub readonly at: Point,
   pub readonly heading: Heading,
   pub readonly tracks: List<Track>,
-  pub readonly bends: ProofOnly<Count>,
+  pub readonly history: ProofOnly<History>,
 }
-  claim @bends.value == fit.arcs_in(@tracks)
   claim @radius > 0 and shape.are_true(@tracks, @radius)
+  claim @history.arcs == fit.arcs_in(@tracks)
+  claim strokes.make_up(strokes_of(@history, ends.pose(@at, @heading), @tracks.size), @tracks)
+
+spec fn strokes_of(history: History, to: Pose, end: Int) -> [Stroke] {
+  history.done + [Stroke { from: history.from, to, first: history.first, end }]
+}
+
+pub spec fn Pen.pose(self) -> Pose { ends.pose(@at, @heading) }
+pub spec fn Pen.strokes(self) -> [Stroke] { strokes_of(@history, @pose(), @tracks.size) }
 
 // A pen starts at a block's entry.
 pub fn Pen.new(radius: Int) -> Pen {
   proved require radius > 0
 
+  spec history = History { arcs: 0, done: [], from: ends.rightward(0, 0), first: 0 }
+  proof strokes.begin([], [], history.from)
   Pen {
     radius,
     at: Point { x: 0, y: 0 },
     heading: :right,
     tracks: [],
-    bends: proof_only(Count { value: 0 }),
+    history: proof_only(history),
   }
 }
 
-// Moves the pen without laying any track.
+// Moves the pen without laying any track, and begins a stroke.
 pub fn Pen.jump(edit self, to: Point, heading: Heading) {
+  spec from = ends.pose(to, heading)
+  proof strokes.begin(@strokes(), @tracks, from)
+  @history = proof_only(History { ..@history, done: @strokes(), from, first: @tracks.size })
   @at = to
   @heading = heading
 }
+
+// Begins a stroke where the pen is, since another track forks or joins here.
+pub fn Pen.mark_junction(edit self) { @jump(@at, @heading) }
 
 // Goes straight on to a point that's ahead.
 pub fn Pen.run(edit self, to: Point) {
   proved require shape.is_ahead(@at, @heading, 0, to)
 
   if to != @at {
-    @tracks.push(Track { from: @at, to, heading: @heading, shape: :straight })
+    @lay(Track { from: @at, to, heading: @heading, shape: :straight })
   }
-
-  @at = to
 }
 
 // Goes straight on toward the corner at (x, y), and rounds it with an arc.
@@ -54,10 +71,18 @@ pub fn Pen.bend(edit self, x: Int, y: Int, turn: Turn) {
   heading = @heading.turned(turn)
   @run(corner.moved(@heading, -@radius))
   arc = Arc { center: @at.moved(heading, @radius), radius: @radius, turn }
-  to = corner.moved(heading, @radius)
-  @tracks.push(Track { from: @at, to, heading: @heading, shape: :arc(arc) })
-  @bends = proof_only(Count { value: @bends.value + 1 })
-  @jump(to, heading)
+  @lay(Track { from: @at, to: corner.moved(heading, @radius), heading: @heading, shape: :arc(arc) })
+}
+
+fn Pen.lay(edit self, track: Track) {
+  proved require track.from == @at and track.heading == @heading and shape.is_true(track, @radius)
+
+  proof strokes.extend(@history.done, @strokes()[@history.done.size], @tracks, track)
+  spec arcs = @history.arcs + (if track.shape is :arc(_) { 1 } else { 0 })
+  @history = proof_only(History { ..@history, arcs })
+  @tracks.push(track)
+  @at = track.to
+  @heading = track.end_heading()
 }
 
 pub fn Pen.finish(take self) -> List<Track> { @tracks }

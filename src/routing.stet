@@ -3,10 +3,12 @@
 
 import ./area { Area }
 import ./block { Block, Child, arcs_in, blocks_of, is_tidy }
+import ./ends
 import ./frame { Frame }
 import ./geometry { Point }
 import ./pen { Pen }
 import ./tree { Style }
+import ./wiring { Wiring }
 
 // Stacks two or more rows of a sequence, with a return curve from the end of each to the next.
 //
@@ -36,7 +38,8 @@ pub fn fold<T: Owned>(take rows: List<Block<T>>, style: Style) -> Block<T> {
   for index, row in take rows {
     invariant every child in children { child.block.style == style }
     invariant children.size == index and identical(blocks_of(children), (old rows)[..index])
-    invariant pen.bends.value == 4 * max(index - 1, 0)
+    invariant pen.history.arcs == 4 * max(index - 1, 0)
+    invariant wiring.is_in_turn(pen.strokes(), children, pen.pose())
     invariant if children.last() is some(above) {
       not above.frame.is_mirrored
         and above.entry().y >= 0
@@ -87,7 +90,8 @@ pub fn fold<T: Owned>(take rows: List<Block<T>>, style: Style) -> Block<T> {
   exit = Point { x: width, y: last.exit().y }
   bottom = last.bottom()
   pen.run(exit)
-  Block.of_children(exit, top, bottom, children, pen.finish(), style)
+  spec wired = Wiring { kind: :in_turn, strokes: pen.strokes() }
+  Block.of_children(exit, top, bottom, children, pen.finish(), style, proof_only(wired))
 }
 
 // Stacks two or more alternatives, with a track down the left side and one back up the right.
@@ -119,7 +123,10 @@ pub fn branch<T: Owned>(take alternatives: List<Block<T>>, style: Style) -> Bloc
     invariant every child in children { child.block.style == style }
     invariant children.size == index and pen.radius == radius
     invariant identical(blocks_of(children), (old alternatives)[..index])
-    invariant pen.bends.value == 2 * max(index, 1)
+    invariant pen.history.arcs == 2 * max(index, 1)
+    invariant wiring.is_branched(pen.strokes(), children, ends.pose(exit, :right))
+    invariant wiring.fork(pen.strokes(), max(index - 1, 0)) == ends.pose(fork, :down)
+    invariant wiring.join(pen.strokes(), max(index - 1, 0)) == ends.pose(join, :up)
     invariant fork.x == radius and join.x == width - radius
     invariant every child in children {
       2 * radius <= child.area().left and child.area().right <= width - 2 * radius
@@ -172,19 +179,24 @@ pub fn branch<T: Owned>(take alternatives: List<Block<T>>, style: Style) -> Bloc
       pen.run(exit)
     } else {
       pen.jump(fork, :down)
+      fork.y = y - radius
+      pen.run(fork)
+      pen.mark_junction()
       pen.bend(fork.x, y, :counterclockwise)
       pen.run(child.entry())
       pen.jump(child.exit(), :right)
       pen.bend(join.x, child.exit().y, :counterclockwise)
+      pen.mark_junction()
       pen.run(join)
-      fork.y = y - radius
       join.y = child.exit().y - radius
     }
 
     children.push(child)
   }
 
-  Block.of_children(exit, top, children[children.size - 1].bottom(), children, pen.finish(), style)
+  bottom = children[children.size - 1].bottom()
+  spec wired = Wiring { kind: :branched, strokes: pen.strokes() }
+  Block.of_children(exit, top, bottom, children, pen.finish(), style, proof_only(wired))
 }
 
 // Lays a track over the top of the body.
@@ -214,7 +226,8 @@ pub fn bypass<T: Owned>(take body: Block<T>, style: Style) -> Block<T> {
   pen.bend(width - radius, lane, :clockwise)
   pen.bend(width - radius, exit.y, :counterclockwise)
 
-  Block.of_children(exit, lane, child.bottom(), [child], pen.finish(), style)
+  spec wired = Wiring { kind: :bypassed, strokes: pen.strokes() }
+  Block.of_children(exit, lane, child.bottom(), [child], pen.finish(), style, proof_only(wired))
 }
 
 // Lays a track from the end of the body back to its start, by way of the separator.
@@ -241,9 +254,11 @@ pub fn loop_back<T: Owned>(
 
   var pen = Pen.new(radius)
   pen.run(Point { x: radius, y: 0 })
+  pen.mark_junction()
   pen.run(forward.entry())
   pen.jump(forward.exit(), :right)
   pen.run(fork)
+  pen.mark_junction()
   pen.run(exit)
 
   pen.jump(fork, :right)
@@ -254,6 +269,7 @@ pub fn loop_back<T: Owned>(
   pen.bend(0, backward.exit().y, :clockwise)
   pen.bend(0, 0, :clockwise)
 
+  spec wired = Wiring { kind: :looped, strokes: pen.strokes() }
   Block.of_children(
     exit,
     forward.top(),
@@ -261,6 +277,7 @@ pub fn loop_back<T: Owned>(
     [forward, backward],
     pen.finish(),
     style,
+    proof_only(wired),
   )
 }
 
