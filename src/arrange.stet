@@ -3,6 +3,7 @@
 
 import ./block { Block, arcs_in, steps_in }
 import ./fit { needed, needs_no_more }
+import ./grouping
 import ./routing
 import ./steps
 import ./tree { Part, Style }
@@ -101,10 +102,9 @@ fn fill_rows<T: Owned>(take blocks: List<Block<T>>, room: Int, style: Style) -> 
   proved require every i, block in blocks { block.width + style.margins(i, blocks.size) <= room }
   proved require every block in blocks { block.style == style }
   claim every row in result { row.style == style }
-  claim identical(steps_in(result), steps_in(blocks))
+  claim grouping.holds_all(result, blocks, blocks.size)
   claim every i, row in result { row.width + style.margins(i, result.size) <= room }
 
-  claim arcs_in(result) == arcs_in(blocks)
   claim are_rows(result, fit.rows(widths_of(blocks), blocks.size, room, style.gap()), false, style)
 
   // There's a second row exactly when one row would be too wide.
@@ -114,14 +114,13 @@ fn fill_rows<T: Owned>(take blocks: List<Block<T>>, room: Int, style: Style) -> 
   var rows = List<Block<T>>()
   for index, block in take blocks {
     invariant rows.size <= index and (index == 0 or rows.size >= 1)
-    invariant arcs_in(rows) == arcs_in((old blocks)[..index])
     invariant are_rows(
       rows,
       fit.rows(widths_of(old blocks), index, room, style.gap()),
       index < count,
       style,
     )
-    invariant identical(steps_in(rows), steps_in((old blocks)[..index]))
+    invariant grouping.holds_all(rows, old blocks, index)
     invariant every row in rows {
       row.style == style and not row.is_step() and row.wiring.kind == :in_turn
     }
@@ -138,13 +137,16 @@ fn fill_rows<T: Owned>(take blocks: List<Block<T>>, room: Int, style: Style) -> 
       row_width((old blocks)[..index], style) + style.margin_after(index - 1, count) > room
     }
 
+    spec before = rows
     margins = style.margin_before(rows.size - 1) + style.margin_after(index, count)
     if rows.last() is some(row) and row.width + style.gap() + block.width + margins <= room {
       rows[rows.size - 1].append(style.gap(), block)
+      proof grouping.join_last_row(before, rows, old blocks, index)
     } else {
       var started = Block<T>.empty(style)
       started.append(0, block)
       rows.push(started)
+      proof grouping.start_row(before, rows, old blocks, index)
     }
   }
 

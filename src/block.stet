@@ -4,7 +4,7 @@
 import ./area { Area, are_apart, is_within }
 import ./ends { Pose, Side }
 import ./fit
-import ./frame { Frame }
+import ./frame { Frame, is_placed }
 import ./geometry { Diagram, Point, StepBox, Track }
 import ./shape
 import ./steps { Measured }
@@ -43,7 +43,7 @@ pub type Block<T: Owned> {
   claim area.are_all_spaced(@tracks, @style.clearance)
   claim every child in @children { child.block.style == @style }
   claim shape.are_true(@tracks, @style.radius)
-  claim strokes.make_up(@wiring.strokes, @tracks)
+  claim strokes.make_up(@wiring.strokes, @tracks) and @wiring.arcs == fit.arcs_in(@tracks)
   claim if @wiring.kind == :in_turn and @wiring.strokes.last() is some(last) {
     last.end == @tracks.size
   }
@@ -100,7 +100,7 @@ pub fn Block.empty(style: Style) -> Block<T> {
     bottom: 0,
     exit_y: 0,
     style: proof_only(style),
-    wiring: proof_only(Wiring { kind: :in_turn, strokes: [first] }),
+    wiring: proof_only(Wiring { kind: :in_turn, strokes: [first], arcs: 0 }),
   }
 }
 
@@ -112,7 +112,7 @@ pub fn Block.of_step(take step: Step<T>, style: Style) -> Block<T> {
     bottom: top + step.height,
     exit_y: 0,
     style: proof_only(style),
-    wiring: proof_only(Wiring { kind: :in_turn, strokes: [] }),
+    wiring: proof_only(Wiring { kind: :in_turn, strokes: [], arcs: 0 }),
     step,
   }
 }
@@ -136,10 +136,9 @@ pub fn Block.of_children(
   proved require area.are_all_spaced(tracks, style.clearance)
   proved require every child in children { child.block.style == style }
   proved require shape.are_true(tracks, style.radius)
-  proved require strokes.make_up(wiring.strokes, tracks)
+  proved require strokes.make_up(wiring.strokes, tracks) and wiring.arcs == fit.arcs_in(tracks)
   proved require if wiring.strokes.last() is some(last) { last.end == tracks.size }
   proved require is_wired(wiring, children, ends.pose(exit, :right))
-  claim result.arcs() == fit.arcs_in(tracks) + arcs_in(blocks_of(children))
 
   Block {
     width: exit.x,
@@ -164,9 +163,7 @@ pub spec fn steps_in<T: Owned>(blocks: [Block<T>]) -> [Measured<T>] {
 }
 
 // The number of arcs that the block draws.
-pub spec fn Block.arcs(self) -> Int {
-  fit.arcs_in(@tracks) + @children.sum(child => child.block.arcs())
-}
+pub spec fn Block.arcs(self) -> Int { @wiring.arcs + @children.sum(child => child.block.arcs()) }
 
 pub spec fn arcs_in<T: Owned>(blocks: [Block<T>]) -> Int { blocks.sum(block => block.arcs()) }
 
@@ -179,12 +176,13 @@ pub spec fn Block.holds(self, blocks: [Block<T>]) -> Bool {
   not @is_step() and identical(blocks_of(@children), blocks)
 }
 
-pub proof fn has_their_steps<T: Owned>(block: Block<T>, inner: [Block<T>]) {
+pub proof fn has_their_contents<T: Owned>(block: Block<T>, inner: [Block<T>]) {
   about block.holds(inner)
 
   require block.holds(inner)
 
   claim identical(block.steps(), steps_in(inner))
+  claim block.arcs() == block.wiring.arcs + arcs_in(inner)
 
   flat_map_same(block.children, child => child.block.steps(), inner, each => each.steps())
 }
@@ -196,8 +194,6 @@ pub fn Block.exit(self) -> Point { Point { x: @width, y: @exit_y } }
 // Lays `gap` of track from the exit, and adds `next` at the end of it.
 pub fn Block.append(edit self, gap: Int, take next: Block<T>) {
   proved require gap >= 0 and not @is_step() and @wiring.kind == :in_turn and next.style == @style
-  claim identical(@steps(), (old self).steps() + next.steps())
-  claim @arcs() == (old self).arcs() + next.arcs()
 
   child = Child { block: next, frame: Frame { origin: @exit().moved(:right, gap) } }
   spec done = @wiring.strokes[..@children.size]
@@ -212,7 +208,7 @@ pub fn Block.append(edit self, gap: Int, take next: Block<T>) {
 
   proof strokes.begin(done + [last], @tracks, child.end(:finish))
   @wiring = proof_only(
-    Wiring { kind: :in_turn, strokes: done + [last] + [strokes.begun(child.end(:finish), @tracks)] }
+    Wiring { ..@wiring, strokes: done + [last] + [strokes.begun(child.end(:finish), @tracks)] }
   )
 
   @width = child.exit().x
@@ -267,7 +263,7 @@ fn Block.draw<T: Owned + Copy>(self, frame: Frame, edit diagram: Diagram<T>) {
     })
   }
 
-  for track in @tracks { diagram.tracks.push(frame.track(track)) }
+  @draw_tracks(frame, edit diagram.tracks)
 
   spec drawn = steps.of_boxes(diagram.boxes)
   for index, child in @children {
@@ -278,7 +274,7 @@ fn Block.draw<T: Owned + Copy>(self, frame: Frame, edit diagram: Diagram<T>) {
 
     invariant fit.arcs_in(diagram.tracks)
       == fit.arcs_in(old diagram.tracks)
-        + fit.arcs_in(@tracks)
+        + @wiring.arcs
         + @children[..index].sum(each => each.block.arcs())
 
     // Each child draws only in its own area, so the later children's areas stay vacant.
@@ -288,5 +284,41 @@ fn Block.draw<T: Owned + Copy>(self, frame: Frame, edit diagram: Diagram<T>) {
     }
 
     child.block.draw(frame.inner(child.frame), edit diagram)
+  }
+}
+
+fn Block.draw_tracks(self, frame: Frame, edit drawn: List<Track>) {
+  spec own = area.placed(@area(), frame)
+  spec count = old drawn.size
+
+  proved require area.are_all_spaced(drawn, @style.clearance)
+  proved require every track in drawn { are_apart(area.of_track(track), own, @style.clearance) }
+  claim drawn.size == count + @tracks.size
+  claim every i, track in drawn {
+    if i < count { track == (old drawn)[i] } else { is_placed(@tracks[i - count], frame, track) }
+  }
+
+  claim area.are_all_spaced(drawn, @style.clearance)
+  claim fit.arcs_in(drawn) == fit.arcs_in(old drawn) + @wiring.arcs
+  claim if shape.are_true(old drawn, @style.radius) { shape.are_true(drawn, @style.radius) }
+
+  for index, track in @tracks {
+    invariant drawn.size == count + index
+    invariant every i, each in drawn {
+      if i < count { each == (old drawn)[i] } else { is_placed(@tracks[i - count], frame, each) }
+    }
+
+    invariant fit.arcs_in(drawn) == fit.arcs_in(old drawn) + fit.arcs_in(@tracks[..index])
+    invariant if shape.are_true(old drawn, @style.radius) { shape.are_true(drawn, @style.radius) }
+
+    drawn.push(frame.track(track))
+  }
+
+  prove every i in count..drawn.size { is_within(area.of_track(drawn[i]), own) }
+  prove every i in count..drawn.size {
+    every j in count..i {
+      area.are_spaced(@tracks[j - count], @tracks[i - count], @style.clearance)
+        and area.are_spaced(drawn[j], drawn[i], @style.clearance)
+    }
   }
 }

@@ -1,5 +1,7 @@
 // Converts from a block's own coordinates to those of whatever it's in.
 
+import ./area
+import ./shape { is_true }
 import ./geometry { Arc, Heading, Point, Shape, Track, Turn }
 
 // Where a block's entry goes, and whether the block is mirrored so that it runs from right to left.
@@ -24,7 +26,19 @@ fn Frame.turn(self, turn: Turn) -> Turn {
   if not @is_mirrored { turn } else if turn == :clockwise { :counterclockwise } else { :clockwise }
 }
 
+// What the proofs need to know of a track once a frame has put it in its place.
+pub spec fn is_placed(track: Track, frame: Frame, placed: Track) -> Bool {
+  area.of_track(placed) == area.placed(area.of_track(track), frame)
+    and area.level_of(placed) == frame.origin.y + area.level_of(track)
+    and (placed.shape is :arc(_)) == (track.shape is :arc(_))
+}
+
 pub fn Frame.track(self, track: Track) -> Track {
+  claim is_placed(track, self, result)
+  claim every radius: Int {
+    if is_true(track, radius) { is_true(result, radius) }
+  }
+
   shape: Shape = match track.shape {
     :straight => :straight
     :arc(arc) => :arc(Arc { center: @point(arc.center), radius: arc.radius, turn: @turn(arc.turn) })

@@ -5,6 +5,7 @@ import ./fit
 import ./geometry { Arc, Heading, Point, Track, Turn }
 import ./shape
 import ./strokes { Stroke }
+import ./wiring { Kind, Wiring }
 
 // What the proofs remember: the number of arcs, the finished strokes, and where this one began.
 pub spec data History { arcs: Int, done: List<Stroke>, from: Pose, first: Int }
@@ -26,6 +27,23 @@ spec fn strokes_of(history: History, to: Pose, end: Int) -> [Stroke] {
 
 pub spec fn Pen.pose(self) -> Pose { ends.pose(@at, @heading) }
 pub spec fn Pen.strokes(self) -> [Stroke] { strokes_of(@history, @pose(), @tracks.size) }
+
+pub spec fn Pen.wiring(self, kind: Kind) -> Wiring {
+  Wiring { kind, strokes: @strokes(), arcs: @history.arcs }
+}
+
+spec fn is_between(track: Track, from: Pose, to: ends.Spot) -> Bool {
+  ends.pose(track.from, track.heading) == from and ends.spot(track.to) == to and to != from.at
+}
+
+spec fn beyond(x: Int, y: Int, heading: Heading, distance: Int) -> ends.Spot {
+  match heading {
+    :right => ends.Spot { x: x + distance, y }
+    :down => ends.Spot { x, y: y + distance }
+    :left => ends.Spot { x: x - distance, y }
+    :up => ends.Spot { x, y: y - distance }
+  }
+}
 
 // A pen starts at a block's entry.
 pub fn Pen.new(radius: Int) -> Pen {
@@ -57,6 +75,15 @@ pub fn Pen.mark_junction(edit self) { @jump(@at, @heading) }
 // Goes straight on to a point that's ahead.
 pub fn Pen.run(edit self, to: Point) {
   proved require shape.is_ahead(@at, @heading, 0, to)
+  claim @radius == old @radius and @at == to and @heading == old @heading
+  claim @history == old @history and @tracks.size >= old @tracks.size
+  claim every i, track in @tracks {
+    if i < old @tracks.size {
+      track == (old @tracks)[i]
+    } else {
+      is_between(track, (old self).pose(), ends.spot(to))
+    }
+  }
 
   if to != @at {
     @lay(Track { from: @at, to, heading: @heading, shape: :straight })
@@ -66,6 +93,18 @@ pub fn Pen.run(edit self, to: Point) {
 // Goes straight on toward the corner at (x, y), and rounds it with an arc.
 pub fn Pen.bend(edit self, x: Int, y: Int, turn: Turn) {
   proved require shape.is_ahead(@at, @heading, @radius, Point { x, y })
+  spec start = ends.Pose { at: beyond(x, y, old @heading, -old @radius), heading: old @heading }
+  claim @radius == old @radius and @heading == (old @heading).turned(turn)
+  claim ends.spot(@at) == beyond(x, y, @heading, @radius)
+  claim @history == History { ..old @history, arcs: old @history.arcs + 1 }
+    and @tracks.size >= old @tracks.size
+  claim every i, track in @tracks {
+    if i < old @tracks.size {
+      track == (old @tracks)[i]
+    } else {
+      is_between(track, (old self).pose(), start.at) or is_between(track, start, ends.spot(@at))
+    }
+  }
 
   corner = Point { x, y }
   heading = @heading.turned(turn)

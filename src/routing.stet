@@ -2,13 +2,13 @@
 // on each side, and to lanes above and below the blocks.
 
 import ./area { Area }
-import ./block { Block, Child, arcs_in, blocks_of, is_tidy }
+import ./block { Block, Child, blocks_of, is_tidy }
 import ./ends
 import ./frame { Frame }
 import ./geometry { Point }
 import ./pen { Pen }
 import ./tree { Style }
-import ./wiring { Wiring }
+import ./wiring
 
 // Stacks two or more rows of a sequence, with a return curve from the end of each to the next.
 //
@@ -18,7 +18,7 @@ import ./wiring { Wiring }
 pub fn fold<T: Owned>(take rows: List<Block<T>>, style: Style) -> Block<T> {
   proved require every row in rows { row.style == style }
   claim result.style == style and result.holds(rows)
-  claim result.arcs() == arcs_in(rows) + 4 * (rows.size - 1)
+  claim result.wiring.arcs == 4 * (rows.size - 1)
   claim every i, row in rows { result.width >= row.width + style.margins(i, rows.size) }
   claim any i, row in rows { result.width == row.width + style.margins(i, rows.size) }
 
@@ -90,7 +90,7 @@ pub fn fold<T: Owned>(take rows: List<Block<T>>, style: Style) -> Block<T> {
   exit = Point { x: width, y: last.exit().y }
   bottom = last.bottom()
   pen.run(exit)
-  spec wired = Wiring { kind: :in_turn, strokes: pen.strokes() }
+  spec wired = pen.wiring(:in_turn)
   Block.of_children(exit, top, bottom, children, pen.finish(), style, proof_only(wired))
 }
 
@@ -103,7 +103,7 @@ pub fn branch<T: Owned>(take alternatives: List<Block<T>>, style: Style) -> Bloc
   proved require alternatives.size >= 2
   proved require every block in alternatives { block.style == style }
   claim result.style == style and result.holds(alternatives)
-  claim result.arcs() == arcs_in(alternatives) + 2 * alternatives.size
+  claim result.wiring.arcs == 2 * alternatives.size
   claim every block in alternatives { result.width >= block.width + 2 * style.gap() }
   claim any block in alternatives { result.width == block.width + 2 * style.gap() }
 
@@ -195,7 +195,7 @@ pub fn branch<T: Owned>(take alternatives: List<Block<T>>, style: Style) -> Bloc
   }
 
   bottom = children[children.size - 1].bottom()
-  spec wired = Wiring { kind: :branched, strokes: pen.strokes() }
+  spec wired = pen.wiring(:branched)
   Block.of_children(exit, top, bottom, children, pen.finish(), style, proof_only(wired))
 }
 
@@ -206,7 +206,7 @@ pub fn branch<T: Owned>(take alternatives: List<Block<T>>, style: Style) -> Bloc
 pub fn bypass<T: Owned>(take body: Block<T>, style: Style) -> Block<T> {
   proved require body.style == style
   claim result.style == style and result.holds([body])
-  claim result.arcs() == body.arcs() + 4
+  claim result.wiring.arcs == 4
   claim result.width == body.width + 2 * style.gap()
 
   radius = style.radius
@@ -226,7 +226,7 @@ pub fn bypass<T: Owned>(take body: Block<T>, style: Style) -> Block<T> {
   pen.bend(width - radius, lane, :clockwise)
   pen.bend(width - radius, exit.y, :counterclockwise)
 
-  spec wired = Wiring { kind: :bypassed, strokes: pen.strokes() }
+  spec wired = pen.wiring(:bypassed)
   Block.of_children(exit, lane, child.bottom(), [child], pen.finish(), style, proof_only(wired))
 }
 
@@ -241,7 +241,7 @@ pub fn loop_back<T: Owned>(
 ) -> Block<T> {
   proved require body.style == style and separator.style == style
   claim result.style == style and result.holds([body, separator])
-  claim result.arcs() == body.arcs() + separator.arcs() + 4
+  claim result.wiring.arcs == 4
   claim result.width == max(body.width, separator.width) + 2 * style.gap()
 
   radius = style.radius
@@ -269,7 +269,7 @@ pub fn loop_back<T: Owned>(
   pen.bend(0, backward.exit().y, :clockwise)
   pen.bend(0, 0, :clockwise)
 
-  spec wired = Wiring { kind: :looped, strokes: pen.strokes() }
+  spec wired = pen.wiring(:looped)
   Block.of_children(
     exit,
     forward.top(),

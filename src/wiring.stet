@@ -7,7 +7,7 @@ import ./strokes { Stroke }
 // A row and a stack of rows both take their children in turn.
 pub type Kind = in_turn | branched | bypassed | looped
 
-pub spec data Wiring { kind: Kind, strokes: List<Stroke> }
+pub spec data Wiring { kind: Kind, strokes: List<Stroke>, arcs: Int }
 
 pub spec fn entry() -> Pose { ends.rightward(0, 0) }
 
