@@ -4,6 +4,7 @@ pub module
 
 import ./src/area
 import ./src/arrange
+import ./src/ends
 import ./src/fit
 import ./src/geometry
 import ./src/shape
@@ -95,6 +96,10 @@ pub fn layout<T: Owned + Copy>(part: Part<T>, width: Int, style: Style = Style {
   }
 
   claim if succeeds { area.are_all_spaced(result.tracks, style.clearance) }
+  claim if succeeds {
+    ends.all_meet(result) and every box in result.boxes { box.heading is :left | :right }
+  }
+
   claim if succeeds { shape.are_true(result.tracks, style.radius) }
   claim if succeeds { identical(steps.of_boxes(result.boxes), steps.of_part(part)) }
   claim if succeeds {

@@ -6,6 +6,7 @@ import ./ends { Pose, Side }
 import ./fit
 import ./frame { Frame, is_placed }
 import ./geometry { Diagram, Point, StepBox, Track }
+import ./meeting
 import ./shape
 import ./steps { Measured }
 import ./strokes
@@ -189,6 +190,8 @@ pub proof fn has_their_contents<T: Owned>(block: Block<T>, inner: [Block<T>]) {
 
 pub spec fn Block.is_step(self) -> Bool { @step is not none }
 
+pub spec fn Block.exit_pose(self) -> Pose { ends.rightward(@width, @exit_y) }
+
 pub fn Block.exit(self) -> Point { Point { x: @width, y: @exit_y } }
 
 // Lays `gap` of track from the exit, and adds `next` at the end of it.
@@ -222,6 +225,7 @@ pub spec fn is_well_drawn<T: Owned>(diagram: Diagram<T>, style: Style) -> Bool {
   area.has_clear_boxes(diagram, style.clearance)
     and area.are_all_spaced(diagram.tracks, style.clearance)
     and shape.are_true(diagram.tracks, style.radius)
+    and every box in diagram.boxes { box.heading is :left | :right }
 }
 
 // Moves the block's top left corner to (0, 0), and lists all that's in it.
@@ -229,6 +233,7 @@ pub fn Block.to_diagram<T: Owned + Copy>(self) -> Diagram<T> {
   claim result.width == @width and area.is_in_bounds(result) and is_well_drawn(result, @style)
   claim identical(steps.of_boxes(result.boxes), @steps())
   claim fit.arcs_in(result.tracks) == @arcs()
+  claim ends.all_meet(result) by { meeting.ends_meet(self) }
 
   frame = Frame { origin: Point { x: 0, y: -@top } }
   var diagram = Diagram<T> {
@@ -251,6 +256,12 @@ fn Block.draw<T: Owned + Copy>(self, frame: Frame, edit diagram: Diagram<T>) {
   claim is_well_drawn(diagram, @style) and area.grew_within(old diagram, diagram, own)
   claim identical(steps.of_boxes(diagram.boxes), steps.of_boxes(old diagram.boxes) + @steps())
   claim fit.arcs_in(diagram.tracks) == fit.arcs_in(old diagram.tracks) + @arcs()
+  claim diagram.entry == old diagram.entry and diagram.exit == old diagram.exit
+  claim every side: Side, end: Pose {
+    ends.on_diagram(diagram, side, end)
+      == (ends.on_diagram(old diagram, side, end)
+        or meeting.has_end(self, side, ends.pose_inside(end, frame)))
+  }
 
   if @step is some(step) {
     diagram.boxes.push(StepBox {
@@ -265,17 +276,29 @@ fn Block.draw<T: Owned + Copy>(self, frame: Frame, edit diagram: Diagram<T>) {
 
   @draw_tracks(frame, edit diagram.tracks)
 
-  spec drawn = steps.of_boxes(diagram.boxes)
+  spec before = diagram
   for index, child in @children {
     invariant identical(
       steps.of_boxes(diagram.boxes),
-      drawn + @children[..index].flat_map(each => each.block.steps()),
+      steps.of_boxes(before.boxes) + @children[..index].flat_map(each => each.block.steps()),
     )
 
     invariant fit.arcs_in(diagram.tracks)
       == fit.arcs_in(old diagram.tracks)
         + @wiring.arcs
         + @children[..index].sum(each => each.block.arcs())
+
+    invariant diagram.entry == old diagram.entry and diagram.exit == old diagram.exit
+    invariant every side: Side, end: Pose {
+      ends.on_diagram(diagram, side, end)
+        == (ends.on_diagram(before, side, end) or any i in 0..index {
+          meeting.has_end(
+            @children[i].block,
+            side,
+            ends.pose_inside(ends.pose_inside(end, frame), @children[i].frame),
+          )
+        })
+    }
 
     // Each child draws only in its own area, so the later children's areas stay vacant.
     invariant is_well_drawn(diagram, @style) and area.grew_within(old diagram, diagram, own)
@@ -300,6 +323,12 @@ fn Block.draw_tracks(self, frame: Frame, edit drawn: List<Track>) {
 
   claim area.are_all_spaced(drawn, @style.clearance)
   claim fit.arcs_in(drawn) == fit.arcs_in(old drawn) + @wiring.arcs
+  claim every side: Side, end: Pose {
+    ends.on_tracks(drawn, side, end)
+      == (ends.on_tracks(old drawn, side, end)
+        or ends.on_tracks(@tracks, side, ends.pose_inside(end, frame)))
+  }
+
   claim if shape.are_true(old drawn, @style.radius) { shape.are_true(drawn, @style.radius) }
 
   for index, track in @tracks {

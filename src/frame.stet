@@ -1,6 +1,7 @@
 // Converts from a block's own coordinates to those of whatever it's in.
 
 import ./area
+import ./ends
 import ./shape { is_true }
 import ./geometry { Arc, Heading, Point, Shape, Track, Turn }
 
@@ -31,6 +32,8 @@ pub spec fn is_placed(track: Track, frame: Frame, placed: Track) -> Bool {
   area.of_track(placed) == area.placed(area.of_track(track), frame)
     and area.level_of(placed) == frame.origin.y + area.level_of(track)
     and (placed.shape is :arc(_)) == (track.shape is :arc(_))
+    and ends.pose_inside(ends.of_track(placed, :start), frame) == ends.of_track(track, :start)
+    and ends.pose_inside(ends.of_track(placed, :finish), frame) == ends.of_track(track, :finish)
 }
 
 pub fn Frame.track(self, track: Track) -> Track {

@@ -1,6 +1,8 @@
 // What a finished diagram is made of. Coordinates are whole numbers, so ends that meet are exactly
 // equal. x grows to the right, and y grows downward.
 
+import ./ends
+
 pub data Point { x: Int, y: Int }
 
 // A direction of travel, with the distance that one unit of it covers along each axis.
@@ -53,11 +55,17 @@ pub data StepBox<T: Owned> { value: T, x: Int, y: Int, width: Int, height: Int, 
 
 // Where the track arrives at the box.
 pub fn StepBox.entry(self) -> Point {
+  claim ends.spot(result) == ends.of_box(self, :start).at
+
   Point { x: if @heading == :left { @x + @width } else { @x }, y: @y + @height / 2 }
 }
 
 // Where the track leaves the box.
-pub fn StepBox.exit(self) -> Point { @entry().moved(@heading, @width) }
+pub fn StepBox.exit(self) -> Point {
+  claim if @heading is :left | :right { ends.spot(result) == ends.of_box(self, :finish).at }
+
+  @entry().moved(@heading, @width)
+}
 
 // Everything lies between (0, 0) and (width, height). Routes start at `entry` on the left edge, and
 // finish at `exit` on the right edge.
