@@ -7,6 +7,7 @@ import ./fit
 import ./frame { Frame, is_placed }
 import ./geometry { Diagram, Point, StepBox, Track }
 import ./meeting
+import ./seal { is_sealed }
 import ./shape
 import ./steps { Measured }
 import ./strokes
@@ -50,6 +51,10 @@ pub type Block<T: Owned> {
   }
   claim if @step is none {
     is_wired(@wiring, @children, ends.rightward(@width, @exit_y))
+  }
+  claim is_sealed(@wiring.kind, @children, @tracks, ends.Spot { x: @width, y: @exit_y })
+  claim if @width == 0 {
+    @tracks.is_empty() and @wiring.kind == :in_turn and @exit_y == 0
   }
 
 // A block that has been given a place in another one.
@@ -127,7 +132,7 @@ pub fn Block.of_children(
   style: Style,
   wiring: ProofOnly<Wiring>,
 ) -> Block<T> {
-  proved require exit.x >= 0 and top <= 0 <= exit.y <= bottom
+  proved require exit.x > 0 and top <= 0 <= exit.y <= bottom
   proved require is_tidy(
     children,
     tracks,
@@ -140,6 +145,7 @@ pub fn Block.of_children(
   proved require strokes.make_up(wiring.strokes, tracks) and wiring.arcs == fit.arcs_in(tracks)
   proved require if wiring.strokes.last() is some(last) { last.end == tracks.size }
   proved require is_wired(wiring, children, ends.pose(exit, :right))
+  proved require is_sealed(wiring.kind, children, tracks, ends.spot(exit))
 
   Block {
     width: exit.x,
@@ -197,8 +203,10 @@ pub fn Block.exit(self) -> Point { Point { x: @width, y: @exit_y } }
 // Lays `gap` of track from the exit, and adds `next` at the end of it.
 pub fn Block.append(edit self, gap: Int, take next: Block<T>) {
   proved require gap >= 0 and not @is_step() and @wiring.kind == :in_turn and next.style == @style
+  proved require gap > 0 or (@width == 0 and @children.is_empty())
 
   child = Child { block: next, frame: Frame { origin: @exit().moved(:right, gap) } }
+  spec was = self
   spec done = @wiring.strokes[..@children.size]
   spec var last = @wiring.strokes[@children.size]
   prove @wiring.strokes == done + [last]
@@ -214,6 +222,7 @@ pub fn Block.append(edit self, gap: Int, take next: Block<T>) {
     Wiring { ..@wiring, strokes: done + [last] + [strokes.begun(child.end(:finish), @tracks)] }
   )
 
+  proof seal.append(was, child, @tracks)
   @width = child.exit().x
   @exit_y = child.exit().y
   @top = min(@top, child.top())

@@ -7,6 +7,8 @@ import ./ends
 import ./frame { Frame }
 import ./geometry { Point }
 import ./pen { Pen }
+import ./seal
+import ./stack
 import ./tree { Style }
 import ./wiring
 
@@ -16,7 +18,7 @@ import ./wiring
 //     ╭──────────╯
 //     ╰─ c ───────
 pub fn fold<T: Owned>(take rows: List<Block<T>>, style: Style) -> Block<T> {
-  proved require every row in rows { row.style == style }
+  proved require rows.size >= 2 and every row in rows { row.style == style }
   claim result.style == style and result.holds(rows)
   claim result.wiring.arcs == 4 * (rows.size - 1)
   claim every i, row in rows { result.width >= row.width + style.margins(i, rows.size) }
@@ -42,30 +44,18 @@ pub fn fold<T: Owned>(take rows: List<Block<T>>, style: Style) -> Block<T> {
     invariant wiring.is_in_turn(pen.strokes(), children, pen.pose())
     invariant if children.last() is some(above) {
       not above.frame.is_mirrored
-        and above.entry().y >= 0
         and pen.at == above.exit()
         and above.exit().x + style.margin_after(index - 1, (old rows).size) <= width
-        and is_tidy(
-          children,
-          pen.tracks,
-          Area { left: 0, top, right: width, bottom: above.bottom() },
-          style.clearance,
-        )
-        and every i in 0..index - 1 { children[i].bottom() + style.clearance <= above.top() }
+        and above.entry().x >= 0
+        and above.entry().y >= 0
+        and stack.is_stack(children, pen.tracks, top, width, style)
     } else {
       pen.at == Point { x: 0, y: 0 } and pen.tracks.is_empty()
     }
 
-    invariant area.are_all_spaced(pen.tracks, style.clearance)
-    invariant if children.last() is some(above) {
-      every track in pen.tracks {
-        area.of_track(track).right <= above.entry().x
-          or area.of_track(track).bottom + style.clearance <= above.top()
-      }
-    }
-
     invariant pen.heading == :right and pen.radius == style.radius
 
+    spec laid = pen.tracks
     var y = 0
     if children.last() is some(above) {
       lane = line_below(above.exit().y, above.bottom(), 0, style)
@@ -82,6 +72,7 @@ pub fn fold<T: Owned>(take rows: List<Block<T>>, style: Style) -> Block<T> {
     }
 
     pen.run(child.entry())
+    proof stack.add_row(children, child, laid, pen.tracks, top, width, style)
     pen.jump(child.exit(), :right)
     children.push(child)
   }
@@ -89,7 +80,9 @@ pub fn fold<T: Owned>(take rows: List<Block<T>>, style: Style) -> Block<T> {
   last = children[children.size - 1]
   exit = Point { x: width, y: last.exit().y }
   bottom = last.bottom()
+  spec laid = pen.tracks
   pen.run(exit)
+  proof stack.finish(children, laid, pen.tracks, top, width, style)
   spec wired = pen.wiring(:in_turn)
   Block.of_children(exit, top, bottom, children, pen.finish(), style, proof_only(wired))
 }
@@ -127,6 +120,8 @@ pub fn branch<T: Owned>(take alternatives: List<Block<T>>, style: Style) -> Bloc
     invariant wiring.is_branched(pen.strokes(), children, ends.pose(exit, :right))
     invariant wiring.fork(pen.strokes(), max(index - 1, 0)) == ends.pose(fork, :down)
     invariant wiring.join(pen.strokes(), max(index - 1, 0)) == ends.pose(join, :up)
+    invariant seal.are_separate(children, pen.tracks)
+    invariant seal.keep_sides(:branched, children, pen.tracks, width)
     invariant fork.x == radius and join.x == width - radius
     invariant every child in children {
       2 * radius <= child.area().left and child.area().right <= width - 2 * radius
