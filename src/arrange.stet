@@ -4,6 +4,7 @@
 import ./block { Block, arcs_in, steps_in }
 import ./fit { needed, needs_no_more }
 import ./grouping
+import ./meaning
 import ./routing
 import ./steps
 import ./tree { Part, Style }
@@ -37,7 +38,7 @@ pub fn minimum_width<T: Owned>(part: Part<T>, style: Style) -> Int {
 pub fn arrange<T: Owned + Copy>(part: Part<T>, room: Int, style: Style) -> Block<T> {
   proved require room >= needed(part, style)
   claim result.width <= room and result.style == style
-  claim identical(result.steps(), steps.of_part(part))
+  claim identical(result.steps(), steps.of_part(part)) and meaning.means(result, part)
   claim result.width == fit.width(part, room, style)
   claim result.arcs() == fit.arcs(part, room, style)
 
@@ -47,7 +48,7 @@ pub fn arrange<T: Owned + Copy>(part: Part<T>, room: Int, style: Style) -> Block
     :sequence(parts) => {
       var blocks = List<Block<T>>()
       for index, each in parts {
-        invariant blocks.size == index
+        invariant blocks.size == index and meaning.mean_each(blocks, parts)
         invariant widths_of(blocks) == fit.widths(parts, index, room, style)
         invariant arcs_in(blocks)
           == parts[..index].sum(done => fit.unwrapped_arcs(done))
@@ -60,14 +61,23 @@ pub fn arrange<T: Owned + Copy>(part: Part<T>, room: Int, style: Style) -> Block
         blocks.push(arrange(each, room - style.margins(index, parts.size), style))
       }
 
+      spec arranged = blocks
       var rows = fill_rows(blocks, room, style)
-      if rows.size >= 2 { routing.fold(rows, style) } else { rows.pop() else Block.empty(style) }
+      spec filled = rows
+      whole = if rows.size >= 2 {
+        routing.fold(rows, style)
+      } else {
+        rows.pop() else Block<T>.empty(style)
+      }
+
+      proof grouping.sequence_means(whole, filled, arranged, part)
+      whole
     }
     :choice(alternatives) => {
       var blocks = List<Block<T>>()
       blocks.reserve(alternatives.size)
       for index, each in alternatives {
-        invariant blocks.size == index
+        invariant blocks.size == index and meaning.mean_each(blocks, alternatives)
         invariant every i, block in blocks {
           block.width <= inner_room
             and block.style == style

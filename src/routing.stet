@@ -19,7 +19,7 @@ import ./wiring
 //     ╰─ c ───────
 pub fn fold<T: Owned>(take rows: List<Block<T>>, style: Style) -> Block<T> {
   proved require rows.size >= 2 and every row in rows { row.style == style }
-  claim result.style == style and result.holds(rows)
+  claim result.style == style and result.holds(rows) and result.wiring.kind == :in_turn
   claim result.wiring.arcs == 4 * (rows.size - 1)
   claim every i, row in rows { result.width >= row.width + style.margins(i, rows.size) }
   claim any i, row in rows { result.width == row.width + style.margins(i, rows.size) }
@@ -95,7 +95,7 @@ pub fn fold<T: Owned>(take rows: List<Block<T>>, style: Style) -> Block<T> {
 pub fn branch<T: Owned>(take alternatives: List<Block<T>>, style: Style) -> Block<T> {
   proved require alternatives.size >= 2
   proved require every block in alternatives { block.style == style }
-  claim result.style == style and result.holds(alternatives)
+  claim result.style == style and result.holds(alternatives) and result.wiring.kind == :branched
   claim result.wiring.arcs == 2 * alternatives.size
   claim every block in alternatives { result.width >= block.width + 2 * style.gap() }
   claim any block in alternatives { result.width == block.width + 2 * style.gap() }
@@ -200,7 +200,7 @@ pub fn branch<T: Owned>(take alternatives: List<Block<T>>, style: Style) -> Bloc
 //     ─┴─ a ─┴─
 pub fn bypass<T: Owned>(take body: Block<T>, style: Style) -> Block<T> {
   proved require body.style == style
-  claim result.style == style and result.holds([body])
+  claim result.style == style and result.holds([body]) and result.wiring.kind == :bypassed
   claim result.wiring.arcs == 4
   claim result.width == body.width + 2 * style.gap()
 
@@ -235,7 +235,7 @@ pub fn loop_back<T: Owned>(
   style: Style,
 ) -> Block<T> {
   proved require body.style == style and separator.style == style
-  claim result.style == style and result.holds([body, separator])
+  claim result.style == style and result.holds([body, separator]) and result.wiring.kind == :looped
   claim result.wiring.arcs == 4
   claim result.width == max(body.width, separator.width) + 2 * style.gap()
 
