@@ -7,6 +7,7 @@ import ./src/arrange
 import ./src/ends
 import ./src/fit
 import ./src/geometry
+import ./src/routes { Word, allows, can_trace }
 import ./src/shape
 import ./src/steps
 import ./src/tree
@@ -98,6 +99,12 @@ pub fn layout<T: Owned + Copy>(part: Part<T>, width: Int, style: Style = Style {
   claim if succeeds { area.are_all_spaced(result.tracks, style.clearance) }
   claim if succeeds {
     ends.all_meet(result) and every box in result.boxes { box.heading is :left | :right }
+  }
+
+  claim if succeeds {
+    every word: Word<T> {
+      if can_trace(result, word) { allows(part, word.whole()) }
+    }
   }
 
   claim if succeeds { shape.are_true(result.tracks, style.radius) }

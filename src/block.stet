@@ -6,9 +6,13 @@ import ./ends { Pose, Side }
 import ./fit
 import ./frame { Frame, is_placed }
 import ./geometry { Diagram, Point, StepBox, Track }
+import ./meaning
 import ./meeting
+import ./moves { has_move, move_inside }
+import ./routes { Move, Word, follows_track, is_move }
 import ./seal { is_sealed }
 import ./shape
+import ./soundness
 import ./steps { Measured }
 import ./strokes
 import ./tree { Step, Style }
@@ -243,6 +247,12 @@ pub fn Block.to_diagram<T: Owned + Copy>(self) -> Diagram<T> {
   claim identical(steps.of_boxes(result.boxes), @steps())
   claim fit.arcs_in(result.tracks) == @arcs()
   claim ends.all_meet(result) by { meeting.ends_meet(self) }
+  claim moves.is_drawing_of(result, self)
+  claim every word: Word<T> {
+    if routes.can_trace(result, word) { meaning.allows(self, word.whole()) }
+  } by {
+    soundness.traced_is_allowed(result, self, word)
+  }
 
   frame = Frame { origin: Point { x: 0, y: -@top } }
   var diagram = Diagram<T> {
@@ -270,6 +280,11 @@ fn Block.draw<T: Owned + Copy>(self, frame: Frame, edit diagram: Diagram<T>) {
     ends.on_diagram(diagram, side, end)
       == (ends.on_diagram(old diagram, side, end)
         or meeting.has_end(self, side, ends.pose_inside(end, frame)))
+  }
+
+  claim every move: Move<T> {
+    is_move(diagram, move)
+      == (is_move(old diagram, move) or has_move(self, move_inside(move, frame)))
   }
 
   if @step is some(step) {
@@ -309,6 +324,13 @@ fn Block.draw<T: Owned + Copy>(self, frame: Frame, edit diagram: Diagram<T>) {
         })
     }
 
+    invariant every move: Move<T> {
+      is_move(diagram, move)
+        == (is_move(before, move) or any i in 0..index {
+          has_move(@children[i].block, move_inside(move_inside(move, frame), @children[i].frame))
+        })
+    }
+
     // Each child draws only in its own area, so the later children's areas stay vacant.
     invariant is_well_drawn(diagram, @style) and area.grew_within(old diagram, diagram, own)
     invariant every i in index..@children.size {
@@ -336,6 +358,11 @@ fn Block.draw_tracks(self, frame: Frame, edit drawn: List<Track>) {
     ends.on_tracks(drawn, side, end)
       == (ends.on_tracks(old drawn, side, end)
         or ends.on_tracks(@tracks, side, ends.pose_inside(end, frame)))
+  }
+
+  claim every move: Move<T> {
+    follows_track(move, drawn)
+      == (follows_track(move, old drawn) or follows_track(move_inside(move, frame), @tracks))
   }
 
   claim if shape.are_true(old drawn, @style.radius) { shape.are_true(drawn, @style.radius) }

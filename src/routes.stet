@@ -1,6 +1,8 @@
 // The sequences that a tree allows, and those that can be traced on a diagram. None of this is
 // compiled.
 
+import ./ends { Spot }
+import ./geometry { Diagram, Track }
 import ./tree { Part }
 
 // A sequence of steps, by their values.
@@ -57,3 +59,46 @@ spec fn node_count<T: Owned>(part: Part<T>) -> Int {
     :repeat(body, separator) => 1 + node_count(body) + node_count(separator)
   }
 }
+
+// Where a reader's finger is, and how many of the word's steps it has passed.
+pub spec data Progress { at: Spot, passed: Int }
+
+pub spec data Move<T: Owned> { word: Word<T>, from: Progress, to: Progress }
+
+pub spec fn follows_track<T: Owned>(move: Move<T>, tracks: [Track]) -> Bool {
+  move.to.passed == move.from.passed and any track in tracks {
+    ends.spot(track.from) == move.from.at and ends.spot(track.to) == move.to.at
+  }
+}
+
+// The move passes the word's next step, and that's the one with this value.
+pub spec fn Move.reads(self, value: T) -> Bool {
+  Span { word: @word, from: @from.passed, to: @to.passed }.is_just(value)
+}
+
+// The move goes along one track, or through a box that holds the word's next step. Only the
+// coordinates decide what joins what.
+pub spec fn is_move<T: Owned>(diagram: Diagram<T>, move: Move<T>) -> Bool {
+  follows_track(move, diagram.tracks) or any box in diagram.boxes {
+    ends.of_box(box, :start).at == move.from.at
+      and ends.of_box(box, :finish).at == move.to.at
+      and move.reads(box.value)
+  }
+}
+
+pub spec data Route { stops: List<Progress> }
+
+pub spec fn is_route<T: Owned>(diagram: Diagram<T>, word: Word<T>, route: Route) -> Bool {
+  route.stops.first() == Progress { at: ends.spot(diagram.entry), passed: 0 }
+    and route.stops.last() == Progress { at: ends.spot(diagram.exit), passed: word.values.size }
+    and every i in 1..route.stops.size {
+      is_move(diagram, Move { word, from: route.stops[i - 1], to: route.stops[i] })
+    }
+}
+
+// Some route from the entry to the exit passes just these steps.
+pub spec fn can_trace<T: Owned>(diagram: Diagram<T>, word: Word<T>) -> Bool {
+  any route: Route { is_route(diagram, word, route) }
+}
+
+pub spec fn Word.whole(self) -> Span<T> { Span { word: self, from: 0, to: @values.size } }

@@ -1,0 +1,212 @@
+// Proves that every route on a block's drawing is one that the block allows. The proof says what a
+// reader must have passed to be at each spot, and shows that no move breaks that. None of this is
+// compiled.
+
+import ./block { Block }
+import ./ends { Spot }
+import ./frame { Frame }
+import ./geometry { Diagram }
+import ./meaning { allows }
+import ./moves { has_move, inside, move_inside, origin }
+import ./routes { Move, Progress, Route, Span, Word }
+import ./seal { covers }
+import ./stages { leads_to }
+
+pub proof fn traced_is_allowed<T: Owned>(diagram: Diagram<T>, block: Block<T>, word: Word<T>) {
+  require moves.is_drawing_of(diagram, block)
+  claim if routes.can_trace(diagram, word) { allows(block, word.whole()) }
+
+  prove every route: Route {
+    if routes.is_route(diagram, word, route) { allows(block, word.whole()) }
+  } by {
+    stays_on_course(diagram, block, word, route, route.stops.size - 1)
+    finishes(block, word.whole())
+  }
+}
+
+proof fn stays_on_course<T: Owned>(
+  diagram: Diagram<T>,
+  block: Block<T>,
+  word: Word<T>,
+  route: Route,
+  index: Int,
+) {
+  require moves.is_drawing_of(diagram, block) and routes.is_route(diagram, word, route)
+  require 0 <= index < route.stops.size
+
+  spec frame = Frame { origin: diagram.entry }
+  spec stop = inside(route.stops[index], frame)
+  claim is_on_course(block, stop.at, Span { word, from: 0, to: stop.passed })
+
+  if index == 0 {
+    starts(block, Span { word, from: 0, to: 0 })
+  } else {
+    stays_on_course(diagram, block, word, route, index - 1)
+    move = Move { word, from: route.stops[index - 1], to: route.stops[index] }
+    prove routes.is_move(diagram, move)
+    moves_on(block, move_inside(move, frame), 0)
+  }
+}
+
+// A reader at this spot, which may be inside a child, has passed `span` since the block's entry.
+spec fn is_on_course<T: Owned>(block: Block<T>, at: Spot, span: Span<T>) -> Bool {
+  if block.is_step() {
+    return if at == origin() { span.is_empty() } else { allows(block, span) }
+  }
+
+  (leads_to(block, at, span) and every child in block.children { not covers(child, at) })
+    or any child in block.children {
+      covers(child, at) and any middle in span.from..=span.to {
+        leads_to(block, child.end(:start).at, span.before(middle))
+          and is_on_course(child.block, ends.inside(at, child.frame), span.after(middle))
+      }
+    }
+}
+
+spec fn has_room_for<T: Owned>(block: Block<T>, at: Spot) -> Bool {
+  block.width > 0 and 0 <= at.x <= block.width and block.top <= at.y <= block.bottom
+}
+
+proof fn moves_stay_inside<T: Owned>(block: Block<T>, move: Move<T>) {
+  require has_move(block, move)
+  claim has_room_for(block, move.from.at) and has_room_for(block, move.to.at)
+  claim move.from.passed <= move.to.passed
+
+  prove every child in block.children {
+    if has_move(child.block, move_inside(move, child.frame)) {
+      covers(child, move.from.at)
+        and covers(child, move.to.at)
+        and move.from.passed <= move.to.passed
+    }
+  } by {
+    moves_stay_inside(child.block, move_inside(move, child.frame))
+  }
+}
+
+proof fn starts<T: Owned>(block: Block<T>, span: Span<T>) {
+  require span.is_empty()
+  claim is_on_course(block, origin(), span)
+
+  if not block.is_step() {
+    stages.starts(block, span)
+    prove every child in block.children {
+      seal.may_arrive(child, origin()) and is_on_course(child.block, origin(), span)
+    } by {
+      starts(child.block, span)
+    }
+
+    prove identical(span.before(span.to), span) and identical(span.after(span.to), span)
+  }
+}
+
+proof fn arrives<T: Owned>(block: Block<T>, at: Spot, span: Span<T>) {
+  require not block.is_step() and leads_to(block, at, span) and span.from <= span.to
+  require every child in block.children { seal.may_arrive(child, at) }
+  claim is_on_course(block, at, span)
+
+  prove every child in block.children {
+    is_on_course(child.block, origin(), span.after(span.to))
+  } by {
+    starts(child.block, span.after(span.to))
+  }
+
+  prove identical(span.before(span.to), span)
+}
+
+proof fn finishes<T: Owned>(block: Block<T>, span: Span<T>) {
+  spec exit = block.exit_pose().at
+
+  require is_on_course(block, exit, span)
+
+  claim allows(block, span)
+
+  if not block.is_step() {
+    prove every child in block.children { seal.may_depart(child, exit) }
+    prove every i in 0..block.children.size, middle in span.from..=span.to {
+      if is_in_child(block, i, exit, span, middle) { leads_to(block, exit, span) }
+    } by {
+      finishes(block.children[i].block, span.after(middle))
+      stages.passes_child(block, i, span, middle)
+    }
+
+    stages.finishes(block, span)
+  }
+}
+
+proof fn departs<T: Owned>(block: Block<T>, at: Spot, span: Span<T>) {
+  require not block.is_step() and is_on_course(block, at, span)
+  require every child in block.children { seal.may_depart(child, at) }
+  claim leads_to(block, at, span)
+
+  prove every i in 0..block.children.size, middle in span.from..=span.to {
+    if is_in_child(block, i, at, span, middle) { leads_to(block, at, span) }
+  } by {
+    finishes(block.children[i].block, span.after(middle))
+    stages.passes_child(block, i, span, middle)
+  }
+}
+
+// The reader is in this child, and entered it at `middle`.
+spec fn is_in_child<T: Owned>(
+  block: Block<T>,
+  index: Int,
+  at: Spot,
+  span: Span<T>,
+  middle: Int,
+) -> Bool {
+  block.children.get(index) is some(child)
+    and covers(child, at)
+    and leads_to(block, child.end(:start).at, span.before(middle))
+    and is_on_course(child.block, ends.inside(at, child.frame), span.after(middle))
+}
+
+proof fn moves_on<T: Owned>(block: Block<T>, move: Move<T>, start: Int) {
+  spec before = Span { word: move.word, from: start, to: move.from.passed }
+  spec after = Span { word: move.word, from: start, to: move.to.passed }
+
+  require has_move(block, move) and is_on_course(block, move.from.at, before)
+
+  claim is_on_course(block, move.to.at, after)
+
+  if not block.is_step() {
+    prove seal.are_separate(block.children, block.tracks)
+    prove every i, track in block.tracks {
+      if ends.spot(track.from) == move.from.at
+          and ends.spot(track.to) == move.to.at
+          and move.from.passed == move.to.passed {
+        is_on_course(block, move.to.at, after)
+      }
+    } by {
+      departs(block, move.from.at, before)
+      stages.follows_track(block, i, before)
+      arrives(block, move.to.at, after)
+    }
+
+    prove every i, child in block.children {
+      if has_move(child.block, move_inside(move, child.frame)) {
+        is_on_course(block, move.to.at, after)
+      }
+    } by {
+      moves_stay_inside(child.block, move_inside(move, child.frame))
+      is_in_only(block, i, move.from.at, before)
+      prove every middle in start..=move.from.passed {
+        if is_in_child(block, i, move.from.at, before, middle) {
+          is_in_child(block, i, move.to.at, after, middle)
+        }
+      } by {
+        moves_on(child.block, move_inside(move, child.frame), middle)
+      }
+    }
+  }
+}
+
+proof fn is_in_only<T: Owned>(block: Block<T>, index: Int, at: Spot, span: Span<T>) {
+  require 0 <= index < block.children.size and covers(block.children[index], at)
+  require is_on_course(block, at, span)
+  claim any middle in span.from..=span.to { is_in_child(block, index, at, span, middle) }
+
+  prove seal.are_separate(block.children, block.tracks)
+  prove every i, child in block.children { i == index or not covers(child, at) } by {
+    prove i == index or seal.is_before(block.children[min(i, index)], block.children[max(i, index)])
+  }
+}
