@@ -102,9 +102,7 @@ pub fn layout<T: Owned + Copy>(part: Part<T>, width: Int, style: Style = Style {
   }
 
   claim if succeeds {
-    every word: Word<T> {
-      if can_trace(result, word) { allows(part, word.whole()) }
-    }
+    every word: Word<T> { can_trace(result, word) == allows(part, word.whole()) }
   }
 
   claim if succeeds { shape.are_true(result.tracks, style.radius) }

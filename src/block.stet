@@ -2,6 +2,7 @@
 // touching what's inside it, so the work doesn't grow with the depth of the tree.
 
 import ./area { Area, are_apart, is_within }
+import ./completeness
 import ./ends { Pose, Side }
 import ./fit
 import ./frame { Frame, is_placed }
@@ -249,9 +250,10 @@ pub fn Block.to_diagram<T: Owned + Copy>(self) -> Diagram<T> {
   claim ends.all_meet(result) by { meeting.ends_meet(self) }
   claim moves.is_drawing_of(result, self)
   claim every word: Word<T> {
-    if routes.can_trace(result, word) { meaning.allows(self, word.whole()) }
+    routes.can_trace(result, word) == meaning.allows(self, word.whole())
   } by {
     soundness.traced_is_allowed(result, self, word)
+    completeness.allowed_is_traced(result, self, word)
   }
 
   frame = Frame { origin: Point { x: 0, y: -@top } }
