@@ -2,14 +2,14 @@
 
 pub module
 
-import ./src/area
 import ./src/arrange
-import ./src/ends
-import ./src/fit
 import ./src/geometry
-import ./src/routes { Word, allows, can_trace }
-import ./src/shape
-import ./src/steps
+import ./src/rules/area
+import ./src/rules/ends
+import ./src/rules/fit
+import ./src/rules/routes { Word, allows, can_trace }
+import ./src/rules/shape
+import ./src/rules/steps
 import ./src/tree
 
 pub type Part<T: Owned> = tree.Part<T>

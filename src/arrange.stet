@@ -2,11 +2,11 @@
 // passes on the room that it was given, less what its own tracks need.
 
 import ./block { Block, arcs_in, steps_in }
-import ./fit { needed, needs_no_more }
-import ./grouping
-import ./meaning
+import ./proof/grouping
+import ./proof/meaning
 import ./routing
-import ./steps
+import ./rules/fit { needed, needs_no_more }
+import ./rules/steps
 import ./tree { Part, Style }
 
 // The width of the part when every sequence in it has one part on each row.

@@ -1,23 +1,23 @@
 // A part that has been laid out, in coordinates of its own. A block can be put anywhere without
 // touching what's inside it, so the work doesn't grow with the depth of the tree.
 
-import ./area { Area, are_apart, is_within }
-import ./completeness
-import ./ends { Pose, Side }
-import ./fit
 import ./frame { Frame, is_placed }
 import ./geometry { Diagram, Point, StepBox, Track }
-import ./meaning
-import ./meeting
-import ./moves { has_move, move_inside }
-import ./routes { Move, Word, follows_track, is_move }
-import ./seal { is_sealed }
-import ./shape
-import ./soundness
-import ./steps { Measured }
-import ./strokes
+import ./proof/completeness
+import ./proof/meaning
+import ./proof/meeting
+import ./proof/moves { has_move, move_inside }
+import ./proof/seal { is_sealed }
+import ./proof/soundness
+import ./proof/strokes
+import ./proof/wiring { Wiring, is_wired }
+import ./rules/area { Area, are_apart, is_within }
+import ./rules/ends { Pose, Side }
+import ./rules/fit
+import ./rules/routes { Move, Word, follows_track, is_move }
+import ./rules/shape
+import ./rules/steps { Measured }
 import ./tree { Step, Style }
-import ./wiring { Wiring, is_wired }
 
 // Routes enter at (0, 0) and leave at (width, exit_y), heading right. The block reaches from `top`,
 // which is at or above the entry, down to `bottom`.

@@ -1,9 +1,9 @@
 // Converts from a block's own coordinates to those of whatever it's in.
 
-import ./area
-import ./ends
-import ./shape { is_true }
 import ./geometry { Arc, Heading, Point, Shape, Track, Turn }
+import ./rules/area
+import ./rules/ends
+import ./rules/shape { is_true }
 
 // Where a block's entry goes, and whether the block is mirrored so that it runs from right to left.
 pub data Frame { origin: Point, is_mirrored: Bool = false }

@@ -1,7 +1,7 @@
 // What a finished diagram is made of. Coordinates are whole numbers, so ends that meet are exactly
 // equal. x grows to the right, and y grows downward.
 
-import ./ends
+import ./rules/ends
 
 pub data Point { x: Int, y: Int }
 

@@ -1,11 +1,11 @@
 // Lays track the way that it will be traveled, so that each piece starts where the last one ended.
 
-import ./ends { Pose }
-import ./fit
 import ./geometry { Arc, Heading, Point, Track, Turn }
-import ./shape
-import ./strokes { Stroke }
-import ./wiring { Kind, Wiring }
+import ./proof/strokes { Stroke }
+import ./proof/wiring { Kind, Wiring }
+import ./rules/ends { Pose }
+import ./rules/fit
+import ./rules/shape
 
 // What the proofs remember: the number of arcs, the finished strokes, and where this one began.
 pub spec data History { arcs: Int, done: List<Stroke>, from: Pose, first: Int }

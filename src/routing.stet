@@ -1,16 +1,16 @@
 // Lays tracks around blocks that already have their sizes. The tracks keep to a margin of one gap
 // on each side, and to lanes above and below the blocks.
 
-import ./area { Area }
 import ./block { Block, Child, blocks_of, is_tidy }
-import ./ends
 import ./frame { Frame }
 import ./geometry { Point }
 import ./pen { Pen }
-import ./seal
-import ./stack
+import ./proof/seal
+import ./proof/stack
+import ./proof/wiring
+import ./rules/area { Area }
+import ./rules/ends
 import ./tree { Style }
-import ./wiring
 
 // Stacks two or more rows of a sequence, with a return curve from the end of each to the next.
 //

@@ -1,15 +1,15 @@
 // Proves that every sequence that a block allows has a route on its drawing, by joining up routes
 // along its strokes and through its children. None of this is compiled.
 
-import ./block { Block }
-import ./ends { Pose, Spot }
-import ./frame { Frame }
-import ./geometry { Diagram }
 import ./meaning { allows }
 import ./moves { has_move, inside, move_inside }
-import ./routes { Move, Progress, Route, Span, Word }
 import ./strokes { Stroke, is_laid }
 import ./wiring { entry }
+import /src/block { Block }
+import /src/frame { Frame }
+import /src/geometry { Diagram }
+import /src/rules/ends { Pose, Spot }
+import /src/rules/routes { Move, Progress, Route, Span, Word }
 
 spec fn is_way<T: Owned>(
   block: Block<T>,

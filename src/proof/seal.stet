@@ -2,10 +2,10 @@
 // a child only at its ends, and never get past one without going through it. None of this is
 // compiled.
 
-import ./block { Block, Child }
-import ./ends { Spot, spot }
-import ./geometry { Track }
 import ./wiring { Kind }
+import /src/block { Block, Child }
+import /src/geometry { Track }
+import /src/rules/ends { Spot, spot }
 
 pub spec fn is_sealed<T: Owned>(
   kind: Kind,

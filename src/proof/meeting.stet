@@ -1,9 +1,9 @@
 // Proves that every end in a block meets another. None of this is compiled.
 
-import ./block { Block }
-import ./ends { Pose, Side, pose_inside }
 import ./strokes { Stroke, is_laid }
 import ./wiring { entry }
+import /src/block { Block }
+import /src/rules/ends { Pose, Side, pose_inside }
 
 // A track or a box starts or finishes here, in the block or in one that's inside it.
 pub spec fn has_end<T: Owned>(block: Block<T>, side: Side, end: Pose) -> Bool {

@@ -1,11 +1,11 @@
 // What's true of a wrapped sequence's rows as they're stacked. None of this is compiled.
 
-import ./area { Area }
-import ./block { Child, is_tidy }
-import ./ends { Spot }
-import ./geometry { Track }
 import ./seal
-import ./tree { Style }
+import /src/block { Child, is_tidy }
+import /src/geometry { Track }
+import /src/rules/area { Area }
+import /src/rules/ends { Spot }
+import /src/tree { Style }
 
 // The rows so far, and the tracks that lead as far as the last of them.
 pub spec fn is_stack<T: Owned>(

@@ -1,13 +1,13 @@
 // What a reader must have passed to be at a spot on a block's own tracks, and why its tracks and
 // children keep that true. None of this is compiled.
 
-import ./block { Block, Child }
-import ./ends { Spot, spot }
 import ./meaning { allows }
 import ./moves { origin }
-import ./routes { Span }
-import ./wiring
 import ./seal { is_on_right, is_past, keeps_turn }
+import ./wiring
+import /src/block { Block, Child }
+import /src/rules/ends { Spot, spot }
+import /src/rules/routes { Span }
 
 pub spec fn leads_to<T: Owned>(block: Block<T>, at: Spot, span: Span<T>) -> Bool {
   opaque

@@ -1,10 +1,10 @@
 // The moves that a block has, in its own coordinates. None of this is compiled.
 
-import ./block { Block }
-import ./ends { Spot }
-import ./frame { Frame }
-import ./geometry { Diagram }
-import ./routes { Move, Progress }
+import /src/block { Block }
+import /src/frame { Frame }
+import /src/geometry { Diagram }
+import /src/rules/ends { Spot }
+import /src/rules/routes { Move, Progress }
 
 pub spec fn inside(progress: Progress, frame: Frame) -> Progress {
   Progress { at: ends.inside(progress.at, frame), passed: progress.passed }
