@@ -4,10 +4,11 @@ pub module
 
 import ./src/arrange
 import ./src/geometry
+import ./src/proof/wrapping
 import ./src/rules/area
 import ./src/rules/ends
 import ./src/rules/fit
-import ./src/rules/routes { Word, allows, can_trace }
+import ./src/rules/routes { Span, Word, allows, can_trace }
 import ./src/rules/shape
 import ./src/rules/steps
 import ./src/tree
@@ -52,6 +53,13 @@ pub fn sequence<T: Owned>(take parts: List<Part<T>>) -> Part<T> { :sequence(part
 
 // Exactly one of the alternatives. The first is on the main line, and the others go below it.
 pub fn choice<T: Owned>(take alternatives: List<Part<T>>) -> Part<T> fails EmptyChoice {
+  claim fails == alternatives.is_empty()
+  claim if succeeds {
+    every span: Span<T> {
+      allows(result, span) == any each in alternatives { allows(each, span) }
+    }
+  }
+
   if alternatives.size >= 2 { return :choice(alternatives) }
   alternatives.pop() else fail EmptyChoice {}
 }
@@ -86,41 +94,54 @@ pub fn minimum_width<T: Owned>(part: Part<T>, style: Style = Style {}) -> Int {
 // Lays out the part within `width`. The diagram takes only as much of that as it needs.
 pub fn layout<T: Owned + Copy>(part: Part<T>, width: Int, style: Style = Style {}) -> Diagram<T>
     fails TooNarrow {
-  claim if width >= minimum_width(part, style) {
-    succeeds and result.width <= width
+  // It fails only if the width is impossible, and then it gives the minimum.
+  claim if width >= fit.needed(part, style) {
+    succeeds and fit.needed(part, style) <= result.width <= width
   } else {
-    fails TooNarrow { minimum: minimum_width(part, style) }
+    fails TooNarrow { minimum } and minimum == fit.needed(part, style)
+  } by {
+    wrapping.takes_what_it_needs(part, width, style)
   }
 
-  claim if succeeds {
-    area.is_in_bounds(result) and area.has_clear_boxes(result, style.clearance)
-  }
-
-  claim if succeeds { area.are_all_spaced(result.tracks, style.clearance) }
-  claim if succeeds {
-    ends.all_meet(result) and every box in result.boxes { box.heading is :left | :right }
-  }
-
+  // The routes from the entry to the exit are exactly the sequences that the tree allows.
   claim if succeeds {
     every word: Word<T> { can_trace(result, word) == allows(part, word.whole()) }
   }
 
-  claim if succeeds { shape.are_true(result.tracks, style.radius) }
+  // Each step has one box, of its own size, in the tree's order.
   claim if succeeds { identical(steps.of_boxes(result.boxes), steps.of_part(part)) }
+
+  // Each end meets another at identical coordinates, going the same way.
+  claim if succeeds {
+    ends.all_meet(result) and every box in result.boxes { box.heading is :left | :right }
+  }
+
+  // Each track's shape and headings agree with its ends.
+  claim if succeeds { shape.are_true(result.tracks, style.radius) }
+
+  // Everything is in bounds, and the entry and the exit are on the edges.
+  claim if succeeds {
+    area.is_in_bounds(result) and result.entry.x == 0 and result.exit.x == result.width
+  }
+
+  // Nothing reaches into a box, and things that are above one another keep the clearance.
+  claim if succeeds {
+    area.has_clear_boxes(result, style.clearance)
+      and area.are_all_spaced(result.tracks, style.clearance)
+  }
+
+  // Its width and its number of row breaks are those of a model that gives each part all its room.
   claim if succeeds {
     result.width == fit.width(part, width, style)
       and fit.arcs_in(result.tracks) == fit.arcs(part, width, style)
   }
 
+  // It has no return curve exactly when the whole tree fits without one.
   claim if succeeds {
     (fit.arcs_in(result.tracks) == fit.unwrapped_arcs(part))
       == (fit.unwrapped_width(part, style) <= width)
   } by {
-    fit.stays_whole_if_it_fits(part, width, style)
-  }
-
-  claim if succeeds { result.width >= fit.needed(part, style) } by {
-    fit.takes_what_it_needs(part, width, style)
+    wrapping.stays_whole_if_it_fits(part, width, style)
   }
 
   minimum = minimum_width(part, style)

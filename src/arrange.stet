@@ -4,8 +4,9 @@
 import ./block { Block, arcs_in, steps_in }
 import ./proof/grouping
 import ./proof/meaning
+import ./proof/wrapping { needs_no_more }
 import ./routing
-import ./rules/fit { needed, needs_no_more }
+import ./rules/fit { needed }
 import ./rules/steps
 import ./tree { Part, Style }
 

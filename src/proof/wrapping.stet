@@ -1,0 +1,176 @@
+// What follows from the model of widths and row breaks. None of this is compiled.
+
+import /src/rules/fit {
+  beside, breaks, breaks_inside, gap_of, largest, most_needed, needed, one_row, rows,
+  unwrapped_width, width, widths,
+}
+import /src/tree { Part, Style }
+
+// A part that fits on one row has no breaks, wherever it is in the tree.
+pub proof fn stays_whole_if_it_fits<T: Owned>(part: Part<T>, room: Int, style: Style) {
+  claim if unwrapped_width(part, style) <= room { breaks(part, room, style) == 0 }
+  claim if breaks(part, room, style) == 0 {
+    width(part, room, style) == unwrapped_width(part, style)
+  }
+
+  inner = room - 2 * gap_of(style)
+  match part {
+    :step(_) => {}
+    :sequence(parts) => {
+      whole = parts.map(each => unwrapped_width(each, style))
+      prove every i in 0..parts.size {
+        own_room = room - beside(i, parts.size, gap_of(style))
+        (if whole[i] <= own_room { breaks(parts[i], own_room, style) == 0 })
+          and if breaks(parts[i], own_room, style) == 0 {
+            width(parts[i], own_room, style) == whole[i]
+          }
+      } by {
+        stays_whole_if_it_fits(parts[i], room - beside(i, parts.size, gap_of(style)), style)
+      }
+
+      if one_row(whole, gap_of(style)) <= room {
+        prove every i in 0..parts.size {
+          whole[i] + beside(i, parts.size, gap_of(style)) <= room
+        } by {
+          row_holds_each(whole, i, gap_of(style))
+        }
+      }
+
+      inside_parts(parts, parts.size, room, style)
+      if breaks_inside(parts, parts.size, room, style) == 0 {
+        prove widths(parts, parts.size, room, style) == whole
+        is_one_row(whole, parts.size, room, gap_of(style))
+      }
+    }
+    :choice(alternatives) => {
+      prove every each in alternatives {
+        (if unwrapped_width(each, style) <= inner { breaks(each, inner, style) == 0 })
+          and if breaks(each, inner, style) == 0 {
+            width(each, inner, style) == unwrapped_width(each, style)
+          }
+      } by {
+        stays_whole_if_it_fits(each, inner, style)
+      }
+
+      whole = alternatives.map(each => unwrapped_width(each, style))
+      prove every i in 0..alternatives.size { whole[i] <= largest(whole) }
+      if breaks(part, room, style) == 0 {
+        prove every each in alternatives { breaks(each, inner, style) == 0 }
+        prove alternatives.map(each => width(each, inner, style)) == whole
+      }
+    }
+    :optional(body) => stays_whole_if_it_fits(body, inner, style)
+    :repeat(body, separator) => {
+      stays_whole_if_it_fits(body, inner, style)
+      stays_whole_if_it_fits(separator, inner, style)
+    }
+  }
+}
+
+proof fn inside_parts<T: Owned>(parts: [Part<T>], count: Int, room: Int, style: Style) {
+  require 0 <= count <= parts.size
+  claim every i in 0..count {
+    widths(parts, count, room, style)[i]
+      == width(parts[i], room - beside(i, parts.size, gap_of(style)), style)
+  }
+
+  claim (breaks_inside(parts, count, room, style) == 0) == every i in 0..count {
+    breaks(parts[i], room - beside(i, parts.size, gap_of(style)), style) == 0
+  }
+
+  if count > 0 { inside_parts(parts, count - 1, room, style) }
+}
+
+proof fn row_holds_each(widths: [Int], index: Int, gap: Int) {
+  require gap >= 0 and 0 <= index < widths.size and every width in widths { width >= 0 }
+  claim widths[index] + beside(index, widths.size, gap) <= one_row(widths, gap)
+
+  if widths.size > 1 {
+    row_holds_each(widths[..widths.size - 1], min(index, widths.size - 2), gap)
+  }
+}
+
+proof fn is_one_row(widths: [Int], count: Int, room: Int, gap: Int) {
+  require gap >= 0 and 0 <= count <= widths.size and every width in widths { width >= 0 }
+
+  spec filled = rows(widths, count, room, gap)
+  spec reach = one_row(widths[..count], gap)
+  spec margin = if 0 < count < widths.size { gap } else { 0 }
+  claim if reach + margin <= room { filled.breaks == 0 }
+  claim if filled.breaks == 0 {
+    filled.width == reach + margin and (count == 0 or filled.reach == reach)
+  }
+
+  if count > 0 {
+    is_one_row(widths, count - 1, room, gap)
+    prove widths[..count][..count - 1] == widths[..count - 1]
+  }
+}
+
+// No room is so small that a part takes less than it needs.
+pub proof fn takes_what_it_needs<T: Owned>(part: Part<T>, room: Int, style: Style) {
+  claim width(part, room, style) >= needed(part, style) >= 0
+
+  gap = gap_of(style)
+  match part {
+    :step(_) => {}
+    :sequence(parts) => {
+      prove every i in 0..parts.size {
+        width(parts[i], room - beside(i, parts.size, gap), style) >= needed(parts[i], style) >= 0
+      } by {
+        takes_what_it_needs(parts[i], room - beside(i, parts.size, gap), style)
+      }
+
+      inside_parts(parts, parts.size, room, style)
+      rows_hold_each(parts, widths(parts, parts.size, room, style), parts.size, room, style)
+    }
+    :choice(alternatives) => {
+      taken = alternatives.map(each => width(each, room - 2 * gap, style))
+      prove every i in 0..alternatives.size {
+        needed(alternatives[i], style) <= largest(taken)
+      } by {
+        takes_what_it_needs(alternatives[i], room - 2 * gap, style)
+        prove taken[i] <= largest(taken)
+      }
+
+      prove every n in 0..=alternatives.size {
+        most_needed(alternatives, n, 0, style) <= largest(taken)
+      }
+    }
+    :optional(body) => takes_what_it_needs(body, room - 2 * gap, style)
+    :repeat(body, separator) => {
+      takes_what_it_needs(body, room - 2 * gap, style)
+      takes_what_it_needs(separator, room - 2 * gap, style)
+    }
+  }
+}
+
+proof fn rows_hold_each<T: Owned>(
+  parts: [Part<T>],
+  widths: [Int],
+  count: Int,
+  room: Int,
+  style: Style,
+) {
+  require 0 <= count <= parts.size and widths.size == parts.size
+  require every i in 0..parts.size { widths[i] >= needed(parts[i], style) >= 0 }
+
+  spec filled = rows(widths, count, room, gap_of(style))
+  claim filled.width >= most_needed(parts, count, gap_of(style), style)
+  claim count == 0 or filled.reach >= 0
+
+  if count > 0 { rows_hold_each(parts, widths, count - 1, room, style) }
+}
+
+pub proof fn needs_no_more<T: Owned>(
+  parts: [Part<T>],
+  count: Int,
+  index: Int,
+  gap: Int,
+  style: Style,
+) {
+  require 0 <= index < count <= parts.size
+  claim most_needed(parts, index + 1, gap, style) <= most_needed(parts, count, gap, style)
+
+  if index + 1 < count { needs_no_more(parts, count - 1, index, gap, style) }
+}
