@@ -120,3 +120,39 @@ test "the largest width, steps and style don't overflow" {
   expect layout(part, Int.max_value(), style).width == 17 * huge
   expect layout(part, 16 * huge, style).width == 16 * huge
 }
+
+// NOTES.md's rules about where things go, in any style.
+
+fn gap_of(style: Style) -> Int { 2 * style.radius + style.padding }
+
+const unlimited = Int.max_value()
+
+test "alternatives, and a body and its separator, are centered" (
+  a: Length,
+  b: Length,
+  style: Style,
+) {
+  part = each(choice([word("a", a), word("b", b)]), one_or_more(word("a", a), word("b", b)))
+  diagram = layout(part, unlimited, style)
+  expect diagram.width == max(a, b) + 2 * gap_of(style)
+
+  // A unit that can't be shared goes on the right.
+  for box in diagram.boxes { expect box.x == (diagram.width - box.width) / 2 }
+  expect diagram.boxes[0].entry().y == diagram.entry.y
+}
+
+test "a later row is indented, and the track carries on from it" (style: Style) {
+  gap = gap_of(style)
+  wide = word("wide", 100)
+
+  // The inner sequence is one unit short of the room for one row, which leaves enough for "c".
+  diagram = layout(sequence([sequence([wide, wide]), word("c", 1)]), 199 + 2 * gap, style)
+  [first, second, after] = diagram.boxes else panic("there are three steps")
+  expect (first.x, second.x, after.x) == (0, gap, 100 + 2 * gap)
+  expect second.y > first.y and after.y == second.y and diagram.exit == after.exit()
+}
+
+test "an empty sequence takes a place in a row" (style: Style) {
+  diagram = layout(sequence([word("a"), sequence<Text>([]), word("b")]), unlimited, style)
+  expect corners(diagram) == [(0, 0), (40 + 2 * gap_of(style), 0)]
+}
