@@ -315,7 +315,6 @@ fn Block.draw<T: Owned + Copy>(self, frame: Frame, edit diagram: Diagram<T>) {
         + @wiring.arcs
         + @children[..index].sum(each => each.block.arcs())
 
-    invariant diagram.entry == old diagram.entry and diagram.exit == old diagram.exit
     invariant every side: Side, end: Pose {
       ends.on_diagram(diagram, side, end)
         == (ends.on_diagram(before, side, end) or any i in 0..index {
@@ -377,7 +376,6 @@ fn Block.draw_tracks(self, frame: Frame, edit drawn: List<Track>) {
     }
 
     invariant fit.arcs_in(drawn) == fit.arcs_in(old drawn) + fit.arcs_in(@tracks[..index])
-    invariant if shape.are_true(old drawn, @style.radius) { shape.are_true(drawn, @style.radius) }
 
     drawn.push(frame.track(track))
   }

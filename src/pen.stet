@@ -116,6 +116,7 @@ pub fn Pen.bend(edit self, x: Int, y: Int, turn: Turn) {
 fn Pen.lay(edit self, track: Track) {
   proved require track.from == @at and track.heading == @heading and shape.is_true(track, @radius)
 
+  // The track makes the current stroke longer.
   proof strokes.extend(@history.done, @strokes()[@history.done.size], @tracks, track)
   spec arcs = @history.arcs + (if track.shape is :arc(_) { 1 } else { 0 })
   @history = proof_only(History { ..@history, arcs })

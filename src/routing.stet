@@ -38,7 +38,6 @@ pub fn fold<T: Owned>(take rows: List<Block<T>>, style: Style) -> Block<T> {
 
   var pen = Pen.new(style.radius), children = List<Child<T>>()
   for index, row in take rows {
-    invariant every child in children { child.block.style == style }
     invariant children.size == index and identical(blocks_of(children), (old rows)[..index])
     invariant pen.history.arcs == 4 * max(index - 1, 0)
     invariant wiring.is_in_turn(pen.strokes(), children, pen.pose())

@@ -71,15 +71,6 @@ pub proof fn allowed_is_traced<T: Owned>(diagram: Diagram<T>, block: Block<T>, w
     }
   } by {
     stops = route.stops.map(stop => outside(stop, frame))
-    prove every i in 1..stops.size {
-      routes.is_move(diagram, Move { word, from: stops[i - 1], to: stops[i] })
-    } by {
-      prove identical(move_inside(Move { word, from: stops[i - 1], to: stops[i] }, frame), Move {
-        word,
-        from: route.stops[i - 1],
-        to: route.stops[i],
-      })
-    }
 
     prove routes.is_route(diagram, word, Route { stops })
   }
@@ -133,7 +124,6 @@ proof fn traces<T: Owned>(block: Block<T>, span: Span<T>) {
       }
       :bypassed => traces_bypassed(block, span)
       :looped => {
-        prove wiring.is_looped(block.wiring.strokes, block.children, block.exit_pose())
         along(block, 0, span.word, span.from)
         traces_passes(block, span)
         along(block, 3, span.word, span.to)
@@ -156,7 +146,6 @@ proof fn along<T: Owned>(block: Block<T>, index: Int, word: Word<T>, passed: Int
   spec stroke = block.wiring.strokes[index]
   claim reaches(block, word, at(stroke.from, passed), at(stroke.to, passed))
 
-  prove is_laid(stroke, block.tracks)
   along_stroke(block, stroke, word, passed)
 }
 
@@ -188,7 +177,6 @@ proof fn through<T: Owned>(block: Block<T>, index: Int, span: Span<T>) {
   claim leads(block, child.end(:start), child.end(:finish), span)
 
   word = span.word
-  prove is_traceable(child.block) and leads(child.block, entry(), child.block.exit_pose(), span)
   prove every route: Route {
     if is_way(
       child.block,
@@ -270,18 +258,13 @@ proof fn along_sides<T: Owned>(block: Block<T>, index: Int, span: Span<T>) {
 
   along(block, 4 * index, span.word, span.from)
   along(block, if index == 0 { 1 } else { 4 * index + 3 }, span.word, span.to)
-  if index > 0 {
-    along_sides(block, index - 1, span)
-    prove block.children[index].end(:start) == laid[4 * index + 1].to
-  }
+  if index > 0 { along_sides(block, index - 1, span) }
 }
 
 proof fn traces_bypassed<T: Owned>(block: Block<T>, span: Span<T>) {
   require not block.is_step() and block.wiring.kind == :bypassed and has_traceable_children(block)
   require allows(block, span)
   claim leads(block, entry(), block.exit_pose(), span)
-
-  prove wiring.is_bypassed(block.wiring.strokes, block.children, block.exit_pose())
 
   if span.is_empty() {
     along(block, 2, span.word, span.from)
@@ -317,9 +300,13 @@ proof fn traces_passes<T: Owned>(block: Block<T>, span: Span<T>) {
       }
     } by {
       traces_passes(block, span.before(passed))
+
+      // Back through the separator.
       along(block, 4, span.word, passed)
       through(block, 1, span.after(passed).before(back))
       along(block, 5, span.word, back)
+
+      // Through the body once more.
       along(block, 1, span.word, back)
       through(block, 0, span.after(back))
     }

@@ -36,9 +36,7 @@ pub proof fn start_row<T: Owned>(
     prove chains([blocks[index]], 0, span.before(span.from))
   }
 
-  prove meaning.chain_alike(after, after.size, blocks, index + 1)
   prove identical(after, before + [after[before.size]])
-  prove identical(blocks[..index + 1], blocks[..index] + [blocks[index]])
 }
 
 pub proof fn join_last_row<T: Owned>(
@@ -58,12 +56,10 @@ pub proof fn join_last_row<T: Owned>(
   claim holds_all(after, blocks, index + 1)
 
   inner = blocks_of(before[last].children)
-  meaning.prefixes_chain_alike(after, before, last)
   meaning.prefixes_chain_alike(inner + [blocks[index]], inner, inner.size)
   meaning.row_chains(before[last], inner)
   meaning.row_chains(after[last], inner + [blocks[index]])
   prove is_joined(after[last], before[last], blocks[index])
-  prove meaning.chain_alike(before, before.size, blocks, index)
   prove every span: Span<T> {
     chains(after, after.size, span) == chains(blocks, index + 1, span)
   } by {
@@ -71,10 +67,7 @@ pub proof fn join_last_row<T: Owned>(
   }
 
   prove identical(after[last].steps(), before[last].steps() + blocks[index].steps())
-  prove after[last].arcs() == before[last].arcs() + blocks[index].arcs()
-  prove identical(before, before[..last] + [before[last]])
   prove identical(after, before[..last] + [after[last]])
-  prove identical(blocks[..index + 1], blocks[..index] + [blocks[index]])
 }
 
 // (a b) c is a (b c), where b is the last row and c is the block that joins it.

@@ -104,10 +104,7 @@ pub proof fn parts_chain<T: Owned>(blocks: [Block<T>], parts: [Part<T>], count: 
     chains(blocks, count, span) == routes.allows_in_turn(parts, count, span)
   }
 
-  if count > 0 {
-    parts_chain(blocks, parts, count - 1)
-    prove means(blocks[count - 1], parts[count - 1])
-  }
+  if count > 0 { parts_chain(blocks, parts, count - 1) }
 }
 
 // The block has been built around its children as the part says. For a sequence, see grouping.stet.
@@ -129,14 +126,11 @@ pub proof fn construct_means<T: Owned>(block: Block<T>, inner: [Block<T>], part:
 
   claim means(block, part)
 
-  prove every i, child in block.children { identical(child.block, inner[i]) }
   match part {
-    :step(_) | :sequence(_) => {}
+    :step(_) | :sequence(_) | :optional(_) => {}
     :choice(alternatives) => {
       prove every i, child in block.children { means(child.block, alternatives[i]) }
-      prove every i, each in alternatives { means(block.children[i].block, each) }
     }
-    :optional(body) => { prove means(block.children[0].block, body) }
     :repeat(body, separator) => {
       prove every span: Span<T> { allows(block, span) == routes.allows(part, span) } by {
         passes_alike(block, part, span)

@@ -61,9 +61,6 @@ pub proof fn ends_meet<T: Owned>(block: Block<T>) {
 
   if not block.is_step() {
     prove every child in block.children { all_meet(child.block) } by { ends_meet(child.block) }
-    prove every stroke in block.wiring.strokes { spans(block, stroke.from, stroke.to) } by {
-      stroke_spans(block, stroke)
-    }
 
     prove every i, child in block.children {
       spans(block, child.end(:start), child.end(:finish))
@@ -83,15 +80,6 @@ pub proof fn ends_meet<T: Owned>(block: Block<T>) {
   }
 }
 
-proof fn stroke_spans<T: Owned>(block: Block<T>, stroke: Stroke) {
-  require not block.is_step() and is_laid(stroke, block.tracks)
-  claim spans(block, stroke.from, stroke.to)
-
-  if stroke.first < stroke.end {
-    prove has_end(block, :start, stroke.from) and has_end(block, :finish, stroke.to)
-  }
-}
-
 proof fn child_spans<T: Owned>(block: Block<T>, index: Int) {
   require 0 <= index < block.children.size
 
@@ -104,9 +92,6 @@ proof fn child_spans<T: Owned>(block: Block<T>, index: Int) {
   prove pose_inside(child.end(:start), child.frame) == entry()
   prove pose_inside(child.end(:finish), child.frame) == child.block.exit_pose()
   prove is_met(child.block, entry()) and is_met(child.block, child.block.exit_pose())
-  if entry() != child.block.exit_pose() {
-    prove has_end(block, :start, child.end(:start)) and has_end(block, :finish, child.end(:finish))
-  }
 }
 
 proof fn joints_meet_in_turn<T: Owned>(block: Block<T>) {
@@ -114,26 +99,8 @@ proof fn joints_meet_in_turn<T: Owned>(block: Block<T>) {
   claim joints_meet(block)
 
   laid = block.wiring.strokes
-  prove wiring.is_in_turn(laid, block.children, block.exit_pose())
   prove every i, stroke in laid { is_met(block, stroke.from) and is_met(block, stroke.to) } by {
-    reached_in_turn(block, i)
     goes_on_in_turn(block, i)
-  }
-
-  prove is_met(block, laid[0].from) and is_met(block, laid[laid.size - 1].to)
-}
-
-proof fn reached_in_turn<T: Owned>(block: Block<T>, index: Int) {
-  spec laid = block.wiring.strokes
-
-  require wiring.is_in_turn(laid, block.children, block.exit_pose()) and all_span(block)
-  require 0 <= index < laid.size
-
-  claim is_reached(block, laid[index].from)
-
-  if index > 0 {
-    reached_in_turn(block, index - 1)
-    prove is_reached(block, block.children[index - 1].end(:start))
   }
 }
 
@@ -147,10 +114,7 @@ proof fn goes_on_in_turn<T: Owned>(block: Block<T>, index: Int) {
 
   decreases laid.size - index
 
-  if index < block.children.size {
-    goes_on_in_turn(block, index + 1)
-    prove goes_on(block, block.children[index].end(:finish))
-  }
+  if index < block.children.size { goes_on_in_turn(block, index + 1) }
 }
 
 // The four strokes that are listed for one child of a choice meet something, and so does the child.
@@ -170,18 +134,9 @@ proof fn joints_meet_branched<T: Owned>(block: Block<T>) {
   claim joints_meet(block)
 
   laid = block.wiring.strokes
-  prove block.children.size >= 2 and wiring.is_branched(laid, block.children, block.exit_pose())
   prove every i, stroke in laid { is_met(block, stroke.from) and is_met(block, stroke.to) } by {
     branch_meets(block, i / 4)
   }
-
-  prove every i, child in block.children {
-    is_met(block, child.end(:start)) and is_met(block, child.end(:finish))
-  } by {
-    branch_meets(block, i)
-  }
-
-  prove is_met(block, laid[0].from) and is_met(block, laid[1].to)
 }
 
 proof fn branch_meets<T: Owned>(block: Block<T>, index: Int) {
@@ -201,15 +156,10 @@ proof fn branch_meets<T: Owned>(block: Block<T>, index: Int) {
   prove is_met(block, laid[4 * later + 1].from) and is_met(block, laid[4 * later + 1].to)
   prove is_met(block, laid[4 * later + 2].from) and is_met(block, laid[4 * later + 2].to)
   prove is_met(block, laid[4 * later].from) and is_met(block, laid[4 * later].to)
-  prove is_met(block, laid[4 * later + 3].from) and is_met(block, laid[4 * later + 3].to)
   if index == 0 {
     prove is_reached(block, entry()) and goes_on(block, block.exit_pose())
     prove is_reached(block, block.children[0].end(:start))
       and goes_on(block, block.children[0].end(:finish))
-    prove is_met(block, laid[2].from) and is_met(block, laid[2].to)
-    prove is_met(block, laid[3].from) and is_met(block, laid[3].to)
-    prove is_met(block, laid[0].from) and is_met(block, laid[0].to)
-    prove is_met(block, laid[1].from) and is_met(block, laid[1].to)
   }
 }
 
@@ -221,25 +171,14 @@ proof fn sides_lead_on<T: Owned>(block: Block<T>, index: Int) {
 
   claim is_reached(block, wiring.fork(laid, index)) and goes_on(block, wiring.join(laid, index))
 
-  if index > 0 {
-    sides_lead_on(block, index - 1)
-    prove block.children[index].end(:start) == laid[4 * index + 1].to
-  } else {
-    prove is_reached(block, entry()) and goes_on(block, block.exit_pose())
-  }
+  if index > 0 { sides_lead_on(block, index - 1) }
 }
 
 proof fn joints_meet_otherwise<T: Owned>(block: Block<T>) {
   require not block.is_step() and block.wiring.kind is :bypassed | :looped and all_span(block)
   claim joints_meet(block)
 
-  laid = block.wiring.strokes
   prove is_reached(block, entry()) and goes_on(block, block.exit_pose())
-  if block.wiring.kind == :bypassed {
-    prove wiring.is_bypassed(laid, block.children, block.exit_pose())
-  } else {
-    prove wiring.is_looped(laid, block.children, block.exit_pose())
-  }
 }
 
 // Any other end is partway along a stroke, or inside a child.
@@ -262,8 +201,6 @@ proof fn end_meets<T: Owned>(block: Block<T>, end: Pose) {
   } by {
     inner = pose_inside(end, child.frame)
     prove is_met(child.block, inner)
-    prove if inner == entry() { end == child.end(:start) }
-    prove if inner == child.block.exit_pose() { end == child.end(:finish) }
   }
 }
 
@@ -277,18 +214,7 @@ proof fn track_meets<T: Owned>(block: Block<T>, index: Int) {
     (ends.of_track(block.tracks[index], :start), ends.of_track(block.tracks[index], :finish))
   claim is_met(block, start) and is_met(block, finish)
 
-  prove has_end(block, :start, start) and has_end(block, :finish, finish)
-  prove any stroke in block.wiring.strokes { stroke.first <= index < stroke.end }
   if block.wiring.strokes.first_where(each => each.first <= index < each.end) is some(stroke) {
     prove is_laid(stroke, block.tracks)
-    if index > stroke.first {
-      prove start == ends.of_track(block.tracks[index - 1], :finish)
-      prove has_end(block, :finish, start)
-    }
-
-    if index + 1 < stroke.end {
-      prove finish == ends.of_track(block.tracks[index + 1], :start)
-      prove has_end(block, :start, finish)
-    }
   }
 }

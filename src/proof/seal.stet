@@ -127,11 +127,7 @@ pub proof fn append<T: Owned>(row: Block<T>, child: Child<T>, tracks: [Track]) {
   claim is_sealed(:in_turn, row.children + [child], tracks, child.end(:finish).at)
 
   prove are_separate(row.children, row.tracks) and keep_turns(row.children, row.tracks, exit.y)
-  prove every each in row.children {
-    may_depart(each, exit) and is_past(each, exit) and each.area().right < start.x
-  }
 
   prove every track in row.tracks { track.from.x < start.x and track.to.x < start.x }
   prove are_separate(row.children + [child], tracks)
-  prove keep_turns(row.children + [child], tracks, child.end(:finish).at.y)
 }

@@ -43,7 +43,6 @@ proof fn stays_on_course<T: Owned>(
   } else {
     stays_on_course(diagram, block, word, route, index - 1)
     move = Move { word, from: route.stops[index - 1], to: route.stops[index] }
-    prove routes.is_move(diagram, move)
     moves_on(block, move_inside(move, frame), 0)
   }
 }
@@ -109,8 +108,6 @@ proof fn arrives<T: Owned>(block: Block<T>, at: Spot, span: Span<T>) {
   } by {
     starts(child.block, span.after(span.to))
   }
-
-  prove identical(span.before(span.to), span)
 }
 
 proof fn finishes<T: Owned>(block: Block<T>, span: Span<T>) {
@@ -169,7 +166,6 @@ proof fn moves_on<T: Owned>(block: Block<T>, move: Move<T>, start: Int) {
   claim is_on_course(block, move.to.at, after)
 
   if not block.is_step() {
-    prove seal.are_separate(block.children, block.tracks)
     prove every i, track in block.tracks {
       if ends.spot(track.from) == move.from.at
           and ends.spot(track.to) == move.to.at
@@ -206,7 +202,4 @@ proof fn is_in_only<T: Owned>(block: Block<T>, index: Int, at: Spot, span: Span<
   claim any middle in span.from..=span.to { is_in_child(block, index, at, span, middle) }
 
   prove seal.are_separate(block.children, block.tracks)
-  prove every i, child in block.children { i == index or not covers(child, at) } by {
-    prove i == index or seal.is_before(block.children[min(i, index)], block.children[max(i, index)])
-  }
 }

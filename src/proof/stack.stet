@@ -133,9 +133,6 @@ pub proof fn finish<T: Owned>(
   )
   claim area.are_all_spaced(after, style.clearance)
   claim seal.is_sealed(:in_turn, rows, after, exit)
-
-  leaves_rows_alone(rows, before, after, top, width, style)
-  prove seal.keep_turns(rows, after, exit.y)
 }
 
 proof fn leaves_rows_alone<T: Owned>(

@@ -56,17 +56,13 @@ proof fn all_allow_empty<T: Owned>(children: [Child<T>], count: Int, span: Span<
   claim meaning.allows_in_turn(children, count, span)
 
   if count > 0 { all_allow_empty(children, count - 1, span) }
-  prove identical(span.before(span.to), span) and identical(span.after(span.to), span)
 }
 
 pub proof fn starts<T: Owned>(block: Block<T>, span: Span<T>) {
   require not block.is_step() and span.is_empty()
   claim leads_to(block, origin(), span)
 
-  if block.wiring.kind == :in_turn {
-    prove seal.keep_turns(block.children, block.tracks, block.exit_y)
-    passes_none(block.children, block.children.size, span)
-  }
+  if block.wiring.kind == :in_turn { passes_none(block.children, block.children.size, span) }
 }
 
 proof fn passes_none<T: Owned>(children: [Child<T>], count: Int, span: Span<T>) {
@@ -77,7 +73,6 @@ proof fn passes_none<T: Owned>(children: [Child<T>], count: Int, span: Span<T>) 
   if 1 <= count <= children.size {
     passes_none(children, count - 1, span)
     if children[count - 1].block.width == 0 { can_be_skipped(children[count - 1].block, span) }
-    prove identical(span.before(span.to), span) and identical(span.after(span.to), span)
   }
 }
 
@@ -86,7 +81,6 @@ pub proof fn finishes<T: Owned>(block: Block<T>, span: Span<T>) {
   claim allows(block, span)
 
   if block.wiring.kind == :in_turn {
-    prove every child in block.children { is_past(child, block.exit_pose().at) }
     passes_all(block.children, block.children.size, block.exit_pose().at)
   }
 }
@@ -110,17 +104,14 @@ pub proof fn follows_track<T: Owned>(block: Block<T>, index: Int, span: Span<T>)
   claim leads_to(block, to, span)
 
   if block.wiring.kind == :in_turn {
-    prove seal.keep_turns(block.children, block.tracks, block.exit_y)
     passes_the_same(block.children, block.children.size, from, to)
   } else if is_on_right(from, block.width) != is_on_right(to, block.width) {
-    prove seal.keep_sides(block.wiring.kind, block.children, block.tracks, block.width)
     prove every i, child in block.children {
       if child.block.width == 0 and child.frame.is_mirrored == is_on_right(from, block.width) {
         leads_to(block, to, span)
       }
     } by {
       can_be_skipped(child.block, span.after(span.to))
-      prove identical(span.before(span.to), span)
       crosses(block, i, span, span.to)
     }
   }
@@ -140,7 +131,6 @@ proof fn passes_the_same<T: Owned>(children: [Child<T>], count: Int, from: Spot,
         if passes(children, count, from, span) { passes(children, count, to, span) }
       } by {
         can_be_skipped(child.block, span.after(span.to))
-        prove identical(span.before(span.to), span)
       }
     }
   }
@@ -160,25 +150,6 @@ proof fn crosses<T: Owned>(block: Block<T>, index: Int, span: Span<T>, middle: I
   }
 
   claim if is_backward { leads_to_left(block, span) } else { allows(block, span) }
-
-  if block.wiring.kind == :looped {
-    prove wiring.is_looped(block.wiring.strokes, block.children, block.exit_pose())
-  }
-
-  if not is_backward {
-    if middle == span.from {
-      prove identical(span.after(middle), span)
-    } else {
-      prove every passed in span.from..=middle {
-        if allows(block, span.before(passed))
-            and allows(block.children[1].block, span.after(passed).before(middle)) {
-          allows(block, span)
-        }
-      } by {
-        prove if passed == span.to { identical(span.before(passed), span) }
-      }
-    }
-  }
 }
 
 pub proof fn passes_child<T: Owned>(block: Block<T>, index: Int, span: Span<T>, middle: Int) {
@@ -192,11 +163,8 @@ pub proof fn passes_child<T: Owned>(block: Block<T>, index: Int, span: Span<T>, 
   claim leads_to(block, child.end(:finish).at, span)
 
   if block.wiring.kind == :in_turn {
-    prove seal.are_separate(block.children, block.tracks)
-      and seal.keep_turns(block.children, block.tracks, block.exit_y)
     passes_one_more(block.children, block.children.size, index, span, middle)
   } else {
-    prove seal.keep_sides(block.wiring.kind, block.children, block.tracks, block.width)
     crosses(block, index, span, middle)
   }
 }

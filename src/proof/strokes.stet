@@ -43,13 +43,4 @@ pub proof fn extend(done: [Stroke], last: Stroke, tracks: [Track], track: Track)
   require make_up(done + [last], tracks)
   require last.end == tracks.size and last.to == ends.of_track(track, :start)
   claim make_up(done + [extended(last, track)], tracks + [track])
-
-  after = done + [extended(last, track)]
-  prove is_laid((done + [last])[done.size], tracks)
-  prove is_laid(after[done.size], tracks + [track])
-  prove every k in 0..done.size {
-    is_laid((done + [last])[k], tracks) and is_laid(after[k], tracks + [track])
-  }
-
-  prove after[done.size].first <= tracks.size < after[done.size].end
 }

@@ -38,7 +38,6 @@ pub proof fn stays_whole_if_it_fits<T: Owned>(part: Part<T>, room: Int, style: S
 
       inside_parts(parts, parts.size, room, style)
       if breaks_inside(parts, parts.size, room, style) == 0 {
-        prove widths(parts, parts.size, room, style) == whole
         is_one_row(whole, parts.size, room, gap_of(style))
       }
     }
@@ -50,13 +49,6 @@ pub proof fn stays_whole_if_it_fits<T: Owned>(part: Part<T>, room: Int, style: S
           }
       } by {
         stays_whole_if_it_fits(each, inner, style)
-      }
-
-      whole = alternatives.map(each => unwrapped_width(each, style))
-      prove every i in 0..alternatives.size { whole[i] <= largest(whole) }
-      if breaks(part, room, style) == 0 {
-        prove every each in alternatives { breaks(each, inner, style) == 0 }
-        prove alternatives.map(each => width(each, inner, style)) == whole
       }
     }
     :optional(body) => stays_whole_if_it_fits(body, inner, style)
@@ -101,10 +93,7 @@ proof fn is_one_row(widths: [Int], count: Int, room: Int, gap: Int) {
     filled.width == reach + margin and (count == 0 or filled.reach == reach)
   }
 
-  if count > 0 {
-    is_one_row(widths, count - 1, room, gap)
-    prove widths[..count][..count - 1] == widths[..count - 1]
-  }
+  if count > 0 { is_one_row(widths, count - 1, room, gap) }
 }
 
 // No room is so small that a part takes less than it needs.
@@ -121,7 +110,6 @@ pub proof fn takes_what_it_needs<T: Owned>(part: Part<T>, room: Int, style: Styl
         takes_what_it_needs(parts[i], room - beside(i, parts.size, gap), style)
       }
 
-      inside_parts(parts, parts.size, room, style)
       rows_hold_each(parts, widths(parts, parts.size, room, style), parts.size, room, style)
     }
     :choice(alternatives) => {
@@ -130,11 +118,6 @@ pub proof fn takes_what_it_needs<T: Owned>(part: Part<T>, room: Int, style: Styl
         needed(alternatives[i], style) <= largest(taken)
       } by {
         takes_what_it_needs(alternatives[i], room - 2 * gap, style)
-        prove taken[i] <= largest(taken)
-      }
-
-      prove every n in 0..=alternatives.size {
-        most_needed(alternatives, n, 0, style) <= largest(taken)
       }
     }
     :optional(body) => takes_what_it_needs(body, room - 2 * gap, style)

@@ -78,6 +78,7 @@ pub proof fn arc_stays_in_its_area(track: Track, radius: Int, x: Int, y: Int, sc
     span = area.of_track(track)
     (start, end) = (offset(arc.center, track.from), offset(arc.center, track.to))
     if is_swept(start, Offset { x, y }, arc.turn) and is_swept(Offset { x, y }, end, arc.turn) {
+      // The sweep puts the point in the same quadrant as the rectangle, across and then down.
       prove (if span.left == arc.center.x { x >= 0 } else { x <= 0 }) by {
         cases track.heading
         cases arc.turn
@@ -89,6 +90,8 @@ pub proof fn arc_stays_in_its_area(track: Track, radius: Int, x: Int, y: Int, sc
       }
 
       is_within_side(x, span.left - arc.center.x, span.right - arc.center.x, radius, scale)
+
+      // The same holds for y.
       is_within_side(y, span.top - arc.center.y, span.bottom - arc.center.y, radius, scale)
     }
   }
