@@ -3,6 +3,7 @@
 ## Open questions
 - **What does "answered with the minimum" return?** Here `layout` fails with `TooNarrow { minimum }`, so that nobody gets a diagram wider than they asked for without noticing. A caller who would rather overflow lays the tree out again at that width.
 - **When does a sequence "fit"?** Here it fits if its parts go on one row when each has been given all the width that it could have on a row of its own. So the outer sequence wraps first, and a part is never squeezed to keep its neighbors beside it.
+- **Does the clearance apply to curves?** It can't apply to all of one, since an arc meets the track that it leaves or joins. Here a box keeps it from every part of a curve, and between two tracks it's measured from an arc's level end.
 
 ## Rules that must always hold
 1. I can trace exactly the sequences that my tree allows, and no others.
@@ -11,6 +12,8 @@
 4. Nothing is drawn outside the width that I gave.
 5. A sequence wraps only when it doesn't fit.
 6. If my width is impossible I'm told the minimum. That width works, and nothing narrower does.
+7. Things that are above one another are at least my clearance apart.
+8. Each track's shape and headings agree with its ends, so what I draw is what was laid out.
 
 ## Other rules
 - Rows are filled in order, each with as many parts as fit. Rows after the first are indented by the distance between neighbors.

@@ -64,16 +64,27 @@ Time and memory grow in step with the size of the tree: a million optional steps
 
 ## What's proved
 These hold for every tree, width and style, whenever `layout` doesn't panic. They're checked for the types of value that the demo and test/large.stet put in their steps, and layout never looks inside a value.
-- The diagram is no wider than you asked, and every box and both ends of every track are inside it.
-- No two boxes overlap, and the rectangle that a track's ends span never reaches inside a box. That an arc's center and turn keep it in that rectangle is only tested.
-- `layout` fails exactly when the width is less than `minimum_width`, and the failure holds that number.
-- A sequence's parts are split into rows only if one row would be wider than the room that it was given. That it's given all the room there is, and uses the fewest rows, is only tested.
+- **The routes are exactly the tree's sequences.** A list of step values can be traced from the entry to the exit if the tree allows it, and only then. A route may go on wherever one end has the same coordinates as another, so a join that was made by accident would count.
+- **Each step has one box,** with its value and its size, in the tree's order.
+- **Ends meet.** Wherever a track or a box finishes, another starts at identical coordinates and with the same heading, or the exit is there. Wherever one starts, another finishes, or the entry is there.
+- **Tracks have the shapes that they say.** A straight leads along its heading. An arc is a quarter circle of the style's radius, and its center, turn and headings agree with its ends.
+- **No track runs through a box,** counting the whole of an arc's curve, and no two boxes overlap.
+- **The clearance is kept** between a box and anything that's above or below it. Two tracks that are above one another keep it too, unless they're on the same line. An arc counts as being at its level end there, and upright tracks are left out.
+- **The diagram fits.** It's no wider than you asked and no narrower than the minimum, everything is inside it, and its entry and exit are on its edges. `layout` fails exactly when the width is less than `minimum_width`, and the failure holds that number.
+- **A sequence wraps only when it doesn't fit.** A diagram has no return curve exactly when the whole tree fits without one. Otherwise its width and its number of return curves are those of a model, in which each part is given all the room there is, a part that fits in its room isn't wrapped, and a row ends only when the next part doesn't fit. The proof counts return curves by their arcs, and doesn't say where each one is.
+- `choice` fails only if it has no alternatives, and allows just what they do.
+
+The claims are on `layout` in railroad.stet, and the terms that they use are defined in src/rules/. The lemmas in src/proof/ are checked, so you needn't read them to trust the claims.
 
 ## What's only tested
-The first three are tried on every tree of up to five nodes at every width, and on larger random trees in random styles.
-- The routes along the tracks are exactly the sequences that the tree allows, compared with a separate model of the tree. Each step has one box, of its own size.
-- Track ends meet at identical coordinates and with the same heading, and tracks touch nowhere else.
-- At the minimum width, the diagram uses all of it.
-- No other row breaks would fit in less than the minimum. This is tried on runs of up to seven steps, against a search of all breaks.
+The first four are tried on every tree of up to five nodes, at every width and in two styles, and on larger random trees in random styles. The same runs check the proved rules again, with a separate model of the tree and by reading the diagram's coordinates.
+- Tracks don't cross, and touch one another or a box only at their ends.
+- Everything that meets at a point has the same heading there.
+- The diagram has no spare width or height.
+- A part that fits in its room has its boxes placed just as it would with no limit on the width.
+- A sequence takes the fewest rows, and no other row breaks would fit in less than the minimum. This is tried on runs of up to seven steps, against a search of all breaks.
+- Where things go, such as the centering of alternatives and the indent of a row. This is tried on a few small trees, some of them in generated styles.
+- The other functions that build a tree, and the demo's SVG.
 
+## What's checked at run time
 A step's sizes and a style's are checked at run time, and one that's out of range panics. `Length.of(n)` tests a number first. Overflow is checked at run time too, and would take hundreds of millions of steps of the largest size.
