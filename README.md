@@ -84,7 +84,7 @@ The first four are tried on every tree of up to five nodes, at every width and i
 - A part that fits in its room has its boxes placed just as it would with no limit on the width.
 - A sequence takes the fewest rows, and no other row breaks would fit in less than the minimum. This is tried on runs of up to seven steps, against a search of all breaks.
 - Where things go, such as the centering of alternatives and the indent of a row. This is tried on a few small trees, some of them in generated styles.
-- The other functions that build a tree, and the demo's SVG.
+- The other functions that build a tree, the demo's SVG, and the example above, which test/import.sh runs from another project.
 
 ## What's checked at run time
 A step's sizes and a style's are checked at run time, and one that's out of range panics. `Length.of(n)` tests a number first. Overflow is checked at run time too, and would take hundreds of millions of steps of the largest size.

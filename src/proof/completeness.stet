@@ -5,11 +5,11 @@ import ./meaning { allows }
 import ./moves { has_move, inside, move_inside }
 import ./strokes { Stroke, is_laid }
 import ./wiring { entry }
-import /src/block { Block }
-import /src/frame { Frame }
-import /src/geometry { Diagram }
-import /src/rules/ends { Pose, Spot }
-import /src/rules/routes { Move, Progress, Route, Span, Word }
+import ../block { Block }
+import ../frame { Frame }
+import ../geometry { Diagram }
+import ../rules/ends { Pose, Spot }
+import ../rules/routes { Move, Progress, Route, Span, Word }
 
 spec fn is_way<T: Owned>(
   block: Block<T>,

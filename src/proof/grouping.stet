@@ -1,9 +1,9 @@
 // Putting a sequence's blocks into rows changes nothing that's in them. None of this is compiled.
 
 import ./meaning { allows, chains }
-import /src/block { Block, arcs_in, blocks_of, steps_in }
-import /src/rules/routes { Span }
-import /src/tree { Part }
+import ../block { Block, arcs_in, blocks_of, steps_in }
+import ../rules/routes { Span }
+import ../tree { Part }
 
 // The rows have what the first `count` blocks have.
 pub spec fn holds_all<T: Owned>(rows: [Block<T>], blocks: [Block<T>], count: Int) -> Bool {

@@ -1,9 +1,9 @@
 // The sequences that a block's wiring is meant to allow, and why they're its part's. None of this
 // is compiled.
 
-import /src/block { Block, Child, blocks_of }
-import /src/rules/routes { Span }
-import /src/tree { Part }
+import ../block { Block, Child, blocks_of }
+import ../rules/routes { Span }
+import ../tree { Part }
 
 pub spec fn allows<T: Owned>(block: Block<T>, span: Span<T>) -> Bool {
   claim if result { span.from <= span.to }

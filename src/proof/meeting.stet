@@ -2,8 +2,8 @@
 
 import ./strokes { Stroke, is_laid }
 import ./wiring { entry }
-import /src/block { Block }
-import /src/rules/ends { Pose, Side, pose_inside }
+import ../block { Block }
+import ../rules/ends { Pose, Side, pose_inside }
 
 // A track or a box starts or finishes here, in the block or in one that's inside it.
 pub spec fn has_end<T: Owned>(block: Block<T>, side: Side, end: Pose) -> Bool {

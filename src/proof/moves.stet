@@ -1,10 +1,10 @@
 // The moves that a block has, in its own coordinates. None of this is compiled.
 
-import /src/block { Block }
-import /src/frame { Frame }
-import /src/geometry { Diagram }
-import /src/rules/ends { Spot }
-import /src/rules/routes { Move, Progress }
+import ../block { Block }
+import ../frame { Frame }
+import ../geometry { Diagram }
+import ../rules/ends { Spot }
+import ../rules/routes { Move, Progress }
 
 pub spec fn inside(progress: Progress, frame: Frame) -> Progress {
   Progress { at: ends.inside(progress.at, frame), passed: progress.passed }

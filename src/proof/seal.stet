@@ -3,9 +3,9 @@
 // compiled.
 
 import ./wiring { Kind }
-import /src/block { Block, Child }
-import /src/geometry { Track }
-import /src/rules/ends { Spot, spot }
+import ../block { Block, Child }
+import ../geometry { Track }
+import ../rules/ends { Spot, spot }
 
 pub spec fn is_sealed<T: Owned>(
   kind: Kind,

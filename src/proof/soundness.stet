@@ -6,11 +6,11 @@ import ./meaning { allows }
 import ./moves { has_move, inside, move_inside, origin }
 import ./seal { covers }
 import ./stages { leads_to }
-import /src/block { Block }
-import /src/frame { Frame }
-import /src/geometry { Diagram }
-import /src/rules/ends { Spot }
-import /src/rules/routes { Move, Progress, Route, Span, Word }
+import ../block { Block }
+import ../frame { Frame }
+import ../geometry { Diagram }
+import ../rules/ends { Spot }
+import ../rules/routes { Move, Progress, Route, Span, Word }
 
 pub proof fn traced_is_allowed<T: Owned>(diagram: Diagram<T>, block: Block<T>, word: Word<T>) {
   require moves.is_drawing_of(diagram, block)

@@ -1,11 +1,11 @@
 // What's true of a wrapped sequence's rows as they're stacked. None of this is compiled.
 
 import ./seal
-import /src/block { Child, is_tidy }
-import /src/geometry { Track }
-import /src/rules/area { Area }
-import /src/rules/ends { Spot }
-import /src/tree { Style }
+import ../block { Child, is_tidy }
+import ../geometry { Track }
+import ../rules/area { Area }
+import ../rules/ends { Spot }
+import ../tree { Style }
 
 // The rows so far, and the tracks that lead as far as the last of them.
 pub spec fn is_stack<T: Owned>(

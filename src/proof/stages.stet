@@ -5,9 +5,9 @@ import ./meaning { allows }
 import ./moves { origin }
 import ./seal { is_on_right, is_past, keeps_turn }
 import ./wiring
-import /src/block { Block, Child }
-import /src/rules/ends { Spot, spot }
-import /src/rules/routes { Span }
+import ../block { Block, Child }
+import ../rules/ends { Spot, spot }
+import ../rules/routes { Span }
 
 pub spec fn leads_to<T: Owned>(block: Block<T>, at: Spot, span: Span<T>) -> Bool {
   opaque

@@ -1,8 +1,8 @@
 // A stroke is a run of tracks that were laid end to end. The proofs about routes use strokes, so
 // that they needn't look at each bend. None of this is compiled.
 
-import /src/geometry { Track }
-import /src/rules/ends { Pose }
+import ../geometry { Track }
+import ../rules/ends { Pose }
 
 // The tracks at `first..end`. There may be none, and then `from` is `to`.
 pub spec data Stroke { from: Pose, to: Pose, first: Int, end: Int }

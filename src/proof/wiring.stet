@@ -1,8 +1,8 @@
 // Which ends a block's strokes join. None of this is compiled.
 
 import ./strokes { Stroke }
-import /src/block { Child }
-import /src/rules/ends { Pose }
+import ../block { Child }
+import ../rules/ends { Pose }
 
 // A row and a stack of rows both take their children in turn.
 pub type Kind = in_turn | branched | bypassed | looped

@@ -1,10 +1,10 @@
 // What follows from the model of widths and row breaks. None of this is compiled.
 
-import /src/rules/fit {
+import ../rules/fit {
   beside, breaks, breaks_inside, gap_of, largest, most_needed, needed, one_row, rows,
   unwrapped_width, width, widths,
 }
-import /src/tree { Part, Style }
+import ../tree { Part, Style }
 
 // A part that fits on one row has no breaks, wherever it is in the tree.
 pub proof fn stays_whole_if_it_fits<T: Owned>(part: Part<T>, room: Int, style: Style) {

@@ -1,7 +1,7 @@
 // The rectangles that the claims about overlapping are stated in. None of this is compiled.
 
-import /src/frame { Frame }
-import /src/geometry { Diagram, StepBox, Track }
+import ../frame { Frame }
+import ../geometry { Diagram, StepBox, Track }
 
 pub spec data Area { left: Int, top: Int, right: Int, bottom: Int }
 

@@ -1,7 +1,7 @@
 // Where tracks and boxes start and finish. None of this is compiled.
 
-import /src/frame { Frame }
-import /src/geometry { Diagram, Heading, Point, StepBox, Track }
+import ../frame { Frame }
+import ../geometry { Diagram, Heading, Point, StepBox, Track }
 
 // A Point whose coordinates have no limit.
 pub spec data Spot { x: Int, y: Int }

@@ -1,8 +1,8 @@
 // How wide a part is and how often it wraps, worked out from the tree alone. None of this is
 // compiled, and it calls nothing that layout does.
 
-import /src/geometry { Track }
-import /src/tree { Part, Style }
+import ../geometry { Track }
+import ../tree { Part, Style }
 
 pub spec fn gap_of(style: Style) -> Int { 2 * style.radius + style.padding }
 

@@ -2,8 +2,8 @@
 // compiled.
 
 import ./ends { Spot }
-import /src/geometry { Diagram, Track }
-import /src/tree { Part }
+import ../geometry { Diagram, Track }
+import ../tree { Part }
 
 // A sequence of steps, by their values.
 pub spec data Word<T: Owned> { values: List<T> }

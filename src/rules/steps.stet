@@ -1,7 +1,7 @@
 // The steps of a tree and of a diagram, in order. None of this is compiled.
 
-import /src/geometry { StepBox }
-import /src/tree { Part, Step }
+import ../geometry { StepBox }
+import ../tree { Part, Step }
 
 // What a step and its box have in common.
 pub spec data Measured<T: Owned> { value: T, width: Int, height: Int }

@@ -1,0 +1,18 @@
+#!/bin/sh
+# Runs the README's example from another project, which is the only way to see the package as its
+# users do. Some imports work here and are refused there.
+set -eu
+
+package=$PWD
+scratch=$(mktemp -d)
+trap 'rm -rf "$scratch"' EXIT
+
+cd "$scratch"
+stet new user tool empty
+cd user
+stet add "$package" local/railroad
+rm -f src/main.tests
+sed -n '/^```stet$/,/^```$/p' "$package/README.md" | sed '/^```/d' > src/main.stet
+stet run src/main.stet > printed
+grep -qx 'SELECT at (0, 10)' printed
+test "$(grep -c ' at (' printed)" = 5
