@@ -81,6 +81,7 @@ pub spec fn is_tidy<T: Owned>(
   bounds: Area,
   clearance: Int,
 ) -> Bool {
+  opaque
   (every track in tracks { is_within(area.of_track(track), bounds) })
     and (every child in children { is_within(child.area(), bounds) })
     and (every child in children {

@@ -1,11 +1,11 @@
 // Lays tracks around blocks that already have their sizes. The tracks keep to a margin of one gap
 // on each side, and to lanes above and below the blocks.
 
-import ./block { Block, Child, blocks_of, is_tidy }
+import ./block { Block, Child, blocks_of }
 import ./frame { Frame }
 import ./geometry { Point }
 import ./pen { Pen }
-import ./proof/seal
+import ./proof/around
 import ./proof/stack
 import ./proof/wiring
 import ./rules/area { Area }
@@ -119,33 +119,23 @@ pub fn branch<T: Owned>(take alternatives: List<Block<T>>, style: Style) -> Bloc
     invariant wiring.is_branched(pen.strokes(), children, ends.pose(exit, :right))
     invariant wiring.fork(pen.strokes(), max(index - 1, 0)) == ends.pose(fork, :down)
     invariant wiring.join(pen.strokes(), max(index - 1, 0)) == ends.pose(join, :up)
-    invariant seal.are_separate(children, pen.tracks)
-    invariant seal.keep_sides(:branched, children, pen.tracks, width)
     invariant fork.x == radius and join.x == width - radius
-    invariant every child in children {
-      2 * radius <= child.area().left and child.area().right <= width - 2 * radius
-    }
+    invariant around.are_stacked(:branched, children, width, style)
+    invariant every child in children { top <= child.top() }
 
-    // The first two arcs may reach below the first alternative, but they keep to the sides.
+    // The first two arcs are laid before the first alternative, and may reach below it.
     invariant every track in pen.tracks {
-      (index > 0 and area.of_track(track).bottom <= bottom_of(children))
-        or is_at_side(area.of_track(track), radius, width)
-    }
-
-    invariant is_tidy(
-      children,
-      pen.tracks,
-      Area { left: 0, top, right: width, bottom: max(bottom_of(children), exit.y + radius) },
-      style.clearance,
-    )
-
-    invariant area.are_all_spaced(pen.tracks, style.clearance)
-    invariant every track in pen.tracks {
-      if index == 0 {
-        area.level_of(track) == if area.of_track(track).right <= radius { 0 } else { exit.y }
-      } else {
-        area.is_upright(track) or area.level_of(track) <= bottom_of(children)
-      }
+      span = area.of_track(track)
+      around.bends_in_margin(track, width, style)
+        and top <= span.top
+        and span.bottom <= max(bottom_of(children), exit.y + radius)
+        and if index == 0 {
+          (area.level_of(track) == 0 and span.right <= radius)
+            or (area.level_of(track) == exit.y and span.left >= width - radius)
+        } else {
+          around.is_side_track(track, width, style)
+            or any child in children { around.serves(track, child) }
+        }
     }
 
     invariant every child in children { child.bottom() <= bottom_of(children) }
@@ -189,6 +179,8 @@ pub fn branch<T: Owned>(take alternatives: List<Block<T>>, style: Style) -> Bloc
   }
 
   bottom = children[children.size - 1].bottom()
+  spec bounds = Area { left: 0, top, right: width, bottom }
+  proof around.keeps_clear(:branched, children, pen.tracks, bounds, ends.spot(exit), style)
   spec wired = pen.wiring(:branched)
   Block.of_children(exit, top, bottom, children, pen.finish(), style, proof_only(wired))
 }
@@ -220,6 +212,8 @@ pub fn bypass<T: Owned>(take body: Block<T>, style: Style) -> Block<T> {
   pen.bend(width - radius, lane, :clockwise)
   pen.bend(width - radius, exit.y, :counterclockwise)
 
+  spec bounds = Area { left: 0, top: lane, right: width, bottom: child.area().bottom }
+  proof around.keeps_clear(:bypassed, [child], pen.tracks, bounds, ends.spot(exit), style)
   spec wired = pen.wiring(:bypassed)
   Block.of_children(exit, lane, child.bottom(), [child], pen.finish(), style, proof_only(wired))
 }
@@ -263,6 +257,14 @@ pub fn loop_back<T: Owned>(
   pen.bend(0, backward.exit().y, :clockwise)
   pen.bend(0, 0, :clockwise)
 
+  spec bounds = Area {
+    left: 0,
+    top: forward.area().top,
+    right: width,
+    bottom: backward.area().bottom,
+  }
+
+  proof around.keeps_clear(:looped, [forward, backward], pen.tracks, bounds, ends.spot(exit), style)
   spec wired = pen.wiring(:looped)
   Block.of_children(
     exit,
@@ -298,8 +300,4 @@ fn widest<T: Owned>(blocks: [Block<T>]) -> Int {
 
 spec fn bottom_of<T: Owned>(stack: [Child<T>]) -> Int {
   if stack.last() is some(last) { last.bottom() } else { 0 }
-}
-
-spec fn is_at_side(a: Area, margin: Int, width: Int) -> Bool {
-  a.right <= margin or a.left >= width - margin
 }

@@ -49,6 +49,7 @@ pub spec fn are_spaced(a: Track, b: Track, clearance: Int) -> Bool {
 }
 
 pub spec fn are_all_spaced(tracks: [Track], clearance: Int) -> Bool {
+  opaque
   every i in 0..tracks.size {
     every j in 0..i { are_spaced(tracks[j], tracks[i], clearance) }
   }

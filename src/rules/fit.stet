@@ -131,7 +131,10 @@ pub spec fn breaks_inside<T: Owned>(parts: [Part<T>], count: Int, room: Int, sty
 
 // A diagram shows its row breaks in its arcs. Each return curve has four, on top of those that the
 // part has at any width.
-pub spec fn arcs_in(tracks: [Track]) -> Int { tracks.count(track => track.shape is :arc(_)) }
+pub spec fn arcs_in(tracks: [Track]) -> Int {
+  opaque
+  tracks.count(track => track.shape is :arc(_))
+}
 
 pub spec fn unwrapped_arcs<T: Owned>(part: Part<T>) -> Int {
   match part {

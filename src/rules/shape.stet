@@ -40,6 +40,7 @@ pub spec fn is_true(track: Track, radius: Int) -> Bool {
 }
 
 pub spec fn are_true(tracks: [Track], radius: Int) -> Bool {
+  opaque
   every track in tracks { is_true(track, radius) }
 }
 
