@@ -106,46 +106,4 @@ pub proof fn keeps_clear<T: Owned>(
   claim is_tidy(children, tracks, bounds, style.clearance)
   claim area.are_all_spaced(tracks, style.clearance)
   claim seal.is_sealed(kind, children, tracks, exit)
-
-  prove every a in children, b in children {
-    (a.frame == b.frame and a.area() == b.area() and a.block.exit_y == b.block.exit_y)
-      or a.area().bottom + style.clearance <= b.area().top
-      or b.area().bottom + style.clearance <= a.area().top
-  }
-
-  prove every child in children, track in tracks { leaves_alone(track, child, style) } by {
-    prove every other in children {
-      if serves(track, other) { leaves_alone(track, child, style) }
-    } by {
-      passes_by(track, other, child, exit.x, style)
-    }
-  }
-
-  prove every a in tracks, b in tracks { area.are_spaced(a, b, style.clearance) }
-  prove seal.are_separate(children, tracks)
-  prove seal.keep_sides(kind, children, tracks, exit.x)
-}
-
-spec fn leaves_alone<T: Owned>(track: Track, child: Child<T>, style: Style) -> Bool {
-  area.are_apart(area.of_track(track), child.area(), style.clearance)
-    and seal.may_depart(child, ends.spot(track.from))
-    and seal.may_arrive(child, ends.spot(track.to))
-}
-
-proof fn passes_by<T: Owned>(
-  track: Track,
-  served: Child<T>,
-  child: Child<T>,
-  width: Int,
-  style: Style,
-) {
-  spec (a, b) = (served.area(), child.area())
-
-  require serves(track, served) and bends_in_margin(track, width, style)
-  require 2 * style.radius <= b.left and b.right <= width - 2 * style.radius
-  require (served.frame == child.frame and a == b and served.block.exit_y == child.block.exit_y)
-    or a.bottom + style.clearance <= b.top
-    or b.bottom + style.clearance <= a.top
-
-  claim leaves_alone(track, child, style)
 }

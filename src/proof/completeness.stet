@@ -189,6 +189,8 @@ proof fn through<T: Owned>(block: Block<T>, index: Int, span: Span<T>) {
     }
   } by {
     stops = route.stops.map(stop => outside(stop, child.frame))
+
+    // Each of the child's moves is one of the block's.
     prove every i in 1..stops.size {
       has_move(block, Move { word, from: stops[i - 1], to: stops[i] })
     } by {
@@ -301,13 +303,14 @@ proof fn traces_passes<T: Owned>(block: Block<T>, span: Span<T>) {
     } by {
       traces_passes(block, span.before(passed))
 
-      // Back through the separator.
       along(block, 4, span.word, passed)
+
+      // The way back goes through the separator.
       through(block, 1, span.after(passed).before(back))
       along(block, 5, span.word, back)
-
-      // Through the body once more.
       along(block, 1, span.word, back)
+
+      // Then the body is passed once more.
       through(block, 0, span.after(back))
     }
   }

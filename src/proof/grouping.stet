@@ -66,7 +66,6 @@ pub proof fn join_last_row<T: Owned>(
     regroup(before, after, blocks, index, span)
   }
 
-  prove identical(after[last].steps(), before[last].steps() + blocks[index].steps())
   prove identical(after, before[..last] + [after[last]])
 }
 

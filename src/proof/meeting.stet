@@ -91,7 +91,6 @@ proof fn child_spans<T: Owned>(block: Block<T>, index: Int) {
 
   prove pose_inside(child.end(:start), child.frame) == entry()
   prove pose_inside(child.end(:finish), child.frame) == child.block.exit_pose()
-  prove is_met(child.block, entry()) and is_met(child.block, child.block.exit_pose())
 }
 
 proof fn joints_meet_in_turn<T: Owned>(block: Block<T>) {
@@ -158,8 +157,6 @@ proof fn branch_meets<T: Owned>(block: Block<T>, index: Int) {
   prove is_met(block, laid[4 * later].from) and is_met(block, laid[4 * later].to)
   if index == 0 {
     prove is_reached(block, entry()) and goes_on(block, block.exit_pose())
-    prove is_reached(block, block.children[0].end(:start))
-      and goes_on(block, block.children[0].end(:finish))
   }
 }
 

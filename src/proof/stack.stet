@@ -103,7 +103,6 @@ pub proof fn add_row<T: Owned>(
       style.clearance,
     )
     prove seal.are_separate(rows + [row], after)
-    prove above.end(:finish).at.y <= row.end(:finish).at.y
     prove seal.keep_turns(rows + [row], after, row.end(:finish).at.y)
   }
 }
