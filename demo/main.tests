@@ -15,3 +15,29 @@ test "a large arc gets no arrowhead" {
   // The way back is two straights, from 156 to 98 and on to 40. An arc takes it from there to 0.
   expect svg.render(diagram).text().contains(`d="M123 92l9 -4v8z M65 92l9 -4v8z"`)
 }
+
+// The tip of each arrowhead. Its base is 9 to the right.
+fn arrow_tips(picture: Str) -> List<railroad.Point> {
+  pieces = picture.split_text("l9 -4v8z").list()
+  pieces[..pieces.size - 1].map(piece => {
+    start = piece.cut_last('M').1 else panic("a path starts with a move")
+    [x, y] = start.words().filter_map(word => word.to_int()) else panic("a move has two numbers")
+    railroad.Point { x, y }
+  })
+}
+
+test "every arrowhead lies on a track that goes its way, in any style" (
+  style: railroad.Style,
+  spare: u16,
+) {
+  // The way back under this loop is long enough for an arrowhead in every style.
+  part = one_or_more(select_statement())
+  diagram = railroad.layout(part, railroad.minimum_width(part, style) + spare, style)
+  tips = arrow_tips(svg.render(diagram).text())
+  expect not tips.is_empty()
+  for tip in tips {
+    expect diagram.tracks.any(track => {
+      track.from.y == tip.y and track.to.y == tip.y and track.to.x <= tip.x <= track.from.x - 9
+    })
+  }
+}
