@@ -36,8 +36,9 @@ fn path_of(track: Track) -> Text {
   }
 }
 
-// A reader expects to go right, so only the long tracks that go left get an arrowhead.
+// A reader expects to go right, so only the long straights that go left get an arrowhead.
 fn arrow_of(track: Track) -> Text? {
+  if track.shape != :straight { return none }
   if track.heading != :left or track.from.x - track.to.x < 40 { return none }
   "M{(track.from.x + track.to.x) / 2 - 4} {track.from.y}l9 -4v8z"
 }
