@@ -72,7 +72,7 @@ These hold for every tree, width and style, whenever `layout` doesn't panic. The
 - **The clearance is kept** between a box and anything that's above or below it. Two tracks that are above one another keep it too, unless they're on the same line. An arc counts as being at its level end there, and upright tracks are left out.
 - **The diagram fits.** It's no wider than you asked and no narrower than the minimum, everything is inside it, and its entry and exit are on its edges. `layout` fails exactly when the width is less than `minimum_width`, and the failure holds that number.
 - **A sequence wraps only when it doesn't fit.** A diagram has no return curve exactly when the whole tree fits without one. Otherwise its width and its number of return curves are those of a model, in which each part is given all the room there is, a part that fits in its room isn't wrapped, and a row ends only when the next part doesn't fit. The proof counts return curves by their arcs, and doesn't say where each one is.
-- `choice` fails only if it has no alternatives, and allows just what they do.
+- **The tree is the one that you asked for.** Each function that builds a part allows just the sequences that its name says, and keeps your steps, with their sizes and in your order. `choice` fails exactly when it has no alternatives.
 
 The claims are on `layout` in railroad.stet, and the terms that they use are defined in src/rules/. The lemmas in src/proof/ are checked, so you needn't read them to trust the claims. Your own `stet prove` repeats some of them for your type of value, which takes about 20 seconds the first time.
 
@@ -84,7 +84,7 @@ The first four are tried on every tree of up to five nodes, at every width and i
 - A part that fits in its room has its boxes placed just as it would with no limit on the width.
 - A sequence takes the fewest rows, and no other row breaks would fit in less than the minimum. This is tried on runs of up to seven steps, against a search of all breaks.
 - Where things go, such as the centering of alternatives and the indent of a row. This is tried on a few small trees, some of them in generated styles.
-- The other functions that build a tree, the demo's SVG, and the example above, which test/import.sh runs from another project.
+- The demo's SVG, and the example above, which test/import.sh runs from another project.
 
 ## What's checked at run time
 A step's sizes and a style's are checked at run time, and one that's out of range panics. `Length.of(n)` tests a number first. Overflow is checked at run time too, and would take hundreds of millions of steps of the largest size.

@@ -8,7 +8,7 @@ import ./src/proof/wrapping
 import ./src/rules/area
 import ./src/rules/ends
 import ./src/rules/fit
-import ./src/rules/routes { Span, Word, allows, can_trace }
+import ./src/rules/routes { Span, Word, allows, allows_in_turn, can_trace }
 import ./src/rules/shape
 import ./src/rules/steps
 import ./src/tree
@@ -45,11 +45,22 @@ TooNarrow is Shown {
 
 // A box of the size that you measured. `value` is yours, and comes back in the step's StepBox.
 pub fn step<T: Owned>(take value: T, width: Length, height: Length) -> Part<T> {
+  claim every span: Span<T> { allows(result, span) == span.is_just(value) }
+  claim identical(steps.of_part(result), [steps.Measured { value, width, height }])
+
   :step(tree.Step { value, width, height })
 }
 
 // Each of the parts in turn. With no parts, it's a route that passes no steps.
-pub fn sequence<T: Owned>(take parts: List<Part<T>>) -> Part<T> { :sequence(parts) }
+pub fn sequence<T: Owned>(take parts: List<Part<T>>) -> Part<T> {
+  claim every span: Span<T> {
+    allows(result, span) == allows_in_turn(parts, parts.size, span)
+  }
+
+  claim identical(steps.of_part(result), steps.of_parts(parts))
+
+  :sequence(parts)
+}
 
 // Exactly one of the alternatives. The first is on the main line, and the others go below it.
 pub fn choice<T: Owned>(take alternatives: List<Part<T>>) -> Part<T> fails EmptyChoice {
@@ -60,12 +71,24 @@ pub fn choice<T: Owned>(take alternatives: List<Part<T>>) -> Part<T> fails Empty
     }
   }
 
+  claim if succeeds {
+    identical(steps.of_part(result), steps.of_parts(alternatives))
+  }
+
   if alternatives.size >= 2 { return :choice(alternatives) }
   alternatives.pop() else fail EmptyChoice {}
 }
 
 // The part, or nothing. The bypass goes above it.
-pub fn optional<T: Owned>(take part: Part<T>) -> Part<T> { :optional(part) }
+pub fn optional<T: Owned>(take part: Part<T>) -> Part<T> {
+  claim every span: Span<T> {
+    allows(result, span) == (span.is_empty() or allows(part, span))
+  }
+
+  claim identical(steps.of_part(result), steps.of_part(part))
+
+  :optional(part)
+}
 
 // The body at least once, with the separator between each pass and the next. The way back goes
 // below the body, and the separator is on it, so its steps run from right to left.
@@ -73,6 +96,12 @@ pub fn one_or_more<T: Owned>(
   take body: Part<T>,
   take separator: Part<T> = :sequence([]),
 ) -> Part<T> {
+  claim every span: Span<T> {
+    allows(result, span) == allows(:repeat(body, separator), span)
+  }
+
+  claim identical(steps.of_part(result), steps.of_part(body) + steps.of_part(separator))
+
   :repeat(body, separator)
 }
 
@@ -81,6 +110,12 @@ pub fn zero_or_more<T: Owned>(
   take body: Part<T>,
   take separator: Part<T> = :sequence([]),
 ) -> Part<T> {
+  claim every span: Span<T> {
+    allows(result, span) == (span.is_empty() or allows(:repeat(body, separator), span))
+  }
+
+  claim identical(steps.of_part(result), steps.of_part(body) + steps.of_part(separator))
+
   optional(one_or_more(body, separator))
 }
 

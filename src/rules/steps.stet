@@ -23,3 +23,7 @@ pub spec fn of_part<T: Owned>(part: Part<T>) -> [Measured<T>] {
     :repeat(body, separator) => of_part(body) + of_part(separator)
   }
 }
+
+pub spec fn of_parts<T: Owned>(parts: [Part<T>]) -> [Measured<T>] {
+  parts.flat_map(each => of_part(each))
+}
