@@ -155,9 +155,7 @@ pub fn layout<T: Owned + Copy>(part: Part<T>, width: Int, style: Style = Style {
   claim if succeeds { shape.are_true(result.tracks, style.radius) }
 
   // Everything is in bounds, and the entry and the exit are on the edges.
-  claim if succeeds {
-    area.is_in_bounds(result) and result.entry.x == 0 and result.exit.x == result.width
-  }
+  claim if succeeds { area.is_in_bounds(result) and area.has_ends_on_edges(result) }
 
   // Nothing reaches into a box, and things that are above one another keep the clearance.
   claim if succeeds {

@@ -248,7 +248,7 @@ pub fn Block.to_diagram<T: Owned + Copy>(self) -> Diagram<T> {
   claim result.width == @width and area.is_in_bounds(result) and is_well_drawn(result, @style)
   claim identical(steps.of_boxes(result.boxes), @steps())
   claim fit.arcs_in(result.tracks) == @arcs()
-  claim result.entry.x == 0 and result.exit.x == @width
+  claim area.has_ends_on_edges(result)
   claim ends.all_meet(result) by { meeting.ends_meet(self) }
   claim moves.is_drawing_of(result, self)
   claim every word: Word<T> {

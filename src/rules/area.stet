@@ -89,6 +89,14 @@ pub spec fn is_in_bounds<T: Owned>(diagram: Diagram<T>) -> Bool {
     and every track in diagram.tracks { is_within(of_track(track), bounds) }
 }
 
+// The entry is on the left edge and the exit is on the right, even if nothing is drawn.
+pub spec fn has_ends_on_edges<T: Owned>(diagram: Diagram<T>) -> Bool {
+  diagram.entry.x == 0
+    and diagram.exit.x == diagram.width
+    and 0 <= diagram.entry.y <= diagram.height
+    and 0 <= diagram.exit.y <= diagram.height
+}
+
 // Nothing has been drawn in the area, or within the clearance above or below it.
 pub spec fn is_vacant<T: Owned>(a: Area, diagram: Diagram<T>, clearance: Int) -> Bool {
   (every box in diagram.boxes { are_apart(of_box(box), a, clearance) })
