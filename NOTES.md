@@ -20,6 +20,7 @@
 - A sequence inside another moves to a new row as a whole, and wraps only if it doesn't fit there either.
 - After a part that has wrapped, the track carries on from that part's last row.
 - Alternatives, and a loop's body and separator, are centered on one another.
+- Rows, alternatives, bypasses and ways back are as close as the clearance and two arcs allow. Each part counts as a whole rectangle, so nothing is tucked into its empty corners.
 - A track meets a box at half its height, rounded toward the top.
 - A choice of one alternative is drawn as just that alternative.
 - An empty sequence has no width, but takes a place in a row like any other part.

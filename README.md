@@ -77,13 +77,13 @@ These hold for every tree, width and style, whenever `layout` doesn't panic. The
 The claims are on `layout` in railroad.stet, and the terms that they use are defined in src/rules/. The lemmas in src/proof/ are checked, so you needn't read them to trust the claims. Your own `stet prove` repeats some of them for your type of value, which takes about 20 seconds the first time.
 
 ## What's only tested
-The first four are tried on every tree of up to five nodes, at every width and in two styles, and on larger random trees in random styles. The same runs check the proved rules again, with a separate model of the tree and by reading the diagram's coordinates.
+The first five are tried on every tree of up to five nodes, at every width and in two styles, and on larger random trees in random styles. The same runs check the proved rules again, with a separate model of the tree and by reading the diagram's coordinates.
 - Tracks don't cross, and touch one another or a box only at their ends.
 - Everything that meets at a point has the same heading there.
-- The diagram has no spare width or height.
+- The diagram's edges touch what's drawn.
+- Each box is where a separate model puts it, and faces the same way. That covers where rows break, their indent, the centering of alternatives, and that no more height is left between parts than the clearance and the arcs need.
 - A part that fits in its room has its boxes placed just as it would with no limit on the width.
 - A sequence takes the fewest rows, and no other row breaks would fit in less than the minimum. This is tried on runs of up to seven steps, against a search of all breaks.
-- Where things go, such as the centering of alternatives and the indent of a row. This is tried on a few small trees, some of them in generated styles.
 - The demo's SVG, and the example above, which test/import.sh runs from another project.
 
 ## What's checked at run time

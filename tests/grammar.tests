@@ -173,3 +173,11 @@ pub fn random_style(edit rng: random.Rng) -> Style {
     clearance: 1 + rng.below(3) * rng.below(12),
   }
 }
+
+// The widths at which the tree is narrowest, and at which nothing in it wraps.
+pub fn width_range(grammar: Grammar, style: Style) -> (Int, Int) {
+  part = to_part(grammar)
+  minimum = railroad.minimum_width(part, style)
+  expect railroad.layout(part, minimum, style).width == minimum
+  (minimum, railroad.layout(part, Int.max_value(), style).width)
+}

@@ -4,7 +4,7 @@ import railroad { Style }
 import random
 import ./grammar {
   Grammar, airy, cramped, every_grammar, language_of, random_grammar, random_style, step_sizes,
-  to_part,
+  to_part, width_range,
 }
 import ./inspect
 
@@ -19,14 +19,6 @@ fn expect_rules(grammar: Grammar, width: Int, style: Style) {
   inspect.expect_nothing_collides(diagram)
   inspect.expect_clearance(diagram, style)
   inspect.expect_tight_bounds(diagram)
-}
-
-// The widths at which the tree is narrowest, and at which nothing in it wraps.
-fn width_range(grammar: Grammar, style: Style) -> (Int, Int) {
-  part = to_part(grammar)
-  minimum = railroad.minimum_width(part, style)
-  expect railroad.layout(part, minimum, style).width == minimum
-  (minimum, railroad.layout(part, Int.max_value(), style).width)
 }
 
 test "the rules hold for every small tree, at every width" {

@@ -1,0 +1,134 @@
+// Checks where every box goes, against a model of the rules in NOTES.md. The claims leave that
+// open: they count the row breaks without placing them, and allow any amount of spare height.
+
+import railroad { Heading, Point, Style }
+import random
+import ./grammar {
+  Grammar, airy, cramped, every_grammar, random_grammar, random_style, to_part, width_range,
+}
+
+// Where a box is entered, and in which direction.
+data Stop { x: Int, y: Int, heading: Heading }
+
+// A part without its tracks, measured from its entry.
+data Sketch {
+  width: Int = 0,
+  top: Int = 0,
+  bottom: Int = 0,
+  exit_y: Int = 0,
+  stops: List<Stop> = [],
+}
+
+// Adds a part that's entered at (x, y), and carries on from its exit.
+fn Sketch.add(edit self, part: Sketch, x: Int, y: Int) {
+  @stops.append(part.stops.map(stop => Stop { ..stop, x: x + stop.x, y: y + stop.y }))
+  @width = max(@width, x + part.width)
+  @top = min(@top, y + part.top)
+  @bottom = max(@bottom, y + part.bottom)
+  @exit_y = y + part.exit_y
+}
+
+// Adds a part underneath, as high as the clearance and two arcs allow.
+fn Sketch.add_below(edit self, part: Sketch, x: Int, style: Style) {
+  var y = @exit_y + 2 * style.radius
+  while y + part.top - @bottom < style.clearance { y += 1 }
+  @add(part, x, y)
+}
+
+fn Sketch.mirrored(self) -> Sketch {
+  stops = @stops.map(stop => Stop {
+    x: @width - stop.x,
+    y: stop.y,
+    heading: if stop.heading == :right { :left } else { :right },
+  })
+
+  Sketch { ..self, stops }
+}
+
+fn gap_of(style: Style) -> Int { 2 * style.radius + style.padding }
+
+fn sketch(grammar: Grammar, room: Int, style: Style) -> Sketch {
+  inner = room - 2 * gap_of(style)
+  match grammar {
+    :word(width, height) => Sketch {
+      width,
+      top: -(height / 2),
+      bottom: height - height / 2,
+      stops: [Stop { x: 0, y: 0, heading: :right }],
+    }
+    :all_of(parts) => folded(rows_of(parts, room, style), style)
+    :one_of(parts) if parts.size == 1 => sketch(parts[0], room, style)
+    :one_of(parts) => stacked(parts.map(part => sketch(part, inner, style)), style)
+    :maybe(part) => {
+      body = stacked([sketch(part, inner, style)], style)
+      Sketch { ..body, top: min(body.top - style.clearance, -2 * style.radius) }
+    }
+    :many(part, between) =>
+      stacked([sketch(part, inner, style), sketch(between, inner, style).mirrored()], style)
+  }
+}
+
+// Centers the parts under the first, which is on the main line.
+fn stacked(parts: [Sketch], style: Style) -> Sketch {
+  var all = Sketch {}
+  for part in parts { all.width = max(all.width, part.width + 2 * gap_of(style)) }
+  for index, part in parts {
+    x = (all.width - part.width) / 2
+    if index == 0 { all.add(part, x, 0) } else { all.add_below(part, x, style) }
+  }
+
+  Sketch { ..all, exit_y: parts[0].exit_y }
+}
+
+// Each row has as many parts as fit, and those after the first include their indent.
+fn rows_of(parts: [Grammar], room: Int, style: Style) -> List<Sketch> {
+  var rows = List<Sketch>(), row = Sketch {}
+  for index, part in parts {
+    before = if index == 0 { 0 } else { gap_of(style) }
+    limit = if index == parts.size - 1 { room } else { room - gap_of(style) }
+    next = sketch(part, limit - before, style)
+    if row.width + before + next.width > limit { rows.push(replace(edit row, Sketch {})) }
+    row.add(next, row.width + before, row.exit_y)
+  }
+
+  rows + [row]
+}
+
+// A return curve reaches one gap past its row, and runs back on a line of its own.
+fn folded(rows: [Sketch], style: Style) -> Sketch {
+  var all = rows[0]
+  for index in 1..rows.size {
+    all.add_below(Sketch { width: rows[index - 1].width + gap_of(style) }, 0, style)
+    all.add_below(rows[index], 0, style)
+  }
+
+  all
+}
+
+fn expect_as_sketched(grammar: Grammar, width: Int, style: Style) {
+  diagram = railroad.layout(to_part(grammar), width, style)
+  model = sketch(grammar, width, style)
+  expect (diagram.width, diagram.height) == (model.width, model.bottom - model.top)
+  expect (diagram.entry.y, diagram.exit.y) == (-model.top, model.exit_y - model.top)
+  expect diagram.boxes.map(box => (box.entry(), box.heading))
+    == model.stops.map(stop => (Point { x: stop.x, y: stop.y - model.top }, stop.heading))
+}
+
+test "every box is in its place, in any small tree at any width" {
+  word: Grammar = each(:word(1, 1), :word(9, 12))
+  style = each(cramped, airy)
+  for grammar in every_grammar(each(1..=5), word) {
+    (narrowest, widest) = width_range(grammar, style)
+    for width in narrowest..=widest { expect_as_sketched(grammar, width, style) }
+  }
+}
+
+test "every box is in its place, in random trees, styles and widths" (seed: u32) {
+  var rng = random.new(seed)
+  style = random_style(edit rng)
+  grammar = random_grammar(edit rng, 1 + rng.below(60))
+  (narrowest, widest) = width_range(grammar, style)
+  for width in [narrowest, narrowest + rng.below(widest - narrowest + 1), widest] {
+    expect_as_sketched(grammar, width, style)
+  }
+}
