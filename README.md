@@ -84,6 +84,7 @@ The first five are tried on every tree of up to five nodes, at every width and i
 - Each box is where a separate model puts it, and faces the same way. That covers where rows break, their indent, the centering of alternatives, and that no more height is left between parts than the clearance and the arcs need.
 - A part that fits in its room has its boxes placed just as it would with no limit on the width.
 - A sequence takes the fewest rows, and no other row breaks would fit in less than the minimum. This is tried on runs of up to seven steps, against a search of all breaks.
+- `layout` doesn't panic, short of the limits that are given here. This is also tried on trees of four nodes, with steps and styles up to the largest.
 - The demo's SVG, and the example above, which test/import.sh runs from another project.
 
 ## What's checked at run time

@@ -1,6 +1,6 @@
 // Tries the rules in NOTES.md on every small tree, and on large random ones.
 
-import railroad { Style }
+import railroad { Length, Style }
 import random
 import ./grammar {
   Grammar, airy, cramped, every_grammar, language_of, random_grammar, random_style, step_sizes,
@@ -37,5 +37,17 @@ test "the rules hold for random trees, styles and widths" (seed: u32) {
   (narrowest, widest) = width_range(grammar, style)
   for width in [narrowest, narrowest + rng.below(widest - narrowest + 1), widest] {
     expect_rules(grammar, width, style)
+  }
+}
+
+// The claims say nothing about a call that panics, and the other trees' numbers are all small.
+test "the rules hold for steps and styles of any size" (
+  width: Length,
+  height: Length,
+  style: Style,
+) {
+  for grammar in every_grammar(4, :word(width, height)) {
+    (narrowest, widest) = width_range(grammar, style)
+    for room in [narrowest, (narrowest + widest) / 2, widest] { expect_rules(grammar, room, style) }
   }
 }
