@@ -156,3 +156,33 @@ test "an empty sequence takes a place in a row" (style: Style) {
   diagram = layout(sequence([word("a"), sequence<Text>([]), word("b")]), unlimited, style)
   expect corners(diagram) == [(0, 0), (40 + 2 * gap_of(style), 0)]
 }
+
+// The examples in NOTES.md's open questions. These may change with the owner's answers.
+
+test "more width can cost a row, when a wrapped part spreads into it" {
+  part = sequence([sequence([word("a", 100), word("b", 30), word("c", 30)]), word("d")])
+  expect corners(layout(part, 180)) == [(0, 0), (20, 40), (70, 40), (140, 40)]
+  expect corners(layout(part, 190)) == [(0, 0), (120, 0), (20, 40), (20, 80)]
+}
+
+test "a run that's built in pairs needs more width than a flat one" {
+  var pairs = word("a")
+  for _ in 1..50 { pairs = sequence([pairs, word("a")]) }
+  expect minimum_width(pairs) == 1020
+  expect minimum_width(sequence(List.filled(50, word("a")))) == 80
+}
+
+test "an empty part can make a sequence wrap" {
+  part = sequence([word("a"), word("b"), sequence<Text>([])])
+  expect corners(layout(words("a b"), 100)) == [(0, 0), (60, 0)]
+  expect corners(layout(part, 100)) == [(0, 0), (20, 40)]
+}
+
+test "an arc's upright end can be nearer to the line above than the clearance" {
+  part = choice([sequence<Text>([]), sequence<Text>([])])
+  diagram = layout(part, 100, Style { clearance: 20 })
+  expect diagram.entry.y == 0
+  expect diagram.tracks.any(track => {
+    track.from == Point { x: 8, y: 12 } and track.to == Point { x: 16, y: 20 }
+  })
+}
