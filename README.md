@@ -14,7 +14,7 @@ Add it to your project with `stet add DIR local/railroad`, where DIR is this fol
 ```stet
 import local/railroad { Part, layout, one_or_more, optional, sequence, step }
 
-// You measure each step. Its first argument is any value of yours, and comes back in its box.
+// You measure each step. Its first argument is a value of yours, and is copied into its box.
 fn word(text: Str) -> Part<Text> { step(Text(text), 8 * text.size + 20, 24) }
 
 fn main() {
@@ -44,8 +44,8 @@ The demo draws a longer statement as SVG, and demo/svg.stet is a renderer that y
 
 | Call | What it gives |
 |-|-|
-| `step(value, width, height)` | A box. Each size is a `Length`, from 1 to 2^32. |
-| `sequence(parts)` | Each part in turn. `sequence<T>([])` is a plain track. |
+| `step(value, width, height)` | A box. The value can't be borrowed or `unique`. Each size is a `Length`, from 1 to 2^32. |
+| `sequence(parts)` | Each part in turn. `sequence<T>([])` is a plain track. Pass a long run as one list, since each level of nesting adds to the minimum width. |
 | `choice(alternatives)` | One of them, with the first on the main line. It fails with `EmptyChoice` if there are none. |
 | `optional(part)` | The part, with a bypass above it. |
 | `one_or_more(body, separator)` | The body, with a way back below it. The separator can be left out. |
@@ -60,11 +60,11 @@ A `Diagram` has a `width`, a `height`, an `entry` on its left edge, an `exit` on
 - A track runs `from` one point `to` another. It starts out along its `heading`, and finishes along its `end_heading()`. An arc is a quarter circle, with a `center`, a `radius` and a `turn`.
 - A box is entered at `entry()` and left at `exit()`. Its `heading` is `:left` when it's on the way back around a loop. Boxes are listed in the tree's order.
 
-Time and memory grow in step with the size of the tree: a million optional steps, which have 11 million tracks, take about 3 seconds and 2.3 GB. Layout is recursive: in a native build a tree 30,000 levels deep works, and one of 100,000 runs out of stack and panics.
+Time and memory grow in step with the size of the tree: a million optional steps, which have 11 million tracks, take about 3 seconds and 2.3 GB. Layout is recursive: in a native build a tree 30,000 levels deep works, and one of 100,000 runs out of stack and panics. Under Node those depths are 3,000 and 5,000 for JavaScript, and 1,000 and 1,500 for Wasm. A browser may allow fewer. If your trees come from outside, limit their depth as you read them.
 
 ## What's proved
 These hold for every tree, width and style, whenever `layout` doesn't panic. They're checked for the types of value that the demo and test/large.stet put in their steps, and layout never looks inside a value.
-- **The routes are exactly the tree's sequences.** A list of step values can be traced from the entry to the exit if the tree allows it, and only then. A route may go on wherever one end has the same coordinates as another, so a join that was made by accident would count.
+- **The routes are exactly the tree's sequences.** A list of step values can be traced from the entry to the exit if the tree allows it, and only then. A route may go on wherever one end has the same coordinates as another, so two ends that met by accident would count. That no track crosses, overlaps or ends in the middle of another is only tested.
 - **Each step has one box,** with its value and its size, in the tree's order.
 - **Ends meet.** Wherever a track or a box finishes, another starts at identical coordinates and with the same heading, or the exit is there. Wherever one starts, another finishes, or the entry is there.
 - **Tracks have the shapes that they say.** A straight leads along its heading. An arc is a quarter circle of the style's radius, and its center, turn and headings agree with its ends.
@@ -78,7 +78,7 @@ The claims are on `layout` in railroad.stet, and the terms that they use are def
 
 ## What's only tested
 The first five are tried on every tree of up to five nodes, at every width and in two styles, and on larger random trees in random styles. The same runs check the proved rules again, with a separate model of the tree and by reading the diagram's coordinates.
-- Tracks don't cross, and touch one another or a box only at their ends.
+- Tracks don't cross or overlap, and touch one another or a box only at their ends.
 - Everything that meets at a point has the same heading there.
 - The diagram's edges touch what's drawn.
 - Each box is where a separate model puts it, and faces the same way. That covers where rows break, their indent, the centering of alternatives, and that no more height is left between parts than the clearance and the arcs need.
