@@ -12,6 +12,7 @@ import ./src/rules/routes { Span, Word, allows, allows_in_turn, can_trace }
 import ./src/rules/shape
 import ./src/rules/steps
 import ./src/tree
+import ./src/unwrapped
 
 pub type Part<T: Owned> = tree.Part<T>
 pub type Step<T: Owned> = tree.Step<T>
@@ -179,5 +180,5 @@ pub fn layout<T: Owned + Copy>(part: Part<T>, width: Int, style: Style = Style {
 
   minimum = minimum_width(part, style)
   if width < minimum { fail TooNarrow { minimum } }
-  arrange.arrange(part, width, style).to_diagram()
+  arrange.arrange(part, unwrapped.measure(part, style), width, style).to_diagram()
 }

@@ -152,9 +152,44 @@ test "a later row is indented, and the track carries on from it" (style: Style) 
   expect second.y > first.y and after.y == second.y and diagram.exit == after.exit()
 }
 
-test "an empty sequence takes a place in a row" (style: Style) {
-  diagram = layout(sequence([word("a"), sequence<Text>([]), word("b")]), unlimited, style)
-  expect corners(diagram) == [(0, 0), (40 + 2 * gap_of(style), 0)]
+test "an empty sequence takes no place in a row" (style: Style) {
+  diagram = layout(sequence([word("a"), nothing(), word("b")]), unlimited, style)
+  expect corners(diagram) == [(0, 0), (40 + gap_of(style), 0)]
+}
+
+// Empty sequences.
+
+fn nothing() -> Part<Text> { sequence([]) }
+
+fn size_of(diagram: Diagram<Text>) -> (Int, Int) { (diagram.width, diagram.height) }
+
+test "empty sequences need no width, however they're nested" {
+  part = sequence([nothing(), word("a"), sequence([nothing(), nothing()]), word("b"), nothing()])
+  expect minimum_width(part) == 60
+  expect minimum_width(sequence([nothing(), word("a"), nothing()])) == 40
+
+  diagram = layout(part, 100)
+  expect corners(diagram) == [(0, 0), (60, 0)] and size_of(diagram) == (100, 20)
+  expect diagram.tracks.all(track => track.shape == :straight)
+}
+
+test "an empty part doesn't make a sequence wrap" {
+  part = sequence([word("a"), word("b"), each(nothing(), choice([nothing()]))])
+  expect corners(layout(words("a b"), 100)) == [(0, 0), (60, 0)]
+  expect corners(layout(part, 100)) == [(0, 0), (60, 0)]
+}
+
+test "an optional part around nothing is still drawn" {
+  diagram = layout(sequence([word("a"), optional(nothing()), word("b")]), 160)
+  expect corners(diagram) == [(0, 6), (120, 6)] and size_of(diagram) == (160, 26)
+}
+
+test "outside a sequence, a sequence of empty ones is a plain track" {
+  empties = sequence([nothing(), sequence([nothing(), nothing()])])
+  expect layout(empties, 0) == layout(nothing(), 0)
+  expect layout(optional(empties), 40) == layout(optional(nothing()), 40)
+  expect layout(choice([word("a"), empties]), 80) == layout(choice([word("a"), nothing()]), 80)
+  expect layout(one_or_more(empties, empties), 40) == layout(one_or_more(nothing()), 40)
 }
 
 // The examples in NOTES.md's open questions. These may change with the owner's answers.
@@ -170,12 +205,6 @@ test "a run that's built in pairs needs more width than a flat one" {
   for _ in 1..50 { pairs = sequence([pairs, word("a")]) }
   expect minimum_width(pairs) == 1020
   expect minimum_width(sequence(List.filled(50, word("a")))) == 80
-}
-
-test "an empty part can make a sequence wrap" {
-  part = sequence([word("a"), word("b"), sequence<Text>([])])
-  expect corners(layout(words("a b"), 100)) == [(0, 0), (60, 0)]
-  expect corners(layout(part, 100)) == [(0, 0), (20, 40)]
 }
 
 test "an arc's upright end can be nearer to the line above than the clearance" {

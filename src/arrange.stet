@@ -9,6 +9,7 @@ import ./routing
 import ./rules/fit { needed }
 import ./rules/steps
 import ./tree { Part, Style }
+import ./unwrapped { Unwrapped }
 
 // The width of the part when every sequence in it has one part on each row.
 pub fn minimum_width<T: Owned>(part: Part<T>, style: Style) -> Int {
@@ -17,10 +18,11 @@ pub fn minimum_width<T: Owned>(part: Part<T>, style: Style) -> Int {
   match part {
     :step(step) => step.width
     :sequence(parts) => {
+      var widths = parts.map(each => minimum_width(each, style))
+      widths.retain(own => own > 0)
+
       var width = 0
-      for index, each in parts {
-        width = max(width, minimum_width(each, style) + style.margins(index, parts.size))
-      }
+      for index, own in widths { width = max(width, own + style.margins(index, widths.size)) }
 
       width
     }
@@ -36,7 +38,12 @@ pub fn minimum_width<T: Owned>(part: Part<T>, style: Style) -> Int {
   }
 }
 
-pub fn arrange<T: Owned + Copy>(part: Part<T>, room: Int, style: Style) -> Block<T> {
+pub fn arrange<T: Owned + Copy>(
+  part: Part<T>,
+  measured: Unwrapped,
+  room: Int,
+  style: Style,
+) -> Block<T> {
   proved require room >= needed(part, style)
   claim result.width <= room and result.style == style
   claim identical(result.steps(), steps.of_part(part)) and meaning.means(result, part)
@@ -47,6 +54,7 @@ pub fn arrange<T: Owned + Copy>(part: Part<T>, room: Int, style: Style) -> Block
   match part {
     :step(step) => Block.of_step(step, style)
     :sequence(parts) => {
+      last = measured.inner.find_last_where(each => not each.is_empty())
       var blocks = List<Block<T>>()
       for index, each in parts {
         invariant blocks.size == index and meaning.mean_each(blocks, parts)
@@ -59,7 +67,9 @@ pub fn arrange<T: Owned + Copy>(part: Part<T>, room: Int, style: Style) -> Block
         invariant every i, block in blocks { block.width + style.margins(i, parts.size) <= room }
 
         proof needs_no_more(parts, parts.size, index, style.gap(), style)
-        blocks.push(arrange(each, room - style.margins(index, parts.size), style))
+        if measured.inner[index].is_empty() { continue }
+        margins = style.margin_before(blocks.size) + if index == last { 0 } else { style.gap() }
+        blocks.push(arrange(each, measured.inner[index], room - margins, style))
       }
 
       spec arranged = blocks
@@ -94,15 +104,15 @@ pub fn arrange<T: Owned + Copy>(part: Part<T>, room: Int, style: Style) -> Block
             + 4 * alternatives[..index].sum(done => fit.breaks(done, inner_room, style))
 
         proof needs_no_more(alternatives, alternatives.size, index, 0, style)
-        blocks.push(arrange(each, inner_room, style))
+        blocks.push(arrange(each, measured.inner[index], inner_room, style))
       }
 
       routing.branch(blocks, style)
     }
-    :optional(body) => routing.bypass(arrange(body, inner_room, style), style)
+    :optional(body) => routing.bypass(arrange(body, measured.inner[0], inner_room, style), style)
     :repeat(body, separator) => routing.loop_back(
-      arrange(body, inner_room, style),
-      arrange(separator, inner_room, style),
+      arrange(body, measured.inner[0], inner_room, style),
+      arrange(separator, measured.inner[1], inner_room, style),
       style,
     )
   }

@@ -37,6 +37,24 @@ pub fn step_sizes(grammar: Grammar) -> List<(Int, Int)> {
   }
 }
 
+// The parts of a sequence. A choice of one alternative counts as that alternative.
+pub fn sequence_parts(grammar: Grammar) -> [Grammar]? {
+  match grammar {
+    :all_of(parts) => parts[..]
+    :one_of(parts) if parts.size == 1 => sequence_parts(parts[0])
+    else => none
+  }
+}
+
+// It's a sequence that holds nothing but empty sequences.
+pub fn is_empty(grammar: Grammar) -> Bool {
+  sequence_parts(grammar) is some(parts) and parts.all(part => is_empty(part))
+}
+
+pub fn without_empties(parts: [Grammar]) -> List<Grammar> {
+  parts.filter(part => not is_empty(part))
+}
+
 // No two steps have the same number, so what can come next depends only on the step just passed.
 // That makes these four facts a full description of the sequences, however long they get.
 pub data Language {

@@ -5,6 +5,7 @@ import railroad { Heading, Point, Style }
 import random
 import ./grammar {
   Grammar, airy, cramped, every_grammar, random_grammar, random_style, to_part, width_range,
+  without_empties,
 }
 
 // Where a box is entered, and in which direction.
@@ -56,7 +57,7 @@ fn sketch(grammar: Grammar, room: Int, style: Style) -> Sketch {
       bottom: height - height / 2,
       stops: [Stop { x: 0, y: 0, heading: :right }],
     }
-    :all_of(parts) => folded(rows_of(parts, room, style), style)
+    :all_of(parts) => folded(rows_of(without_empties(parts), room, style), style)
     :one_of(parts) if parts.size == 1 => sketch(parts[0], room, style)
     :one_of(parts) => stacked(parts.map(part => sketch(part, inner, style)), style)
     :maybe(part) => {

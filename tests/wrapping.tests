@@ -2,14 +2,19 @@
 
 import railroad { Diagram, Length, StepBox, Style }
 import random
-import ./grammar { Grammar, airy, cramped, every_grammar, random_grammar, random_style, to_part }
+import ./grammar {
+  Grammar, airy, cramped, every_grammar, random_grammar, random_style, to_part, without_empties,
+}
 
 fn gap_of(style: Style) -> Int { 2 * style.radius + style.padding }
 
 fn unwrapped_width(grammar: Grammar, gap: Int) -> Int {
   match grammar {
     :word(width, _) => width
-    :all_of(parts) => parts.sum(part => unwrapped_width(part, gap)) + gap * max(parts.size - 1, 0)
+    :all_of(parts) => {
+      placed = without_empties(parts)
+      placed.sum(part => unwrapped_width(part, gap)) + gap * max(placed.size - 1, 0)
+    }
     :one_of(parts) if parts.size == 1 => unwrapped_width(parts[0], gap)
     :one_of(parts) => (parts.map(part => unwrapped_width(part, gap)).max() else 0) + 2 * gap
     :maybe(part) => unwrapped_width(part, gap) + 2 * gap
@@ -49,11 +54,11 @@ fn expect_unwrapped_where_it_fits(
 fn inner_parts(grammar: Grammar, gap: Int) -> List<(Grammar, Int)> {
   match grammar {
     :word(_, _) => panic("a step was given too little room")
-    :all_of(parts) | :one_of(parts) if parts.size == 1 => [(parts[0], 0)]
-    :all_of(parts) => List.filled_by(
-      parts.size,
-      i => (parts[i], if 0 < i < parts.size - 1 { 2 * gap } else { gap }),
-    )
+    :all_of(parts) => {
+      placed = without_empties(parts)
+      List.filled_by(placed.size, i => (placed[i], gap * (min(i, 1) + min(placed.size - 1 - i, 1))))
+    }
+    :one_of(parts) if parts.size == 1 => [(parts[0], 0)]
     :one_of(parts) => parts.map(part => (part, 2 * gap))
     :maybe(part) => [(part, 2 * gap)]
     :many(part, between) => [(part, 2 * gap), (between, 2 * gap)]
