@@ -152,6 +152,15 @@ test "a later row is indented, and the track carries on from it" (style: Style) 
   expect second.y > first.y and after.y == second.y and diagram.exit == after.exit()
 }
 
+test "the track carries on from the last row of a part that has wrapped" (style: Style) {
+  gap = gap_of(style)
+  wrapped = optional(sequence([word("wide", 100), word("wide", 100)]))
+  diagram = layout(sequence([wrapped, word("c", 1)]), 199 + 4 * gap, style)
+  [first, second, after] = diagram.boxes else panic("there are three steps")
+  expect (first.x, second.x, after.x) == (gap, 2 * gap, 100 + 4 * gap)
+  expect second.y > first.y and after.y == second.y
+}
+
 test "an empty sequence takes no place in a row" (style: Style) {
   diagram = layout(sequence([word("a"), nothing(), word("b")]), unlimited, style)
   expect corners(diagram) == [(0, 0), (40 + gap_of(style), 0)]
@@ -192,21 +201,76 @@ test "outside a sequence, a sequence of empty ones is a plain track" {
   expect layout(one_or_more(empties, empties), 40) == layout(one_or_more(nothing()), 40)
 }
 
-// The examples in NOTES.md's open questions. These may change with the owner's answers.
+// A sequence directly inside another.
 
-test "more width can cost a row, when a wrapped part spreads into it" {
-  part = sequence([sequence([word("a", 100), word("b", 30), word("c", 30)]), word("d")])
-  expect corners(layout(part, 180)) == [(0, 0), (20, 40), (70, 40), (140, 40)]
-  expect corners(layout(part, 190)) == [(0, 0), (120, 0), (20, 40), (20, 80)]
-}
-
-test "a run that's built in pairs needs more width than a flat one" {
+fn joined_from_the_left(count: Int) -> Part<Text> {
   var pairs = word("a")
-  for _ in 1..50 { pairs = sequence([pairs, word("a")]) }
-  expect minimum_width(pairs) == 1020
-  expect minimum_width(sequence(List.filled(50, word("a")))) == 80
+  for _ in 1..count { pairs = sequence([pairs, word("a")]) }
+  pairs
 }
 
+// Where each row starts, and how many steps it has.
+fn rows_of(diagram: Diagram<Text>) -> List<(Int, Int)> {
+  diagram.boxes.chunks_by(box => box.y).map(row => (row[0].x, row.size))
+}
+
+test "a run that's joined in pairs from the left is laid out as one list is" {
+  pairs = joined_from_the_left(50)
+  flat = sequence(List.filled(50, word("a")))
+  expect minimum_width(pairs) == 80 and minimum_width(flat) == 80
+
+  diagram = layout(pairs, 600)
+  expect corners(diagram) == corners(layout(flat, 600)) and size_of(diagram) == (600, 220)
+  expect rows_of(diagram) == [(0, 10), (20, 9), (20, 9), (20, 9), (20, 9), (20, 4)]
+}
+
+test "a run of 20,000 steps in pairs shares its rows" {
+  expect size_of(layout(joined_from_the_left(20_000), 600)) == (600, 88_860)
+}
+
+test "a run that's joined in pairs from the right keeps its last row whole" {
+  var pairs = word("a")
+  for _ in 1..50 { pairs = sequence([word("a"), pairs]) }
+  expect minimum_width(pairs) == 80
+  expect rows_of(layout(pairs, 600)) == [(0, 10), (20, 9), (20, 9), (20, 9), (20, 3), (20, 10)]
+}
+
+test "an inner sequence stays whole down to an exact fit" {
+  part = sequence([word("a"), each(words("b c"), choice([words("b c")]))])
+  expect corners(layout(part, each(159, 120))) == [(0, 0), (20, 40), (80, 40)]
+  expect corners(layout(part, 119)) == [(0, 0), (20, 40), (20, 80)]
+}
+
+test "more width can cost a row, when it lets a sequence stay whole" {
+  part = sequence([word("a"), sequence([word("b"), words("c d")]), word("e")])
+  expect minimum_width(part) == 80
+  expect corners(layout(part, 200)) == [(0, 0), (20, 40), (80, 40), (140, 40), (20, 80)]
+
+  diagram = layout(part, 199)
+  expect corners(diagram) == [(0, 0), (60, 0), (20, 40), (80, 40), (140, 40)]
+  expect size_of(diagram) == (180, 60)
+}
+
+test "the parts of a sequence that's too wide share the outer one's rows" {
+  part = sequence([sequence([word("a", 100), word("b", 30), word("c", 30)]), word("d")])
+  expect minimum_width(part) == 120
+
+  diagram = layout(part, each(180, 190))
+  expect corners(diagram) == [(0, 0), (120, 0), (20, 40), (70, 40)]
+  expect size_of(diagram) == (170, 60)
+}
+
+test "nested sequences share rows on a loop's way back" {
+  part = one_or_more(word("a"), sequence([word("b"), words("c d e")]))
+  expect minimum_width(part) == 120
+
+  diagram = layout(part, 160)
+  expect corners(diagram) == [(60, 0), (100, 30), (40, 30), (80, 70), (20, 70)]
+  expect diagram.boxes.map(box => box.heading) == [:right, :left, :left, :left, :left]
+  expect size_of(diagram) == (160, 90)
+}
+
+// The clearance between two tracks is measured from an arc's level end.
 test "an arc's upright end can be nearer to the line above than the clearance" {
   part = choice([sequence<Text>([]), sequence<Text>([])])
   diagram = layout(part, 100, Style { clearance: 20 })

@@ -11,15 +11,15 @@ import ./rules/steps
 import ./tree { Part, Style }
 import ./unwrapped { Unwrapped }
 
-// The width of the part when every sequence in it has one part on each row.
+// The width of the part when every run in it has one part on each row.
 pub fn minimum_width<T: Owned>(part: Part<T>, style: Style) -> Int {
   claim result == needed(part, style)
 
   match part {
     :step(step) => step.width
     :sequence(parts) => {
-      var widths = parts.map(each => minimum_width(each, style))
-      widths.retain(own => own > 0)
+      var widths = List<Int>()
+      add_minimums(parts, style, edit widths)
 
       var width = 0
       for index, own in widths { width = max(width, own + style.margins(index, widths.size)) }
@@ -35,6 +35,17 @@ pub fn minimum_width<T: Owned>(part: Part<T>, style: Style) -> Int {
     :optional(body) => minimum_width(body, style) + 2 * style.gap()
     :repeat(body, separator) =>
       max(minimum_width(body, style), minimum_width(separator, style)) + 2 * style.gap()
+  }
+}
+
+// Adds the minimum width of each part of the run, however it's bracketed.
+fn add_minimums<T: Owned>(parts: [Part<T>], style: Style, edit widths: List<Int>) {
+  for each in parts {
+    if each is :sequence(inner) {
+      add_minimums(inner, style, edit widths)
+    } else {
+      widths.push(minimum_width(each, style))
+    }
   }
 }
 
@@ -54,23 +65,8 @@ pub fn arrange<T: Owned + Copy>(
   match part {
     :step(step) => Block.of_step(step, style)
     :sequence(parts) => {
-      last = measured.inner.find_last_where(each => not each.is_empty())
       var blocks = List<Block<T>>()
-      for index, each in parts {
-        invariant blocks.size == index and meaning.mean_each(blocks, parts)
-        invariant widths_of(blocks) == fit.widths(parts, index, room, style)
-        invariant arcs_in(blocks)
-          == parts[..index].sum(done => fit.unwrapped_arcs(done))
-            + 4 * fit.breaks_inside(parts, index, room, style)
-        invariant identical(steps_in(blocks), parts[..index].flat_map(done => steps.of_part(done)))
-        invariant every block in blocks { block.style == style }
-        invariant every i, block in blocks { block.width + style.margins(i, parts.size) <= room }
-
-        proof needs_no_more(parts, parts.size, index, style.gap(), style)
-        if measured.inner[index].is_empty() { continue }
-        margins = style.margin_before(blocks.size) + if index == last { 0 } else { style.gap() }
-        blocks.push(arrange(each, measured.inner[index], room - margins, style))
-      }
+      add_blocks(parts, measured.inner, false, room, style, edit blocks)
 
       spec arranged = blocks
       var rows = fill_rows(blocks, room, style)
@@ -115,6 +111,31 @@ pub fn arrange<T: Owned + Copy>(
       arrange(separator, measured.inner[1], inner_room, style),
       style,
     )
+  }
+}
+
+// Adds a block for each part that moves to a new row as a whole. A sequence that's too wide for a
+// row of its own adds its parts instead. `goes_on` says that more of the run follows these parts.
+fn add_blocks<T: Owned + Copy>(
+  parts: [Part<T>],
+  measured: [Unwrapped],
+  goes_on: Bool,
+  room: Int,
+  style: Style,
+  edit blocks: List<Block<T>>,
+) {
+  last = measured.find_last_where(own => not own.is_empty()) else return
+  for index, each in parts {
+    own = measured[index]
+    if own.is_empty() { continue }
+
+    is_followed = goes_on or index < last
+    own_room = room - style.margin_before(blocks.size) - if is_followed { style.gap() } else { 0 }
+    if each is :sequence(inner) and own.width > own_room {
+      add_blocks(inner, own.inner, is_followed, room, style, edit blocks)
+    } else {
+      blocks.push(arrange(each, own, own_room, style))
+    }
   }
 }
 

@@ -55,6 +55,20 @@ pub fn without_empties(parts: [Grammar]) -> List<Grammar> {
   parts.filter(part => not is_empty(part))
 }
 
+pub fn unwrapped_width(grammar: Grammar, gap: Int) -> Int {
+  match grammar {
+    :word(width, _) => width
+    :all_of(parts) => {
+      placed = without_empties(parts)
+      placed.sum(part => unwrapped_width(part, gap)) + gap * max(placed.size - 1, 0)
+    }
+    :one_of(parts) if parts.size == 1 => unwrapped_width(parts[0], gap)
+    :one_of(parts) => (parts.map(part => unwrapped_width(part, gap)).max() else 0) + 2 * gap
+    :maybe(part) => unwrapped_width(part, gap) + 2 * gap
+    :many(part, between) => max(unwrapped_width(part, gap), unwrapped_width(between, gap)) + 2 * gap
+  }
+}
+
 // No two steps have the same number, so what can come next depends only on the step just passed.
 // That makes these four facts a full description of the sequences, however long they get.
 pub data Language {

@@ -4,8 +4,8 @@
 import railroad { Heading, Point, Style }
 import random
 import ./grammar {
-  Grammar, airy, cramped, every_grammar, random_grammar, random_style, to_part, width_range,
-  without_empties,
+  Grammar, airy, cramped, every_grammar, random_grammar, random_style, sequence_parts, to_part,
+  unwrapped_width, width_range, without_empties,
 }
 
 // Where a box is entered, and in which direction.
@@ -57,7 +57,7 @@ fn sketch(grammar: Grammar, room: Int, style: Style) -> Sketch {
       bottom: height - height / 2,
       stops: [Stop { x: 0, y: 0, heading: :right }],
     }
-    :all_of(parts) => folded(rows_of(without_empties(parts), room, style), style)
+    :all_of(parts) => folded(rows_of(opened(parts, room, style), room, style), style)
     :one_of(parts) if parts.size == 1 => sketch(parts[0], room, style)
     :one_of(parts) => stacked(parts.map(part => sketch(part, inner, style)), style)
     :maybe(part) => {
@@ -79,6 +79,21 @@ fn stacked(parts: [Sketch], style: Style) -> Sketch {
   }
 
   Sketch { ..all, exit_y: parts[0].exit_y }
+}
+
+// Puts a sequence's parts in its place, until each sequence that's left fits on a row of its own.
+fn opened(parts: [Grammar], room: Int, style: Style) -> List<Grammar> {
+  run = without_empties(parts)
+  for index, part in run {
+    inner = sequence_parts(part) else continue
+    indent = if index > 0 { gap_of(style) } else { 0 }
+    curve = if index < run.size - 1 { gap_of(style) } else { 0 }
+    if indent + unwrapped_width(part, gap_of(style)) + curve > room {
+      return opened(run[..index] + inner + run[index + 1..], room, style)
+    }
+  }
+
+  run
 }
 
 // Each row has as many parts as fit, and those after the first include their indent.

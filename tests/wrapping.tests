@@ -3,72 +3,76 @@
 import railroad { Diagram, Length, StepBox, Style }
 import random
 import ./grammar {
-  Grammar, airy, cramped, every_grammar, random_grammar, random_style, to_part, without_empties,
+  Grammar, airy, cramped, every_grammar, random_grammar, random_style, to_part, unwrapped_width,
+  without_empties,
 }
 
 fn gap_of(style: Style) -> Int { 2 * style.radius + style.padding }
-
-fn unwrapped_width(grammar: Grammar, gap: Int) -> Int {
-  match grammar {
-    :word(width, _) => width
-    :all_of(parts) => {
-      placed = without_empties(parts)
-      placed.sum(part => unwrapped_width(part, gap)) + gap * max(placed.size - 1, 0)
-    }
-    :one_of(parts) if parts.size == 1 => unwrapped_width(parts[0], gap)
-    :one_of(parts) => (parts.map(part => unwrapped_width(part, gap)).max() else 0) + 2 * gap
-    :maybe(part) => unwrapped_width(part, gap) + 2 * gap
-    :many(part, between) => max(unwrapped_width(part, gap), unwrapped_width(between, gap)) + 2 * gap
-  }
-}
 
 // How far each box is from the first, in a way that mirroring doesn't change.
 fn spacing(boxes: [StepBox<Int>]) -> List<(Int, Int)> {
   boxes.map(box => ((box.entry().x - boxes[0].entry().x).abs(), box.y - boxes[0].y))
 }
 
-// Every part that fits in its room looks just as it does with no limit on the width. `next` is the
-// position of the part's first box.
+// The width that a part leaves for an indent and a return curve, when it has a row of its own.
+data Margins { before: Int = 0, after: Int = 0 }
+
+// Every part that fits in its room looks just as it does with no limit on the width, so a sequence
+// that fits on a row of its own isn't split. `next` is the position of the part's first box.
 fn expect_unwrapped_where_it_fits(
   grammar: Grammar,
   room: Int,
+  margins: Margins,
   style: Style,
   diagram: Diagram<Int>,
   edit next: Int,
 ) {
   gap = gap_of(style)
-  if unwrapped_width(grammar, gap) <= room {
+  own_room = room - margins.before - margins.after
+  if unwrapped_width(grammar, gap) <= own_room {
     alone = railroad.layout(to_part(grammar), Int.max_value(), style)
     expect alone.width == unwrapped_width(grammar, gap) and alone.exit.y == alone.entry.y
     expect spacing(diagram.boxes[next..next + alone.boxes.size]) == spacing(alone.boxes)
     next += alone.boxes.size
-    return
-  }
+  } else if grammar is :one_of(parts) and parts.size == 1 {
+    expect_unwrapped_where_it_fits(parts[0], room, margins, style, diagram, edit next)
+  } else if grammar is :all_of(parts) {
+    placed = without_empties(parts)
+    for index, part in placed {
+      own = Margins {
+        before: if index > 0 { gap } else { margins.before },
+        after: if index < placed.size - 1 { gap } else { margins.after },
+      }
 
-  for (part, beside) in inner_parts(grammar, gap) {
-    expect_unwrapped_where_it_fits(part, room - beside, style, diagram, edit next)
+      expect_unwrapped_where_it_fits(part, room, own, style, diagram, edit next)
+    }
+  } else {
+    for part in inner_parts(grammar) {
+      expect_unwrapped_where_it_fits(
+        part,
+        own_room - 2 * gap,
+        Margins {},
+        style,
+        diagram,
+        edit next,
+      )
+    }
   }
 }
 
-// Each part that's directly inside, with the width of the tracks beside it.
-fn inner_parts(grammar: Grammar, gap: Int) -> List<(Grammar, Int)> {
+fn inner_parts(grammar: Grammar) -> List<Grammar> {
   match grammar {
     :word(_, _) => panic("a step was given too little room")
-    :all_of(parts) => {
-      placed = without_empties(parts)
-      List.filled_by(placed.size, i => (placed[i], gap * (min(i, 1) + min(placed.size - 1 - i, 1))))
-    }
-    :one_of(parts) if parts.size == 1 => [(parts[0], 0)]
-    :one_of(parts) => parts.map(part => (part, 2 * gap))
-    :maybe(part) => [(part, 2 * gap)]
-    :many(part, between) => [(part, 2 * gap), (between, 2 * gap)]
+    :all_of(parts) | :one_of(parts) => parts
+    :maybe(part) => [part]
+    :many(part, between) => [part, between]
   }
 }
 
 fn expect_no_needless_wrap(grammar: Grammar, width: Int, style: Style) {
   var next = 0
   diagram = railroad.layout(to_part(grammar), width, style)
-  expect_unwrapped_where_it_fits(grammar, width, style, diagram, edit next)
+  expect_unwrapped_where_it_fits(grammar, width, Margins {}, style, diagram, edit next)
   expect next == diagram.boxes.size
 }
 
