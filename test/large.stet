@@ -3,13 +3,35 @@
 
 import railroad { Part, choice, one_or_more, optional, sequence, step }
 
-fn check(name: Str, part: Part<Int>, step_count: Int) {
-  width = max(800, railroad.minimum_width(part))
+fn check(name: Str, part: Part<Int>, step_count: Int, room: Int = 800) {
+  width = max(room, railroad.minimum_width(part))
   diagram = railroad.layout(part, width)
   if diagram.width > width { panic("{name}: the diagram is too wide") }
   if diagram.boxes.map(box => box.value) != List.filled_by(step_count, i => i) {
     panic("{name}: the boxes aren't the steps, in order")
   }
+}
+
+// Runs whose steps are joined two at a time, with empty parts among them, as a parser might leave.
+fn runs_in_pairs(count: Int, length: Int) -> Part<Int> {
+  sequence(List.filled_by(count, number => {
+    (first, last) = (number * length, (number + 1) * length - 1)
+    var run = sequence<Int>([])
+    for i in 0..length {
+      run = if number % 2 == 0 {
+        sequence([run, step(first + i, 30, 20), sequence<Int>([])])
+      } else {
+        sequence([sequence<Int>([]), step(last - i, 30, 20), run])
+      }
+    }
+
+    run
+  }))
+}
+
+fn bracketed(take part: Part<Int>, levels: Int) -> Part<Int> {
+  for _ in 0..levels { part = sequence([part]) }
+  part
 }
 
 fn main() {
@@ -21,4 +43,12 @@ fn main() {
   var nested = step(levels, 30, 20)
   for i in reverse 0..levels { nested = one_or_more(step(i, 30, 20), sequence([nested])) }
   check("deep", nested, levels + 1)
+
+  // At the largest width every level stays whole, and at 800 nearly all of them are split.
+  pairs = runs_in_pairs(20, 20_000)
+  check("split pairs", pairs, 400_000)
+  check("whole pairs", pairs, 400_000, Int.max_value())
+
+  nothing = bracketed(sequence<Int>([]), 20_000)
+  check("brackets", sequence([nothing, bracketed(step(0, 30, 20), 20_000), nothing]), 1)
 }
