@@ -2,6 +2,7 @@
 // passes on the room that it was given, less what its own tracks need.
 
 import ./block { Block, arcs_in, steps_in }
+import ./pieces { pieces_of }
 import ./proof/grouping
 import ./proof/meaning
 import ./proof/wrapping { needs_no_more }
@@ -65,8 +66,12 @@ pub fn arrange<T: Owned + Copy>(
   match part {
     :step(step) => Block.of_step(step, style)
     :sequence(parts) => {
+      pieces = pieces_of(parts, measured.inner, room, style)
       var blocks = List<Block<T>>()
-      add_blocks(parts, measured.inner, false, room, style, edit blocks)
+      for index, piece in pieces {
+        own_room = room - style.margins(index, pieces.size)
+        blocks.push(arrange(piece.part, piece.measured, own_room, style))
+      }
 
       spec arranged = blocks
       var rows = fill_rows(blocks, room, style)
@@ -111,31 +116,6 @@ pub fn arrange<T: Owned + Copy>(
       arrange(separator, measured.inner[1], inner_room, style),
       style,
     )
-  }
-}
-
-// Adds a block for each part that moves to a new row as a whole. A sequence that's too wide for a
-// row of its own adds its parts instead. `goes_on` says that more of the run follows these parts.
-fn add_blocks<T: Owned + Copy>(
-  parts: [Part<T>],
-  measured: [Unwrapped],
-  goes_on: Bool,
-  room: Int,
-  style: Style,
-  edit blocks: List<Block<T>>,
-) {
-  last = measured.find_last_where(own => not own.is_empty()) else return
-  for index, each in parts {
-    own = measured[index]
-    if own.is_empty() { continue }
-
-    is_followed = goes_on or index < last
-    own_room = room - style.margin_before(blocks.size) - if is_followed { style.gap() } else { 0 }
-    if each is :sequence(inner) and own.width > own_room {
-      add_blocks(inner, own.inner, is_followed, room, style, edit blocks)
-    } else {
-      blocks.push(arrange(each, own, own_room, style))
-    }
   }
 }
 

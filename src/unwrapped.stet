@@ -12,19 +12,11 @@ pub fn Unwrapped.is_empty(self) -> Bool { @width == 0 }
 pub fn measure<T: Owned>(part: Part<T>, style: Style) -> Unwrapped {
   match part {
     :step(step) => Unwrapped { width: step.width }
-    :sequence(parts) => in_a_row(measure_each(parts, style), style)
-    :choice(alternatives) => stacked(measure_each(alternatives, style), style)
+    :sequence(parts) => in_a_row(parts.map(each => measure(each, style)), style)
+    :choice(alternatives) => stacked(alternatives.map(each => measure(each, style)), style)
     :optional(body) => stacked([measure(body, style)], style)
     :repeat(body, separator) => stacked([measure(body, style), measure(separator, style)], style)
   }
-}
-
-fn measure_each<T: Owned>(parts: [Part<T>], style: Style) -> List<Unwrapped> {
-  var measured = List<Unwrapped>()
-  measured.reserve(parts.size)
-  for each in parts { measured.push(measure(each, style)) }
-
-  measured
 }
 
 fn in_a_row(take inner: List<Unwrapped>, style: Style) -> Unwrapped {

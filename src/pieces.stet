@@ -1,0 +1,45 @@
+// Decides which of the sequences inside a sequence stay whole, and which give up their parts to it.
+
+import ./tree { Part, Style }
+import ./unwrapped { Unwrapped }
+
+// A part that moves to a new row as a whole.
+pub data Piece<T: Owned> { part: read Part<T>, measured: read Unwrapped }
+
+// What a sequence of these parts puts on its rows, in order.
+pub fn pieces_of<T: Owned>(
+  parts: [Part<T>],
+  measured: [Unwrapped],
+  room: Int,
+  style: Style,
+) -> List<Piece<T>> {
+  var pieces = List<Piece<T>>()
+  pieces.reserve(parts.size)
+  with_pieces(pieces, parts, measured, false, room, style)
+}
+
+// `goes_on` says that more of the run follows these parts.
+fn with_pieces<T: Owned>(
+  take pieces: List<Piece<T>>,
+  parts: [Part<T>],
+  measured: [Unwrapped],
+  goes_on: Bool,
+  room: Int,
+  style: Style,
+) -> List<Piece<T>> {
+  last = measured.find_last_where(own => not own.is_empty()) else return pieces
+  for index, part in parts {
+    own = measured[index]
+    if own.is_empty() { continue }
+
+    is_followed = goes_on or index < last
+    margins = style.margin_before(pieces.size) + if is_followed { style.gap() } else { 0 }
+    if part is :sequence(inner) and own.width + margins > room {
+      pieces = with_pieces(pieces, inner, own.inner, is_followed, room, style)
+    } else {
+      pieces.push(Piece { part, measured: own })
+    }
+  }
+
+  pieces
+}
