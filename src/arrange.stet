@@ -3,11 +3,14 @@
 
 import ./block { Block, arcs_in, steps_in }
 import ./pieces { pieces_of }
+import ./proof/brackets
 import ./proof/grouping
 import ./proof/meaning
 import ./proof/wrapping { needs_no_more }
 import ./routing
 import ./rules/fit { needed }
+import ./rules/routes { node_count }
+import ./rules/runs { run_of }
 import ./rules/steps
 import ./tree { Part, Style }
 import ./unwrapped { Unwrapped }
@@ -41,7 +44,11 @@ pub fn minimum_width<T: Owned>(part: Part<T>, style: Style) -> Int {
 
 // Adds the minimum width of each part of the run, however it's bracketed.
 fn add_minimums<T: Owned>(parts: [Part<T>], style: Style, edit widths: List<Int>) {
-  for each in parts {
+  claim widths == old widths + run_of(parts, parts.size).map(part => needed(part, style))
+
+  for index, each in parts {
+    invariant widths == old widths + run_of(parts, index).map(part => needed(part, style))
+
     if each is :sequence(inner) {
       add_minimums(inner, style, edit widths)
     } else {
@@ -50,17 +57,20 @@ fn add_minimums<T: Owned>(parts: [Part<T>], style: Style, edit widths: List<Int>
   }
 }
 
+// allow(deep-input): It goes no deeper than the tree, and README.md gives the depths that work.
 pub fn arrange<T: Owned + Copy>(
   part: Part<T>,
   measured: Unwrapped,
   room: Int,
   style: Style,
 ) -> Block<T> {
-  proved require room >= needed(part, style)
+  proved require room >= needed(part, style) and unwrapped.is_of(measured, part, style)
   claim result.width <= room and result.style == style
   claim identical(result.steps(), steps.of_part(part)) and meaning.means(result, part)
   claim result.width == fit.width(part, room, style)
   claim result.arcs() == fit.arcs(part, room, style)
+  claim terminates
+  decreases node_count(part)
 
   inner_room = room - 2 * style.gap()
   match part {
@@ -68,7 +78,19 @@ pub fn arrange<T: Owned + Copy>(
     :sequence(parts) => {
       pieces = pieces_of(parts, measured.inner, room, style)
       var blocks = List<Block<T>>()
+      spec placed = fit.pieces_of(parts, room, style)
+      proof wrapping.pieces_have_room(part, room, style)
       for index, piece in pieces {
+        invariant blocks.size == index and meaning.mean_each(blocks, placed)
+        invariant widths_of(blocks) == fit.widths(placed, index, room, style.gap(), style)
+        invariant arcs_in(blocks)
+          == placed[..index].sum(done => fit.unwrapped_arcs(done))
+            + 4 * fit.breaks_inside(placed, index, room, style.gap(), style)
+        invariant identical(steps_in(blocks), placed[..index].flat_map(done => steps.of_part(done)))
+        invariant every block in blocks { block.style == style }
+        invariant every i, block in blocks { block.width + style.margins(i, pieces.size) <= room }
+
+        prove identical(piece.part, placed[index])
         own_room = room - style.margins(index, pieces.size)
         blocks.push(arrange(piece.part, piece.measured, own_room, style))
       }
@@ -82,7 +104,12 @@ pub fn arrange<T: Owned + Copy>(
         rows.pop() else Block<T>.empty(style)
       }
 
-      proof grouping.sequence_means(whole, filled, arranged, part)
+      proof brackets.pieces_keep_all(parts, parts.size, fit.alone(), room, style)
+      prove meaning.means(whole, part) by {
+        brackets.pieces_allow_the_same(parts, room, style)
+        grouping.sequence_means(whole, filled, arranged, placed)
+      }
+
       whole
     }
     :choice(alternatives) => {
@@ -90,19 +117,15 @@ pub fn arrange<T: Owned + Copy>(
       blocks.reserve(alternatives.size)
       for index, each in alternatives {
         invariant blocks.size == index and meaning.mean_each(blocks, alternatives)
-        invariant every i, block in blocks {
-          block.width <= inner_room
-            and block.style == style
-            and block.width == fit.width(alternatives[i], inner_room, style)
-        }
-
+        invariant every block in blocks { block.width <= inner_room and block.style == style }
+        invariant widths_of(blocks) == fit.widths(alternatives, index, inner_room, 0, style)
         invariant identical(
           steps_in(blocks),
           alternatives[..index].flat_map(done => steps.of_part(done)),
         )
         invariant arcs_in(blocks)
           == alternatives[..index].sum(done => fit.unwrapped_arcs(done))
-            + 4 * alternatives[..index].sum(done => fit.breaks(done, inner_room, style))
+            + 4 * fit.breaks_inside(alternatives, index, inner_room, 0, style)
 
         proof needs_no_more(alternatives, alternatives.size, index, 0, style)
         blocks.push(arrange(each, measured.inner[index], inner_room, style))

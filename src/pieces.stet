@@ -1,5 +1,6 @@
 // Decides which of the sequences inside a sequence stay whole, and which give up their parts to it.
 
+import ./rules/fit { Neighbors }
 import ./tree { Part, Style }
 import ./unwrapped { Unwrapped }
 
@@ -13,6 +14,10 @@ pub fn pieces_of<T: Owned>(
   room: Int,
   style: Style,
 ) -> List<Piece<T>> {
+  proved require unwrapped.are_of(measured, parts, style)
+  claim identical(parts_of(result), fit.pieces_of(parts, room, style))
+    and are_measured(result, style)
+
   var pieces = List<Piece<T>>()
   pieces.reserve(parts.size)
   with_pieces(pieces, parts, measured, false, room, style)
@@ -27,8 +32,23 @@ fn with_pieces<T: Owned>(
   room: Int,
   style: Style,
 ) -> List<Piece<T>> {
+  spec around = Neighbors { before: old pieces.size > 0, after: goes_on }
+
+  proved require unwrapped.are_of(measured, parts, style) and are_measured(pieces, style)
+  claim are_measured(result, style)
+  claim identical(
+    parts_of(result),
+    parts_of(old pieces) + fit.pieces(parts, parts.size, around, room, style),
+  )
+
   last = measured.find_last_where(own => not own.is_empty()) else return pieces
   for index, part in parts {
+    invariant are_measured(pieces, style)
+    invariant identical(
+      parts_of(pieces),
+      parts_of(old pieces) + fit.pieces(parts, index, around, room, style),
+    )
+
     own = measured[index]
     if own.is_empty() { continue }
 
@@ -42,4 +62,10 @@ fn with_pieces<T: Owned>(
   }
 
   pieces
+}
+
+pub spec fn parts_of<T: Owned>(pieces: [Piece<T>]) -> [Part<T>] { pieces.map(piece => piece.part) }
+
+pub spec fn are_measured<T: Owned>(pieces: [Piece<T>], style: Style) -> Bool {
+  every piece in pieces { unwrapped.is_of(piece.measured, piece.part, style) }
 }

@@ -1,6 +1,7 @@
 // Measures a tree with nothing wrapped. Layout asks about every level of a nested sequence, so the
 // answers are kept. Otherwise a run that's joined in pairs would take the square of its size.
 
+import ./rules/fit
 import ./tree { Part, Style }
 
 // The width of a part when nothing in it wraps, and the same for each part that's directly inside.
@@ -9,7 +10,26 @@ pub data Unwrapped { width: Int, inner: List<Unwrapped> = [] }
 // Only a sequence of nothing, or of empty sequences, has no width.
 pub fn Unwrapped.is_empty(self) -> Bool { @width == 0 }
 
+// These are the part's widths, at every depth.
+pub spec fn is_of<T: Owned>(measured: Unwrapped, part: Part<T>, style: Style) -> Bool {
+  measured.width == fit.unwrapped_width(part, style) and match part {
+    :step(_) => true
+    :sequence(parts) => are_of(measured.inner, parts, style)
+    :choice(alternatives) => are_of(measured.inner, alternatives, style)
+    :optional(body) => measured.inner is [own] and is_of(own, body, style)
+    :repeat(body, separator) => measured.inner is [first, second]
+      and is_of(first, body, style)
+      and is_of(second, separator, style)
+  }
+}
+
+pub spec fn are_of<T: Owned>(measured: [Unwrapped], parts: [Part<T>], style: Style) -> Bool {
+  measured.size == parts.size and every i, part in parts { is_of(measured[i], part, style) }
+}
+
 pub fn measure<T: Owned>(part: Part<T>, style: Style) -> Unwrapped {
+  claim is_of(result, part, style)
+
   match part {
     :step(step) => Unwrapped { width: step.width }
     :sequence(parts) => in_a_row(parts.map(each => measure(each, style)), style)
@@ -25,8 +45,15 @@ fn in_a_row(take inner: List<Unwrapped>, style: Style) -> Unwrapped {
 }
 
 fn stacked(take inner: List<Unwrapped>, style: Style) -> Unwrapped {
+  claim identical(result.inner, inner)
+  claim result.width == fit.largest(inner.map(each => each.width)) + 2 * style.gap()
+
   var widest = 0
-  for each in inner { widest = max(widest, each.width) }
+  for index, each in inner {
+    invariant widest == fit.largest(inner[..index].map(done => done.width))
+
+    widest = max(widest, each.width)
+  }
 
   Unwrapped { width: widest + 2 * style.gap(), inner }
 }

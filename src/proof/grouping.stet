@@ -113,16 +113,16 @@ pub proof fn sequence_means<T: Owned>(
   block: Block<T>,
   rows: [Block<T>],
   blocks: [Block<T>],
-  part: Part<T>,
+  parts: [Part<T>],
 ) {
-  require part is :sequence(parts)
-    and blocks.size == parts.size
-    and meaning.mean_each(blocks, parts)
+  require blocks.size == parts.size and meaning.mean_each(blocks, parts)
   require holds_all(rows, blocks, blocks.size)
   require is_row_of(block, rows) or (rows.size == 1 and identical(block, rows[0]))
-  claim meaning.means(block, part)
+  claim every span: Span<T> {
+    allows(block, span) == routes.allows_in_turn(parts, parts.size, span)
+  }
 
-  if part is :sequence(parts) { meaning.parts_chain(blocks, parts, parts.size) }
+  meaning.parts_chain(blocks, parts, parts.size)
   if is_row_of(block, rows) { meaning.row_chains(block, rows) }
   prove every span: Span<T> { allows(block, span) == chains(rows, rows.size, span) } by {
     prove chains(rows, 0, span.before(span.from))

@@ -1,9 +1,12 @@
 // What follows from the model of widths and row breaks. None of this is compiled.
 
+import ./brackets
 import ../rules/fit {
-  beside, breaks, breaks_inside, gap_of, largest, most_needed, needed, one_row, rows,
+  beside, breaks, breaks_inside, gap_of, largest, most_needed, needed, pieces_of, rows,
   unwrapped_width, width, widths,
 }
+import ../rules/routes { node_count }
+import ../rules/runs { is_empty }
 import ../tree { Part, Style }
 
 // A part that fits on one row has no breaks, wherever it is in the tree.
@@ -13,32 +16,37 @@ pub proof fn stays_whole_if_it_fits<T: Owned>(part: Part<T>, room: Int, style: S
     width(part, room, style) == unwrapped_width(part, style)
   }
 
+  decreases node_count(part)
+
   inner = room - 2 * gap_of(style)
   match part {
     :step(_) => {}
     :sequence(parts) => {
-      whole = parts.map(each => unwrapped_width(each, style))
-      prove every i in 0..parts.size {
-        own_room = room - beside(i, parts.size, gap_of(style))
-        (if whole[i] <= own_room { breaks(parts[i], own_room, style) == 0 })
-          and if breaks(parts[i], own_room, style) == 0 {
-            width(parts[i], own_room, style) == whole[i]
+      pieces = pieces_of(parts, room, style)
+      brackets.pieces_keep_all(parts, parts.size, fit.alone(), room, style)
+      row_has_gaps(pieces, style)
+      whole = pieces.map(each => unwrapped_width(each, style))
+      prove every i in 0..pieces.size {
+        own_room = room - beside(i, pieces.size, gap_of(style))
+        (if whole[i] <= own_room { breaks(pieces[i], own_room, style) == 0 })
+          and if breaks(pieces[i], own_room, style) == 0 {
+            width(pieces[i], own_room, style) == whole[i]
           }
       } by {
-        stays_whole_if_it_fits(parts[i], room - beside(i, parts.size, gap_of(style)), style)
+        stays_whole_if_it_fits(pieces[i], room - beside(i, pieces.size, gap_of(style)), style)
       }
 
       if one_row(whole, gap_of(style)) <= room {
-        prove every i in 0..parts.size {
-          whole[i] + beside(i, parts.size, gap_of(style)) <= room
+        prove every i in 0..pieces.size {
+          whole[i] + beside(i, pieces.size, gap_of(style)) <= room
         } by {
           row_holds_each(whole, i, gap_of(style))
         }
       }
 
-      inside_parts(parts, parts.size, room, style)
-      if breaks_inside(parts, parts.size, room, style) == 0 {
-        is_one_row(whole, parts.size, room, gap_of(style))
+      inside_parts(pieces, pieces.size, room, gap_of(style), style)
+      if breaks_inside(pieces, pieces.size, room, gap_of(style), style) == 0 {
+        is_one_row(whole, pieces.size, room, gap_of(style))
       }
     }
     :choice(alternatives) => {
@@ -50,6 +58,8 @@ pub proof fn stays_whole_if_it_fits<T: Owned>(part: Part<T>, room: Int, style: S
       } by {
         stays_whole_if_it_fits(each, inner, style)
       }
+
+      inside_parts(alternatives, alternatives.size, inner, 0, style)
     }
     :optional(body) => stays_whole_if_it_fits(body, inner, style)
     :repeat(body, separator) => {
@@ -59,18 +69,31 @@ pub proof fn stays_whole_if_it_fits<T: Owned>(part: Part<T>, room: Int, style: S
   }
 }
 
-proof fn inside_parts<T: Owned>(parts: [Part<T>], count: Int, room: Int, style: Style) {
+proof fn inside_parts<T: Owned>(parts: [Part<T>], count: Int, room: Int, gap: Int, style: Style) {
   require 0 <= count <= parts.size
   claim every i in 0..count {
-    widths(parts, count, room, style)[i]
-      == width(parts[i], room - beside(i, parts.size, gap_of(style)), style)
+    widths(parts, count, room, gap, style)[i]
+      == width(parts[i], room - beside(i, parts.size, gap), style)
   }
 
-  claim (breaks_inside(parts, count, room, style) == 0) == every i in 0..count {
-    breaks(parts[i], room - beside(i, parts.size, gap_of(style)), style) == 0
+  claim (breaks_inside(parts, count, room, gap, style) == 0) == every i in 0..count {
+    breaks(parts[i], room - beside(i, parts.size, gap), style) == 0
   }
 
-  if count > 0 { inside_parts(parts, count - 1, room, style) }
+  if count > 0 { inside_parts(parts, count - 1, room, gap, style) }
+}
+
+spec fn one_row(widths: [Int], gap: Int) -> Int {
+  last = widths.last() else return 0
+  if widths.size == 1 { last } else { one_row(widths[..widths.size - 1], gap) + gap + last }
+}
+
+proof fn row_has_gaps<T: Owned>(parts: [Part<T>], style: Style) {
+  require every each in parts { not is_empty(each) }
+  claim one_row(parts.map(each => unwrapped_width(each, style)), gap_of(style))
+    == fit.with_gaps(parts, style) - if parts.is_empty() { 0 } else { gap_of(style) }
+
+  if parts.size > 0 { row_has_gaps(parts[..parts.size - 1], style) }
 }
 
 proof fn row_holds_each(widths: [Int], index: Int, gap: Int) {
@@ -99,26 +122,38 @@ proof fn is_one_row(widths: [Int], count: Int, room: Int, gap: Int) {
 // No room is so small that a part takes less than it needs.
 pub proof fn takes_what_it_needs<T: Owned>(part: Part<T>, room: Int, style: Style) {
   claim width(part, room, style) >= needed(part, style) >= 0
+  decreases node_count(part)
 
   gap = gap_of(style)
   match part {
     :step(_) => {}
     :sequence(parts) => {
-      prove every i in 0..parts.size {
-        width(parts[i], room - beside(i, parts.size, gap), style) >= needed(parts[i], style) >= 0
+      pieces = pieces_of(parts, room, style)
+      brackets.pieces_need(parts, room, style)
+      prove every i in 0..pieces.size {
+        width(pieces[i], room - beside(i, pieces.size, gap), style) >= needed(pieces[i], style) >= 0
       } by {
-        takes_what_it_needs(parts[i], room - beside(i, parts.size, gap), style)
+        takes_what_it_needs(pieces[i], room - beside(i, pieces.size, gap), style)
       }
 
-      rows_hold_each(parts, widths(parts, parts.size, room, style), parts.size, room, style)
+      rows_hold_each(
+        pieces,
+        widths(pieces, pieces.size, room, gap_of(style), style),
+        pieces.size,
+        room,
+        style,
+      )
     }
     :choice(alternatives) => {
-      taken = alternatives.map(each => width(each, room - 2 * gap, style))
+      taken = widths(alternatives, alternatives.size, room - 2 * gap, 0, style)
+      inside_parts(alternatives, alternatives.size, room - 2 * gap, 0, style)
       prove every i in 0..alternatives.size {
         needed(alternatives[i], style) <= largest(taken)
       } by {
         takes_what_it_needs(alternatives[i], room - 2 * gap, style)
       }
+
+      brackets.is_the_most(alternatives, alternatives.size, 0, largest(taken), style)
     }
     :optional(body) => takes_what_it_needs(body, room - 2 * gap, style)
     :repeat(body, separator) => {
@@ -143,6 +178,28 @@ proof fn rows_hold_each<T: Owned>(
   claim count == 0 or filled.reach >= 0
 
   if count > 0 { rows_hold_each(parts, widths, count - 1, room, style) }
+}
+
+// If a sequence has the room that it needs, so does each of its pieces on a row of its own.
+pub proof fn pieces_have_room<T: Owned>(part: Part<T>, room: Int, style: Style) {
+  require room >= needed(part, style)
+  claim if part is :sequence(parts) {
+    pieces = pieces_of(parts, room, style)
+    every i, piece in pieces {
+      needed(piece, style) + beside(i, pieces.size, gap_of(style)) <= room
+    }
+  }
+
+  if part is :sequence(parts) {
+    brackets.pieces_need(parts, room, style)
+    brackets.whole_pieces_fit(parts, parts.size, fit.alone(), room, style)
+    prove every piece in pieces_of(parts, room, style) {
+      needed(piece, style) <= unwrapped_width(piece, style)
+    } by {
+      stays_whole_if_it_fits(piece, unwrapped_width(piece, style), style)
+      takes_what_it_needs(piece, unwrapped_width(piece, style), style)
+    }
+  }
 }
 
 pub proof fn needs_no_more<T: Owned>(

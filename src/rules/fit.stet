@@ -1,6 +1,8 @@
 // How wide a part is and how often it wraps, worked out from the tree alone. None of this is
 // compiled, and it calls nothing that layout does.
 
+import ./routes { node_count }
+import ./runs { has_part, is_empty, nodes_in, run_of }
 import ../geometry { Track }
 import ../tree { Part, Style }
 
@@ -12,12 +14,17 @@ pub spec fn beside(index: Int, count: Int, gap: Int) -> Int {
 }
 
 // The width that a part needs: that of its widest step, counting the tracks of all that the step is
-// in.
+// in. A run counts once, however it's bracketed.
 pub spec fn needed<T: Owned>(part: Part<T>, style: Style) -> Int {
+  decreases (node_count(part), 0, 0)
+
   gap = gap_of(style)
   match part {
     :step(step) => step.width
-    :sequence(parts) => most_needed(parts, parts.size, gap, style)
+    :sequence(parts) => {
+      run = run_of(parts, parts.size)
+      most_needed(run, run.size, gap, style)
+    }
     :choice(alternatives) => most_needed(alternatives, alternatives.size, 0, style) + 2 * gap
     :optional(body) => needed(body, style) + 2 * gap
     :repeat(body, separator) => max(needed(body, style), needed(separator, style)) + 2 * gap
@@ -27,6 +34,7 @@ pub spec fn needed<T: Owned>(part: Part<T>, style: Style) -> Int {
 // The most that any of the first `count` parts needs, with `gap` for each neighbor that it has.
 pub spec fn most_needed<T: Owned>(parts: [Part<T>], count: Int, gap: Int, style: Style) -> Int {
   claim result >= 0
+  decreases (nodes_in(parts), 1, max(count, 0))
 
   if not 1 <= count <= parts.size { return 0 }
   own = needed(parts[count - 1], style) + beside(count - 1, parts.size, gap)
@@ -44,12 +52,12 @@ pub spec fn largest(widths: [Int]) -> Int {
 
 // The width of the part when nothing in it wraps.
 pub spec fn unwrapped_width<T: Owned>(part: Part<T>, style: Style) -> Int {
-  claim result >= 0
+  claim result >= 0 and (result == 0) == is_empty(part)
 
   gap = gap_of(style)
   match part {
     :step(step) => step.width
-    :sequence(parts) => one_row(parts.map(each => unwrapped_width(each, style)), gap)
+    :sequence(parts) => max(with_gaps(parts, style) - gap, 0)
     :choice(alternatives) =>
       largest(alternatives.map(each => unwrapped_width(each, style))) + 2 * gap
     :optional(body) => unwrapped_width(body, style) + 2 * gap
@@ -58,12 +66,62 @@ pub spec fn unwrapped_width<T: Owned>(part: Part<T>, style: Style) -> Int {
   }
 }
 
-pub spec fn one_row(widths: [Int], gap: Int) -> Int {
-  last = widths.last() else return 0
-  if widths.size == 1 { last } else { one_row(widths[..widths.size - 1], gap) + gap + last }
+// The unwrapped width of the parts that aren't empty, with a gap for each.
+pub spec fn with_gaps<T: Owned>(parts: [Part<T>], style: Style) -> Int {
+  claim if has_part(parts, 0, parts.size) { result > gap_of(style) } else { result == 0 }
+
+  parts.sum(each => if is_empty(each) { 0 } else { unwrapped_width(each, style) + gap_of(style) })
 }
 
-// Some of a sequence's parts, in rows. `reach` is the right edge of the last of them.
+// Whether any part of the run comes before something, and whether any comes after it.
+pub spec data Neighbors { before: Bool, after: Bool }
+
+pub spec fn alone() -> Neighbors { Neighbors { before: false, after: false } }
+
+// The neighbors of one part of a sequence that has these neighbors itself.
+pub spec fn Neighbors.of<T: Owned>(self, parts: [Part<T>], index: Int) -> Neighbors {
+  Neighbors {
+    before: @before or has_part(parts, 0, index),
+    after: @after or has_part(parts, index + 1, parts.size),
+  }
+}
+
+// The indent, and the room for a return curve.
+pub spec fn Neighbors.margins(self, style: Style) -> Int {
+  (if @before { gap_of(style) } else { 0 }) + (if @after { gap_of(style) } else { 0 })
+}
+
+// What a sequence of these parts puts on its rows.
+pub spec fn pieces_of<T: Owned>(parts: [Part<T>], room: Int, style: Style) -> [Part<T>] {
+  pieces(parts, parts.size, alone(), room, style)
+}
+
+// The first `count` parts, except that a sequence gives its place to what it holds if it's empty,
+// or too wide for a row of its own.
+pub spec fn pieces<T: Owned>(
+  parts: [Part<T>],
+  count: Int,
+  around: Neighbors,
+  room: Int,
+  style: Style,
+) -> [Part<T>] {
+  claim if 0 <= count <= parts.size { nodes_in(result) <= nodes_in(parts[..count]) }
+  claim if 0 <= count <= parts.size { (result.size > 0) == has_part(parts, 0, count) }
+  claim every piece in result { not is_empty(piece) }
+
+  if not 1 <= count <= parts.size { return [] }
+  earlier = pieces(parts, count - 1, around, room, style)
+  part = parts[count - 1]
+  own = around.of(parts, count - 1)
+  if part is :sequence(inner)
+      and (is_empty(part) or unwrapped_width(part, style) + own.margins(style) > room) {
+    earlier + pieces(inner, inner.size, own, room, style)
+  } else {
+    earlier + [part]
+  }
+}
+
+// Some of a sequence's pieces, in rows. `reach` is the right edge of the last of them.
 pub spec data Rows { breaks: Int, reach: Int, width: Int }
 
 // The first `count` widths in rows. A part starts a new row only if it doesn't fit on the last.
@@ -84,49 +142,73 @@ pub spec fn rows(widths: [Int], count: Int, room: Int, gap: Int) -> Rows {
 
 // The width of the part, when each part inside it is given all the room that there is.
 pub spec fn width<T: Owned>(part: Part<T>, room: Int, style: Style) -> Int {
+  decreases (node_count(part), 0, 0)
+
   gap = gap_of(style)
   inner = room - 2 * gap
   match part {
     :step(step) => step.width
-    :sequence(parts) => rows(widths(parts, parts.size, room, style), parts.size, room, gap).width
-    :choice(alternatives) => largest(alternatives.map(each => width(each, inner, style))) + 2 * gap
+    :sequence(parts) => {
+      placed = pieces_of(parts, room, style)
+      rows(widths(placed, placed.size, room, gap, style), placed.size, room, gap).width
+    }
+    :choice(alternatives) =>
+      largest(widths(alternatives, alternatives.size, inner, 0, style)) + 2 * gap
     :optional(body) => width(body, inner, style) + 2 * gap
     :repeat(body, separator) =>
       max(width(body, inner, style), width(separator, inner, style)) + 2 * gap
   }
 }
 
-// The widths of a sequence's first `count` parts.
-pub spec fn widths<T: Owned>(parts: [Part<T>], count: Int, room: Int, style: Style) -> [Int] {
+// The widths of the first `count` parts, when each leaves `gap` for each neighbor that it has.
+pub spec fn widths<T: Owned>(
+  parts: [Part<T>],
+  count: Int,
+  room: Int,
+  gap: Int,
+  style: Style,
+) -> [Int] {
   claim if 0 <= count <= parts.size { result.size == count }
+  decreases (nodes_in(parts), 1, max(count, 0))
 
   if not 1 <= count <= parts.size { return [] }
-  own_room = room - beside(count - 1, parts.size, gap_of(style))
-  widths(parts, count - 1, room, style) + [width(parts[count - 1], own_room, style)]
+  own_room = room - beside(count - 1, parts.size, gap)
+  widths(parts, count - 1, room, gap, style) + [width(parts[count - 1], own_room, style)]
 }
 
 // The number of times that a sequence goes on to a new row, anywhere in the part.
 pub spec fn breaks<T: Owned>(part: Part<T>, room: Int, style: Style) -> Int {
   claim result >= 0
+  decreases (node_count(part), 0, 0)
 
   gap = gap_of(style)
   inner = room - 2 * gap
   match part {
     :step(_) => 0
-    :sequence(parts) => rows(widths(parts, parts.size, room, style), parts.size, room, gap).breaks
-      + breaks_inside(parts, parts.size, room, style)
-    :choice(alternatives) => alternatives.sum(each => breaks(each, inner, style))
+    :sequence(parts) => {
+      placed = pieces_of(parts, room, style)
+      rows(widths(placed, placed.size, room, gap, style), placed.size, room, gap).breaks
+        + breaks_inside(placed, placed.size, room, gap, style)
+    }
+    :choice(alternatives) => breaks_inside(alternatives, alternatives.size, inner, 0, style)
     :optional(body) => breaks(body, inner, style)
     :repeat(body, separator) => breaks(body, inner, style) + breaks(separator, inner, style)
   }
 }
 
-pub spec fn breaks_inside<T: Owned>(parts: [Part<T>], count: Int, room: Int, style: Style) -> Int {
+pub spec fn breaks_inside<T: Owned>(
+  parts: [Part<T>],
+  count: Int,
+  room: Int,
+  gap: Int,
+  style: Style,
+) -> Int {
   claim result >= 0
+  decreases (nodes_in(parts), 1, max(count, 0))
 
   if not 1 <= count <= parts.size { return 0 }
-  own_room = room - beside(count - 1, parts.size, gap_of(style))
-  breaks_inside(parts, count - 1, room, style) + breaks(parts[count - 1], own_room, style)
+  own_room = room - beside(count - 1, parts.size, gap)
+  breaks_inside(parts, count - 1, room, gap, style) + breaks(parts[count - 1], own_room, style)
 }
 
 // A diagram shows its row breaks in its arcs. Each return curve has four, on top of those that the

@@ -48,7 +48,7 @@ pub spec fn allows_in_turn<T: Owned>(parts: [Part<T>], count: Int, span: Span<T>
 }
 
 // This shows that the recursion ends.
-spec fn node_count<T: Owned>(part: Part<T>) -> Int {
+pub spec fn node_count<T: Owned>(part: Part<T>) -> Int {
   claim result >= 1
 
   match part {

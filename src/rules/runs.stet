@@ -1,0 +1,28 @@
+// A run is the parts of a sequence without their brackets. None of this is compiled.
+
+import ./routes { node_count }
+import ../tree { Part }
+
+// The part is a sequence that holds nothing but empty sequences.
+pub spec fn is_empty<T: Owned>(part: Part<T>) -> Bool {
+  part is :sequence(parts) and every each in parts { is_empty(each) }
+}
+
+// Some part at `from..to` isn't empty.
+pub spec fn has_part<T: Owned>(parts: [Part<T>], from: Int, to: Int) -> Bool {
+  any i, each in parts { from <= i < to and not is_empty(each) }
+}
+
+// The first `count` parts, with each sequence replaced by what it holds, at any depth.
+pub spec fn run_of<T: Owned>(parts: [Part<T>], count: Int) -> [Part<T>] {
+  claim if 0 <= count <= parts.size { nodes_in(result) <= nodes_in(parts[..count]) }
+  claim if 0 <= count <= parts.size { (result.size > 0) == has_part(parts, 0, count) }
+
+  if not 1 <= count <= parts.size { return [] }
+  part = parts[count - 1]
+  run_of(parts, count - 1)
+    + if part is :sequence(inner) { run_of(inner, inner.size) } else { [part] }
+}
+
+// This shows that a recursion over a run ends.
+pub spec fn nodes_in<T: Owned>(parts: [Part<T>]) -> Int { parts.sum(each => node_count(each)) }
