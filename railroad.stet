@@ -4,11 +4,13 @@ pub module
 
 import ./src/arrange
 import ./src/geometry
+import ./src/proof/brackets
 import ./src/proof/wrapping
 import ./src/rules/area
 import ./src/rules/ends
 import ./src/rules/fit
 import ./src/rules/routes { Span, Word, allows, allows_in_turn, can_trace }
+import ./src/rules/runs
 import ./src/rules/shape
 import ./src/rules/steps
 import ./src/tree
@@ -181,4 +183,14 @@ pub fn layout<T: Owned + Copy>(part: Part<T>, width: Int, style: Style = Style {
   minimum = minimum_width(part, style)
   if width < minimum { fail TooNarrow { minimum } }
   arrange.arrange(part, unwrapped.measure(part, style), width, style).to_diagram()
+}
+
+// Two sequences that differ only in their brackets have the same minimum, and the same routes.
+pub proof fn brackets_do_no_harm<T: Owned>(a: Part<T>, b: Part<T>, style: Style) {
+  require runs.are_the_same_run(a, b)
+  claim minimum_width(a, style) == minimum_width(b, style)
+  claim every span: Span<T> { allows(a, span) == allows(b, span) }
+
+  if a is :sequence(parts) { brackets.run_allows_the_same(parts, parts.size) }
+  if b is :sequence(parts) { brackets.run_allows_the_same(parts, parts.size) }
 }

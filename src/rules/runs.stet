@@ -24,5 +24,12 @@ pub spec fn run_of<T: Owned>(parts: [Part<T>], count: Int) -> [Part<T>] {
     + if part is :sequence(inner) { run_of(inner, inner.size) } else { [part] }
 }
 
+// Both are sequences, and they have the same parts once their brackets are gone.
+pub spec fn are_the_same_run<T: Owned>(a: Part<T>, b: Part<T>) -> Bool {
+  a is :sequence(first)
+    and b is :sequence(second)
+    and identical(run_of(first, first.size), run_of(second, second.size))
+}
+
 // This shows that a recursion over a run ends.
 pub spec fn nodes_in<T: Owned>(parts: [Part<T>]) -> Int { parts.sum(each => node_count(each)) }
