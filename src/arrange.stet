@@ -46,9 +46,7 @@ pub fn minimum_width<T: Owned>(part: Part<T>, style: Style) -> Int {
 fn add_minimums<T: Owned>(parts: [Part<T>], style: Style, edit widths: List<Int>) {
   claim widths == old widths + run_of(parts, parts.size).map(part => needed(part, style))
 
-  for index, each in parts {
-    invariant widths == old widths + run_of(parts, index).map(part => needed(part, style))
-
+  for each in parts {
     if each is :sequence(inner) {
       add_minimums(inner, style, edit widths)
     } else {

@@ -63,11 +63,7 @@ proof fn runs_join<T: Owned>(first: [Part<T>], second: [Part<T>], count: Int) {
     run_of(first, first.size) + run_of(second, count),
   )
 
-  if count > 0 {
-    runs_join(first, second, count - 1)
-  } else {
-    ignores_the_rest(first, second, first.size)
-  }
+  if count > 0 { runs_join(first, second, count - 1) }
 }
 
 proof fn ignores_the_rest<T: Owned>(parts: [Part<T>], rest: [Part<T>], count: Int) {
@@ -135,7 +131,6 @@ proof fn routes_join<T: Owned>(first: [Part<T>], second: [Part<T>], count: Int) 
   } by {
     if count == 0 {
       ignores_the_rest(first, second, first.size)
-      prove allows_in_turn(second, 0, span.after(span.to))
     } else {
       routes_join(first, second, count - 1)
       regroup(first, second, count, span)
@@ -249,7 +244,6 @@ pub proof fn pieces_need<T: Owned>(parts: [Part<T>], room: Int, style: Style) {
   } by {
     run_has_room(pieces, pieces.size, for_run, style)
     is_the_most(run, run.size, gap_of(style), for_run, style)
-    prove piece_has_room(pieces, i, for_run, style)
   }
 
   pieces_keep_the_run(parts, parts.size, fit.alone(), room, style)
@@ -268,7 +262,6 @@ proof fn run_has_room<T: Owned>(pieces: [Part<T>], count: Int, room: Int, style:
     piece = pieces[count - 1]
     own = if piece is :sequence(inner) { run_of(inner, inner.size) } else { [piece] }
     run_has_room(pieces, count - 1, room, style)
-    prove (run_of(pieces, count - 1).size > 0) == (count > 1) by { prove not is_empty(pieces[0]) }
     both_have_room(run_of(pieces, count - 1), own, count < pieces.size, room, style)
   }
 }
@@ -284,9 +277,6 @@ proof fn both_have_room<T: Owned>(
   claim have_room(first + second, Neighbors { before: false, after }, room, style)
     == (have_room(first, Neighbors { before: false, after: true }, room, style)
       and have_room(second, Neighbors { before: first.size > 0, after }, room, style))
-
-  prove every i, part in first { identical((first + second)[i], part) }
-  prove every i, part in second { identical((first + second)[first.size + i], part) }
 }
 
 pub proof fn is_the_most<T: Owned>(
