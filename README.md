@@ -45,7 +45,7 @@ The demo draws a longer statement as SVG, and demo/svg.stet is a renderer that y
 | Call | What it gives |
 |-|-|
 | `step(value, width, height)` | A box. The value can't be borrowed or `unique`. Each size is a `Length`, from 1 to 2^32. |
-| `sequence(parts)` | Each part in turn. `sequence<T>([])` is a plain track. Pass a long run as one list, since each level of nesting adds to the minimum width. |
+| `sequence(parts)` | Each part in turn. `sequence<T>([])` takes no place inside a sequence, and is a plain track anywhere else. |
 | `choice(alternatives)` | One of them, with the first on the main line. It fails with `EmptyChoice` if there are none. |
 | `optional(part)` | The part, with a bypass above it. |
 | `one_or_more(body, separator)` | The body, with a way back below it. The separator can be left out. |
@@ -60,7 +60,17 @@ A `Diagram` has a `width`, a `height`, an `entry` on its left edge, an `exit` on
 - A track runs `from` one point `to` another. It starts out along its `heading`, and finishes along its `end_heading()`. An arc is a quarter circle, with a `center`, a `radius` and a `turn`.
 - A box is entered at `entry()` and left at `exit()`. Its `heading` is `:left` when it's on the way back around a loop. Boxes are listed in the tree's order.
 
-Time and memory grow in step with the size of the tree: a million optional steps, which have 11 million tracks, take about 3 seconds and 2.3 GB. Layout is recursive: in a native build a tree 30,000 levels deep works, and one of 100,000 runs out of stack and panics. Under Node those depths are 3,000 and 5,000 for JavaScript, and 1,000 and 1,500 for Wasm. A browser may allow fewer. If your trees come from outside, limit their depth as you read them.
+### Nested and empty sequences
+You can join a run two parts at a time, and leave empty sequences in it. Its minimum width and its routes are those of one list.
+- A sequence directly inside another stays whole if it fits on a row of its own with nothing inside it wrapped, counting that row's indent and return curve. So you can use one to keep steps together.
+- Otherwise its parts take its place, and share the outer sequence's rows. Those that are sequences are judged in the same way.
+- As an alternative, a body or a separator, a sequence has rows of its own. A choice of one alternative counts as that alternative.
+- A sequence that holds only empty ones counts as empty. An optional part or a repeat around nothing is still drawn.
+
+A part is never squeezed to keep a neighbor beside it, and there's no search for the fewest rows. So more width can cost a row. With steps of 40, `[a, [b, [c, d]], e]` takes two rows at 199, and three at 200, where `[b, [c, d]]` stays whole.
+
+### Size and depth
+Time and memory grow in step with the size of the tree, however it's nested: a million optional steps, which have 11 million tracks, take about 3 seconds and 2.3 GB. Layout is recursive: in a native build a tree 30,000 levels deep works, and one of 100,000 can run out of stack and panic. Under Node those depths are 3,000 and 5,000 for JavaScript, and 1,000 and 1,500 for Wasm. A browser may allow fewer. A run that's joined in pairs has a level for each step. If your trees come from outside, limit their depth as you read them.
 
 ## What's proved
 These hold for every tree, width and style, whenever `layout` doesn't panic. They're checked for the types of value that the demo and test/large.stet put in their steps, and layout never looks inside a value.
@@ -71,19 +81,22 @@ These hold for every tree, width and style, whenever `layout` doesn't panic. The
 - **No track runs through a box,** counting the whole of an arc's curve, and no two boxes overlap.
 - **The clearance is kept** between a box and anything that's above or below it. Two tracks that are above one another keep it too, unless they're on the same line. An arc counts as being at its level end there, and upright tracks are left out.
 - **The diagram fits.** It's no wider than you asked and no narrower than the minimum, everything is inside it, and its entry and exit are on its edges. `layout` fails exactly when the width is less than `minimum_width`, and the failure holds that number.
-- **A sequence wraps only when it doesn't fit.** A diagram has no return curve exactly when the whole tree fits without one. Otherwise its width and its number of return curves are those of a model, in which each part is given all the room there is, a part that fits in its room isn't wrapped, and a row ends only when the next part doesn't fit. The proof counts return curves by their arcs, and doesn't say where each one is.
+- **A sequence wraps only when it doesn't fit.** A diagram has no return curve exactly when the whole tree fits without one. Otherwise its width and its number of return curves are those of a model, in which empty and nested sequences are treated as above, each part is given all the room there is, a part that fits in its room isn't wrapped, and a row ends only when the next part doesn't fit. The proof counts return curves by their arcs, and doesn't say where each one is.
+- **A run's brackets change neither its minimum nor its routes.** Two sequences that have the same parts, once their inner brackets and empty sequences are gone, have the same `minimum_width` and allow the same steps. That compares two whole trees. Doing the same inside a choice, an optional part or a repeat is only tested.
 - **The tree is the one that you asked for.** Each function that builds a part allows just the sequences that its name says, and keeps your steps, with their sizes and in your order. `choice` fails exactly when it has no alternatives.
 
-The claims are on `layout` in railroad.stet, and the terms that they use are defined in src/rules/. The lemmas in src/proof/ are checked, so you needn't read them to trust the claims. Your own `stet prove` repeats some of them for your type of value, which takes about 20 seconds the first time.
+The claims are in railroad.stet, and the terms that they use are defined in src/rules/. The lemmas in src/proof/ are checked, so you needn't read them to trust the claims. Your own `stet prove` repeats some of them for your type of value, which takes about 20 seconds the first time.
 
 ## What's only tested
-The first five are tried on every tree of up to five nodes, at every width and in two styles, and on larger random trees in random styles. The same runs check the proved rules again, with a separate model of the tree and by reading the diagram's coordinates.
+The first seven are tried on every tree of up to five nodes, at every width and in two styles, and on larger random trees in random styles. The same runs check the proved rules again, with a separate model of the tree and by reading the diagram's coordinates.
 - Tracks don't cross or overlap, and touch one another or a box only at their ends.
 - Everything that meets at a point has the same heading there.
 - The diagram's edges touch what's drawn.
 - Each box is where a separate model puts it, and faces the same way. That covers where rows break, their indent, the centering of alternatives, and that no more height is left between parts than the clearance and the arcs need.
-- A part that fits in its room has its boxes placed just as it would with no limit on the width.
-- A sequence takes the fewest rows, and no other row breaks would fit in less than the minimum. This is tried on runs of up to seven steps, against a search of all breaks.
+- A part that fits in its room has its boxes placed just as it would with no limit on the width. So a sequence that fits unwrapped on a row of its own is never split.
+- Putting empty sequences into a tree's sequences changes nothing in its diagram.
+- New brackets on every run in a tree, at any depth, leave its minimum and its routes as they were.
+- One list of steps takes the fewest rows, and no other row breaks would fit in less than the minimum. This is tried on runs of up to seven steps, against a search of all breaks.
 - `layout` doesn't panic, short of the limits that are given here. This is also tried on trees of four nodes, with steps and styles up to the largest.
 - The demo's SVG, and the example above, which test/import.sh runs from another project.
 
