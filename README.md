@@ -82,7 +82,7 @@ These hold for every tree, width and style, whenever `layout` doesn't panic. The
 - **The clearance is kept** between a box and anything that's above or below it. Two tracks that are above one another keep it too, unless they're on the same line. An arc counts as being at its level end there, and upright tracks are left out.
 - **The diagram fits.** It's no wider than you asked and no narrower than the minimum, everything is inside it, and its entry and exit are on its edges. `layout` fails exactly when the width is less than `minimum_width`, and the failure holds that number.
 - **A sequence wraps only when it doesn't fit.** A diagram has no return curve exactly when the whole tree fits without one. Otherwise its width and its number of return curves are those of a model, in which empty and nested sequences are treated as above, each part is given all the room there is, a part that fits in its room isn't wrapped, and a row ends only when the next part doesn't fit. The proof counts return curves by their arcs, and doesn't say where each one is.
-- **A run's brackets change neither its minimum nor its routes.** Two sequences that have the same parts, once their inner brackets and empty sequences are gone, have the same `minimum_width` and allow the same steps. That compares two whole trees. Doing the same inside a choice, an optional part or a repeat is only tested.
+- **A run's brackets change neither its minimum nor its routes.** Two sequences that have the same parts, once their inner brackets and empty sequences are gone, have the same `minimum_width` and allow the same steps. That compares two whole trees, and is checked for steps that hold an Int. Doing the same inside a choice, an optional part or a repeat is only tested.
 - **The tree is the one that you asked for.** Each function that builds a part allows just the sequences that its name says, and keeps your steps, with their sizes and in your order. `choice` fails exactly when it has no alternatives.
 
 The claims are in railroad.stet, and the terms that they use are defined in src/rules/. The lemmas in src/proof/ are checked, so you needn't read them to trust the claims. Your own `stet prove` repeats some of them for your type of value, which takes about 20 seconds the first time.
