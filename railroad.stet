@@ -18,6 +18,7 @@ import ./src/unwrapped
 
 pub type Part<T: Owned> = tree.Part<T>
 pub type Step<T: Owned> = tree.Step<T>
+pub type Group<T: Owned> = tree.Group<T>
 pub type Alternatives<T: Owned> = tree.Alternatives<T>
 pub type Style = tree.Style
 pub type Length = tree.Length
@@ -25,6 +26,8 @@ pub type Padding = tree.Padding
 
 pub type Diagram<T: Owned> = geometry.Diagram<T>
 pub type StepBox<T: Owned> = geometry.StepBox<T>
+pub type GroupFrame<T: Owned> = geometry.GroupFrame<T>
+pub type Rectangle = geometry.Rectangle
 pub type Track = geometry.Track
 pub type Shape = geometry.Shape
 pub type Arc = geometry.Arc
@@ -120,6 +123,14 @@ pub fn zero_or_more<T: Owned>(
   claim identical(steps.of_part(result), steps.of_part(body) + steps.of_part(separator))
 
   optional(one_or_more(body, separator))
+}
+
+// The part, with a frame around it. `value` is yours, and comes back in the group's GroupFrame.
+pub fn group<T: Owned>(take value: T, take part: Part<T>) -> Part<T> {
+  claim every span: Span<T> { allows(result, span) == allows(part, span) }
+  claim identical(steps.of_part(result), steps.of_part(part))
+
+  :group(tree.Group { value }, part)
 }
 
 // The least width that `layout` accepts for this part.

@@ -279,3 +279,56 @@ test "an arc's upright end can be nearer to the line above than the clearance" {
     track.from == Point { x: 8, y: 12 } and track.to == Point { x: 16, y: 20 }
   })
 }
+
+// Groups.
+
+fn framed(take part: Part<Text>) -> Part<Text> { group("group", part) }
+
+// A rectangle's x, y, width and height.
+fn numbers_of(rectangle: Rectangle) -> (Int, Int, Int, Int) {
+  (rectangle.x, rectangle.y, rectangle.width, rectangle.height)
+}
+
+fn frames_of(diagram: Diagram<Text>) -> List<(Int, Int, Int, Int)> {
+  diagram.frames.map(frame => numbers_of(frame.rectangle))
+}
+
+fn has_straight(diagram: Diagram<Text>, from: (Int, Int), to: (Int, Int)) -> Bool {
+  diagram.tracks.any(track => {
+    track.shape == :straight
+      and (track.from.x, track.from.y) == from
+      and (track.to.x, track.to.y) == to
+  })
+}
+
+test "a group's frame is a clearance from its part on every side" {
+  part = framed(word("a"))
+  expect minimum_width(part) == 60
+
+  diagram = layout(part, each(60, 500))
+  expect size_of(diagram) == (60, 40) and frames_of(diagram) == [(0, 0, 60, 40)]
+  expect corners(diagram) == [(10, 10)]
+  expect diagram.entry == Point { x: 0, y: 20 } and diagram.exit == Point { x: 60, y: 20 }
+  expect diagram.tracks.size == 2
+  expect has_straight(diagram, (0, 20), (10, 20)) and has_straight(diagram, (50, 20), (60, 20))
+}
+
+test "a group around nothing takes a place, with a plain track through it" {
+  diagram = layout(sequence([word("a"), sequence([framed(nothing())]), word("b")]), 140)
+  expect size_of(diagram) == (140, 20) and frames_of(diagram) == [(60, 0, 20, 20)]
+  expect corners(diagram) == [(0, 0), (100, 0)]
+  expect has_straight(diagram, (60, 10), (70, 10)) and has_straight(diagram, (70, 10), (80, 10))
+}
+
+test "frames have their groups' values, in the tree's order with the outer one first" {
+  body = group("body", sequence([group("first", word("a")), group("second", word("b"))]))
+  part = group("all", one_or_more(body, group("separator", group("inner", word("c")))))
+  diagram = layout(part, each(minimum_width(part), 500))
+  expect diagram.frames.map(frame => frame.value)
+    == ["all", "body", "first", "second", "separator", "inner"]
+  expect diagram.boxes.map(box => box.value) == ["a", "b", "c"]
+}
+
+test "a tree without groups has no frames" {
+  expect layout(zero_or_more(choice([words("a b"), nothing()])), 500).frames == []
+}

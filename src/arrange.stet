@@ -39,6 +39,7 @@ pub fn minimum_width<T: Owned>(part: Part<T>, style: Style) -> Int {
     :optional(body) => minimum_width(body, style) + 2 * style.gap()
     :repeat(body, separator) =>
       max(minimum_width(body, style), minimum_width(separator, style)) + 2 * style.gap()
+    :group(_, body) => minimum_width(body, style) + 2 * style.clearance
   }
 }
 
@@ -135,6 +136,11 @@ pub fn arrange<T: Owned + Copy>(
     :repeat(body, separator) => routing.loop_back(
       arrange(body, measured.inner[0], inner_room, style),
       arrange(separator, measured.inner[1], inner_room, style),
+      style,
+    )
+    :group(group, body) => routing.enclose(
+      group,
+      arrange(body, measured.inner[0], room - 2 * style.clearance, style),
       style,
     )
   }

@@ -2,7 +2,7 @@
 // touching what's inside it, so the work doesn't grow with the depth of the tree.
 
 import ./frame { Frame, is_placed }
-import ./geometry { Diagram, Point, StepBox, Track }
+import ./geometry { Diagram, GroupFrame, Point, Rectangle, StepBox, Track }
 import ./proof/completeness
 import ./proof/meaning
 import ./proof/meeting
@@ -29,6 +29,7 @@ pub type Block<T: Owned> {
   pub readonly style: ProofOnly<Style>,
   pub readonly wiring: ProofOnly<Wiring>,
   pub readonly step: Step<T>? = none,
+  pub readonly outline: Outline<T>? = none,
   pub readonly children: List<Child<T>> = [],
   pub readonly tracks: List<Track> = [],
 }
@@ -61,6 +62,9 @@ pub type Block<T: Owned> {
   claim if @width == 0 {
     @tracks.is_empty() and @wiring.kind == :in_turn and @exit_y == 0
   }
+
+// A group's block has this. The block's own edges are the group's frame.
+pub data Outline<T: Owned> { value: T }
 
 // A block that has been given a place in another one.
 pub data Child<T: Owned> { block: Block<T>, frame: Frame }
@@ -165,6 +169,8 @@ pub fn Block.of_children(
   }
 }
 
+pub fn Block.outlined(take self, take outline: Outline<T>) -> Block<T> { Block { ..self, outline } }
+
 // The steps that the block draws, in order.
 pub spec fn Block.steps(self) -> [Measured<T>] {
   if @step is some(step) { return [steps.of_step(step)] }
@@ -266,6 +272,7 @@ pub fn Block.to_diagram<T: Owned + Copy>(self) -> Diagram<T> {
     exit: frame.point(@exit()),
     boxes: [],
     tracks: [],
+    frames: [],
   }
 
   @draw(frame, edit diagram)
@@ -302,6 +309,7 @@ fn Block.draw<T: Owned + Copy>(self, frame: Frame, edit diagram: Diagram<T>) {
     })
   }
 
+  @draw_outline(frame, edit diagram.frames)
   @draw_tracks(frame, edit diagram.tracks)
 
   spec before = diagram
@@ -342,6 +350,18 @@ fn Block.draw<T: Owned + Copy>(self, frame: Frame, edit diagram: Diagram<T>) {
 
     child.block.draw(frame.inner(child.frame), edit diagram)
   }
+}
+
+fn Block.draw_outline<T: Owned + Copy>(self, frame: Frame, edit drawn: List<GroupFrame<T>>) {
+  outline = @outline else return
+  rectangle = Rectangle {
+    x: min(frame.origin.x, frame.point(@exit()).x),
+    y: frame.origin.y + @top,
+    width: @width,
+    height: @bottom - @top,
+  }
+
+  drawn.push(GroupFrame { value: outline.value, rectangle })
 }
 
 fn Block.draw_tracks(self, frame: Frame, edit drawn: List<Track>) {

@@ -1,4 +1,5 @@
-// Converts from a block's own coordinates to those of whatever it's in.
+// Converts from a block's own coordinates to those of whatever it's in. A Frame is a frame of
+// reference, and isn't drawn. The one that's drawn around a group is a GroupFrame.
 
 import ./geometry { Arc, Heading, Point, Shape, Track, Turn }
 import ./rules/area

@@ -67,6 +67,12 @@ pub fn StepBox.exit(self) -> Point {
   @entry().moved(@heading, @width)
 }
 
+// (x, y) is its top left corner.
+pub data Rectangle { x: Int, y: Int, width: Int, height: Int }
+
+// Where a group goes.
+pub data GroupFrame<T: Owned> { value: T, rectangle: Rectangle }
+
 // Everything lies between (0, 0) and (width, height). Routes start at `entry` on the left edge, and
 // finish at `exit` on the right edge.
 pub data Diagram<T: Owned> {
@@ -76,4 +82,5 @@ pub data Diagram<T: Owned> {
   exit: Point,
   boxes: List<StepBox<T>>,
   tracks: List<Track>,
+  frames: List<GroupFrame<T>>,
 }

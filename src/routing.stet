@@ -1,7 +1,7 @@
 // Lays tracks around blocks that already have their sizes. The tracks keep to a margin of one gap
 // on each side, and to lanes above and below the blocks.
 
-import ./block { Block, Child, blocks_of }
+import ./block { Block, Child, Outline, blocks_of }
 import ./frame { Frame }
 import ./geometry { Point }
 import ./pen { Pen }
@@ -10,7 +10,7 @@ import ./proof/stack
 import ./proof/wiring
 import ./rules/area { Area }
 import ./rules/ends
-import ./tree { Style }
+import ./tree { Group, Style }
 
 // Stacks two or more rows of a sequence, with a return curve from the end of each to the next.
 //
@@ -275,6 +275,31 @@ pub fn loop_back<T: Owned>(
     style,
     proof_only(wired),
   )
+}
+
+// Puts a group's frame around the body, with a level track from each side.
+//
+//     ┌╌╌╌╌╌┐
+//    ─┼─ a ─┼─
+//     └╌╌╌╌╌┘
+pub fn enclose<T: Owned + Copy>(group: Group<T>, take body: Block<T>, style: Style) -> Block<T> {
+  proved require body.style == style
+
+  clearance = style.clearance
+  width = body.width + 2 * clearance
+  child = centered(body, width, 0)
+  exit = Point { x: width, y: child.exit().y }
+  top = child.top() - clearance
+  bottom = child.bottom() + clearance
+
+  var pen = Pen.new(style.radius)
+  pen.run(child.entry())
+  pen.jump(child.exit(), :right)
+  pen.run(exit)
+
+  spec wired = pen.wiring(:in_turn)
+  Block.of_children(exit, top, bottom, [child], pen.finish(), style, proof_only(wired))
+    .outlined(Outline { value: group.value })
 }
 
 // The y of a line that goes under the one at `y`, whose contents reach down to `bottom`. There's

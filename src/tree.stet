@@ -7,6 +7,9 @@ pub type Padding = Int where 0 <= it <= 1 << 32
 // A step is never 0 wide, or the tracks on either side would meet and a route could skip it.
 pub data Step<T: Owned> { value: T, width: Length, height: Length }
 
+// What a group adds to the part that it holds.
+pub data Group<T: Owned> { value: T }
+
 pub type Part<T: Owned> =
   | step(Step<T>)
   | sequence(List<Part<T>>)
@@ -14,6 +17,7 @@ pub type Part<T: Owned> =
   | optional(Part<T>)
   // The body, and then the separator that comes between its passes.
   | repeat(Part<T>, Part<T>)
+  | group(Group<T>, Part<T>)
 
 pub type Alternatives<T: Owned> = List<Part<T>> where it.size >= 2
 

@@ -16,7 +16,7 @@ pub spec fn is_of<T: Owned>(measured: Unwrapped, part: Part<T>, style: Style) ->
     :step(_) => true
     :sequence(parts) => are_of(measured.inner, parts, style)
     :choice(alternatives) => are_of(measured.inner, alternatives, style)
-    :optional(body) => measured.inner is [own] and is_of(own, body, style)
+    :optional(body) | :group(_, body) => measured.inner is [own] and is_of(own, body, style)
     :repeat(body, separator) => measured.inner is [first, second]
       and is_of(first, body, style)
       and is_of(second, separator, style)
@@ -36,6 +36,7 @@ pub fn measure<T: Owned>(part: Part<T>, style: Style) -> Unwrapped {
     :choice(alternatives) => stacked(alternatives.map(each => measure(each, style)), style)
     :optional(body) => stacked([measure(body, style)], style)
     :repeat(body, separator) => stacked([measure(body, style), measure(separator, style)], style)
+    :group(_, body) => framed(measure(body, style), style)
   }
 }
 
@@ -56,4 +57,8 @@ fn stacked(take inner: List<Unwrapped>, style: Style) -> Unwrapped {
   }
 
   Unwrapped { width: widest + 2 * style.gap(), inner }
+}
+
+fn framed(take body: Unwrapped, style: Style) -> Unwrapped {
+  Unwrapped { width: body.width + 2 * style.clearance, inner: [body] }
 }

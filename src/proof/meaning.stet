@@ -122,12 +122,13 @@ pub proof fn construct_means<T: Owned>(block: Block<T>, inner: [Block<T>], part:
       and inner.size == 2
       and means(inner[0], body)
       and means(inner[1], separator)
+    :group(_, body) => block.wiring.kind == :in_turn and inner.size == 1 and means(inner[0], body)
   }
 
   claim means(block, part)
 
   match part {
-    :step(_) | :sequence(_) | :optional(_) => {}
+    :step(_) | :sequence(_) | :optional(_) | :group(_, _) => {}
     :choice(alternatives) => {
       prove every i, child in block.children { means(child.block, alternatives[i]) }
     }

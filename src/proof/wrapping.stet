@@ -66,6 +66,7 @@ pub proof fn stays_whole_if_it_fits<T: Owned>(part: Part<T>, room: Int, style: S
       stays_whole_if_it_fits(body, inner, style)
       stays_whole_if_it_fits(separator, inner, style)
     }
+    :group(_, body) => stays_whole_if_it_fits(body, room - 2 * style.clearance, style)
   }
 }
 
@@ -160,6 +161,7 @@ pub proof fn takes_what_it_needs<T: Owned>(part: Part<T>, room: Int, style: Styl
       takes_what_it_needs(body, room - 2 * gap, style)
       takes_what_it_needs(separator, room - 2 * gap, style)
     }
+    :group(_, body) => takes_what_it_needs(body, room - 2 * style.clearance, style)
   }
 }
 

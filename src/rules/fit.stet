@@ -28,6 +28,7 @@ pub spec fn needed<T: Owned>(part: Part<T>, style: Style) -> Int {
     :choice(alternatives) => most_needed(alternatives, alternatives.size, 0, style) + 2 * gap
     :optional(body) => needed(body, style) + 2 * gap
     :repeat(body, separator) => max(needed(body, style), needed(separator, style)) + 2 * gap
+    :group(_, body) => needed(body, style) + 2 * style.clearance
   }
 }
 
@@ -63,6 +64,7 @@ pub spec fn unwrapped_width<T: Owned>(part: Part<T>, style: Style) -> Int {
     :optional(body) => unwrapped_width(body, style) + 2 * gap
     :repeat(body, separator) =>
       max(unwrapped_width(body, style), unwrapped_width(separator, style)) + 2 * gap
+    :group(_, body) => unwrapped_width(body, style) + 2 * style.clearance
   }
 }
 
@@ -157,6 +159,7 @@ pub spec fn width<T: Owned>(part: Part<T>, room: Int, style: Style) -> Int {
     :optional(body) => width(body, inner, style) + 2 * gap
     :repeat(body, separator) =>
       max(width(body, inner, style), width(separator, inner, style)) + 2 * gap
+    :group(_, body) => width(body, room - 2 * style.clearance, style) + 2 * style.clearance
   }
 }
 
@@ -193,6 +196,7 @@ pub spec fn breaks<T: Owned>(part: Part<T>, room: Int, style: Style) -> Int {
     :choice(alternatives) => breaks_inside(alternatives, alternatives.size, inner, 0, style)
     :optional(body) => breaks(body, inner, style)
     :repeat(body, separator) => breaks(body, inner, style) + breaks(separator, inner, style)
+    :group(_, body) => breaks(body, room - 2 * style.clearance, style)
   }
 }
 
@@ -225,6 +229,7 @@ pub spec fn unwrapped_arcs<T: Owned>(part: Part<T>) -> Int {
     :choice(alternatives) => alternatives.sum(each => unwrapped_arcs(each)) + 2 * alternatives.size
     :optional(body) => unwrapped_arcs(body) + 4
     :repeat(body, separator) => unwrapped_arcs(body) + unwrapped_arcs(separator) + 4
+    :group(_, body) => unwrapped_arcs(body)
   }
 }
 

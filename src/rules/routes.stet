@@ -33,6 +33,7 @@ pub spec fn allows<T: Owned>(part: Part<T>, span: Span<T>) -> Bool {
         allows(separator, span.after(passed).before(back)) and allows(body, span.after(back))
       }
     }
+    :group(_, body) => allows(body, span)
   }
 }
 
@@ -55,7 +56,7 @@ pub spec fn node_count<T: Owned>(part: Part<T>) -> Int {
     :step(_) => 1
     :sequence(parts) => 1 + parts.sum(each => node_count(each))
     :choice(alternatives) => 1 + alternatives.sum(each => node_count(each))
-    :optional(body) => 1 + node_count(body)
+    :optional(body) | :group(_, body) => 1 + node_count(body)
     :repeat(body, separator) => 1 + node_count(body) + node_count(separator)
   }
 }

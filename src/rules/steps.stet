@@ -19,7 +19,7 @@ pub spec fn of_part<T: Owned>(part: Part<T>) -> [Measured<T>] {
     :step(step) => [of_step(step)]
     :sequence(parts) => parts.flat_map(each => of_part(each))
     :choice(alternatives) => alternatives.flat_map(each => of_part(each))
-    :optional(body) => of_part(body)
+    :optional(body) | :group(_, body) => of_part(body)
     :repeat(body, separator) => of_part(body) + of_part(separator)
   }
 }
