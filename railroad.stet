@@ -19,6 +19,7 @@ import ./src/unwrapped
 pub type Part<T: Owned> = tree.Part<T>
 pub type Step<T: Owned> = tree.Step<T>
 pub type Group<T: Owned> = tree.Group<T>
+pub type Caption = tree.Caption
 pub type Alternatives<T: Owned> = tree.Alternatives<T>
 pub type Style = tree.Style
 pub type Length = tree.Length
@@ -125,12 +126,13 @@ pub fn zero_or_more<T: Owned>(
   optional(one_or_more(body, separator))
 }
 
-// The part, with a frame around it. `value` is yours, and comes back in the group's GroupFrame.
-pub fn group<T: Owned>(take value: T, take part: Part<T>) -> Part<T> {
+// The part, with a frame around it and room for a caption of the size that you measured. `value` is
+// yours, and comes back in the group's GroupFrame.
+pub fn group<T: Owned>(take value: T, take part: Part<T>, caption: Caption? = none) -> Part<T> {
   claim every span: Span<T> { allows(result, span) == allows(part, span) }
   claim identical(steps.of_part(result), steps.of_part(part))
 
-  :group(tree.Group { value }, part)
+  :group(tree.Group { value, caption }, part)
 }
 
 // The least width that `layout` accepts for this part.

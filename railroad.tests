@@ -284,6 +284,10 @@ test "an arc's upright end can be nearer to the line above than the clearance" {
 
 fn framed(take part: Part<Text>) -> Part<Text> { group("group", part) }
 
+fn captioned(take part: Part<Text>, width: Length = 30) -> Part<Text> {
+  group("group", part, Caption { width, height: 12 })
+}
+
 // A rectangle's x, y, width and height.
 fn numbers_of(rectangle: Rectangle) -> (Int, Int, Int, Int) {
   (rectangle.x, rectangle.y, rectangle.width, rectangle.height)
@@ -291,6 +295,10 @@ fn numbers_of(rectangle: Rectangle) -> (Int, Int, Int, Int) {
 
 fn frames_of(diagram: Diagram<Text>) -> List<(Int, Int, Int, Int)> {
   diagram.frames.map(frame => numbers_of(frame.rectangle))
+}
+
+fn captions_of(diagram: Diagram<Text>) -> List<(Int, Int, Int, Int)> {
+  diagram.frames.filter_map(frame => frame.caption.map(numbers_of))
 }
 
 fn has_straight(diagram: Diagram<Text>, from: (Int, Int), to: (Int, Int)) -> Bool {
@@ -307,7 +315,7 @@ test "a group's frame is a clearance from its part on every side" {
 
   diagram = layout(part, each(60, 500))
   expect size_of(diagram) == (60, 40) and frames_of(diagram) == [(0, 0, 60, 40)]
-  expect corners(diagram) == [(10, 10)]
+  expect corners(diagram) == [(10, 10)] and captions_of(diagram) == []
   expect diagram.entry == Point { x: 0, y: 20 } and diagram.exit == Point { x: 60, y: 20 }
   expect diagram.tracks.size == 2
   expect has_straight(diagram, (0, 20), (10, 20)) and has_straight(diagram, (50, 20), (60, 20))
@@ -331,4 +339,108 @@ test "frames have their groups' values, in the tree's order with the outer one f
 
 test "a tree without groups has no frames" {
   expect layout(zero_or_more(choice([words("a b"), nothing()])), 500).frames == []
+}
+
+test "a caption goes above the part, a clearance from it and from the frame" {
+  diagram = layout(captioned(word("a")), each(60, 500))
+  expect size_of(diagram) == (60, 62) and frames_of(diagram) == [(0, 0, 60, 62)]
+  expect captions_of(diagram) == [(10, 10, 30, 12)] and corners(diagram) == [(10, 32)]
+}
+
+test "a wide caption sets the minimum, and the part is centered under it" {
+  part = captioned(word("a"), 101)
+  expect layout(part, 120) fails TooNarrow { minimum: 121 }
+  expect corners(layout(part, 121)) == [(40, 32)]
+}
+
+fn clause() -> Part<Text> { sequence([word("a"), captioned(words("b c d")), word("e")]) }
+
+test "a group that fits shares a row with its neighbors" {
+  diagram = layout(clause(), 300)
+  expect size_of(diagram) == (300, 62) and frames_of(diagram) == [(60, 0, 180, 62)]
+  expect corners(diagram) == [(0, 32), (70, 32), (130, 32), (190, 32), (260, 32)]
+}
+
+test "a group moves to a new row as a whole" {
+  diagram = layout(clause(), 220)
+  expect size_of(diagram) == (220, 142) and frames_of(diagram) == [(20, 40, 180, 62)]
+  expect corners(diagram) == [(0, 0), (30, 72), (90, 72), (150, 72), (20, 122)]
+}
+
+test "a sequence inside a group has rows of its own" {
+  expect minimum_width(clause()) == 140
+
+  diagram = layout(clause(), 219)
+  expect size_of(diagram) == (180, 182) and frames_of(diagram) == [(20, 40, 140, 102)]
+  expect corners(diagram) == [(0, 0), (30, 72), (90, 72), (50, 112), (20, 162)]
+  expect has_straight(diagram, (20, 82), (30, 82)) and has_straight(diagram, (150, 122), (160, 122))
+}
+
+test "groups nest" {
+  part = captioned(sequence([framed(word("a")), word("b")]))
+  expect minimum_width(part) == 100
+
+  wide = layout(part, 140)
+  expect frames_of(wide) == [(0, 0, 140, 82), (10, 32, 60, 40)]
+  expect corners(wide) == [(20, 42), (90, 42)]
+
+  narrow = layout(part, 139)
+  expect frames_of(narrow) == [(0, 0, 100, 122), (10, 32, 60, 40)]
+  expect corners(narrow) == [(20, 42), (30, 92)] and narrow.exit == Point { x: 100, y: 102 }
+}
+
+test "a remark on a loop is a caption around nothing, and isn't a step" {
+  part = one_or_more(word("a"), captioned(nothing(), 60))
+  expect minimum_width(part) == 120
+
+  diagram = layout(part, each(120, 500))
+  expect size_of(diagram) == (120, 72) and corners(diagram) == [(40, 0)]
+  expect frames_of(diagram) == [(20, 30, 80, 42)] and captions_of(diagram) == [(30, 40, 60, 12)]
+  expect has_straight(diagram, (100, 62), (60, 62)) and has_straight(diagram, (60, 62), (20, 62))
+}
+
+test "on a way back the part is mirrored, and the caption stays on the left" {
+  part = one_or_more(word("a"), captioned(words("b c")))
+
+  wide = layout(part, 160)
+  expect size_of(wide) == (160, 92) and frames_of(wide) == [(20, 30, 120, 62)]
+  expect captions_of(wide) == [(30, 40, 30, 12)] and corners(wide)[1..] == [(90, 62), (30, 62)]
+  expect wide.boxes[1..].all(box => box.heading == :left)
+
+  narrow = layout(part, 159)
+  expect size_of(narrow) == (120, 132) and frames_of(narrow) == [(20, 30, 80, 102)]
+  expect captions_of(narrow) == [(30, 40, 30, 12)] and corners(narrow)[1..] == [(50, 62), (30, 102)]
+}
+
+test "on a way back, a unit that can't be shared goes to the left, as an alternative's does" {
+  grouped = layout(one_or_more(word("a"), captioned(word("b"), 61)), 500)
+  expect frames_of(grouped) == [(20, 30, 81, 62)] and corners(grouped)[1] == (41, 62)
+
+  chosen = layout(one_or_more(word("a"), choice([word("b"), word("c", 41)])), 500)
+  expect corners(chosen)[1..] == [(41, 30), (40, 60)]
+}
+
+test "bypasses and alternatives keep their distance from a frame" {
+  diagram = layout(choice([optional(captioned(word("a"))), framed(word("b"))]), 200)
+  expect size_of(diagram) == (140, 122) and has_straight(diagram, (36, 0), (104, 0))
+  expect frames_of(diagram) == [(40, 10, 60, 62), (40, 82, 60, 40)]
+  expect corners(diagram) == [(50, 42), (50, 92)]
+}
+
+test "a caption's width counts in whether a nested sequence stays whole" {
+  part = sequence([word("a"), sequence([word("b"), captioned(word("c"), 100)])])
+  expect minimum_width(part) == 140
+
+  whole = layout(part, 200)
+  expect corners(whole) == [(0, 0), (20, 72), (120, 72)] and frames_of(whole) == [(80, 40, 120, 62)]
+
+  split = layout(part, 199)
+  expect corners(split) == [(0, 0), (60, 0), (60, 72)] and frames_of(split) == [(20, 40, 120, 62)]
+}
+
+test "a frame and its caption follow the style's clearance" {
+  style = Style { radius: 5, padding: 0, clearance: 3 }
+  diagram = layout(sequence([word("a"), captioned(word("b"))]), 200, style)
+  expect size_of(diagram) == (96, 41) and frames_of(diagram) == [(50, 0, 46, 41)]
+  expect captions_of(diagram) == [(53, 3, 30, 12)] and corners(diagram) == [(0, 18), (53, 18)]
 }

@@ -39,7 +39,7 @@ pub fn minimum_width<T: Owned>(part: Part<T>, style: Style) -> Int {
     :optional(body) => minimum_width(body, style) + 2 * style.gap()
     :repeat(body, separator) =>
       max(minimum_width(body, style), minimum_width(separator, style)) + 2 * style.gap()
-    :group(_, body) => minimum_width(body, style) + 2 * style.clearance
+    :group(group, body) => group.width_around(minimum_width(body, style), style)
   }
 }
 

@@ -63,8 +63,9 @@ pub type Block<T: Owned> {
     @tracks.is_empty() and @wiring.kind == :in_turn and @exit_y == 0
   }
 
-// A group's block has this. The block's own edges are the group's frame.
-pub data Outline<T: Owned> { value: T }
+// A group's block has this. The block's own edges are the group's frame. A caption is never
+// mirrored, so it's measured from the corner that ends up at the top left of the page.
+pub data Outline<T: Owned> { value: T, caption: Rectangle? }
 
 // A block that has been given a place in another one.
 pub data Child<T: Owned> { block: Block<T>, frame: Frame }
@@ -361,7 +362,9 @@ fn Block.draw_outline<T: Owned + Copy>(self, frame: Frame, edit drawn: List<Grou
     height: @bottom - @top,
   }
 
-  drawn.push(GroupFrame { value: outline.value, rectangle })
+  caption =
+    outline.caption.map(own => Rectangle { ..own, x: rectangle.x + own.x, y: rectangle.y + own.y })
+  drawn.push(GroupFrame { value: outline.value, rectangle, caption })
 }
 
 fn Block.draw_tracks(self, frame: Frame, edit drawn: List<Track>) {

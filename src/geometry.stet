@@ -70,8 +70,8 @@ pub fn StepBox.exit(self) -> Point {
 // (x, y) is its top left corner.
 pub data Rectangle { x: Int, y: Int, width: Int, height: Int }
 
-// Where a group goes.
-pub data GroupFrame<T: Owned> { value: T, rectangle: Rectangle }
+// Where a group goes, and its caption if it has one.
+pub data GroupFrame<T: Owned> { value: T, rectangle: Rectangle, caption: Rectangle? }
 
 // Everything lies between (0, 0) and (width, height). Routes start at `entry` on the left edge, and
 // finish at `exit` on the right edge.

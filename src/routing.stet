@@ -3,7 +3,7 @@
 
 import ./block { Block, Child, Outline, blocks_of }
 import ./frame { Frame }
-import ./geometry { Point }
+import ./geometry { Point, Rectangle }
 import ./pen { Pen }
 import ./proof/around
 import ./proof/stack
@@ -279,17 +279,26 @@ pub fn loop_back<T: Owned>(
 
 // Puts a group's frame around the body, with a level track from each side.
 //
-//     ┌╌╌╌╌╌┐
-//    ─┼─ a ─┼─
-//     └╌╌╌╌╌┘
+//     ┌╌╌╌╌╌╌╌╌╌┐
+//     ╎ caption ╎
+//    ─┼─── a ───┼─
+//     └╌╌╌╌╌╌╌╌╌┘
 pub fn enclose<T: Owned + Copy>(group: Group<T>, take body: Block<T>, style: Style) -> Block<T> {
   proved require body.style == style
 
   clearance = style.clearance
-  width = body.width + 2 * clearance
+  width = group.width_around(body.width, style)
   child = centered(body, width, 0)
   exit = Point { x: width, y: child.exit().y }
-  top = child.top() - clearance
+  caption = group.caption.map(size => Rectangle {
+    x: clearance,
+    y: clearance,
+    width: size.width,
+    height: size.height,
+  })
+
+  headroom = if caption is some(above) { above.y + above.height + clearance } else { clearance }
+  top = child.top() - headroom
   bottom = child.bottom() + clearance
 
   var pen = Pen.new(style.radius)
@@ -299,7 +308,7 @@ pub fn enclose<T: Owned + Copy>(group: Group<T>, take body: Block<T>, style: Sty
 
   spec wired = pen.wiring(:in_turn)
   Block.of_children(exit, top, bottom, [child], pen.finish(), style, proof_only(wired))
-    .outlined(Outline { value: group.value })
+    .outlined(Outline { value: group.value, caption })
 }
 
 // The y of a line that goes under the one at `y`, whose contents reach down to `bottom`. There's

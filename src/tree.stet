@@ -7,8 +7,16 @@ pub type Padding = Int where 0 <= it <= 1 << 32
 // A step is never 0 wide, or the tracks on either side would meet and a route could skip it.
 pub data Step<T: Owned> { value: T, width: Length, height: Length }
 
+// The room that a group keeps for its caption.
+pub data Caption { width: Length, height: Length }
+
 // What a group adds to the part that it holds.
-pub data Group<T: Owned> { value: T }
+pub data Group<T: Owned> { value: T, caption: Caption? }
+
+// The width of the group's frame, around a part of the given width.
+pub fn Group.width_around(self, part_width: Int, style: Style) -> Int {
+  max(part_width, @caption?.width else 0) + 2 * style.clearance
+}
 
 pub type Part<T: Owned> =
   | step(Step<T>)

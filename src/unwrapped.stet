@@ -2,7 +2,7 @@
 // answers are kept. Otherwise a run that's joined in pairs would take the square of its size.
 
 import ./rules/fit
-import ./tree { Part, Style }
+import ./tree { Group, Part, Style }
 
 // The width of a part when nothing in it wraps, and the same for each part that's directly inside.
 pub data Unwrapped { width: Int, inner: List<Unwrapped> = [] }
@@ -36,7 +36,7 @@ pub fn measure<T: Owned>(part: Part<T>, style: Style) -> Unwrapped {
     :choice(alternatives) => stacked(alternatives.map(each => measure(each, style)), style)
     :optional(body) => stacked([measure(body, style)], style)
     :repeat(body, separator) => stacked([measure(body, style), measure(separator, style)], style)
-    :group(_, body) => framed(measure(body, style), style)
+    :group(group, body) => framed(group, measure(body, style), style)
   }
 }
 
@@ -59,6 +59,6 @@ fn stacked(take inner: List<Unwrapped>, style: Style) -> Unwrapped {
   Unwrapped { width: widest + 2 * style.gap(), inner }
 }
 
-fn framed(take body: Unwrapped, style: Style) -> Unwrapped {
-  Unwrapped { width: body.width + 2 * style.clearance, inner: [body] }
+fn framed<T: Owned>(group: Group<T>, take body: Unwrapped, style: Style) -> Unwrapped {
+  Unwrapped { width: group.width_around(body.width, style), inner: [body] }
 }

@@ -4,7 +4,7 @@
 import ./routes { node_count }
 import ./runs { has_part, is_empty, nodes_in, run_of }
 import ../geometry { Track }
-import ../tree { Part, Style }
+import ../tree { Group, Part, Style }
 
 pub spec fn gap_of(style: Style) -> Int { 2 * style.radius + style.padding }
 
@@ -13,8 +13,19 @@ pub spec fn beside(index: Int, count: Int, gap: Int) -> Int {
   (if index > 0 { gap } else { 0 }) + (if index < count - 1 { gap } else { 0 })
 }
 
-// The width that a part needs: that of its widest step, counting the tracks of all that the step is
-// in. A run counts once, however it's bracketed.
+// A frame is as wide as its part or its caption, whichever is wider, plus a clearance on each side.
+pub spec fn framed<T: Owned>(width: Int, group: Group<T>, style: Style) -> Int {
+  inner = if group.caption is some(caption) and caption.width > width {
+    caption.width
+  } else {
+    width
+  }
+
+  style.clearance + inner + style.clearance
+}
+
+// The width that a part needs: that of its widest step or caption, counting the tracks and frames
+// of all that it's in. A run counts once, however it's bracketed.
 pub spec fn needed<T: Owned>(part: Part<T>, style: Style) -> Int {
   decreases (node_count(part), 0, 0)
 
@@ -28,7 +39,7 @@ pub spec fn needed<T: Owned>(part: Part<T>, style: Style) -> Int {
     :choice(alternatives) => most_needed(alternatives, alternatives.size, 0, style) + 2 * gap
     :optional(body) => needed(body, style) + 2 * gap
     :repeat(body, separator) => max(needed(body, style), needed(separator, style)) + 2 * gap
-    :group(_, body) => needed(body, style) + 2 * style.clearance
+    :group(group, body) => framed(needed(body, style), group, style)
   }
 }
 
@@ -64,7 +75,7 @@ pub spec fn unwrapped_width<T: Owned>(part: Part<T>, style: Style) -> Int {
     :optional(body) => unwrapped_width(body, style) + 2 * gap
     :repeat(body, separator) =>
       max(unwrapped_width(body, style), unwrapped_width(separator, style)) + 2 * gap
-    :group(_, body) => unwrapped_width(body, style) + 2 * style.clearance
+    :group(group, body) => framed(unwrapped_width(body, style), group, style)
   }
 }
 
@@ -159,7 +170,7 @@ pub spec fn width<T: Owned>(part: Part<T>, room: Int, style: Style) -> Int {
     :optional(body) => width(body, inner, style) + 2 * gap
     :repeat(body, separator) =>
       max(width(body, inner, style), width(separator, inner, style)) + 2 * gap
-    :group(_, body) => width(body, room - 2 * style.clearance, style) + 2 * style.clearance
+    :group(group, body) => framed(width(body, room - 2 * style.clearance, style), group, style)
   }
 }
 
