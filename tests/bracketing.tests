@@ -57,6 +57,7 @@ fn changed(grammar: Grammar, change: Change, edit rng: random.Rng) -> Grammar {
     :maybe(part) => :maybe(changed(part, change, edit rng))
     :many(part, between) =>
       :many(changed(part, change, edit rng), changed(between, change, edit rng))
+    :framed(part, caption) => :framed(changed(part, change, edit rng), caption)
   }
 }
 

@@ -1,6 +1,6 @@
 // A model of the user's tree, which says what sequences it allows without laying anything out.
 
-import railroad { Length, Part, Style }
+import railroad { Caption, Length, Part, Style }
 import random
 
 pub type Grammar =
@@ -9,21 +9,28 @@ pub type Grammar =
   | one_of(List<Grammar>)
   | maybe(Grammar)
   | many(Grammar, Grammar)
+  | framed(Grammar, Caption?)
 
-// Builds the tree as a user would. Its steps are numbered from 0.
+data Count { steps: Int = 0, groups: Int = 0 }
+
+// Builds the tree as a user would. Its steps are numbered from 0, and so are its groups.
 pub fn to_part(grammar: Grammar) -> Part<Int> {
-  var count = 0
+  var count = Count {}
   build(grammar, edit count)
 }
 
-fn build(grammar: Grammar, edit count: Int) -> Part<Int> {
+fn build(grammar: Grammar, edit count: Count) -> Part<Int> {
   match grammar {
-    :word(width, height) => railroad.step(replace(edit count, count + 1), width, height)
+    :word(width, height) => railroad.step(replace(edit count.steps, count.steps + 1), width, height)
     :all_of(parts) => railroad.sequence(parts.map(part => build(part, edit count)))
     :one_of(parts) => railroad.choice(parts.map(part => build(part, edit count)))
     :maybe(part) => railroad.optional(build(part, edit count))
     :many(part, between) =>
       railroad.one_or_more(build(part, edit count), build(between, edit count))
+    :framed(part, caption) => {
+      number = replace(edit count.groups, count.groups + 1)
+      railroad.group(number, build(part, edit count), caption)
+    }
   }
 }
 
@@ -32,7 +39,7 @@ pub fn step_sizes(grammar: Grammar) -> List<(Int, Int)> {
   match grammar {
     :word(width, height) => [(width, height)]
     :all_of(parts) | :one_of(parts) => parts.flat_map(part => step_sizes(part))
-    :maybe(part) => step_sizes(part)
+    :maybe(part) | :framed(part, _) => step_sizes(part)
     :many(part, between) => step_sizes(part) + step_sizes(between)
   }
 }
@@ -55,17 +62,21 @@ pub fn without_empties(parts: [Grammar]) -> List<Grammar> {
   parts.filter(part => not is_empty(part))
 }
 
-pub fn unwrapped_width(grammar: Grammar, gap: Int) -> Int {
+pub fn unwrapped_width(grammar: Grammar, style: Style) -> Int {
+  gap = 2 * style.radius + style.padding
   match grammar {
     :word(width, _) => width
     :all_of(parts) => {
       placed = without_empties(parts)
-      placed.sum(part => unwrapped_width(part, gap)) + gap * max(placed.size - 1, 0)
+      placed.sum(part => unwrapped_width(part, style)) + gap * max(placed.size - 1, 0)
     }
-    :one_of(parts) if parts.size == 1 => unwrapped_width(parts[0], gap)
-    :one_of(parts) => (parts.map(part => unwrapped_width(part, gap)).max() else 0) + 2 * gap
-    :maybe(part) => unwrapped_width(part, gap) + 2 * gap
-    :many(part, between) => max(unwrapped_width(part, gap), unwrapped_width(between, gap)) + 2 * gap
+    :one_of(parts) if parts.size == 1 => unwrapped_width(parts[0], style)
+    :one_of(parts) => (parts.map(part => unwrapped_width(part, style)).max() else 0) + 2 * gap
+    :maybe(part) => unwrapped_width(part, style) + 2 * gap
+    :many(part, between) =>
+      max(unwrapped_width(part, style), unwrapped_width(between, style)) + 2 * gap
+    :framed(part, caption) =>
+      max(unwrapped_width(part, style), caption?.width else 0) + 2 * style.clearance
   }
 }
 
@@ -104,6 +115,7 @@ fn language(grammar: Grammar, edit count: Int) -> Language {
       once = language(part, edit count)
       followed(once, any_number_of(followed(language(between, edit count), once)))
     }
+    :framed(part, _) => language(part, edit count)
   }
 }
 
@@ -134,7 +146,8 @@ fn any_number_of(a: Language) -> Language {
   Language { ..a, allows_empty: true, pairs: followed(a, a).pairs }
 }
 
-// Every grammar that has exactly `size` nodes, whose leaves are empty or are `word`.
+// Every grammar that has exactly `size` nodes, whose leaves are empty or are `word`. A caption is
+// as wide as the word is high, and as high as it's wide.
 pub fn every_grammar(size: Int, word: Grammar) -> List<Grammar> {
   if size == 1 { return [word, :all_of([])] }
   var grammars = List<Grammar>()
@@ -145,7 +158,13 @@ pub fn every_grammar(size: Int, word: Grammar) -> List<Grammar> {
     if parts is [part, between] { grammars.push(:many(part, between)) }
   }
 
-  for part in every_grammar(size - 1, word) { grammars.push(:maybe(part)) }
+  :word(width, height) = word else panic("a leaf is a word")
+  for part in every_grammar(size - 1, word) {
+    grammars.push(:maybe(part))
+    grammars.push(:framed(part, none))
+    grammars.push(:framed(part, Caption { width: height, height: width }))
+  }
+
   grammars
 }
 
@@ -170,15 +189,23 @@ pub fn random_grammar(edit rng: random.Rng, size: Int) -> Grammar {
     return :word(1 + rng.below(largest), 1 + rng.below(largest))
   }
 
-  match rng.below(6) {
+  match rng.below(7) {
     0 => :one_of(random_list(edit rng, size - 1))
     1 => :maybe(random_grammar(edit rng, size - 1))
     2 => {
       between = rng.below(size - 1)
       :many(random_grammar(edit rng, size - 1 - between), random_grammar(edit rng, between))
     }
+    3 => :framed(random_grammar(edit rng, size - 1 - rng.below(2)), random_caption(edit rng))
     else => :all_of(random_list(edit rng, size - 1))
   }
+}
+
+// Some are far wider than what they're above.
+fn random_caption(edit rng: random.Rng) -> Caption? {
+  if rng.chance(0.3) { return none }
+  largest = if rng.chance(0.3) { 400 } else { 40 }
+  Caption { width: 1 + rng.below(largest), height: 1 + rng.below(30) }
 }
 
 fn random_list(edit rng: random.Rng, size: Int) -> List<Grammar> {

@@ -1,6 +1,6 @@
 // Reads a diagram as a stranger would, from its coordinates and headings alone.
 
-import railroad { Diagram, Heading, Point, Style, Track }
+import railroad { Diagram, Heading, Point, Rectangle, Style, Track }
 import ./grammar { Language }
 
 // Follows the tracks, and returns the sequences of boxes that lead from the entry to the exit.
@@ -84,6 +84,11 @@ data Area { left: Int, top: Int, right: Int, bottom: Int }
 
 fn area_of(a: Point, b: Point) -> Area {
   Area { left: min(a.x, b.x), top: min(a.y, b.y), right: max(a.x, b.x), bottom: max(a.y, b.y) }
+}
+
+fn area_in(rectangle: Rectangle) -> Area {
+  Rectangle { x, y, width, height } = rectangle
+  Area { left: x, top: y, right: x + width, bottom: y + height }
 }
 
 // What two areas share, counting their edges.
@@ -172,7 +177,9 @@ fn line_of(track: Track) -> Area? {
 
 // The diagram's size is exactly the area that's drawn on.
 pub fn expect_tight_bounds(diagram: Diagram<Int>) {
-  areas = pieces_of(diagram).map(piece => piece.area) + [area_of(diagram.entry, diagram.exit)]
+  areas = pieces_of(diagram).map(piece => piece.area)
+    + diagram.frames.map(frame => area_in(frame.rectangle))
+    + [area_of(diagram.entry, diagram.exit)]
   expect areas.map(area => area.left).min() == 0 and areas.map(area => area.top).min() == 0
   expect areas.map(area => area.right).max() == diagram.width
   expect areas.map(area => area.bottom).max() == diagram.height

@@ -1,7 +1,8 @@
-// Checks where every box goes, against a model of the rules in NOTES.md. The claims leave that
-// open: they count the row breaks without placing them, and allow any amount of spare height.
+// Checks where every box, frame and caption goes, against a model of the rules in NOTES.md. The
+// claims leave that open: they count the row breaks without placing them, and allow any amount of
+// spare height.
 
-import railroad { Heading, Point, Style }
+import railroad { Caption, Heading, Point, Rectangle, Style }
 import random
 import ./grammar {
   Grammar, airy, cramped, every_grammar, random_grammar, random_style, sequence_parts, to_part,
@@ -11,6 +12,19 @@ import ./grammar {
 // Where a box is entered, and in which direction.
 data Stop { x: Int, y: Int, heading: Heading }
 
+// A group's frame, and the size of its caption.
+data Border { rectangle: Rectangle, caption: Caption? }
+
+fn Border.moved(self, x: Int, y: Int) -> Border {
+  Border { ..self, rectangle: Rectangle { ..@rectangle, x: @rectangle.x + x, y: @rectangle.y + y } }
+}
+
+// A caption is a clearance from its frame's top and left edges, whichever way the part runs.
+fn Border.caption_place(self, style: Style) -> Rectangle? {
+  Caption { width, height } = try @caption
+  Rectangle { x: @rectangle.x + style.clearance, y: @rectangle.y + style.clearance, width, height }
+}
+
 // A part without its tracks, measured from its entry.
 data Sketch {
   width: Int = 0,
@@ -18,11 +32,13 @@ data Sketch {
   bottom: Int = 0,
   exit_y: Int = 0,
   stops: List<Stop> = [],
+  borders: List<Border> = [],
 }
 
 // Adds a part that's entered at (x, y), and carries on from its exit.
 fn Sketch.add(edit self, part: Sketch, x: Int, y: Int) {
   @stops.append(part.stops.map(stop => Stop { ..stop, x: x + stop.x, y: y + stop.y }))
+  @borders.append(part.borders.map(border => border.moved(x, y)))
   @width = max(@width, x + part.width)
   @top = min(@top, y + part.top)
   @bottom = max(@bottom, y + part.bottom)
@@ -43,7 +59,10 @@ fn Sketch.mirrored(self) -> Sketch {
     heading: if stop.heading == :right { :left } else { :right },
   })
 
-  Sketch { ..self, stops }
+  borders = @borders.map(
+    border => border.moved(@width - 2 * border.rectangle.x - border.rectangle.width, 0)
+  )
+  Sketch { ..self, stops, borders }
 }
 
 fn gap_of(style: Style) -> Int { 2 * style.radius + style.padding }
@@ -66,7 +85,35 @@ fn sketch(grammar: Grammar, room: Int, style: Style) -> Sketch {
     }
     :many(part, between) =>
       stacked([sketch(part, inner, style), sketch(between, inner, style).mirrored()], style)
+    :framed(part, caption) =>
+      framed(sketch(part, room - 2 * style.clearance, style), caption, style)
   }
+}
+
+// From the top down: a clearance, any caption and another clearance, the part, and a clearance.
+fn framed(part: Sketch, caption: Caption?, style: Style) -> Sketch {
+  var width = part.width, above = style.clearance
+  if caption is some(size) {
+    width = max(width, size.width)
+    above += size.height + style.clearance
+  }
+
+  rectangle = Rectangle {
+    x: 0,
+    y: part.top - above,
+    width: width + 2 * style.clearance,
+    height: above + (part.bottom - part.top) + style.clearance,
+  }
+
+  var all = Sketch {
+    width: rectangle.width,
+    top: rectangle.y,
+    bottom: rectangle.y + rectangle.height,
+    borders: [Border { rectangle, caption }],
+  }
+
+  all.add(part, (all.width - part.width) / 2, 0)
+  all
 }
 
 // Centers the parts under the first, which is on the main line.
@@ -88,7 +135,7 @@ fn opened(parts: [Grammar], room: Int, style: Style) -> List<Grammar> {
     inner = sequence_parts(part) else continue
     indent = if index > 0 { gap_of(style) } else { 0 }
     curve = if index < run.size - 1 { gap_of(style) } else { 0 }
-    if indent + unwrapped_width(part, gap_of(style)) + curve > room {
+    if indent + unwrapped_width(part, style) + curve > room {
       return opened(run[..index] + inner + run[index + 1..], room, style)
     }
   }
@@ -128,9 +175,13 @@ fn expect_as_sketched(grammar: Grammar, width: Int, style: Style) {
   expect (diagram.entry.y, diagram.exit.y) == (-model.top, model.exit_y - model.top)
   expect diagram.boxes.map(box => (box.entry(), box.heading))
     == model.stops.map(stop => (Point { x: stop.x, y: stop.y - model.top }, stop.heading))
+
+  borders = model.borders.map(border => border.moved(0, -model.top))
+  expect diagram.frames.map(frame => (frame.rectangle, frame.caption))
+    == borders.map(border => (border.rectangle, border.caption_place(style)))
 }
 
-test "every box is in its place, in any small tree at any width" {
+test "every box and frame is in its place, in any small tree at any width" {
   word: Grammar = each(:word(1, 1), :word(9, 12))
   style = each(cramped, airy)
   for grammar in every_grammar(each(1..=5), word) {
@@ -139,7 +190,7 @@ test "every box is in its place, in any small tree at any width" {
   }
 }
 
-test "every box is in its place, in random trees, styles and widths" (seed: u32) {
+test "every box and frame is in its place, in random trees, styles and widths" (seed: u32) {
   var rng = random.new(seed)
   style = random_style(edit rng)
   grammar = random_grammar(edit rng, 1 + rng.below(60))

@@ -29,9 +29,9 @@ fn expect_unwrapped_where_it_fits(
 ) {
   gap = gap_of(style)
   own_room = room - margins.before - margins.after
-  if unwrapped_width(grammar, gap) <= own_room {
+  if unwrapped_width(grammar, style) <= own_room {
     alone = railroad.layout(to_part(grammar), Int.max_value(), style)
-    expect alone.width == unwrapped_width(grammar, gap) and alone.exit.y == alone.entry.y
+    expect alone.width == unwrapped_width(grammar, style) and alone.exit.y == alone.entry.y
     expect spacing(diagram.boxes[next..next + alone.boxes.size]) == spacing(alone.boxes)
     next += alone.boxes.size
   } else if grammar is :one_of(parts) and parts.size == 1 {
@@ -47,15 +47,9 @@ fn expect_unwrapped_where_it_fits(
       expect_unwrapped_where_it_fits(part, room, own, style, diagram, edit next)
     }
   } else {
+    sides = 2 * if grammar is :framed(_, _) { style.clearance } else { gap }
     for part in inner_parts(grammar) {
-      expect_unwrapped_where_it_fits(
-        part,
-        own_room - 2 * gap,
-        Margins {},
-        style,
-        diagram,
-        edit next,
-      )
+      expect_unwrapped_where_it_fits(part, own_room - sides, Margins {}, style, diagram, edit next)
     }
   }
 }
@@ -64,7 +58,7 @@ fn inner_parts(grammar: Grammar) -> List<Grammar> {
   match grammar {
     :word(_, _) => panic("a step was given too little room")
     :all_of(parts) | :one_of(parts) => parts
-    :maybe(part) => [part]
+    :maybe(part) | :framed(part, _) => [part]
     :many(part, between) => [part, between]
   }
 }
@@ -80,7 +74,7 @@ test "a part that fits isn't wrapped, in any small tree at any width" {
   style = each(cramped, airy)
   for grammar in every_grammar(each(1..=5), :word(9, 12)) {
     minimum = railroad.minimum_width(to_part(grammar), style)
-    for width in minimum..=unwrapped_width(grammar, gap_of(style)) {
+    for width in minimum..=unwrapped_width(grammar, style) {
       expect_no_needless_wrap(grammar, width, style)
     }
   }
@@ -91,7 +85,7 @@ test "a part that fits isn't wrapped, however deep it is" (seed: u32) {
   grammar = random_grammar(edit rng, 1 + rng.below(60))
   for style in [Style {}, random_style(edit rng)] {
     minimum = railroad.minimum_width(to_part(grammar), style)
-    width = minimum + rng.below(unwrapped_width(grammar, gap_of(style)) - minimum + 1)
+    width = minimum + rng.below(unwrapped_width(grammar, style) - minimum + 1)
     expect_no_needless_wrap(grammar, width, style)
   }
 }
