@@ -44,6 +44,38 @@ pub fn step_sizes(grammar: Grammar) -> List<(Int, Int)> {
   }
 }
 
+// The numbers of the steps and of the other groups that are in a group, at any depth.
+pub data Contents { steps: List<Int>, groups: List<Int> }
+
+// What each group holds, in the order that they're numbered.
+pub fn group_contents(grammar: Grammar) -> List<Contents> {
+  var count = Count {}
+  contents(grammar, edit count)
+}
+
+fn contents(grammar: Grammar, edit count: Count) -> List<Contents> {
+  match grammar {
+    :word(_, _) => {
+      count.steps += 1
+      []
+    }
+    :all_of(parts) | :one_of(parts) => parts.flat_map(part => contents(part, edit count))
+    :maybe(part) => contents(part, edit count)
+    :many(part, between) => contents(part, edit count) + contents(between, edit count)
+    :framed(part, _) => {
+      count.groups += 1
+      first = count
+      inner = contents(part, edit count)
+      own = Contents {
+        steps: List.filled_by(count.steps - first.steps, i => first.steps + i),
+        groups: List.filled_by(inner.size, i => first.groups + i),
+      }
+
+      [own] + inner
+    }
+  }
+}
+
 // The parts of a sequence. A choice of one alternative counts as that alternative.
 pub fn sequence_parts(grammar: Grammar) -> [Grammar]? {
   match grammar {

@@ -1,7 +1,7 @@
 // Reads a diagram as a stranger would, from its coordinates and headings alone.
 
 import railroad { Diagram, Heading, Point, Rectangle, Style, Track }
-import ./grammar { Language }
+import ./grammar { Contents, Language }
 
 // Follows the tracks, and returns the sequences of boxes that lead from the entry to the exit.
 pub fn traced_language(diagram: Diagram<Int>) -> Language {
@@ -86,6 +86,8 @@ fn area_of(a: Point, b: Point) -> Area {
   Area { left: min(a.x, b.x), top: min(a.y, b.y), right: max(a.x, b.x), bottom: max(a.y, b.y) }
 }
 
+fn spot(point: Point) -> Area { area_of(point, point) }
+
 fn area_in(rectangle: Rectangle) -> Area {
   Rectangle { x, y, width, height } = rectangle
   Area { left: x, top: y, right: x + width, bottom: y + height }
@@ -101,6 +103,16 @@ fn shared_area(a: Area, b: Area) -> Area? {
   }
 
   if area.left <= area.right and area.top <= area.bottom { area } else { none }
+}
+
+fn is_touching(a: Area, b: Area) -> Bool { shared_area(a, b) is not none }
+
+// It's inside the other, and doesn't touch its edge.
+fn is_well_inside(area: Area, outer: Area) -> Bool {
+  outer.left < area.left
+    and area.right < outer.right
+    and outer.top < area.top
+    and area.bottom < outer.bottom
 }
 
 fn is_inside_reached(area: Area, by: Area) -> Bool {
@@ -173,6 +185,89 @@ fn line_of(track: Track) -> Area? {
   if track.from.x == track.to.x { return none }
   y = if track.heading is :left | :right { track.from.y } else { track.to.y }
   area_of(Point { x: track.from.x, y }, Point { x: track.to.x, y })
+}
+
+// Each frame has its group's own steps and groups inside it, and no others reach it.
+pub fn expect_frames_hold_their_own(diagram: Diagram<Int>, contents: [Contents]) {
+  expect diagram.frames.map(frame => frame.value) == List.filled_by(contents.size, i => i)
+  boxes = pieces_of(diagram)[..diagram.boxes.size].map(box => box.area)
+  frames = diagram.frames.map(frame => area_in(frame.rectangle))
+  for i, frame in frames {
+    for j, box in boxes {
+      expect if contents[i].steps.has(j) {
+        is_well_inside(box, frame)
+      } else {
+        not is_touching(box, frame)
+      }
+    }
+
+    for j in i + 1..frames.size {
+      expect if contents[i].groups.has(j) {
+        is_well_inside(frames[j], frame)
+      } else {
+        not is_touching(frames[j], frame)
+      }
+    }
+  }
+}
+
+// One level track leads in from a side of each frame, and one leads out to the other side. Other
+// tracks meet its edge only where those two do.
+pub fn expect_one_way_through_frames(diagram: Diagram<Int>) {
+  for frame in diagram.frames.map(own => area_in(own.rectangle)) {
+    inside = diagram.tracks.filter(track => is_inside_reached(frame, area_of(track.from, track.to)))
+    [way_in] = inside.filter(track => not is_well_inside(spot(track.from), frame))
+      else panic("a frame has one way in")
+    [way_out] = inside.filter(track => not is_well_inside(spot(track.to), frame))
+      else panic("a frame has one way out")
+
+    expect way_in.shape == :straight and way_out.shape == :straight
+    expect way_in.from.y == way_in.to.y and way_out.from.y == way_out.to.y
+    expect Set.of([way_in.from.x, way_out.to.x]) == Set.of([frame.left, frame.right])
+
+    for track in diagram.tracks {
+      if inside.has(track) { continue }
+
+      // An arc is strictly inside its square, apart from its ends.
+      reach: List<Area> = if track.shape is :arc(_) {
+        [spot(track.from), spot(track.to)]
+      } else {
+        [area_of(track.from, track.to)]
+      }
+
+      for common in reach.filter_map(area => shared_area(area, frame)) {
+        expect common == spot(way_in.from) or common == spot(way_out.to)
+      }
+    }
+  }
+}
+
+// A caption is inside its frame, and nothing touches it. It keeps the clearance from all that's
+// above or below it, and so do a frame's top and bottom edges.
+pub fn expect_clear_captions_and_edges(diagram: Diagram<Int>, style: Style) {
+  // Captions, and top and bottom edges, go in `level`.
+  var level = List<Area>(), others = pieces_of(diagram).map(piece => piece.area)
+  for own in diagram.frames {
+    frame = area_in(own.rectangle)
+    level.extend([Area { ..frame, bottom: frame.top }, Area { ..frame, top: frame.bottom }])
+    others.extend([Area { ..frame, right: frame.left }, Area { ..frame, left: frame.right }])
+  }
+
+  edge_count = level.size
+  for frame in diagram.frames {
+    caption = area_in(frame.caption else continue)
+    expect is_well_inside(caption, area_in(frame.rectangle))
+    level.push(caption)
+  }
+
+  for i, a in level {
+    for b in level[..i] + others {
+      if i >= edge_count { expect not is_touching(a, b) }
+      if are_stacked(a, b) {
+        expect max(b.top - a.bottom, a.top - b.bottom) >= style.clearance
+      }
+    }
+  }
 }
 
 // The diagram's size is exactly the area that's drawn on.

@@ -3,8 +3,8 @@
 import railroad { Length, Style }
 import random
 import ./grammar {
-  Grammar, airy, cramped, every_grammar, language_of, random_grammar, random_style, step_sizes,
-  to_part, width_range,
+  Grammar, airy, cramped, every_grammar, group_contents, language_of, random_grammar, random_style,
+  step_sizes, to_part, width_range,
 }
 import ./inspect
 
@@ -18,6 +18,9 @@ fn expect_rules(grammar: Grammar, width: Int, style: Style) {
   inspect.expect_true_shapes(diagram, style)
   inspect.expect_nothing_collides(diagram)
   inspect.expect_clearance(diagram, style)
+  inspect.expect_frames_hold_their_own(diagram, group_contents(grammar))
+  inspect.expect_one_way_through_frames(diagram)
+  inspect.expect_clear_captions_and_edges(diagram, style)
   inspect.expect_tight_bounds(diagram)
 }
 
@@ -49,5 +52,32 @@ test "the rules hold for steps and styles of any size" (
   for grammar in every_grammar(4, :word(width, height)) {
     (narrowest, widest) = width_range(grammar, style)
     for room in [narrowest, (narrowest + widest) / 2, widest] { expect_rules(grammar, room, style) }
+  }
+}
+
+// The same tree, with a group around each of its parts.
+fn grouped(grammar: Grammar) -> Grammar {
+  inner: Grammar = match grammar {
+    :word(_, _) => grammar
+    :all_of(parts) => :all_of(parts.map(part => grouped(part)))
+    :one_of(parts) => :one_of(parts.map(part => grouped(part)))
+    :maybe(part) => :maybe(grouped(part))
+    :many(part, between) => :many(grouped(part), grouped(between))
+    :framed(part, caption) => :framed(grouped(part), caption)
+  }
+
+  :framed(inner, railroad.Caption { width: 30, height: 12 })
+}
+
+test "a group around every part leaves the routes as they were" (seed: u32) {
+  var rng = random.new(seed)
+  style = random_style(edit rng)
+  grammar = random_grammar(edit rng, 1 + rng.below(20))
+  before = inspect.traced_language(railroad.layout(to_part(grammar), Int.max_value(), style))
+  (narrowest, widest) = width_range(grouped(grammar), style)
+  for width in [narrowest, narrowest + rng.below(widest - narrowest + 1), widest] {
+    expect inspect.traced_language(railroad.layout(to_part(grouped(grammar)), width, style))
+      == before
+    expect_rules(grouped(grammar), width, style)
   }
 }
