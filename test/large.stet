@@ -1,7 +1,7 @@
 // Lays out trees that are far longer and deeper than the other tests'. If the work grew with the
 // square of either, this would take minutes.
 
-import railroad { Part, choice, one_or_more, optional, sequence, step }
+import railroad { Caption, Part, choice, group, one_or_more, optional, sequence, step }
 
 fn check(name: Str, part: Part<Int>, step_count: Int, room: Int = 800) {
   width = max(room, railroad.minimum_width(part))
@@ -34,6 +34,24 @@ fn bracketed(take part: Part<Int>, levels: Int) -> Part<Int> {
   part
 }
 
+// The groups' values count from 0 in the tree's order.
+fn check_groups(name: Str, part: Part<Int>, group_count: Int, room: Int = 800) {
+  diagram = railroad.layout(part, max(room, railroad.minimum_width(part)))
+  if diagram.frames.map(frame => frame.value) != List.filled_by(group_count, i => i) {
+    panic("{name}: the frames aren't the groups, in order")
+  }
+}
+
+// Groups inside one another, each with a step before the next.
+fn nested_groups(first: Int, levels: Int, caption: Caption) -> Part<Int> {
+  var nested = sequence<Int>([])
+  for i in reverse first..first + levels {
+    nested = group(i, sequence([step(i, 30, 20), nested]), caption)
+  }
+
+  nested
+}
+
 fn main() {
   count = 100_000
   check("long", sequence(List.filled_by(count, i => optional(step(i, 30, 20)))), count)
@@ -51,4 +69,20 @@ fn main() {
 
   nothing = bracketed(sequence<Int>([]), 20_000)
   check("brackets", sequence([nothing, bracketed(step(0, 30, 20), 20_000), nothing]), 1)
+
+  largest = Caption { width: 1 << 32, height: 1 << 32 }
+  check_groups(
+    "many groups",
+    sequence(List.filled_by(count, i => group(i, step(i, 30, 20), largest))),
+    count,
+  )
+
+  // At the largest width no level wraps, and at the minimum nearly all of them do.
+  groups = sequence(List.filled_by(20, i => nested_groups(i * 10_000, 10_000, Caption {
+    width: 50,
+    height: 12,
+  })))
+
+  check_groups("wrapped groups", groups, 200_000)
+  check_groups("whole groups", groups, 200_000, Int.max_value())
 }
