@@ -29,7 +29,8 @@ pub type Block<T: Owned> {
   pub readonly style: ProofOnly<Style>,
   pub readonly wiring: ProofOnly<Wiring>,
   pub readonly step: Step<T>? = none,
-  pub readonly outline: Outline<T>? = none,
+  // Most blocks have none, and the Box keeps those small.
+  pub readonly outline: Box<Outline<T>>? = none,
   pub readonly children: List<Child<T>> = [],
   pub readonly tracks: List<Track> = [],
 }
@@ -170,7 +171,9 @@ pub fn Block.of_children(
   }
 }
 
-pub fn Block.outlined(take self, take outline: Outline<T>) -> Block<T> { Block { ..self, outline } }
+pub fn Block.outlined(take self, take outline: Outline<T>) -> Block<T> {
+  Block { ..self, outline: Box.of(outline) }
+}
 
 // The steps that the block draws, in order.
 pub spec fn Block.steps(self) -> [Measured<T>] {
@@ -354,7 +357,7 @@ fn Block.draw<T: Owned + Copy>(self, frame: Frame, edit diagram: Diagram<T>) {
 }
 
 fn Block.draw_outline<T: Owned + Copy>(self, frame: Frame, edit drawn: List<GroupFrame<T>>) {
-  outline = @outline else return
+  outline: Outline<T> = @outline else return
   rectangle = Rectangle {
     x: min(frame.origin.x, frame.point(@exit()).x),
     y: frame.origin.y + @top,
