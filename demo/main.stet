@@ -1,6 +1,6 @@
 // Prints the syntax of a SELECT statement as SVG, wrapped to the width on the command line.
 
-import railroad { Part, choice, one_or_more, optional, sequence, step }
+import railroad { Caption, Part, choice, group, one_or_more, optional, sequence, step }
 import ./svg { Label }
 
 // The labels are ASCII in a monospace font, so measuring one is just counting its letters.
@@ -11,6 +11,10 @@ fn labeled(text: Str, is_keyword: Bool) -> Part<Label> {
 fn keyword(text: Str) -> Part<Label> { labeled(text, true) }
 fn name(text: Str) -> Part<Label> { labeled(text, false) }
 
+fn captioned(text: Str, take part: Part<Label>) -> Part<Label> {
+  group(Label { text, is_keyword: false }, part, Caption { width: 7 * text.size, height: 13 })
+}
+
 fn select_statement() -> Part<Label> {
   column = choice([
     sequence([name("expression"), optional(sequence([keyword("AS"), name("alias")]))]),
@@ -19,13 +23,14 @@ fn select_statement() -> Part<Label> {
 
   join = sequence([optional(choice([keyword("LEFT"), keyword("CROSS")])), keyword("JOIN")])
   ordering = sequence([name("expression"), optional(choice([keyword("ASC"), keyword("DESC")]))])
+  orderings = one_or_more(ordering, captioned("at most 3", keyword(",")))
   sequence([
     keyword("SELECT"),
     optional(keyword("DISTINCT")),
     one_or_more(column, keyword(",")),
     sequence([keyword("FROM"), one_or_more(name("table"), choice([keyword(","), join]))]),
-    optional(sequence([keyword("WHERE"), name("condition")])),
-    optional(sequence([keyword("ORDER"), keyword("BY"), one_or_more(ordering, keyword(","))])),
+    optional(captioned("where clause", sequence([keyword("WHERE"), name("condition")]))),
+    optional(sequence([keyword("ORDER"), keyword("BY"), orderings])),
     optional(sequence([keyword("LIMIT"), name("count")])),
   ])
 }

@@ -1,6 +1,21 @@
-test "the statement is drawn with a label for each step" {
+test "the statement is drawn with a label for each step, and two captioned frames" {
   picture = svg.render(railroad.layout(select_statement(), each(300, 480, 2000))).text()
-  expect picture.count("<text") == 23 and picture.contains(">DISTINCT</text>")
+  expect picture.count("<text") == 23 + 2 and picture.contains(">DISTINCT</text>")
+  expect picture.count("stroke-dasharray") == 2 and picture.count("italic") == 2
+  expect picture.contains(`italic">where clause</text>`)
+  expect picture.contains(`italic">at most 3</text>`)
+}
+
+test "a frame and its caption are drawn where the diagram puts them, and the caption is escaped" {
+  picture = svg.render(railroad.layout(captioned("<", keyword("a")), 100)).text()
+  expect picture.contains(`<rect x="0" y="0" width="48" height="67" fill="none"`)
+  expect picture.contains(`<text x="10" y="20"`) and picture.contains(`italic">&lt;</text>`)
+}
+
+test "a group without a caption has a frame and no text" {
+  part = group(Label { text: "unseen", is_keyword: false }, keyword("a"))
+  picture = svg.render(railroad.layout(part, 100)).text()
+  expect picture.count("stroke-dasharray") == 1 and not picture.contains("unseen")
 }
 
 test "an arc is swept the way that it turns, and a label is escaped" {

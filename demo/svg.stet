@@ -1,10 +1,10 @@
 // Draws a diagram as SVG. The package leaves this to its user, who knows the fonts and colors.
 
 import markup
-import railroad { Diagram, Point, StepBox, Track }
+import railroad { Diagram, GroupFrame, Point, Rectangle, StepBox, Track }
 
-// What the demo keeps in each step. A keyword is typed as it's shown, and a name stands for
-// something else.
+// What the demo keeps in each step and group. A keyword is typed as it's shown, and a name stands
+// for something else. A group's text is its caption.
 pub data Label { text: Text, is_keyword: Bool }
 
 // The space around the diagram, which holds the marks at its entry and exit.
@@ -18,6 +18,7 @@ pub fn render(diagram: Diagram<Label>) -> Html {
     <svg xmlns="http://www.w3.org/2000/svg" width="{width}" height="{height}">
     <rect width="{width}" height="{height}" fill="white"/>
     <g transform="translate({border} {border})">
+    {diagram.frames.map(frame_of)}
     <path d="{marks} {diagram.tracks.map(path_of).join(" ")}" fill="none" stroke="#334155" stroke-width="2"/>
     <path d="{diagram.tracks.filter_map(arrow_of).join(" ")}" fill="#334155"/>
     {diagram.boxes.map(box_of)}
@@ -48,6 +49,22 @@ fn box_of(box: StepBox<Label>) -> Html {
   """
     <rect x="{box.x}" y="{box.y}" width="{box.width}" height="{box.height}" rx="{corner}" fill="{fill}" stroke="#334155" stroke-width="2"/>
     <text x="{box.x + box.width / 2}" y="{box.y + box.height / 2 + 4}" text-anchor="middle" font-family="monospace" font-size="13">{box.value.text}</text>
+    """
+}
+
+// Tracks and steps have solid, dark lines and upright text. So a frame is a thin, dashed line of
+// another color, and its caption is in italics, with no box.
+fn frame_of(frame: GroupFrame<Label>) -> Html {
+  edge = frame.rectangle
+  """
+    <rect x="{edge.x}" y="{edge.y}" width="{edge.width}" height="{edge.height}" fill="none" stroke="#b45309" stroke-dasharray="4 3"/>
+    {if frame.caption is some(place) { caption_of(frame.value.text, place) } else { "" }}
+    """
+}
+
+fn caption_of(text: Str, place: Rectangle) -> Html {
+  """
+    <text x="{place.x}" y="{place.y + place.height - 3}" fill="#b45309" font-family="monospace" font-size="11" font-style="italic">{text}</text>
     """
 }
 
