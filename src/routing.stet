@@ -285,6 +285,9 @@ pub fn loop_back<T: Owned>(
 //     └╌╌╌╌╌╌╌╌╌┘
 pub fn enclose<T: Owned + Copy>(group: Group<T>, take body: Block<T>, style: Style) -> Block<T> {
   proved require body.style == style
+  claim result.style == style and result.holds([body]) and result.wiring.kind == :in_turn
+  claim result.wiring.arcs == 0
+  claim result.width == group.width_around(body.width, style)
 
   clearance = style.clearance
   width = group.width_around(body.width, style)

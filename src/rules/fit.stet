@@ -15,13 +15,8 @@ pub spec fn beside(index: Int, count: Int, gap: Int) -> Int {
 
 // A frame is as wide as its part or its caption, whichever is wider, plus a clearance on each side.
 pub spec fn framed<T: Owned>(width: Int, group: Group<T>, style: Style) -> Int {
-  inner = if group.caption is some(caption) and caption.width > width {
-    caption.width
-  } else {
-    width
-  }
-
-  style.clearance + inner + style.clearance
+  caption_width = if group.caption is some(caption) { caption.width } else { 0 }
+  style.clearance + max(width, caption_width) + style.clearance
 }
 
 // The width that a part needs: that of its widest step or caption, counting the tracks and frames
