@@ -12,6 +12,8 @@ fn keyword(text: Str) -> Part<Label> { labeled(text, true) }
 fn name(text: Str) -> Part<Label> { labeled(text, false) }
 
 fn captioned(text: Str, take part: Part<Label>) -> Part<Label> {
+  require not text.is_empty()
+
   group(Label { text, is_keyword: false }, part, Caption { width: 7 * text.size, height: 13 })
 }
 
