@@ -9,6 +9,7 @@ import ./src/proof/wrapping
 import ./src/rules/area
 import ./src/rules/ends
 import ./src/rules/fit
+import ./src/rules/frames
 import ./src/rules/routes { Span, Word, allows, allows_in_turn, can_trace }
 import ./src/rules/runs
 import ./src/rules/shape
@@ -177,6 +178,11 @@ pub fn layout<T: Owned + Copy>(part: Part<T>, width: Int, style: Style = Style {
   claim if succeeds {
     area.has_clear_boxes(result, style.clearance)
       and area.are_all_spaced(result.tracks, style.clearance)
+  }
+
+  // Frames are in bounds. Everything is clear of each one, or inside it and clear of its caption.
+  claim if succeeds {
+    frames.are_in_bounds(result) and frames.are_clear(result, style.clearance)
   }
 
   // Its width and its number of row breaks are those of a model that gives each part all its room.

@@ -171,7 +171,10 @@ fn fill_rows<T: Owned>(take blocks: List<Block<T>>, room: Int, style: Style) -> 
     )
     invariant grouping.holds_all(rows, old blocks, index)
     invariant every row in rows {
-      row.style == style and not row.is_step() and row.wiring.kind == :in_turn
+      row.style == style
+        and not row.is_step()
+        and row.wiring.kind == :in_turn
+        and row.outline is none
     }
 
     invariant every i, row in rows {

@@ -14,6 +14,7 @@ import ./proof/wiring { Wiring, is_wired }
 import ./rules/area { Area, are_apart, is_within }
 import ./rules/ends { Pose, Side }
 import ./rules/fit
+import ./rules/frames
 import ./rules/routes { Move, Word, follows_track, is_move }
 import ./rules/shape
 import ./rules/steps { Measured }
@@ -63,6 +64,16 @@ pub type Block<T: Owned> {
   claim if @width == 0 {
     @tracks.is_empty() and @wiring.kind == :in_turn and @exit_y == 0
   }
+  claim if @outline is some(outline) {
+    @step is none
+      and is_framed(
+        outline,
+        @children,
+        @tracks,
+        Area { left: 0, top: @top, right: @width, bottom: @bottom },
+        @style.clearance,
+      )
+  }
 
 // A group's block has this. The block's own edges are the group's frame. A caption is never
 // mirrored, so it's measured from the corner that ends up at the top left of the page.
@@ -95,6 +106,38 @@ pub spec fn is_tidy<T: Owned>(
     })
     and every i in 0..children.size {
       every j in 0..i { are_apart(children[j].area(), children[i].area(), clearance) }
+    }
+}
+
+// The caption is in its place, and the children and tracks keep to the space under it.
+pub spec fn is_framed<T: Owned>(
+  outline: Outline<T>,
+  children: [Child<T>],
+  tracks: [Track],
+  bounds: Area,
+  clearance: Int,
+) -> Bool {
+  opaque
+  above = if outline.caption is some(caption) { caption.y + caption.height } else { 0 }
+  inside = Area {
+    left: bounds.left + clearance,
+    top: bounds.top + above + clearance,
+    right: bounds.right - clearance,
+    bottom: bounds.bottom - clearance,
+  }
+
+  children.size == 1
+    and is_within(children[0].area(), inside)
+    and (every track in tracks {
+      frames.is_way_through(area.of_track(track), inside, clearance)
+    })
+    and if outline.caption is some(caption) {
+      caption.x == clearance
+        and caption.y == clearance
+        and 0 < caption.width <= inside.right - inside.left
+        and 0 < caption.height
+    } else {
+      true
     }
 }
 
@@ -172,6 +215,9 @@ pub fn Block.of_children(
 }
 
 pub fn Block.outlined(take self, take outline: Outline<T>) -> Block<T> {
+  proved require not @is_step()
+    and is_framed(outline, @children, @tracks, @area(), @style.clearance)
+
   Block { ..self, outline: Box.of(outline) }
 }
 
@@ -219,6 +265,7 @@ pub fn Block.exit(self) -> Point { Point { x: @width, y: @exit_y } }
 // Lays `gap` of track from the exit, and adds `next` at the end of it.
 pub fn Block.append(edit self, gap: Int, take next: Block<T>) {
   proved require gap >= 0 and not @is_step() and @wiring.kind == :in_turn and next.style == @style
+  proved require @outline is none
   proved require gap > 0 or (@width == 0 and @children.is_empty())
 
   child = Child { block: next, frame: Frame { origin: @exit().moved(:right, gap) } }
@@ -259,6 +306,7 @@ pub fn Block.to_diagram<T: Owned + Copy>(self) -> Diagram<T> {
   claim identical(steps.of_boxes(result.boxes), @steps())
   claim fit.arcs_in(result.tracks) == @arcs()
   claim area.has_ends_on_edges(result)
+  claim frames.are_clear(result, @style.clearance) and frames.are_in_bounds(result)
   claim ends.all_meet(result) by { meeting.ends_meet(self) }
   claim moves.is_drawing_of(result, self)
   claim every word: Word<T> {
@@ -287,7 +335,11 @@ fn Block.draw<T: Owned + Copy>(self, frame: Frame, edit diagram: Diagram<T>) {
   spec own = area.placed(@area(), frame)
 
   proved require is_well_drawn(diagram, @style) and area.is_vacant(own, diagram, @style.clearance)
+  proved require frames.are_clear(diagram, @style.clearance)
+    and frames.leave_free(diagram.frames, own, @style.clearance)
   claim is_well_drawn(diagram, @style) and area.grew_within(old diagram, diagram, own)
+  claim frames.are_clear(diagram, @style.clearance)
+    and frames.grew_within(old diagram.frames, diagram.frames, own)
   claim identical(steps.of_boxes(diagram.boxes), steps.of_boxes(old diagram.boxes) + @steps())
   claim fit.arcs_in(diagram.tracks) == fit.arcs_in(old diagram.tracks) + @arcs()
   claim diagram.entry == old diagram.entry and diagram.exit == old diagram.exit
@@ -352,11 +404,38 @@ fn Block.draw<T: Owned + Copy>(self, frame: Frame, edit diagram: Diagram<T>) {
       area.is_vacant(area.placed(@children[i].area(), frame), diagram, @style.clearance)
     }
 
+    invariant frames.are_clear(diagram, @style.clearance)
+      and frames.grew_within(old diagram.frames, diagram.frames, own)
+    invariant every i in index..@children.size {
+      frames.leave_free(diagram.frames, area.placed(@children[i].area(), frame), @style.clearance)
+    }
+
     child.block.draw(frame.inner(child.frame), edit diagram)
   }
 }
 
 fn Block.draw_outline<T: Owned + Copy>(self, frame: Frame, edit drawn: List<GroupFrame<T>>) {
+  spec clearance = @style.clearance
+
+  claim if @outline is none {
+    identical(drawn, old drawn)
+  } else {
+    drawn.last() is some(added)
+      and identical(drawn, old drawn + [added])
+      and frames.edge_of(added) == area.placed(@area(), frame)
+      and frames.is_well_formed(added, clearance)
+      and (every child in @children {
+        is_within(area.placed(child.area(), frame), frames.inside_of(added, clearance))
+      })
+      and every track in @tracks {
+        frames.is_way_through(
+          area.placed(area.of_track(track), frame),
+          frames.inside_of(added, clearance),
+          clearance,
+        )
+      }
+  }
+
   outline: Outline<T> = @outline else return
   rectangle = Rectangle {
     x: min(frame.origin.x, frame.point(@exit()).x),
