@@ -185,6 +185,14 @@ pub fn layout<T: Owned + Copy>(part: Part<T>, width: Int, style: Style = Style {
     frames.are_in_bounds(result) and frames.are_clear(result, style.clearance)
   }
 
+  // Nothing touches a caption. It keeps the clearance, and so do a frame's top and bottom edges.
+  claim if succeeds {
+    frames.have_clear_captions(result, style.clearance)
+      and frames.have_clear_edges(result, style.clearance)
+  } by {
+    frames.keep_the_clearance(result, style.clearance)
+  }
+
   // Its width and its number of row breaks are those of a model that gives each part all its room.
   claim if succeeds {
     result.width == fit.width(part, width, style)

@@ -70,6 +70,74 @@ pub spec fn are_clear<T: Owned>(diagram: Diagram<T>, clearance: Int) -> Bool {
   }
 }
 
+// A frame's four edges, each as an area with no thickness.
+spec fn top_of(a: Area) -> Area { Area { ..a, bottom: a.top } }
+spec fn bottom_of(a: Area) -> Area { Area { ..a, top: a.bottom } }
+spec fn left_of(a: Area) -> Area { Area { ..a, right: a.left } }
+spec fn right_of(a: Area) -> Area { Area { ..a, left: a.right } }
+
+// They don't touch, and if one is above the other, it's by the clearance.
+spec fn are_well_apart(a: Area, b: Area, clearance: Int) -> Bool {
+  are_apart(a, Area { ..b, left: b.left - 1, right: b.right + 1 }, clearance)
+}
+
+// No box, track, other caption or frame's edge touches a caption, or is within the clearance above
+// or below it.
+pub spec fn have_clear_captions<T: Owned>(diagram: Diagram<T>, clearance: Int) -> Bool {
+  opaque
+  every i, frame in diagram.frames {
+    if frame.caption is some(own) {
+      caption = of_rectangle(own)
+      (every box in diagram.boxes { are_well_apart(area.of_box(box), caption, clearance) })
+        and (every track in diagram.tracks {
+          are_well_apart(area.of_track(track), caption, clearance)
+        })
+        and every j, other in diagram.frames {
+          edge = edge_of(other)
+          are_well_apart(top_of(edge), caption, clearance)
+            and are_well_apart(bottom_of(edge), caption, clearance)
+            and are_well_apart(left_of(edge), caption, clearance)
+            and are_well_apart(right_of(edge), caption, clearance)
+            and if i != j and other.caption is some(second) {
+              are_well_apart(of_rectangle(second), caption, clearance)
+            } else {
+              true
+            }
+        }
+    }
+  }
+}
+
+spec fn clears_top_and_bottom(a: Area, edge: Area, clearance: Int) -> Bool {
+  are_apart(a, top_of(edge), clearance) and are_apart(a, bottom_of(edge), clearance)
+}
+
+// No box, track or other frame's edge is within the clearance above or below a frame's top edge, or
+// its bottom edge.
+pub spec fn have_clear_edges<T: Owned>(diagram: Diagram<T>, clearance: Int) -> Bool {
+  opaque
+  every i, frame in diagram.frames {
+    edge = edge_of(frame)
+    (every box in diagram.boxes { clears_top_and_bottom(area.of_box(box), edge, clearance) })
+      and (every track in diagram.tracks {
+        clears_top_and_bottom(area.of_track(track), edge, clearance)
+      })
+      and every j, other in diagram.frames {
+        i == j
+          or (clears_top_and_bottom(top_of(edge_of(other)), edge, clearance)
+            and clears_top_and_bottom(bottom_of(edge_of(other)), edge, clearance)
+            and clears_top_and_bottom(left_of(edge_of(other)), edge, clearance)
+            and clears_top_and_bottom(right_of(edge_of(other)), edge, clearance))
+      }
+  }
+}
+
+pub proof fn keep_the_clearance<T: Owned>(diagram: Diagram<T>, clearance: Int) {
+  require clearance > 0 and are_clear(diagram, clearance)
+  claim have_clear_captions(diagram, clearance)
+  claim have_clear_edges(diagram, clearance)
+}
+
 // Every frame is inside the diagram's width and height.
 pub spec fn are_in_bounds<T: Owned>(diagram: Diagram<T>) -> Bool {
   bounds = Area { left: 0, top: 0, right: diagram.width, bottom: diagram.height }
