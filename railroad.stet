@@ -10,6 +10,7 @@ import ./src/rules/area
 import ./src/rules/ends
 import ./src/rules/fit
 import ./src/rules/frames
+import ./src/rules/groups
 import ./src/rules/routes { Span, Word, allows, allows_in_turn, can_trace }
 import ./src/rules/runs
 import ./src/rules/shape
@@ -55,6 +56,7 @@ TooNarrow is Shown {
 pub fn step<T: Owned>(take value: T, width: Length, height: Length) -> Part<T> {
   claim every span: Span<T> { allows(result, span) == span.is_just(value) }
   claim identical(steps.of_part(result), [steps.Measured { value, width, height }])
+  claim groups.of_part(result).is_empty()
 
   :step(tree.Step { value, width, height })
 }
@@ -66,6 +68,7 @@ pub fn sequence<T: Owned>(take parts: List<Part<T>>) -> Part<T> {
   }
 
   claim identical(steps.of_part(result), steps.of_parts(parts))
+  claim identical(groups.of_part(result), groups.of_parts(parts))
 
   :sequence(parts)
 }
@@ -81,6 +84,7 @@ pub fn choice<T: Owned>(take alternatives: List<Part<T>>) -> Part<T> fails Empty
 
   claim if succeeds {
     identical(steps.of_part(result), steps.of_parts(alternatives))
+      and identical(groups.of_part(result), groups.of_parts(alternatives))
   }
 
   if alternatives.size >= 2 { return :choice(alternatives) }
@@ -94,6 +98,7 @@ pub fn optional<T: Owned>(take part: Part<T>) -> Part<T> {
   }
 
   claim identical(steps.of_part(result), steps.of_part(part))
+  claim identical(groups.of_part(result), groups.of_part(part))
 
   :optional(part)
 }
@@ -109,6 +114,7 @@ pub fn one_or_more<T: Owned>(
   }
 
   claim identical(steps.of_part(result), steps.of_part(body) + steps.of_part(separator))
+  claim identical(groups.of_part(result), groups.of_part(body) + groups.of_part(separator))
 
   :repeat(body, separator)
 }
@@ -123,6 +129,7 @@ pub fn zero_or_more<T: Owned>(
   }
 
   claim identical(steps.of_part(result), steps.of_part(body) + steps.of_part(separator))
+  claim identical(groups.of_part(result), groups.of_part(body) + groups.of_part(separator))
 
   optional(one_or_more(body, separator))
 }
@@ -132,6 +139,11 @@ pub fn zero_or_more<T: Owned>(
 pub fn group<T: Owned>(take value: T, take part: Part<T>, caption: Caption? = none) -> Part<T> {
   claim every span: Span<T> { allows(result, span) == allows(part, span) }
   claim identical(steps.of_part(result), steps.of_part(part))
+  claim identical(
+    groups.of_part(result),
+    [groups.Grouped { value, caption: groups.of_caption(caption), steps: steps.of_part(part) }]
+      + groups.of_part(part),
+  )
 
   :group(tree.Group { value, caption }, part)
 }
@@ -162,6 +174,11 @@ pub fn layout<T: Owned + Copy>(part: Part<T>, width: Int, style: Style = Style {
 
   // Each step has one box, of its own size, in the tree's order.
   claim if succeeds { identical(steps.of_boxes(result.boxes), steps.of_part(part)) }
+
+  // Each group has one frame, in the tree's order, with its caption and with just its own boxes.
+  claim if succeeds {
+    identical(groups.of_frames(result.frames, result.boxes), groups.of_part(part))
+  }
 
   // Each end meets another at identical coordinates, going the same way.
   claim if succeeds {

@@ -1,7 +1,7 @@
 // Decides how wide each part is, and where sequences wrap. The width is shared downward: each part
 // passes on the room that it was given, less what its own tracks need.
 
-import ./block { Block, arcs_in, steps_in }
+import ./block { Block, arcs_in, groups_in, steps_in }
 import ./pieces { pieces_of }
 import ./proof/brackets
 import ./proof/grouping
@@ -9,6 +9,7 @@ import ./proof/meaning
 import ./proof/wrapping { needs_no_more }
 import ./routing
 import ./rules/fit { needed }
+import ./rules/groups
 import ./rules/routes { node_count }
 import ./rules/runs { run_of }
 import ./rules/steps
@@ -66,6 +67,7 @@ pub fn arrange<T: Owned + Copy>(
   proved require room >= needed(part, style) and unwrapped.is_of(measured, part, style)
   claim result.width <= room and result.style == style
   claim identical(result.steps(), steps.of_part(part)) and meaning.means(result, part)
+  claim identical(result.groups(), groups.of_part(part))
   claim result.width == fit.width(part, room, style)
   claim result.arcs() == fit.arcs(part, room, style)
   claim terminates
@@ -86,6 +88,10 @@ pub fn arrange<T: Owned + Copy>(
           == placed[..index].sum(done => fit.unwrapped_arcs(done))
             + 4 * fit.breaks_inside(placed, index, room, style.gap(), style)
         invariant identical(steps_in(blocks), placed[..index].flat_map(done => steps.of_part(done)))
+        invariant identical(
+          groups_in(blocks),
+          placed[..index].flat_map(done => groups.of_part(done)),
+        )
         invariant every block in blocks { block.style == style }
         invariant every i, block in blocks { block.width + style.margins(i, pieces.size) <= room }
 
@@ -121,6 +127,10 @@ pub fn arrange<T: Owned + Copy>(
         invariant identical(
           steps_in(blocks),
           alternatives[..index].flat_map(done => steps.of_part(done)),
+        )
+        invariant identical(
+          groups_in(blocks),
+          alternatives[..index].flat_map(done => groups.of_part(done)),
         )
         invariant arcs_in(blocks)
           == alternatives[..index].sum(done => fit.unwrapped_arcs(done))

@@ -4,6 +4,7 @@
 import ./frame { Frame, is_placed }
 import ./geometry { Diagram, GroupFrame, Point, Rectangle, StepBox, Track }
 import ./proof/completeness
+import ./proof/framing
 import ./proof/meaning
 import ./proof/meeting
 import ./proof/moves { has_move, move_inside }
@@ -15,6 +16,7 @@ import ./rules/area { Area, are_apart, is_within }
 import ./rules/ends { Pose, Side }
 import ./rules/fit
 import ./rules/frames
+import ./rules/groups { Grouped }
 import ./rules/routes { Move, Word, follows_track, is_move }
 import ./rules/shape
 import ./rules/steps { Measured }
@@ -231,6 +233,20 @@ pub spec fn steps_in<T: Owned>(blocks: [Block<T>]) -> [Measured<T>] {
   blocks.flat_map(block => block.steps())
 }
 
+// The groups that the block draws, in order.
+pub spec fn Block.groups(self) -> [Grouped<T>] {
+  @own_group() + @children.flat_map(child => child.block.groups())
+}
+
+pub spec fn Block.own_group(self) -> [Grouped<T>] {
+  outline: Outline<T> = @outline else return []
+  [Grouped { value: outline.value, caption: groups.of_place(outline.caption), steps: @steps() }]
+}
+
+pub spec fn groups_in<T: Owned>(blocks: [Block<T>]) -> [Grouped<T>] {
+  blocks.flat_map(block => block.groups())
+}
+
 // The number of arcs that the block draws.
 pub spec fn Block.arcs(self) -> Int { @wiring.arcs + @children.sum(child => child.block.arcs()) }
 
@@ -251,9 +267,11 @@ pub proof fn has_their_contents<T: Owned>(block: Block<T>, inner: [Block<T>]) {
   require block.holds(inner)
 
   claim identical(block.steps(), steps_in(inner))
+  claim identical(block.groups(), block.own_group() + groups_in(inner))
   claim block.arcs() == block.wiring.arcs + arcs_in(inner)
 
   flat_map_same(block.children, child => child.block.steps(), inner, each => each.steps())
+  flat_map_same(block.children, child => child.block.groups(), inner, each => each.groups())
 }
 
 pub spec fn Block.is_step(self) -> Bool { @step is not none }
@@ -297,6 +315,7 @@ pub spec fn is_well_drawn<T: Owned>(diagram: Diagram<T>, style: Style) -> Bool {
   area.has_clear_boxes(diagram, style.clearance)
     and area.are_all_spaced(diagram.tracks, style.clearance)
     and shape.are_true(diagram.tracks, style.radius)
+    and framing.have_sizes(diagram.boxes)
     and every box in diagram.boxes { box.heading is :left | :right }
 }
 
@@ -304,6 +323,7 @@ pub spec fn is_well_drawn<T: Owned>(diagram: Diagram<T>, style: Style) -> Bool {
 pub fn Block.to_diagram<T: Owned + Copy>(self) -> Diagram<T> {
   claim result.width == @width and area.is_in_bounds(result) and is_well_drawn(result, @style)
   claim identical(steps.of_boxes(result.boxes), @steps())
+  claim identical(groups.of_frames(result.frames, result.boxes), @groups())
   claim fit.arcs_in(result.tracks) == @arcs()
   claim area.has_ends_on_edges(result)
   claim frames.are_clear(result, @style.clearance) and frames.are_in_bounds(result)
@@ -341,6 +361,8 @@ fn Block.draw<T: Owned + Copy>(self, frame: Frame, edit diagram: Diagram<T>) {
   claim frames.are_clear(diagram, @style.clearance)
     and frames.grew_within(old diagram.frames, diagram.frames, own)
   claim identical(steps.of_boxes(diagram.boxes), steps.of_boxes(old diagram.boxes) + @steps())
+  claim identical(diagram.boxes[..old diagram.boxes.size], old diagram.boxes)
+  claim identical(framing.groups_since(old diagram, diagram), @groups())
   claim fit.arcs_in(diagram.tracks) == fit.arcs_in(old diagram.tracks) + @arcs()
   claim diagram.entry == old diagram.entry and diagram.exit == old diagram.exit
   claim every side: Side, end: Pose {
@@ -410,7 +432,32 @@ fn Block.draw<T: Owned + Copy>(self, frame: Frame, edit diagram: Diagram<T>) {
       frames.leave_free(diagram.frames, area.placed(@children[i].area(), frame), @style.clearance)
     }
 
+    // That also keeps its boxes out of the other children's frames.
+    invariant diagram.frames.size >= before.frames.size
+      and identical(diagram.frames[..before.frames.size], before.frames)
+    invariant diagram.boxes.size >= before.boxes.size
+      and identical(diagram.boxes[..before.boxes.size], before.boxes)
+    invariant identical(
+      framing.groups_since(before, diagram),
+      @children[..index].flat_map(each => each.block.groups()),
+    )
+    invariant every i in index..@children.size {
+      framing.keep_off(before, diagram, area.placed(@children[i].area(), frame), @style.clearance)
+    }
+
+    spec so_far = diagram
     child.block.draw(frame.inner(child.frame), edit diagram)
+    proof framing.add_block(
+      before,
+      so_far,
+      diagram,
+      area.placed(child.area(), frame),
+      @style.clearance,
+    )
+  }
+
+  prove identical(framing.groups_since(old diagram, diagram), @groups()) by {
+    if @outline is not none { framing.add_outline(old diagram, before, diagram) }
   }
 }
 

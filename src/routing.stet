@@ -10,6 +10,7 @@ import ./proof/stack
 import ./proof/wiring
 import ./rules/area { Area }
 import ./rules/ends
+import ./rules/groups
 import ./tree { Group, Style }
 
 // Stacks two or more rows of a sequence, with a return curve from the end of each to the next.
@@ -20,7 +21,7 @@ import ./tree { Group, Style }
 pub fn fold<T: Owned>(take rows: List<Block<T>>, style: Style) -> Block<T> {
   proved require rows.size >= 2 and every row in rows { row.style == style }
   claim result.style == style and result.holds(rows) and result.wiring.kind == :in_turn
-  claim result.wiring.arcs == 4 * (rows.size - 1)
+  claim result.wiring.arcs == 4 * (rows.size - 1) and result.outline is none
   claim every i, row in rows { result.width >= row.width + style.margins(i, rows.size) }
   claim any i, row in rows { result.width == row.width + style.margins(i, rows.size) }
 
@@ -95,7 +96,7 @@ pub fn branch<T: Owned>(take alternatives: List<Block<T>>, style: Style) -> Bloc
   proved require alternatives.size >= 2
   proved require every block in alternatives { block.style == style }
   claim result.style == style and result.holds(alternatives) and result.wiring.kind == :branched
-  claim result.wiring.arcs == 2 * alternatives.size
+  claim result.wiring.arcs == 2 * alternatives.size and result.outline is none
   claim every block in alternatives { result.width >= block.width + 2 * style.gap() }
   claim any block in alternatives { result.width == block.width + 2 * style.gap() }
 
@@ -192,7 +193,7 @@ pub fn branch<T: Owned>(take alternatives: List<Block<T>>, style: Style) -> Bloc
 pub fn bypass<T: Owned>(take body: Block<T>, style: Style) -> Block<T> {
   proved require body.style == style
   claim result.style == style and result.holds([body]) and result.wiring.kind == :bypassed
-  claim result.wiring.arcs == 4
+  claim result.wiring.arcs == 4 and result.outline is none
   claim result.width == body.width + 2 * style.gap()
 
   radius = style.radius
@@ -229,7 +230,7 @@ pub fn loop_back<T: Owned>(
 ) -> Block<T> {
   proved require body.style == style and separator.style == style
   claim result.style == style and result.holds([body, separator]) and result.wiring.kind == :looped
-  claim result.wiring.arcs == 4
+  claim result.wiring.arcs == 4 and result.outline is none
   claim result.width == max(body.width, separator.width) + 2 * style.gap()
 
   radius = style.radius
@@ -287,6 +288,7 @@ pub fn enclose<T: Owned + Copy>(group: Group<T>, take body: Block<T>, style: Sty
   proved require body.style == style
   claim result.style == style and result.holds([body]) and result.wiring.kind == :in_turn
   claim result.wiring.arcs == 0
+  claim identical(result.own_group(), [groups.of_group(group, body.steps())])
   claim result.width == group.width_around(body.width, style)
 
   clearance = style.clearance

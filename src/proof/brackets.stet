@@ -4,6 +4,7 @@
 import ../rules/fit {
   Neighbors, beside, gap_of, most_needed, needed, unwrapped_arcs, unwrapped_width,
 }
+import ../rules/groups
 import ../rules/routes { Span, allows, allows_in_turn }
 import ../rules/runs { has_part, is_empty, run_of }
 import ../rules/steps
@@ -21,6 +22,7 @@ pub proof fn pieces_keep_all<T: Owned>(
 
   spec pieces = fit.pieces(parts, count, around, room, style)
   claim identical(steps.of_parts(pieces), steps.of_parts(parts[..count]))
+  claim identical(groups.of_parts(pieces), groups.of_parts(parts[..count]))
   claim pieces.sum(each => unwrapped_arcs(each)) == parts[..count].sum(each => unwrapped_arcs(each))
   claim fit.with_gaps(pieces, style) == fit.with_gaps(parts[..count], style)
 

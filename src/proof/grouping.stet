@@ -1,7 +1,7 @@
 // Putting a sequence's blocks into rows changes nothing that's in them. None of this is compiled.
 
 import ./meaning { allows, chains }
-import ../block { Block, arcs_in, blocks_of, steps_in }
+import ../block { Block, arcs_in, blocks_of, groups_in, steps_in }
 import ../rules/routes { Span }
 import ../tree { Part }
 
@@ -10,12 +10,13 @@ pub spec fn holds_all<T: Owned>(rows: [Block<T>], blocks: [Block<T>], count: Int
   opaque
   0 <= count <= blocks.size
     and identical(steps_in(rows), steps_in(blocks[..count]))
+    and identical(groups_in(rows), groups_in(blocks[..count]))
     and arcs_in(rows) == arcs_in(blocks[..count])
     and meaning.chain_alike(rows, rows.size, blocks, count)
 }
 
 spec fn is_row_of<T: Owned>(row: Block<T>, blocks: [Block<T>]) -> Bool {
-  row.holds(blocks) and row.wiring.kind == :in_turn
+  row.holds(blocks) and row.wiring.kind == :in_turn and row.outline is none
 }
 
 pub proof fn start_row<T: Owned>(
