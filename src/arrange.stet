@@ -110,6 +110,7 @@ pub fn arrange<T: Owned + Copy>(
       }
 
       proof brackets.pieces_keep_all(parts, parts.size, fit.alone(), room, style)
+      proof brackets.pieces_keep_groups(parts, parts.size, fit.alone(), room, style)
       prove meaning.means(whole, part) by {
         brackets.pieces_allow_the_same(parts, room, style)
         grouping.sequence_means(whole, filled, arranged, placed)

@@ -22,7 +22,6 @@ pub proof fn pieces_keep_all<T: Owned>(
 
   spec pieces = fit.pieces(parts, count, around, room, style)
   claim identical(steps.of_parts(pieces), steps.of_parts(parts[..count]))
-  claim identical(groups.of_parts(pieces), groups.of_parts(parts[..count]))
   claim pieces.sum(each => unwrapped_arcs(each)) == parts[..count].sum(each => unwrapped_arcs(each))
   claim fit.with_gaps(pieces, style) == fit.with_gaps(parts[..count], style)
 
@@ -30,6 +29,27 @@ pub proof fn pieces_keep_all<T: Owned>(
     pieces_keep_all(parts, count - 1, around, room, style)
     if parts[count - 1] is :sequence(inner) {
       pieces_keep_all(inner, inner.size, around.of(parts, count - 1), room, style)
+    }
+  }
+}
+
+// This is apart from `pieces_keep_all`, where it would make an importer's search too long.
+pub proof fn pieces_keep_groups<T: Owned>(
+  parts: [Part<T>],
+  count: Int,
+  around: Neighbors,
+  room: Int,
+  style: Style,
+) {
+  require 0 <= count <= parts.size
+
+  spec pieces = fit.pieces(parts, count, around, room, style)
+  claim identical(groups.of_parts(pieces), groups.of_parts(parts[..count]))
+
+  if count > 0 {
+    pieces_keep_groups(parts, count - 1, around, room, style)
+    if parts[count - 1] is :sequence(inner) {
+      pieces_keep_groups(inner, inner.size, around.of(parts, count - 1), room, style)
     }
   }
 }
