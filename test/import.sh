@@ -16,6 +16,7 @@ sed -n '/^```stet$/,/^```$/p' "$package/README.md" | sed '/^```/d' > src/main.st
 stet run src/main.stet > printed
 grep -qx 'SELECT at (0, 10)' printed
 test "$(grep -c ' at (' printed)" = 5
+grep -qxF 'at most 3 in Rectangle { x: 50, y: 98, width: 63, height: 12 }' printed
 
 # An importer proves some of the package's claims again, for its own type of step and without the
 # proofs that are saved here. It can't make a release if one of those is too slow to find.
