@@ -271,7 +271,6 @@ pub proof fn has_their_contents<T: Owned>(block: Block<T>, inner: [Block<T>]) {
   claim block.arcs() == block.wiring.arcs + arcs_in(inner)
 
   flat_map_same(block.children, child => child.block.steps(), inner, each => each.steps())
-  flat_map_same(block.children, child => child.block.groups(), inner, each => each.groups())
 }
 
 pub spec fn Block.is_step(self) -> Bool { @step is not none }
@@ -435,8 +434,6 @@ fn Block.draw<T: Owned + Copy>(self, frame: Frame, edit diagram: Diagram<T>) {
     // That also keeps its boxes out of the other children's frames.
     invariant diagram.frames.size >= before.frames.size
       and identical(diagram.frames[..before.frames.size], before.frames)
-    invariant diagram.boxes.size >= before.boxes.size
-      and identical(diagram.boxes[..before.boxes.size], before.boxes)
     invariant identical(
       framing.groups_since(before, diagram),
       @children[..index].flat_map(each => each.block.groups()),

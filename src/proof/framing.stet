@@ -51,8 +51,6 @@ pub proof fn add_block<T: Owned>(
 
   (earlier, later) = (before.frames[start.frames.size..], after.frames[before.frames.size..])
   (first, rest) = (before.boxes[start.boxes.size..], after.boxes[before.boxes.size..])
-  prove identical(after.frames[start.frames.size..], earlier + later)
-  prove identical(after.boxes[start.boxes.size..], first + rest)
   keep_to_their_own(earlier, first, later, rest)
 }
 
@@ -73,18 +71,14 @@ proof fn keep_to_their_own<T: Owned>(
     of_frames(earlier, first) + of_frames(later, rest),
   )
 
+  // The later boxes add nothing to an earlier frame.
   prove every frame in earlier {
     identical(of_frame(frame, first + rest), of_frame(frame, first))
-  } by {
-    prove boxes_in(frame, rest).is_empty()
-    prove identical(boxes_in(frame, first + rest), boxes_in(frame, first))
   }
 
+  // Nor do the earlier boxes add to a later one.
   prove every frame in later {
     identical(of_frame(frame, first + rest), of_frame(frame, rest))
-  } by {
-    prove boxes_in(frame, first).is_empty()
-    prove identical(boxes_in(frame, first + rest), boxes_in(frame, rest))
   }
 }
 
@@ -108,7 +102,4 @@ pub proof fn add_outline<T: Owned>(start: Diagram<T>, outlined: Diagram<T>, afte
       },
     ] + groups_since(outlined, after),
   )
-
-  prove identical(boxes_in(frame, boxes), boxes)
-  prove identical(after.frames[start.frames.size..], [frame] + after.frames[outlined.frames.size..])
 }
