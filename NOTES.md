@@ -1,7 +1,7 @@
 # Notes
 
 ## Open questions
-None.
+- What should `avoids_lone_step` do when the part that would come down doesn't fit beside the last step? The ticket lists no exception for that, but the move would break rule 4. So nothing moves, and the step stays alone. An example is three steps of 40 and then one of 140, at a width of 219.
 
 ## Rules that must always hold
 1. I can trace exactly the sequences that my tree allows, and no others.
@@ -18,9 +18,15 @@ None.
 12. A frame holds all of its own part and nothing else, and only that part's way in and way out cross its edge.
 13. No track, box, other caption or frame's edge touches a caption. A caption, and a frame's top and bottom edges, keep my clearance from all that's above or below them.
 14. Putting a part in a group never changes the routes.
+15. Avoiding a lone last step never changes the routes or the minimum width.
+16. Avoiding a lone last step never changes how many rows a plain list of steps takes.
 
 ## Other rules
 - Rows are filled in order, each with as many parts as fit. Rows after the first are indented by the distance between neighbors.
+- The style's `avoids_lone_step` is off by default. With it on, if a sequence's rows are filled and the last of several holds just one step, the last part of the row above comes down in front of that step. That goes for every sequence that has rows of its own.
+- Nothing comes down if that would leave the row above empty or with just one step, or make the last row too wide for the sequence's room. An exact fit counts as fitting.
+- For both of those rows, a sequence that holds only one step counts as that step, whatever brackets or empty sequences it has. A choice of two or more alternatives, an optional part, a repeat or a group isn't a step.
+- Only one part comes down. It may be of any kind, or an inner sequence that stayed whole, and it keeps its own layout. The sequence is then as wide and as high as its new rows need, and what's around it is laid out from that size.
 - A sequence directly inside another stays whole, and moves to a new row as a whole, if it fits on a row of its own with nothing inside it wrapped. Otherwise its parts take its place in the outer sequence, and those that are sequences are judged in the same way.
 - That row of its own has an indent if any part of the run comes before it, and room for a return curve if any comes after it. Each counts once, however deep the nesting, and an exact fit counts as fitting.
 - As an alternative, a body, a separator or a group's part, a sequence has rows of its own.
