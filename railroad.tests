@@ -444,3 +444,127 @@ test "a frame and its caption follow the style's clearance" {
   expect size_of(diagram) == (96, 41) and frames_of(diagram) == [(50, 0, 46, 41)]
   expect captions_of(diagram) == [(53, 3, 30, 12)] and corners(diagram) == [(0, 18), (53, 18)]
 }
+
+// A lone last step.
+
+const avoiding = Style { avoids_lone_step: true }
+
+fn expect_nothing_moves(part: Part<Text>, width: Int) {
+  expect layout(part, width, avoiding) == layout(part, width)
+}
+
+test "a lone last step is joined by the part before it, but only if the style asks" {
+  part = words("a b c d")
+  expect minimum_width(part, avoiding) == 80
+  expect rows_of(layout(part, 220, avoiding)) == [(0, 4)]
+
+  on = layout(part, 219, avoiding)
+  expect size_of(on) == (120, 60) and on.exit == Point { x: 120, y: 50 }
+  expect corners(on) == [(0, 0), (60, 0), (20, 40), (80, 40)]
+
+  off = layout(part, 219)
+  expect size_of(off) == (180, 60) and corners(off) == [(0, 0), (60, 0), (120, 0), (20, 40)]
+}
+
+test "earlier rows keep their parts when one comes down" {
+  diagram = layout(words("a b c d e f g"), 200, avoiding)
+  expect size_of(diagram) == (180, 100)
+  expect corners(diagram) == [(0, 0), (60, 0), (120, 0), (20, 40), (80, 40), (20, 80), (80, 80)]
+}
+
+test "nothing comes down to a last row of two steps" {
+  part = words("a b c d e f g h")
+  diagram = layout(part, 200, avoiding)
+  expect size_of(diagram) == (200, 100) and rows_of(diagram) == [(0, 3), (20, 3), (20, 2)]
+  expect_nothing_moves(part, 200)
+  expect_nothing_moves(sequence([word("a"), word("b"), word("c"), words("d e")]), 219)
+}
+
+test "the row above isn't left empty, or with just one step" {
+  a = each(word("a"), sequence([nothing(), words("a"), nothing()]))
+  part = sequence([a, word("b"), word("c")])
+  expect corners(layout(part, 159, avoiding)) == [(0, 0), (60, 0), (20, 40)]
+  expect corners(layout(part, 80, avoiding)) == [(0, 0), (20, 40), (20, 80)]
+}
+
+test "the row above may be left with one part that isn't a step" {
+  first = each(words("a b"), optional(word("a")), framed(word("a")))
+  part = sequence([first, word("c"), word("d")])
+  diagram = layout(part, layout(part, unlimited).width - 1, avoiding)
+  expect rows_of(diagram)[1..] == [(20, 2)]
+}
+
+test "an inner sequence that stayed whole comes down as one part" {
+  diagram = layout(sequence([word("a"), word("b"), words("c d"), word("e")]), 279, avoiding)
+  expect size_of(diagram) == (180, 60)
+  expect corners(diagram) == [(0, 0), (60, 0), (20, 40), (80, 40), (140, 40)]
+}
+
+test "a sequence of one step is a lone step, whatever its brackets" {
+  part = sequence([word("a"), word("b"), word("c"), sequence([nothing(), word("d")]), nothing()])
+  expect layout(part, 219, avoiding) == layout(words("a b c d"), 219, avoiding)
+}
+
+fn after_three(take last: Part<Text>) -> Part<Text> {
+  sequence([word("a"), word("b"), word("c"), last])
+}
+
+test "an optional part, a group, a choice or a repeat may be alone on the last row" {
+  bypassed = layout(after_three(optional(word("d"))), 219, avoiding)
+  expect size_of(bypassed) == (180, 70) and corners(bypassed)[2..] == [(120, 0), (40, 50)]
+
+  grouped = layout(after_three(framed(word("d"))), 219, avoiding)
+  expect size_of(grouped) == (180, 80) and corners(grouped)[2..] == [(120, 0), (30, 50)]
+
+  expect_nothing_moves(after_three(choice([word("d"), nothing()])), 219)
+  expect_nothing_moves(after_three(one_or_more(word("d"))), 219)
+  expect_nothing_moves(after_three(sequence([word("d"), framed(nothing())])), 219)
+}
+
+test "a group that comes down takes its height with it" {
+  part = sequence([word("a"), word("b"), captioned(word("c")), word("d")])
+  diagram = layout(part, 239, avoiding)
+  expect size_of(diagram) == (140, 102) and frames_of(diagram) == [(20, 40, 60, 62)]
+  expect captions_of(diagram) == [(30, 50, 30, 12)]
+  expect corners(diagram) == [(0, 0), (60, 0), (30, 72), (100, 72)]
+  expect diagram.entry == Point { x: 0, y: 10 }
+  expect layout(part, 239).entry == Point { x: 0, y: 42 }
+}
+
+test "a part that has wrapped comes down with its rows as they were" {
+  wrapped = framed(sequence([word("c", 100), word("d", 100)]))
+  part = sequence([word("a", 10), word("b", 10), wrapped, word("e")])
+  expect corners(layout(part, 220)) == [(0, 10), (30, 10), (70, 10), (90, 50), (20, 100)]
+  expect corners(layout(part, 220, avoiding)) == [(0, 0), (30, 0), (30, 50), (50, 90), (180, 90)]
+}
+
+test "a lone last step gets company on a loop's way back" {
+  diagram = layout(one_or_more(word("a"), words("b c d e")), 259, avoiding)
+  expect size_of(diagram) == (160, 90)
+  expect corners(diagram) == [(60, 0), (100, 30), (40, 30), (80, 70), (20, 70)]
+  expect diagram.boxes[1..].all(box => box.heading == :left)
+}
+
+test "what's around a sequence is laid out from the size of its new rows" {
+  part = sequence([framed(words("a b c d")), word("e")])
+  on = layout(part, 240, avoiding)
+  expect size_of(on) == (200, 80) and frames_of(on) == [(0, 0, 140, 80)]
+  expect corners(on) == [(10, 10), (70, 10), (30, 50), (90, 50), (160, 50)]
+
+  off = layout(part, 240)
+  expect size_of(off) == (220, 120) and corners(off)[4] == (20, 100)
+}
+
+test "a part comes down only if it fits beside the last step" {
+  part = after_three(word("d", 140))
+  expect_nothing_moves(part, 219)
+
+  diagram = layout(part, 220, avoiding)
+  expect size_of(diagram) == (220, 60) and corners(diagram) == [(0, 0), (60, 0), (20, 40), (80, 40)]
+}
+
+test "new rows that are wider can cost the sequence around them a row" {
+  part = sequence([framed(after_three(word("d", 140))), word("e")])
+  expect corners(layout(part, 260))[3..] == [(30, 50), (220, 50)]
+  expect corners(layout(part, 260, avoiding))[3..] == [(90, 50), (20, 100)]
+}

@@ -2,7 +2,7 @@
 // passes on the room that it was given, less what its own tracks need.
 
 import ./block { Block, arcs_in, groups_in, steps_in }
-import ./pieces { pieces_of }
+import ./pieces { Piece, pieces_of }
 import ./proof/brackets
 import ./proof/grouping
 import ./proof/meaning
@@ -101,7 +101,7 @@ pub fn arrange<T: Owned + Copy>(
       }
 
       spec arranged = blocks
-      var rows = fill_rows(blocks, room, style)
+      var rows = fill_rows(blocks, pieces, room, style)
       spec filled = rows
       whole = if rows.size >= 2 {
         routing.fold(rows, style)
@@ -157,8 +157,14 @@ pub fn arrange<T: Owned + Copy>(
   }
 }
 
-// Joins the blocks into rows, and starts a new row only for a block that doesn't fit on the last.
-fn fill_rows<T: Owned>(take blocks: List<Block<T>>, room: Int, style: Style) -> List<Block<T>> {
+// Joins the pieces' blocks into rows. It starts a new row only for a block that doesn't fit on the
+// last, or for one that comes down to a lone last step.
+fn fill_rows<T: Owned>(
+  take blocks: List<Block<T>>,
+  pieces: [Piece<T>],
+  room: Int,
+  style: Style,
+) -> List<Block<T>> {
   proved require every i, block in blocks { block.width + style.margins(i, blocks.size) <= room }
   proved require every block in blocks { block.style == style }
   claim every row in result { row.style == style }
@@ -171,6 +177,7 @@ fn fill_rows<T: Owned>(take blocks: List<Block<T>>, room: Int, style: Style) -> 
   claim (result.size >= 2) == (blocks.size >= 2 and row_width(blocks, style) > room)
 
   count = blocks.size
+  last_width = blocks.last()?.width else return []
   var rows = List<Block<T>>()
   for index, block in take blocks {
     invariant rows.size <= index and (index == 0 or rows.size >= 1)
@@ -202,7 +209,10 @@ fn fill_rows<T: Owned>(take blocks: List<Block<T>>, room: Int, style: Style) -> 
 
     spec before = rows
     margins = style.margin_before(rows.size - 1) + style.margin_after(index, count)
-    if rows.last() is some(row) and row.width + style.gap() + block.width + margins <= room {
+    if rows.last() is some(row)
+        and row.width + style.gap() + block.width + margins <= room
+        and not (index == count - 2
+          and comes_down(rows, pieces, block.width + style.gap() + last_width, room, style)) {
       rows[rows.size - 1].append(style.gap(), block)
       proof grouping.join_last_row(before, rows, old blocks, index)
     } else {
@@ -214,6 +224,29 @@ fn fill_rows<T: Owned>(take blocks: List<Block<T>>, room: Int, style: Style) -> 
   }
 
   rows
+}
+
+// Whether the last piece but one, which would fit on the last of `rows`, goes on a new row with the
+// last piece instead. Side by side, those two are `pair_width` wide.
+fn comes_down<T: Owned>(
+  rows: [Block<T>],
+  pieces: [Piece<T>],
+  pair_width: Int,
+  room: Int,
+  style: Style,
+) -> Bool {
+  if not style.avoids_lone_step { return false }
+
+  above = rows[rows.size - 1]
+  reach = style.margin_before(rows.size - 1) + above.width
+  fits_above = reach + style.gap() + pair_width <= room
+  fits_below = style.gap() + pair_width <= room
+
+  // Only a sequence that wraps gets to look inside its pieces. Those that are sequences never wrap,
+  // so nested brackets aren't searched again at each level.
+  if fits_above or not fits_below { return false }
+  leaves_one_step = above.children.size == 1 and pieces[pieces.size - 3].is_one_step()
+  pieces[pieces.size - 1].is_one_step() and not leaves_one_step
 }
 
 spec fn widths_of<T: Owned>(blocks: [Block<T>]) -> [Int] { blocks.map(block => block.width) }

@@ -7,6 +7,14 @@ import ./unwrapped { Unwrapped }
 // A part that moves to a new row as a whole.
 pub data Piece<T: Owned> { part: read Part<T>, measured: read Unwrapped }
 
+// The piece is a step, or a sequence that holds only one step.
+pub fn Piece.is_one_step(self) -> Bool {
+  :sequence(parts) = @part else return @part is :step(_)
+  first = @measured.inner.find_where(own => not own.is_empty()) else return false
+  @measured.inner[first + 1..].all(own => own.is_empty())
+    and Piece { part: parts[first], measured: @measured.inner[first] }.is_one_step()
+}
+
 // What a sequence of these parts puts on its rows, in order.
 pub fn pieces_of<T: Owned>(
   parts: [Part<T>],

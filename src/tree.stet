@@ -36,6 +36,8 @@ pub data Style {
   padding: Padding = 4,
   // The least space between things that are above one another.
   clearance: Length = 10,
+  // Whether a step that's alone on a sequence's last row is joined by a part from the row above.
+  avoids_lone_step: Bool = false,
 }
 
 // The length of track between neighbors in a row, and the width that curves take beside a part.
