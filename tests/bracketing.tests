@@ -3,8 +3,8 @@
 import railroad { Style }
 import random
 import ./grammar {
-  Grammar, airy, cramped, every_grammar, random_grammar, random_style, sequence_parts, to_part,
-  width_range,
+  Grammar, avoiding, every_grammar, fixed_styles, random_grammar, random_run, random_style,
+  sequence_parts, to_part, width_range,
 }
 import ./inspect { traced_language }
 
@@ -76,7 +76,7 @@ fn expect_empties_ignored(grammar: Grammar, width: Int, style: Style, edit rng: 
 
 test "brackets and empty sequences do no harm, in any small tree at any width" {
   var rng = random.new(1)
-  style = each(cramped, airy)
+  style = each(fixed_styles)
   for grammar in every_grammar(each(1..=5), :word(9, 12)) {
     (narrowest, widest) = width_range(grammar, style)
     for width in narrowest..=widest {
@@ -92,6 +92,18 @@ test "brackets and empty sequences do no harm, in random trees, styles and width
   grammar = random_grammar(edit rng, 1 + rng.below(40))
   (narrowest, widest) = width_range(grammar, style)
   for width in [narrowest, narrowest + rng.below(widest - narrowest + 1), widest] {
+    expect_brackets_ignored(grammar, width, style, edit rng)
+    expect_empties_ignored(grammar, width, style, edit rng)
+  }
+}
+
+test "brackets and empty sequences do no harm when lone steps are avoided" (seed: u32) {
+  var rng = random.new(seed)
+  style = avoiding(random_style(edit rng))
+  grammar = random_run(edit rng, 2)
+  (narrowest, widest) = width_range(grammar, style)
+  for _ in 0..4 {
+    width = narrowest + rng.below(widest - narrowest + 1)
     expect_brackets_ignored(grammar, width, style, edit rng)
     expect_empties_ignored(grammar, width, style, edit rng)
   }

@@ -233,6 +233,18 @@ pub fn random_grammar(edit rng: random.Rng, size: Int) -> Grammar {
   }
 }
 
+// A sequence that's mostly steps, so its last row often holds just one. Some of its other parts
+// have such sequences in them, to the given depth.
+pub fn random_run(edit rng: random.Rng, depth: Int) -> Grammar {
+  :all_of(List.filled_by(rng.below(7), _ => match rng.below(12) {
+    0 if depth > 0 => random_run(edit rng, depth - 1)
+    1 if depth > 0 => :framed(random_run(edit rng, depth - 1), none)
+    2 if depth > 0 => :many(random_run(edit rng, depth - 1), random_run(edit rng, depth - 1))
+    3 | 4 => random_grammar(edit rng, 2 + rng.below(3))
+    else => :word(1 + rng.below(30), 1 + rng.below(30))
+  }))
+}
+
 // Some are far wider than what they're above.
 fn random_caption(edit rng: random.Rng) -> Caption? {
   if rng.chance(0.3) { return none }
@@ -252,16 +264,22 @@ fn random_list(edit rng: random.Rng, size: Int) -> List<Grammar> {
 }
 
 // With no padding, junctions come as close together as they ever can.
-pub const cramped = Style { radius: 2, padding: 0, clearance: 1 }
+const cramped = Style { radius: 2, padding: 0, clearance: 1 }
 
 // Here it's the clearance that keeps lines apart, and never the room that their arcs need.
-pub const airy = Style { radius: 1, padding: 5, clearance: 25 }
+const airy = Style { radius: 1, padding: 5, clearance: 25 }
+
+pub fn avoiding(style: Style) -> Style { Style { ..style, avoids_lone_step: true } }
+
+// The styles that every small tree is tried in.
+pub const fixed_styles = [cramped, airy, avoiding(cramped), avoiding(airy)]
 
 pub fn random_style(edit rng: random.Rng) -> Style {
   Style {
     radius: 1 + rng.below(12),
     padding: rng.below(3) * rng.below(8),
     clearance: 1 + rng.below(3) * rng.below(12),
+    avoids_lone_step: rng.chance(0.5),
   }
 }
 

@@ -5,8 +5,8 @@
 import railroad { Caption, Heading, Point, Rectangle, Style }
 import random
 import ./grammar {
-  Grammar, airy, cramped, every_grammar, random_grammar, random_style, sequence_parts, to_part,
-  unwrapped_width, width_range, without_empties,
+  Grammar, avoiding, every_grammar, fixed_styles, random_grammar, random_run, random_style,
+  sequence_parts, to_part, unwrapped_width, width_range, without_empties,
 }
 
 // Where a box is entered, and in which direction.
@@ -143,18 +143,54 @@ fn opened(parts: [Grammar], room: Int, style: Style) -> List<Grammar> {
   run
 }
 
+// One of a sequence's parts, with the layout that it keeps on any row.
+data Item { part: Grammar, sketch: Sketch }
+
 // Each row has as many parts as fit, and those after the first include their indent.
 fn rows_of(parts: [Grammar], room: Int, style: Style) -> List<Sketch> {
-  var rows = List<Sketch>(), row = Sketch {}
+  var rows = List<List<Item>>(), row = List<Item>()
   for index, part in parts {
     before = if index == 0 { 0 } else { gap_of(style) }
     limit = if index == parts.size - 1 { room } else { room - gap_of(style) }
-    next = sketch(part, limit - before, style)
-    if row.width + before + next.width > limit { rows.push(replace(edit row, Sketch {})) }
-    row.add(next, row.width + before, row.exit_y)
+    next = Item { part, sketch: sketch(part, limit - before, style) }
+    if joined(row + [next], rows.size, style).width > limit { rows.push(replace(edit row, [])) }
+    row.push(next)
   }
 
-  rows + [row]
+  if style.avoids_lone_step and edit rows.last() is some(above) and is_just_one_step(row) {
+    kept = copy above[..above.size - 1]
+    with_company = above.last_items(1) + row
+    if not (kept.is_empty() or is_just_one_step(kept))
+        and joined(with_company, 1, style).width <= room {
+      above = kept
+      row = with_company
+    }
+  }
+
+  rows.push(row)
+  List.filled_by(rows.size, index => joined(rows[index], index, style))
+}
+
+fn joined(row: [Item], rows_above: Int, style: Style) -> Sketch {
+  var all = Sketch {}
+  for index, item in row {
+    before = if rows_above == 0 and index == 0 { 0 } else { gap_of(style) }
+    all.add(item.sketch, all.width + before, all.exit_y)
+  }
+
+  all
+}
+
+fn is_just_one_step(row: [Item]) -> Bool {
+  row.flat_map(item => unbracketed(item.part)) is [:word(_, _)]
+}
+
+fn unbracketed(grammar: Grammar) -> List<Grammar> {
+  match grammar {
+    :all_of(parts) => parts.flat_map(part => unbracketed(part))
+    :one_of(parts) if parts.size == 1 => unbracketed(parts[0])
+    else => [grammar]
+  }
 }
 
 // A return curve reaches one gap past its row, and runs back on a line of its own.
@@ -183,7 +219,7 @@ fn expect_as_sketched(grammar: Grammar, width: Int, style: Style) {
 
 test "every box and frame is in its place, in any small tree at any width" {
   word: Grammar = each(:word(1, 1), :word(9, 12))
-  style = each(cramped, airy)
+  style = each(fixed_styles)
   for grammar in every_grammar(each(1..=5), word) {
     (narrowest, widest) = width_range(grammar, style)
     for width in narrowest..=widest { expect_as_sketched(grammar, width, style) }
@@ -198,4 +234,12 @@ test "every box and frame is in its place, in random trees, styles and widths" (
   for width in [narrowest, narrowest + rng.below(widest - narrowest + 1), widest] {
     expect_as_sketched(grammar, width, style)
   }
+}
+
+test "every box and frame is in its place when lone steps are avoided, at any width" (seed: u32) {
+  var rng = random.new(seed)
+  style = avoiding(random_style(edit rng))
+  grammar = random_run(edit rng, 2)
+  (narrowest, widest) = width_range(grammar, style)
+  for width in narrowest..=widest { expect_as_sketched(grammar, width, style) }
 }

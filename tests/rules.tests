@@ -3,8 +3,8 @@
 import railroad { Length, Style }
 import random
 import ./grammar {
-  Grammar, airy, cramped, every_grammar, group_contents, language_of, random_grammar, random_style,
-  step_sizes, to_part, width_range,
+  Grammar, avoiding, every_grammar, fixed_styles, group_contents, language_of, random_grammar,
+  random_run, random_style, step_sizes, to_part, width_range,
 }
 import ./inspect
 
@@ -26,7 +26,7 @@ fn expect_rules(grammar: Grammar, width: Int, style: Style) {
 
 test "the rules hold for every small tree, at every width" {
   word: Grammar = each(:word(1, 1), :word(9, 12))
-  style = each(cramped, airy)
+  style = each(fixed_styles)
   for grammar in every_grammar(each(1..=5), word) {
     (narrowest, widest) = width_range(grammar, style)
     for width in narrowest..=widest { expect_rules(grammar, width, style) }
@@ -79,5 +79,20 @@ test "a group around every part leaves the routes as they were" (seed: u32) {
     expect inspect.traced_language(railroad.layout(to_part(grouped(grammar)), width, style))
       == before
     expect_rules(grouped(grammar), width, style)
+  }
+}
+
+test "avoiding lone steps keeps the rules, the routes and the minimum" (seed: u32) {
+  var rng = random.new(seed)
+  off = Style { ..random_style(edit rng), avoids_lone_step: false }
+  grammar = random_run(edit rng, 2)
+  part = to_part(grammar)
+  (narrowest, widest) = width_range(grammar, off)
+  expect width_range(grammar, avoiding(off)) == (narrowest, widest)
+  for _ in 0..4 {
+    width = narrowest + rng.below(widest - narrowest + 1)
+    expect inspect.traced_language(railroad.layout(part, width, avoiding(off)))
+      == inspect.traced_language(railroad.layout(part, width, off))
+    expect_rules(grammar, width, avoiding(off))
   }
 }

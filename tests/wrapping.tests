@@ -3,8 +3,8 @@
 import railroad { Diagram, Length, StepBox, Style }
 import random
 import ./grammar {
-  Grammar, airy, cramped, every_grammar, random_grammar, random_style, to_part, unwrapped_width,
-  without_empties,
+  Grammar, avoiding, every_grammar, fixed_styles, random_grammar, random_style, to_part,
+  unwrapped_width, without_empties,
 }
 
 fn gap_of(style: Style) -> Int { 2 * style.radius + style.padding }
@@ -71,7 +71,7 @@ fn expect_no_needless_wrap(grammar: Grammar, width: Int, style: Style) {
 }
 
 test "a part that fits isn't wrapped, in any small tree at any width" {
-  style = each(cramped, airy)
+  style = each(fixed_styles)
   for grammar in every_grammar(each(1..=5), :word(9, 12)) {
     minimum = railroad.minimum_width(to_part(grammar), style)
     for width in minimum..=unwrapped_width(grammar, style) {
@@ -83,7 +83,7 @@ test "a part that fits isn't wrapped, in any small tree at any width" {
 test "a part that fits isn't wrapped, however deep it is" (seed: u32) {
   var rng = random.new(seed)
   grammar = random_grammar(edit rng, 1 + rng.below(60))
-  for style in [Style {}, random_style(edit rng)] {
+  for style in [Style {}, avoiding(Style {}), random_style(edit rng)] {
     minimum = railroad.minimum_width(to_part(grammar), style)
     width = minimum + rng.below(unwrapped_width(grammar, style) - minimum + 1)
     expect_no_needless_wrap(grammar, width, style)
@@ -111,7 +111,7 @@ test "steps take the fewest rows, and are refused only if no rows would do" (see
   var rng = random.new(seed)
   widths: List<Length> = List.filled_by(1 + rng.below(7), _ => Length(1 + rng.below(40)))
   part = to_part(:all_of(widths.map(width => :word(width, 20))))
-  for style in [Style {}, random_style(edit rng)] {
+  for style in [Style {}, avoiding(Style {}), random_style(edit rng)] {
     for room in 0..200 {
       if fewest_rows(widths, room, gap_of(style), 0) is some(count) {
         expect Set.of(railroad.layout(part, room, style).boxes.map(box => box.y)).size == count
