@@ -1,7 +1,7 @@
 // Lays out trees that are far longer and deeper than the other tests'. If the work grew with the
 // square of either, this would take minutes.
 
-import railroad { Caption, Part, choice, group, one_or_more, optional, sequence, step }
+import railroad { Caption, Part, Style, choice, group, one_or_more, optional, sequence, step }
 
 fn check(name: Str, part: Part<Int>, step_count: Int, room: Int = 800) {
   width = max(room, railroad.minimum_width(part))
@@ -52,6 +52,22 @@ fn nested_groups(first: Int, levels: Int, caption: Caption) -> Part<Int> {
   nested
 }
 
+// Three steps and `last`, which would be alone on the second row in a room of 219.
+fn after_three(take last: Part<Int>) -> Part<Int> {
+  sequence([step(0, 40, 20), step(1, 40, 20), step(2, 40, 20), last])
+}
+
+// The part's boxes come in fours, and each four has to be on two rows of two.
+fn check_company(name: Str, part: Part<Int>, room: Int, step_count: Int) {
+  boxes = railroad.layout(part, room, Style { avoids_lone_step: true }).boxes
+  if boxes.size != step_count { panic("{name}: the boxes aren't the steps") }
+  for four in boxes.chunks(4) {
+    if four[0].y != four[1].y or four[1].y >= four[2].y or four[2].y != four[3].y {
+      panic("{name}: the rows aren't two and two")
+    }
+  }
+}
+
 fn main() {
   count = 100_000
   check("long", sequence(List.filled_by(count, i => optional(step(i, 30, 20)))), count)
@@ -85,4 +101,10 @@ fn main() {
 
   check_groups("wrapped groups", groups, 200_000)
   check_groups("whole groups", groups, 200_000, Int.max_value())
+
+  lone = step(3, 40, 20)
+  check_company("many lone steps", choice(List.filled(count, after_three(lone))), 259, 4 * count)
+
+  hidden = choice(List.filled_by(40, _ => after_three(bracketed(lone, 20_000))))
+  check_company("lone steps in brackets", hidden, 259, 160)
 }
