@@ -241,6 +241,7 @@ pub fn random_run(edit rng: random.Rng, depth: Int) -> Grammar {
     1 if depth > 0 => :framed(random_run(edit rng, depth - 1), none)
     2 if depth > 0 => :many(random_run(edit rng, depth - 1), random_run(edit rng, depth - 1))
     3 | 4 => random_grammar(edit rng, 2 + rng.below(3))
+    5 | 6 => :word(1 + rng.below(150), 1 + rng.below(30))
     else => :word(1 + rng.below(30), 1 + rng.below(30))
   }))
 }
