@@ -2,8 +2,9 @@
 // passes on the room that it was given, less what its own tracks need.
 
 import ./block { Block, arcs_in, groups_in, steps_in }
-import ./pieces { Piece, pieces_of }
+import ./pieces { Piece, are_measured, parts_of, pieces_of }
 import ./proof/brackets
+import ./proof/company
 import ./proof/grouping
 import ./proof/meaning
 import ./proof/wrapping { needs_no_more }
@@ -165,16 +166,25 @@ fn fill_rows<T: Owned>(
   room: Int,
   style: Style,
 ) -> List<Block<T>> {
+  spec placed = parts_of(pieces)
+
+  proved require pieces.size == blocks.size and are_measured(pieces, style)
   proved require every i, block in blocks { block.width + style.margins(i, blocks.size) <= room }
   proved require every block in blocks { block.style == style }
   claim every row in result { row.style == style }
   claim grouping.holds_all(result, blocks, blocks.size)
   claim every i, row in result { row.width + style.margins(i, result.size) <= room }
 
-  claim are_rows(result, fit.rows(widths_of(blocks), blocks.size, room, style.gap()), false, style)
+  claim are_rows(result, fit.final_rows(placed, widths_of(blocks), room, style), false, style)
 
   // There's a second row exactly when one row would be too wide.
   claim (result.size >= 2) == (blocks.size >= 2 and row_width(blocks, style) > room)
+
+  spec widths = widths_of(blocks)
+  spec moves = fit.comes_down(placed, widths, room, style)
+  proof company.is_known_early(placed, widths, room, style)
+  proof company.ends_the_same(placed, widths, room, style)
+  proof wrapping.breaks_if_too_wide(widths, widths.size, room, style.gap())
 
   count = blocks.size
   last_width = blocks.last()?.width else return []
@@ -183,7 +193,7 @@ fn fill_rows<T: Owned>(
     invariant rows.size <= index and (index == 0 or rows.size >= 1)
     invariant are_rows(
       rows,
-      fit.rows(widths_of(old blocks), index, room, style.gap()),
+      company.rows_so_far(widths, index, moves, room, style.gap()),
       index < count,
       style,
     )
@@ -200,11 +210,6 @@ fn fill_rows<T: Owned>(
           + style.margin_before(i)
           + (if i < rows.size - 1 or index < count { style.gap() } else { 0 })
         <= room
-    }
-
-    invariant if rows.size == 1 { rows[0].width == row_width((old blocks)[..index], style) }
-    invariant if rows.size >= 2 {
-      row_width((old blocks)[..index], style) + style.margin_after(index - 1, count) > room
     }
 
     spec before = rows
@@ -235,6 +240,8 @@ fn comes_down<T: Owned>(
   room: Int,
   style: Style,
 ) -> Bool {
+  proved require are_measured(pieces, style)
+
   if not style.avoids_lone_step { return false }
 
   above = rows[rows.size - 1]
@@ -245,8 +252,9 @@ fn comes_down<T: Owned>(
   // Only a sequence that wraps gets to look inside its pieces. Those that are sequences never wrap,
   // so nested brackets aren't searched again at each level.
   if fits_above or not fits_below { return false }
-  leaves_one_step = above.children.size == 1 and pieces[pieces.size - 3].is_one_step()
-  pieces[pieces.size - 1].is_one_step() and not leaves_one_step
+  leaves_one_step =
+    above.children.size == 1 and pieces[pieces.size - 3].is_one_step(proof_only(style))
+  pieces[pieces.size - 1].is_one_step(proof_only(style)) and not leaves_one_step
 }
 
 spec fn widths_of<T: Owned>(blocks: [Block<T>]) -> [Int] { blocks.map(block => block.width) }
@@ -256,6 +264,7 @@ spec fn are_rows<T: Owned>(rows: [Block<T>], model: fit.Rows, goes_on: Bool, sty
   last = rows.last() else return model.breaks == 0 and model.width == 0
   count = rows.size + (if goes_on { 1 } else { 0 })
   rows.size == model.breaks + 1
+    and model.on_last == last.children.size
     and model.reach == last.width + (if rows.size > 1 { style.gap() } else { 0 })
     and (every i, row in rows { model.width >= row.width + fit.beside(i, count, style.gap()) })
     and any i, row in rows { model.width == row.width + fit.beside(i, count, style.gap()) }

@@ -1,6 +1,8 @@
 // Decides which of the sequences inside a sequence stay whole, and which give up their parts to it.
 
 import ./rules/fit { Neighbors }
+import ./rules/routes { node_count }
+import ./rules/runs
 import ./tree { Part, Style }
 import ./unwrapped { Unwrapped }
 
@@ -8,11 +10,18 @@ import ./unwrapped { Unwrapped }
 pub data Piece<T: Owned> { part: read Part<T>, measured: read Unwrapped }
 
 // The piece is a step, or a sequence that holds only one step.
-pub fn Piece.is_one_step(self) -> Bool {
+// allow(deep-input): It goes no deeper than the tree, and README.md gives the depths that work.
+pub fn Piece.is_one_step(self, style: ProofOnly<Style>) -> Bool {
+  proved require unwrapped.is_of(@measured, @part, style)
+  claim result == runs.is_one_step(@part)
+  claim terminates
+  decreases node_count(@part)
+
   :sequence(parts) = @part else return @part is :step(_)
-  first = @measured.inner.find_where(own => not own.is_empty()) else return false
-  @measured.inner[first + 1..].all(own => own.is_empty())
-    and Piece { part: parts[first], measured: @measured.inner[first] }.is_one_step()
+  measured = @measured.inner
+  first = measured.find_where(own => not own.is_empty()) else return false
+  measured.find_last_where(own => not own.is_empty()) == first
+    and Piece { part: parts[first], measured: measured[first] }.is_one_step(style)
 }
 
 // What a sequence of these parts puts on its rows, in order.

@@ -120,6 +120,19 @@ proof fn is_one_row(widths: [Int], count: Int, room: Int, gap: Int) {
   if count > 0 { is_one_row(widths, count - 1, room, gap) }
 }
 
+// There's a second row exactly when one row would be too wide.
+pub proof fn breaks_if_too_wide(widths: [Int], count: Int, room: Int, gap: Int) {
+  require gap >= 0 and 0 <= count <= widths.size and every width in widths { width >= 0 }
+
+  spec filled = rows(widths, count, room, gap)
+  spec reach = widths[..count].sum() + gap * (count - 1)
+  spec margin = if count < widths.size { gap } else { 0 }
+  claim (filled.breaks > 0) == (count >= 2 and reach + margin > room)
+  claim if filled.breaks == 0 { filled.reach == reach }
+
+  if count > 0 { breaks_if_too_wide(widths, count - 1, room, gap) }
+}
+
 // No room is so small that a part takes less than it needs.
 pub proof fn takes_what_it_needs<T: Owned>(part: Part<T>, room: Int, style: Style) {
   claim width(part, room, style) >= needed(part, style) >= 0
@@ -137,13 +150,7 @@ pub proof fn takes_what_it_needs<T: Owned>(part: Part<T>, room: Int, style: Styl
         takes_what_it_needs(pieces[i], room - beside(i, pieces.size, gap), style)
       }
 
-      rows_hold_each(
-        pieces,
-        widths(pieces, pieces.size, room, gap_of(style), style),
-        pieces.size,
-        room,
-        style,
-      )
+      final_rows_hold_each(pieces, widths(pieces, pieces.size, room, gap, style), room, style)
     }
     :choice(alternatives) => {
       taken = widths(alternatives, alternatives.size, room - 2 * gap, 0, style)
@@ -163,6 +170,16 @@ pub proof fn takes_what_it_needs<T: Owned>(part: Part<T>, room: Int, style: Styl
     }
     :group(_, body) => takes_what_it_needs(body, room - 2 * style.clearance, style)
   }
+}
+
+proof fn final_rows_hold_each<T: Owned>(parts: [Part<T>], widths: [Int], room: Int, style: Style) {
+  require widths.size == parts.size
+  require every i in 0..parts.size { widths[i] >= needed(parts[i], style) >= 0 }
+  claim fit.final_rows(parts, widths, room, style).width
+    >= most_needed(parts, parts.size, gap_of(style), style)
+
+  rows_hold_each(parts, widths, parts.size, room, style)
+  if parts.size >= 2 { rows_hold_each(parts, widths, parts.size - 2, room, style) }
 }
 
 proof fn rows_hold_each<T: Owned>(

@@ -2,7 +2,7 @@
 // compiled, and it calls nothing that layout does.
 
 import ./routes { node_count }
-import ./runs { has_part, is_empty, nodes_in, run_of }
+import ./runs { has_part, is_empty, is_one_step, nodes_in, run_of }
 import ../geometry { Track }
 import ../tree { Group, Part, Style }
 
@@ -129,22 +129,72 @@ pub spec fn pieces<T: Owned>(
   }
 }
 
-// Some of a sequence's pieces, in rows. `reach` is the right edge of the last of them.
-pub spec data Rows { breaks: Int, reach: Int, width: Int }
+// Some of a sequence's pieces, in rows. `reach` is the right edge of the last of them, and
+// `on_last` is the number on its row.
+pub spec data Rows { breaks: Int, on_last: Int, reach: Int, width: Int }
 
 // The first `count` widths in rows. A part starts a new row only if it doesn't fit on the last.
 pub spec fn rows(widths: [Int], count: Int, room: Int, gap: Int) -> Rows {
   claim result.breaks >= 0 and result.width >= 0
+  claim if 1 <= count <= widths.size { 1 <= result.on_last <= count } else { result.on_last == 0 }
 
-  if not 1 <= count <= widths.size { return Rows { breaks: 0, reach: -gap, width: 0 } }
+  if not 1 <= count <= widths.size { return Rows { breaks: 0, on_last: 0, reach: -gap, width: 0 } }
   before = rows(widths, count - 1, room, gap)
   margin = if count < widths.size { gap } else { 0 }
   fits = count == 1 or before.reach + gap + widths[count - 1] + margin <= room
   reach = (if fits { before.reach } else { 0 }) + gap + widths[count - 1]
   Rows {
     breaks: before.breaks + (if fits { 0 } else { 1 }),
+    on_last: (if fits { before.on_last } else { 0 }) + 1,
     reach,
     width: max(before.width, reach + margin),
+  }
+}
+
+// The width of an indented row that holds the last two pieces.
+pub spec fn last_pair(widths: [Int], gap: Int) -> Int {
+  if widths.size < 2 {
+    0
+  } else {
+    gap + widths[widths.size - 2] + gap + widths[widths.size - 1]
+  }
+}
+
+// Once the rows are filled, the last holds just one step, and the piece before it has to join it.
+pub spec fn comes_down<T: Owned>(
+  placed: [Part<T>],
+  widths: [Int],
+  room: Int,
+  style: Style,
+) -> Bool {
+  opaque
+  (count, gap) = (placed.size, gap_of(style))
+  if not style.avoids_lone_step or count < 3 { return false }
+
+  left_above = rows(widths, count - 1, room, gap).on_last - 1
+  rows(widths, count, room, gap).on_last == 1
+    and is_one_step(placed[count - 1])
+    and (left_above >= 2 or (left_above == 1 and not is_one_step(placed[count - 3])))
+    and last_pair(widths, gap) <= room
+}
+
+// All of a sequence's pieces in rows, after any has come down.
+pub spec fn final_rows<T: Owned>(
+  placed: [Part<T>],
+  widths: [Int],
+  room: Int,
+  style: Style,
+) -> Rows {
+  gap = gap_of(style)
+  filled = rows(widths, placed.size, room, gap)
+  if not comes_down(placed, widths, room, style) { return filled }
+
+  reach = last_pair(widths, gap)
+  Rows {
+    ..filled,
+    on_last: 2,
+    reach,
+    width: max(rows(widths, placed.size - 2, room, gap).width, reach),
   }
 }
 
@@ -158,7 +208,7 @@ pub spec fn width<T: Owned>(part: Part<T>, room: Int, style: Style) -> Int {
     :step(step) => step.width
     :sequence(parts) => {
       placed = pieces_of(parts, room, style)
-      rows(widths(placed, placed.size, room, gap, style), placed.size, room, gap).width
+      final_rows(placed, widths(placed, placed.size, room, gap, style), room, style).width
     }
     :choice(alternatives) =>
       largest(widths(alternatives, alternatives.size, inner, 0, style)) + 2 * gap

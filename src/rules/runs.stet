@@ -13,6 +13,16 @@ pub spec fn has_part<T: Owned>(parts: [Part<T>], from: Int, to: Int) -> Bool {
   any i, each in parts { from <= i < to and not is_empty(each) }
 }
 
+// The part is a step, or a sequence that holds one step and otherwise only empty sequences.
+pub spec fn is_one_step<T: Owned>(part: Part<T>) -> Bool {
+  claim if result { not is_empty(part) }
+
+  part is :step(_)
+    or (part is :sequence(parts) and any i, each in parts {
+      is_one_step(each) and not has_part(parts, 0, i) and not has_part(parts, i + 1, parts.size)
+    })
+}
+
 // The first `count` parts, with each sequence replaced by what it holds, at any depth.
 pub spec fn run_of<T: Owned>(parts: [Part<T>], count: Int) -> [Part<T>] {
   claim if 0 <= count <= parts.size { nodes_in(result) <= nodes_in(parts[..count]) }
