@@ -5,6 +5,7 @@ pub module
 import ./src/arrange
 import ./src/geometry
 import ./src/proof/brackets
+import ./src/proof/company
 import ./src/proof/wrapping
 import ./src/rules/area
 import ./src/rules/ends
@@ -237,4 +238,20 @@ pub proof fn brackets_do_no_harm<T: Owned>(a: Part<T>, b: Part<T>, style: Style)
 
   if a is :sequence(parts) { brackets.run_allows_the_same(parts, parts.size) }
   if b is :sequence(parts) { brackets.run_allows_the_same(parts, parts.size) }
+}
+
+// Avoiding a lone last step changes neither the minimum nor the routes, and a plain list of steps
+// takes as many rows. Such a list has no arcs but those of its return curves.
+pub proof fn company_does_no_harm<T: Owned + Copy>(part: Part<T>, width: Int, style: Style) {
+  spec on = Style { ..style, avoids_lone_step: true }
+  spec off = Style { ..style, avoids_lone_step: false }
+
+  claim minimum_width(part, on) == minimum_width(part, off)
+  claim if layout(part, width, on) returns moved and layout(part, width, off) returns filled {
+    (every word: Word<T> { can_trace(moved, word) == can_trace(filled, word) })
+      and if runs.is_plain_list(part) { fit.arcs_in(moved.tracks) == fit.arcs_in(filled.tracks) }
+  }
+
+  company.needs_the_same(part, on, off)
+  if runs.is_plain_list(part) { company.list_breaks_the_same(part, width, on, off) }
 }

@@ -1,9 +1,12 @@
-// The model fills a sequence's rows and then moves a piece down to a lone last step. Layout starts
-// the last row early instead, which comes to the same. None of this is compiled.
+// What follows from the model's rule for a lone last step. None of this is compiled.
 
-import ../rules/fit { Rows, gap_of, rows }
-import ../rules/runs { is_one_step }
+import ../rules/fit { Rows, gap_of, most_needed, needed, rows }
+import ../rules/routes { node_count }
+import ../rules/runs { is_one_step, is_plain_list, nodes_in, run_of }
 import ../tree { Part, Style }
+
+// The model fills a sequence's rows and then moves a piece down. Layout starts the last row early
+// instead, which comes to the same.
 
 // The same as `rows`, except that the last piece but one starts a new row if it `comes_down`.
 pub spec fn rows_so_far(widths: [Int], count: Int, comes_down: Bool, room: Int, gap: Int) -> Rows {
@@ -50,4 +53,65 @@ pub proof fn ends_the_same<T: Owned>(placed: [Part<T>], widths: [Int], room: Int
     == fit.final_rows(placed, widths, room, style)
 
   is_known_early(placed, widths, room, style)
+}
+
+// What the setting leaves alone.
+
+spec fn have_same_sizes(a: Style, b: Style) -> Bool {
+  a.radius == b.radius and a.padding == b.padding and a.clearance == b.clearance
+}
+
+pub proof fn needs_the_same<T: Owned>(part: Part<T>, a: Style, b: Style) {
+  require have_same_sizes(a, b)
+  claim needed(part, a) == needed(part, b)
+  decreases (node_count(part), 0, 0)
+
+  match part {
+    :step(_) => {}
+    :sequence(parts) => {
+      run = run_of(parts, parts.size)
+      all_need_the_same(run, run.size, gap_of(a), a, b)
+    }
+    :choice(alternatives) => all_need_the_same(alternatives, alternatives.size, 0, a, b)
+    :optional(body) | :group(_, body) => needs_the_same(body, a, b)
+    :repeat(body, separator) => {
+      needs_the_same(body, a, b)
+      needs_the_same(separator, a, b)
+    }
+  }
+}
+
+proof fn all_need_the_same<T: Owned>(parts: [Part<T>], count: Int, gap: Int, a: Style, b: Style) {
+  require have_same_sizes(a, b) and 0 <= count <= parts.size
+  claim most_needed(parts, count, gap, a) == most_needed(parts, count, gap, b)
+  decreases (nodes_in(parts), 1, count)
+
+  if count > 0 {
+    all_need_the_same(parts, count - 1, gap, a, b)
+    needs_the_same(parts[count - 1], a, b)
+  }
+}
+
+pub proof fn list_breaks_the_same<T: Owned>(part: Part<T>, room: Int, a: Style, b: Style) {
+  require have_same_sizes(a, b) and is_plain_list(part)
+  claim fit.breaks(part, room, a) == fit.breaks(part, room, b)
+
+  if part is :sequence(steps) { steps_stay_as_they_are(steps, steps.size, room, a, b) }
+}
+
+proof fn steps_stay_as_they_are<T: Owned>(
+  steps: [Part<T>],
+  count: Int,
+  room: Int,
+  a: Style,
+  b: Style,
+) {
+  require 0 <= count <= steps.size and every each in steps { each is :step(_) }
+  claim identical(fit.pieces(steps, count, fit.alone(), room, a), steps[..count])
+    and identical(fit.pieces(steps, count, fit.alone(), room, b), steps[..count])
+  claim fit.widths(steps, count, room, gap_of(a), a) == fit.widths(steps, count, room, gap_of(b), b)
+  claim fit.breaks_inside(steps, count, room, gap_of(a), a)
+    == fit.breaks_inside(steps, count, room, gap_of(b), b)
+
+  if count > 0 { steps_stay_as_they_are(steps, count - 1, room, a, b) }
 }

@@ -23,6 +23,11 @@ pub spec fn is_one_step<T: Owned>(part: Part<T>) -> Bool {
     })
 }
 
+// The part is a sequence that holds nothing but steps, with no brackets among them.
+pub spec fn is_plain_list<T: Owned>(part: Part<T>) -> Bool {
+  part is :sequence(parts) and every each in parts { each is :step(_) }
+}
+
 // The first `count` parts, with each sequence replaced by what it holds, at any depth.
 pub spec fn run_of<T: Owned>(parts: [Part<T>], count: Int) -> [Part<T>] {
   claim if 0 <= count <= parts.size { nodes_in(result) <= nodes_in(parts[..count]) }
