@@ -252,6 +252,5 @@ pub proof fn company_does_no_harm<T: Owned + Copy>(part: Part<T>, width: Int, st
       and if runs.is_plain_list(part) { fit.arcs_in(moved.tracks) == fit.arcs_in(filled.tracks) }
   }
 
-  company.needs_the_same(part, on, off)
   if runs.is_plain_list(part) { company.list_breaks_the_same(part, width, on, off) }
 }

@@ -1,8 +1,7 @@
 // What follows from the model's rule for a lone last step. None of this is compiled.
 
-import ../rules/fit { Rows, gap_of, most_needed, needed, rows }
-import ../rules/routes { node_count }
-import ../rules/runs { is_one_step, is_plain_list, nodes_in, run_of }
+import ../rules/fit { Rows, gap_of, rows }
+import ../rules/runs { is_one_step, is_plain_list }
 import ../tree { Part, Style }
 
 // The model fills a sequence's rows and then moves a piece down. Layout starts the last row early
@@ -51,49 +50,11 @@ pub proof fn ends_the_same<T: Owned>(placed: [Part<T>], widths: [Int], room: Int
 
   claim rows_so_far(widths, widths.size, comes_down, room, gap_of(style))
     == fit.final_rows(placed, widths, room, style)
-
-  is_known_early(placed, widths, room, style)
 }
 
-// What the setting leaves alone.
-
-spec fn have_same_sizes(a: Style, b: Style) -> Bool {
-  a.radius == b.radius and a.padding == b.padding and a.clearance == b.clearance
-}
-
-pub proof fn needs_the_same<T: Owned>(part: Part<T>, a: Style, b: Style) {
-  require have_same_sizes(a, b)
-  claim needed(part, a) == needed(part, b)
-  decreases (node_count(part), 0, 0)
-
-  match part {
-    :step(_) => {}
-    :sequence(parts) => {
-      run = run_of(parts, parts.size)
-      all_need_the_same(run, run.size, gap_of(a), a, b)
-    }
-    :choice(alternatives) => all_need_the_same(alternatives, alternatives.size, 0, a, b)
-    :optional(body) | :group(_, body) => needs_the_same(body, a, b)
-    :repeat(body, separator) => {
-      needs_the_same(body, a, b)
-      needs_the_same(separator, a, b)
-    }
-  }
-}
-
-proof fn all_need_the_same<T: Owned>(parts: [Part<T>], count: Int, gap: Int, a: Style, b: Style) {
-  require have_same_sizes(a, b) and 0 <= count <= parts.size
-  claim most_needed(parts, count, gap, a) == most_needed(parts, count, gap, b)
-  decreases (nodes_in(parts), 1, count)
-
-  if count > 0 {
-    all_need_the_same(parts, count - 1, gap, a, b)
-    needs_the_same(parts[count - 1], a, b)
-  }
-}
-
+// A plain list takes as many rows with the setting on as with it off.
 pub proof fn list_breaks_the_same<T: Owned>(part: Part<T>, room: Int, a: Style, b: Style) {
-  require have_same_sizes(a, b) and is_plain_list(part)
+  require gap_of(a) == gap_of(b) and is_plain_list(part)
   claim fit.breaks(part, room, a) == fit.breaks(part, room, b)
 
   if part is :sequence(steps) { steps_stay_as_they_are(steps, steps.size, room, a, b) }

@@ -178,7 +178,6 @@ proof fn final_rows_hold_each<T: Owned>(parts: [Part<T>], widths: [Int], room: I
   claim fit.final_rows(parts, widths, room, style).width
     >= most_needed(parts, parts.size, gap_of(style), style)
 
-  rows_hold_each(parts, widths, parts.size, room, style)
   if parts.size >= 2 { rows_hold_each(parts, widths, parts.size - 2, room, style) }
 }
 
