@@ -64,7 +64,7 @@ The demo draws a longer statement as SVG, and demo/svg.stet is a renderer that y
 | `minimum_width(part, style)` | The least width that `layout` accepts. |
 | `layout(part, width, style)` | A `Diagram` that's at most that wide. It fails with `TooNarrow { minimum }`. |
 
-The style can be left out, and is then `Style { radius: 8, padding: 4, clearance: 10 }`. Neighbors in a row are two radii and the padding apart. Things that are above one another are at least the clearance apart. An arc has to meet the track that it leaves or joins, so between two tracks that's measured from an arc's level end.
+The style can be left out, and is then `Style { radius: 8, padding: 4, clearance: 10, avoids_lone_step: false }`. Neighbors in a row are two radii and the padding apart. Things that are above one another are at least the clearance apart. An arc has to meet the track that it leaves or joins, so between two tracks that's measured from an arc's level end.
 
 A `Diagram` has a `width`, a `height`, an `entry` on its left edge, an `exit` on its right edge, `boxes`, `tracks` and `frames`.
 - Coordinates are whole numbers, from (0, 0) at the top left. Round your measurements up, or use a smaller unit.
@@ -94,6 +94,18 @@ You can join a run two parts at a time, and leave empty sequences in it. Its min
 
 A part is never squeezed to keep a neighbor beside it, and there's no search for the fewest rows. So more width can cost a row. With steps of 40, `[a, [b, [c, d]], e]` takes two rows at 199, and three at 200, where `[b, [c, d]]` stays whole.
 
+### A lone last step
+A sequence that's a little too long can end with a row that holds just one step. With `Style { avoids_lone_step: true }`, the last part of the row above comes down to join it:
+
+    ── a ── b ── c ─╮        ── a ── b ─╮
+    ╭───────────────╯        ╭──────────╯
+    ╰─ d ────────────        ╰─ c ── d ──
+
+- Nothing moves if that would leave the row above empty or with just one step, or if the part doesn't fit beside the last step.
+- A sequence that holds only one step counts as that step, whatever brackets or empty sequences it has. A choice of two or more alternatives, an optional part, a repeat or a group isn't a step.
+- Only one part moves, and it keeps its own layout. It may be of any kind, or an inner sequence that stayed whole.
+- This applies to every sequence that has rows of its own, at any depth. The sequence is then as wide and as high as its new rows need. That may be more or less than before, so a sequence around it can gain or lose a row.
+
 ### Size and depth
 Time and memory grow in step with the size of the tree, however it's nested: a million optional steps, which have 11 million tracks, take about 3 seconds and 2.3 GB. Layout is recursive: in a native build a tree 30,000 levels deep works, and one of 100,000 can run out of stack and panic. Under Node those depths are 3,000 and 5,000 for JavaScript, and 1,000 and 1,500 for Wasm. A browser may allow fewer. A run that's joined in pairs has a level for each step. If your trees come from outside, limit their depth as you read them.
 
@@ -109,19 +121,20 @@ These hold for every tree, width and style, whenever `layout` doesn't panic. The
 - **Frames keep clear.** Each box, track and later frame is either outside a frame, or a clearance inside it and under its caption. Only a level track can run on from there to the frame's side. That those tracks are just the part's way in and way out, and that the frames inside are those of its own groups, is only tested.
 - **Nothing touches a caption:** no track, box, other caption or frame's edge. A caption is inside its frame, one clearance from the top and from the left. A caption, and a frame's top and bottom edges, keep the clearance from all that's above or below them.
 - **The diagram fits.** It's no wider than you asked and no narrower than the minimum, everything is inside it, and its entry and exit are on its edges. `layout` fails exactly when the width is less than `minimum_width`, and the failure holds that number.
-- **A sequence wraps only when it doesn't fit.** A diagram has no return curve exactly when the whole tree fits without one. Otherwise its width and its number of return curves are those of a model, in which empty and nested sequences are treated as above, each part is given all the room there is, a part that fits in its room isn't wrapped, and a row ends only when the next part doesn't fit. The proof counts return curves by their arcs, and doesn't say where each one is.
+- **A sequence wraps only when it doesn't fit.** A diagram has no return curve exactly when the whole tree fits without one. Otherwise its width and its number of return curves are those of a model, in which empty and nested sequences are treated as above, each part is given all the room there is, a part that fits in its room isn't wrapped, and a row ends only when the next part doesn't fit, or comes down to a lone last step as above. The proof counts return curves by their arcs, and doesn't say where each one is.
 - **A run's brackets change neither its minimum nor its routes.** Two sequences that have the same parts, once their inner brackets and empty sequences are gone, have the same `minimum_width` and allow the same steps. That compares two whole trees, and is checked for steps that hold an Int. Doing the same inside a choice, an optional part, a repeat or a group is only tested.
+- **Avoiding a lone last step changes neither the minimum nor the routes.** A tree that's one plain list of steps also has as many return curves, and so as many rows, with the setting on as with it off.
 - **The tree is the one that you asked for.** Each function that builds a part allows just the sequences that its name says, and keeps your steps and groups, with their sizes and in your order. A group allows just what its part does. `choice` fails exactly when it has no alternatives.
 
 The claims are in railroad.stet, and the terms that they use are defined in src/rules/. The lemmas in src/proof/ are checked, so you needn't read them to trust the claims. Your own `stet prove` repeats some of them for your type of value, which takes about 30 seconds the first time.
 
 ## What's only tested
-The first eight are tried on every tree of up to five nodes, at every width and in two styles, and on larger random trees in random styles. The same runs check the proved rules again, with a separate model of the tree and by reading the diagram's coordinates.
+The first eight are tried on every tree of up to five nodes, at every width and in two styles, and on larger random trees in random styles, with `avoids_lone_step` on and off. The same runs check the proved rules again, with a separate model of the tree and by reading the diagram's coordinates.
 - Tracks don't cross or overlap, and touch one another or a box only at their ends.
 - Everything that meets at a point has the same heading there.
 - A frame has one level track in from one side and one out to the other, and other tracks meet its edge only at those two ends. It holds the frames of its own groups, and no other frame or box touches it.
 - The diagram's edges touch what's drawn.
-- Each box, frame and caption is where a separate model puts it, and each box faces the same way. That covers where rows break, their indent, the centering of alternatives and of a group's part, and that no more height is left between parts than the clearance and the arcs need.
+- Each box, frame and caption is where a separate model puts it, and each box faces the same way. That covers where rows break, when a part comes down to a lone last step, the rows' indent, the centering of alternatives and of a group's part, and that no more height is left between parts than the clearance and the arcs need.
 - A part that fits in its room has its boxes placed just as it would with no limit on the width. So a sequence that fits unwrapped on a row of its own is never split.
 - Putting empty sequences into a tree's sequences changes nothing in its diagram.
 - New brackets on every run in a tree, at any depth, leave its minimum and its routes as they were.
