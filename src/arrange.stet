@@ -102,13 +102,9 @@ pub fn arrange<T: Owned + Copy>(
       }
 
       spec arranged = blocks
-      var rows = fill_rows(blocks, pieces, room, style)
+      rows = fill_rows(blocks, pieces, room, style)
       spec filled = rows
-      whole = if rows.size >= 2 {
-        routing.fold(rows, style)
-      } else {
-        rows.pop() else Block<T>.empty(style)
-      }
+      whole = join_rows(rows, style)
 
       proof brackets.pieces_keep_all(parts, parts.size, fit.alone(), room, style)
       proof brackets.pieces_keep_groups(parts, parts.size, fit.alone(), room, style)
@@ -255,6 +251,13 @@ fn comes_down<T: Owned>(
   leaves_one_step =
     above.children.size == 1 and pieces[pieces.size - 3].is_one_step(proof_only(style))
   pieces[pieces.size - 1].is_one_step(proof_only(style)) and not leaves_one_step
+}
+
+// This is apart from `arrange`, where it would take more of Wasm's stack at each level of the tree.
+fn join_rows<T: Owned>(take rows: List<Block<T>>, style: Style) -> Block<T> {
+  proved require every row in rows { row.style == style }
+
+  if rows.size >= 2 { routing.fold(rows, style) } else { rows.pop() else Block<T>.empty(style) }
 }
 
 spec fn widths_of<T: Owned>(blocks: [Block<T>]) -> [Int] { blocks.map(block => block.width) }
