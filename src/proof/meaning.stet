@@ -128,7 +128,13 @@ pub proof fn construct_means<T: Owned>(block: Block<T>, inner: [Block<T>], part:
   claim means(block, part)
 
   match part {
-    :step(_) | :sequence(_) | :optional(_) | :group(_, _) => {}
+    :step(_) | :sequence(_) | :optional(_) => {}
+    // Without this step, an importer's search can reach its limit.
+    :group(_, _) => {
+      prove every span: Span<T> { allows(block, span) == allows(inner[0], span) } by {
+        prove allows_in_turn(block.children, 0, span.before(span.from))
+      }
+    }
     :choice(alternatives) => {
       prove every i, child in block.children { means(child.block, alternatives[i]) }
     }

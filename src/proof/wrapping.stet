@@ -114,7 +114,9 @@ proof fn is_one_row(widths: [Int], count: Int, room: Int, gap: Int) {
   spec margin = if 0 < count < widths.size { gap } else { 0 }
   claim if reach + margin <= room { filled.breaks == 0 }
   claim if filled.breaks == 0 {
-    filled.width == reach + margin and (count == 0 or filled.reach == reach)
+    filled.width == reach + margin
+      and (count == 0 or filled.reach == reach)
+      and filled.on_last == count
   }
 
   if count > 0 { is_one_row(widths, count - 1, room, gap) }
