@@ -110,7 +110,7 @@ A sequence that's a little too long can end with a row that holds just one step.
 Time and memory grow in step with the size of the tree, however it's nested: a million optional steps, which have 11 million tracks, take about 3 seconds and 2.3 GB. Layout is recursive: in a native build a tree 30,000 levels deep works, and one of 100,000 can run out of stack and panic. Under Node those depths are 3,000 and 5,000 for JavaScript, and 1,000 and 1,500 for Wasm. A browser may allow fewer. A run that's joined in pairs has a level for each step. If your trees come from outside, limit their depth as you read them.
 
 ## What's proved
-These hold for every tree, width and style, whenever `layout` doesn't panic. They're checked for the types of value that the demo and test/large.stet put in their steps, and layout never looks inside a value.
+These hold for every tree, width and style, whenever `layout` doesn't panic. Each is checked for steps that hold an Int or one of the demo's labels, and layout never looks inside a value. They don't fix the exact place of each box and frame, or the diagram's height, which are only tested.
 - **The routes are exactly the tree's sequences.** A list of step values can be traced from the entry to the exit if the tree allows it, and only then. A route may go on wherever one end has the same coordinates as another, so two ends that met by accident would count. That no track crosses, overlaps or ends in the middle of another is only tested.
 - **Each step has one box,** with its value and its size, in the tree's order.
 - **Each group has one frame,** with its value and its caption's size, in the tree's order. The steps of the boxes that lie inside a frame are those of its group's part, in order.
@@ -118,13 +118,13 @@ These hold for every tree, width and style, whenever `layout` doesn't panic. The
 - **Tracks have the shapes that they say.** A straight leads along its heading. An arc is a quarter circle of the style's radius, and its center, turn and headings agree with its ends.
 - **No track runs through a box,** counting the whole of an arc's curve, and no two boxes overlap.
 - **The clearance is kept** between a box and anything that's above or below it. Two tracks that are above one another keep it too, unless they're on the same line. An arc counts as being at its level end there, and upright tracks are left out.
-- **Frames keep clear.** Each box, track and later frame is either outside a frame, or a clearance inside it and under its caption. Only a level track can run on from there to the frame's side. That those tracks are just the part's way in and way out, and that the frames inside are those of its own groups, is only tested.
+- **Frames keep clear.** Each box and track is either outside a frame, or a clearance inside it and under its caption. Only a level track can run on from there to the frame's side. Two frames don't overlap, unless one is inside the other in the same way. It's only tested that nothing but the part's way in and way out touches a frame's sides, and that the frames inside it are those of its own groups.
 - **Nothing touches a caption:** no track, box, other caption or frame's edge. A caption is inside its frame, one clearance from the top and from the left. A caption, and a frame's top and bottom edges, keep the clearance from all that's above or below them.
-- **The diagram fits.** It's no wider than you asked and no narrower than the minimum, everything is inside it, and its entry and exit are on its edges. `layout` fails exactly when the width is less than `minimum_width`, and the failure holds that number.
-- **A sequence wraps only when it doesn't fit.** A diagram has no return curve exactly when the whole tree fits without one. Otherwise its width and its number of return curves are those of a model, in which empty and nested sequences are treated as above, each part is given all the room there is, a part that fits in its room isn't wrapped, and a row ends only when the next part doesn't fit, or comes down to a lone last step as above. The proof counts return curves by their arcs, and doesn't say where each one is.
-- **A run's brackets change neither its minimum nor its routes.** Two sequences that have the same parts, once their inner brackets and empty sequences are gone, have the same `minimum_width` and allow the same steps. That compares two whole trees, and is checked for steps that hold an Int. Doing the same inside a choice, an optional part, a repeat or a group is only tested.
+- **The diagram fits.** It's no wider than you asked and no narrower than the minimum, everything is inside it, and its entry and exit are on its edges. `layout` fails exactly when the width is less than `minimum_width`, and the failure holds that number. That no other row breaks would fit in less is only tested.
+- **A sequence wraps only when it doesn't fit.** That's proved of the tree as a whole: a diagram has no return curve exactly when the tree fits without one. If it does wrap, its width and its number of return curves are those that the rules above give, with each row filled in turn. Which sequences wrap, where their rows break and which part comes down to a lone last step are only tested.
+- **A run's brackets change neither its minimum nor its routes.** Two sequences that have the same parts, once their inner brackets and empty sequences are gone, have the same `minimum_width` and the same routes. That's proved of a tree's outermost run. For a run inside a choice, an optional part, a repeat or a group, it's only tested.
 - **Avoiding a lone last step changes neither the minimum nor the routes.** A tree that's one plain list of steps also has as many return curves, and so as many rows, with the setting on as with it off.
-- **The tree is the one that you asked for.** Each function that builds a part allows just the sequences that its name says, and keeps your steps and groups, with their sizes and in your order. A group allows just what its part does. `choice` fails exactly when it has no alternatives.
+- **Each part allows what you asked for.** A function that builds a part allows just the sequences that its name says, and keeps your steps and groups, with their sizes and in your order. A group allows just what its part does. `choice` fails exactly when it has no alternatives.
 
 The claims are in railroad.stet, and the terms that they use are defined in src/rules/. The lemmas in src/proof/ are checked, so you needn't read them to trust the claims. Your own `stet prove` repeats some of them for your type of value, which takes about 30 seconds the first time.
 
