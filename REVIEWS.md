@@ -8,7 +8,7 @@ All of it was from other projects that import the package.
 - About 420,000 calls of `layout` on 24,000 random trees, with `avoids_lone_step` on and off. They had many ties, sizes and styles from 1 to 2^32, widths at and just under the minimum and the unwrapped width, and the least and greatest Int. A part came down about 17,000 times. Each minimum, size, box, frame and caption matched a model that I wrote in Python. The routes were the tree's, and no track crossed another or touched a box except at its ends.
 - Twelve ways of nesting, at README.md's depths, in a program, in JavaScript and in Wasm. Some of them also in a task, with large values in the steps, and from Python.
 - Five flat trees, of 100,000 and of a million parts. Time and memory grew about in step, and the setting cost nothing that I could measure.
-- An importer's `stet prove` for seven types of value, and its `stet release` and `stet prove deps` for README.md's example. All passed.
+- An importer's `stet prove` for six types of value, and its `stet release` and `stet prove deps` for README.md's example. All passed.
 - Sizes and styles that are out of range, an empty choice and an empty tree. The demo's SVG is well formed at every width from its minimum to 2,000, though I didn't see it drawn.
 
 ### Bugs
