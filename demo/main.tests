@@ -18,6 +18,12 @@ test "a group without a caption has a frame and no text" {
   expect picture.count("stroke-dasharray") == 1 and not picture.contains("unseen")
 }
 
+test "an empty remark gives its part a frame and no caption" {
+  picture = svg.render(railroad.layout(captioned("", keyword("a")), 100)).text()
+  expect picture.contains(`<rect x="0" y="0" width="48" height="44" fill="none"`)
+  expect not picture.contains("italic")
+}
+
 test "an arc is swept the way that it turns, and a label is escaped" {
   picture = svg.render(railroad.layout(optional(keyword("<")), 100)).text()
   expect picture.contains("M0 22A8 8 0 0 0 8 14") and picture.contains("M8 8A8 8 0 0 1 16 0")

@@ -18,6 +18,20 @@ grep -qx 'SELECT at (0, 10)' printed
 test "$(grep -c ' at (' printed)" = 5
 grep -qxF 'at most 3 in Rectangle { x: 50, y: 98, width: 63, height: 12 }' printed
 
+# The same example, with an empty remark, has a frame and no caption.
+sed 's/"at most 3"/""/' src/main.stet > src/unremarked.stet
+stet run src/unremarked.stet > printed
+rm src/unremarked.stet
+grep -v ' from ' printed > placed
+diff - placed <<'END'
+SELECT at (0, 10)
+DISTINCT at (108, 10)
+column at (40, 54)
+, at (60, 98)
+FROM at (148, 54)
+frame in Rectangle { x: 50, y: 88, width: 48, height: 44 }
+END
+
 # An importer proves some of the package's claims again, for its own type of step and without the
 # proofs that are saved here. It can't make a release if one of those is too slow to find.
 stet prove
