@@ -24,6 +24,13 @@ test "an empty remark gives its part a frame and no caption" {
   expect not picture.contains("italic")
 }
 
+test "any label and any remark can be drawn" (text: Str, is_keyword: Bool, remark: Str) {
+  part = captioned(remark, labeled(text, is_keyword))
+  picture = svg.render(railroad.layout(part, Int.max_value())).text()
+  expect picture.count(`stroke-dasharray="4 3"/>`) == 1
+  expect picture.count("<text") == if remark.is_empty() { 1 } else { 2 }
+}
+
 test "an arc is swept the way that it turns, and a label is escaped" {
   picture = svg.render(railroad.layout(optional(keyword("<")), 100)).text()
   expect picture.contains("M0 22A8 8 0 0 0 8 14") and picture.contains("M8 8A8 8 0 0 1 16 0")

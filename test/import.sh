@@ -32,6 +32,17 @@ FROM at (148, 54)
 frame in Rectangle { x: 50, y: 88, width: 48, height: 44 }
 END
 
+# People copy the example's helpers, and give them whatever text their grammar has.
+cat > src/main.tests <<'END'
+test "any word and any remark can be laid out" (text: Str, remark: Str) {
+  diagram = layout(captioned(remark, word(text)), Int.max_value())
+  expect diagram.boxes.map(box => box.value) == [text]
+  expect diagram.frames.map(frame => frame.value) == [remark]
+  expect (diagram.frames[0].caption is none) == remark.is_empty()
+}
+END
+stet test
+
 # An importer proves some of the package's claims again, for its own type of step and without the
 # proofs that are saved here. It can't make a release if one of those is too slow to find.
 stet prove
