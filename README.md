@@ -17,8 +17,9 @@ import local/railroad { Caption, Part, group, layout, one_or_more, optional, seq
 // You measure each step. Its first argument is a value of yours, and is copied into its box.
 fn word(text: Str) -> Part<Text> { step(Text(text), 8 * text.size + 20, 24) }
 
-// A group puts a frame around a part. You measure its caption too.
+// A group puts a frame around a part. You measure its caption too, which can't be 0 wide.
 fn captioned(text: Str, take part: Part<Text>) -> Part<Text> {
+  if text.is_empty() { return group(Text(text), part) }
   group(Text(text), part, Caption { width: 7 * text.size, height: 12 })
 }
 
@@ -140,7 +141,7 @@ The first eight are tried on every tree of up to five nodes, at every width and 
 - New brackets on every run in a tree, at any depth, leave its minimum and its routes as they were.
 - One list of steps takes the fewest rows, and no other row breaks would fit in less than the minimum. This is tried on runs of up to seven steps, against a search of all breaks.
 - `layout` doesn't panic, short of the limits that are given here. This is also tried on trees of four nodes, with steps, captions and styles up to the largest.
-- The demo's SVG, and the example above, which test/import.sh runs from another project.
+- The demo's SVG, and the example above, which test/import.sh runs from another project. Their helpers are also given generated words and remarks, including empty ones.
 
 ## What's checked at run time
 The sizes of a step, a caption and a style are checked at run time, and one that's out of range panics. `Length.of(n)` tests a number first. Overflow is checked at run time too, and would take hundreds of millions of steps or groups of the largest size.

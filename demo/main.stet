@@ -11,10 +11,11 @@ fn labeled(text: Str, is_keyword: Bool) -> Part<Label> {
 fn keyword(text: Str) -> Part<Label> { labeled(text, true) }
 fn name(text: Str) -> Part<Label> { labeled(text, false) }
 
+// A caption can't be 0 wide, so an empty remark gets just a frame.
 fn captioned(text: Str, take part: Part<Label>) -> Part<Label> {
-  require not text.is_empty()
-
-  group(Label { text, is_keyword: false }, part, Caption { width: 7 * text.size, height: 13 })
+  label = Label { text, is_keyword: false }
+  if text.is_empty() { return group(label, part) }
+  group(label, part, Caption { width: 7 * text.size, height: 13 })
 }
 
 fn select_statement() -> Part<Label> {

@@ -40,8 +40,26 @@ test "any word and any remark can be laid out" (text: Str, remark: Str) {
   expect diagram.frames.map(frame => frame.value) == [remark]
   expect (diagram.frames[0].caption is none) == remark.is_empty()
 }
+
+test "the example is less high without its remark" {
+  (remark, height, frame) = each(
+    ("", 132, railroad.Rectangle { x: 50, y: 88, width: 48, height: 44 }),
+    ("at most 3", 154, railroad.Rectangle { x: 40, y: 88, width: 83, height: 66 }),
+  )
+
+  columns = one_or_more(word("column"), captioned(remark, word(",")))
+  tree = sequence([word("SELECT"), optional(word("DISTINCT")), columns, word("FROM")])
+  diagram = layout(tree, 240)
+  expect (diagram.width, diagram.height, diagram.frames[0].rectangle) == (232, height, frame)
+}
 END
 stet test
+
+# It's the helper that leaves the caption out. One that's 0 wide is still refused.
+sed '/if text.is_empty()/d; s/"at most 3"/""/' src/main.stet > src/careless.stet
+if stet run src/careless.stet 2> stopped; then exit 1; fi
+rm src/careless.stet
+grep -q '^stopped: Where at src/careless.stet' stopped
 
 # An importer proves some of the package's claims again, for its own type of step and without the
 # proofs that are saved here. It can't make a release if one of those is too slow to find.
