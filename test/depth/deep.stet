@@ -1,14 +1,95 @@
 // Lays out deep trees for test/depth.py, which says how deep they are in each kind of build.
 
-import railroad { sequence, step }
+import railroad { Caption, EmptyChoice, Part, Style, TooNarrow, sequence, step }
 
 // The depths are promised for any value. If each level of a recursion kept one of these on the
 // stack, a library would run out.
 data Bulky { name: Text = "bulky", numbers: [Int; 128] = [0; 128] }
 
+// Each way to put one part inside another, and the levels and the steps that it adds.
+pub table Nesting   | levels: Int | steps: Int {
+  brackets          | 1           | 0
+  first_of_pair     | 1           | 1
+  last_of_pair      | 1           | 1
+  last_of_four      | 1           | 3
+  first_alternative | 1           | 1
+  last_alternative  | 1           | 1
+  optional          | 1           | 0
+  body              | 1           | 0
+  separator         | 1           | 1
+  zero_or_more      | 2           | 0
+  group             | 1           | 0
+  captioned_group   | 1           | 0
+}
+
+fn Nesting.around<T: Owned + Copy>(self, take part: Part<T>, value: T) -> Part<T> {
+  other = step(value, 40, 20)
+  match self {
+    :brackets => sequence([part])
+    :first_of_pair => sequence([part, other])
+    :last_of_pair => sequence([other, part])
+    :last_of_four => sequence([other, other, other, part])
+    :first_alternative => railroad.choice([part, other])
+    :last_alternative => railroad.choice([other, part])
+    :optional => railroad.optional(part)
+    :body => railroad.one_or_more(part)
+    :separator => railroad.one_or_more(other, part)
+    :zero_or_more => railroad.zero_or_more(part)
+    :group => railroad.group(value, part)
+    :captioned_group => railroad.group(value, part, Caption { width: 30, height: 12 })
+  }
+}
+
+// Lays out trees that are `levels` deep: with this nesting alone, and then taking turns with each
+// other one. It panics if any is too deep, or loses a step.
+export fn check(nesting_name: Str, levels: Int) fails EmptyChoice | TooNarrow {
+  nesting = Nesting.from_name(nesting_name) else panic("there's no such nesting")
+  check_nested(0, [nesting], levels)
+  check_nested(Bulky {}, [nesting], levels)
+  for other in Nesting.all[..Int(nesting)] { check_nested(0, [nesting, other], levels) }
+
+  if nesting == :brackets {
+    check_in_brackets(0, levels)
+    check_in_brackets(Bulky {}, levels)
+  }
+}
+
+fn check_nested<T: Owned + Copy>(value: T, nestings: [Nesting], levels: Int) {
+  var part = step(value, 40, 20), depth = 1, step_count = 1, turn = 0
+  while depth < levels {
+    var nesting = nestings[turn % nestings.size]
+    if depth + nesting.levels > levels { nesting = :optional }
+    part = nesting.around(part, value)
+    depth += nesting.levels
+    step_count += nesting.steps
+    turn += 1
+  }
+
+  // At the minimum nearly every sequence wraps, and at the largest width none does.
+  for width in [railroad.minimum_width(part), Int.max_value()] {
+    for avoids_lone_step in [true, false] {
+      diagram = railroad.layout(part, width, Style { avoids_lone_step })
+      if diagram.boxes.size != step_count { panic("{nestings}: the boxes aren't the steps") }
+    }
+  }
+}
+
+// Layout has to look through all the brackets, to find that a part is one step or is empty.
+fn check_in_brackets<T: Owned + Copy>(value: T, levels: Int) {
+  one = step(value, 40, 20)
+  var lone = one, nothing = sequence<T>([])
+  for _ in 2..levels {
+    lone = sequence([lone])
+    nothing = sequence([nothing])
+  }
+
+  part = sequence([one, one, one, lone, nothing])
+  diagram = railroad.layout(part, 219, Style { avoids_lone_step: true })
+  if diagram.boxes.map(box => box.y) != [0, 0, 40, 40] { panic("the rows aren't two and two") }
+}
+
 // The diagram's width and height, for `count` steps that are joined in pairs from the left.
-export fn size_of_pairs(count: Int, width: Int, is_bulky: Bool) -> (Int, Int)
-    fails railroad.TooNarrow {
+export fn size_of_pairs(count: Int, width: Int, is_bulky: Bool) -> (Int, Int) fails TooNarrow {
   if is_bulky { lay_out_pairs(Bulky {}, count, width) } else { lay_out_pairs(0, count, width) }
 }
 
