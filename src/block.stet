@@ -4,10 +4,11 @@
 import ./frame { Frame, is_placed }
 import ./geometry { Diagram, GroupFrame, Point, Rectangle, StepBox, Track }
 import ./proof/completeness
+import ./proof/drawing
 import ./proof/framing
 import ./proof/meaning
 import ./proof/meeting
-import ./proof/moves { has_move, move_inside }
+import ./proof/moves { move_inside }
 import ./proof/seal { is_sealed }
 import ./proof/soundness
 import ./proof/strokes
@@ -17,7 +18,7 @@ import ./rules/ends { Pose, Side }
 import ./rules/fit
 import ./rules/frames
 import ./rules/groups { Grouped }
-import ./rules/routes { Move, Word, follows_track, is_move }
+import ./rules/routes { Move, Word, follows_track }
 import ./rules/shape
 import ./rules/steps { Measured }
 import ./tree { Step, Style }
@@ -89,7 +90,7 @@ pub fn Child.exit(self) -> Point { @frame.point(@block.exit()) }
 pub fn Child.top(self) -> Int { @frame.origin.y + @block.top }
 pub fn Child.bottom(self) -> Int { @frame.origin.y + @block.bottom }
 
-spec fn Block.area(self) -> Area { Area { left: 0, top: @top, right: @width, bottom: @bottom } }
+pub spec fn Block.area(self) -> Area { Area { left: 0, top: @top, right: @width, bottom: @bottom } }
 pub spec fn Child.area(self) -> Area { area.placed(@block.area(), @frame) }
 
 // Everything is in bounds, and nothing reaches into a child's area or the clearance above and below
@@ -346,116 +347,76 @@ pub fn Block.to_diagram<T: Owned + Copy>(self) -> Diagram<T> {
     frames: [],
   }
 
-  @draw(frame, edit diagram)
+  // The last of these is drawn next.
+  var waiting: List<Placed<T>> = [Placed { block: self, frame }]
+  spec whole = waiting[0]
+  spec blank = diagram
+  while waiting.pop() is some(next) {
+    invariant diagram.width == blank.width and diagram.height == blank.height
+    invariant diagram.entry == blank.entry and diagram.exit == blank.exit
+    invariant drawing.has_room(diagram, waiting.reversed(), @style)
+    invariant drawing.adds_up(diagram, waiting.reversed(), whole)
+    decreases drawing.blocks_in(waiting.reversed())
+
+    spec before = diagram
+    spec rest = waiting.reversed()
+    next.draw(edit diagram)
+    next.add_children(edit waiting)
+    proof drawing.goes_on(before, next, rest, diagram, waiting.reversed(), whole)
+  }
+
   diagram
 }
 
-fn Block.draw<T: Owned + Copy>(self, frame: Frame, edit diagram: Diagram<T>) {
-  spec own = area.placed(@area(), frame)
+// A block, and its place in the diagram.
+pub data Placed<T: Owned> { block: read Block<T>, frame: Frame }
 
-  proved require is_well_drawn(diagram, @style) and area.is_vacant(own, diagram, @style.clearance)
-  proved require frames.are_clear(diagram, @style.clearance)
-    and frames.leave_free(diagram.frames, own, @style.clearance)
-  claim is_well_drawn(diagram, @style) and area.grew_within(old diagram, diagram, own)
-  claim frames.are_clear(diagram, @style.clearance)
-    and frames.grew_within(old diagram.frames, diagram.frames, own)
-  claim identical(steps.of_boxes(diagram.boxes), steps.of_boxes(old diagram.boxes) + @steps())
-  claim identical(diagram.boxes[..old diagram.boxes.size], old diagram.boxes)
-  claim identical(framing.groups_since(old diagram, diagram), @groups())
-  claim fit.arcs_in(diagram.tracks) == fit.arcs_in(old diagram.tracks) + @arcs()
-  claim diagram.entry == old diagram.entry and diagram.exit == old diagram.exit
-  claim every side: Side, end: Pose {
-    ends.on_diagram(diagram, side, end)
-      == (ends.on_diagram(old diagram, side, end)
-        or meeting.has_end(self, side, ends.pose_inside(end, frame)))
-  }
+fn Placed.add_children(self, edit waiting: List<Placed<T>>) {
+  from self
 
-  claim every move: Move<T> {
-    is_move(diagram, move)
-      == (is_move(old diagram, move) or has_move(self, move_inside(move, frame)))
-  }
+  claim waiting.size == old waiting.size + @block.children.size
+  claim identical(waiting.reversed()[@block.children.size..], (old waiting).reversed())
+  claim drawing.are_children(waiting.reversed()[..@block.children.size], self)
 
-  if @step is some(step) {
-    diagram.boxes.push(StepBox {
-      value: step.value,
-      x: min(frame.origin.x, frame.point(@exit()).x),
-      y: frame.origin.y + @top,
-      width: step.width,
-      height: step.height,
-      heading: frame.heading(:right),
-    })
-  }
-
-  @draw_outline(frame, edit diagram.frames)
-  @draw_tracks(frame, edit diagram.tracks)
-
-  spec before = diagram
-  for index, child in @children {
-    invariant identical(
-      steps.of_boxes(diagram.boxes),
-      steps.of_boxes(before.boxes) + @children[..index].flat_map(each => each.block.steps()),
-    )
-
-    invariant fit.arcs_in(diagram.tracks)
-      == fit.arcs_in(old diagram.tracks)
-        + @wiring.arcs
-        + @children[..index].sum(each => each.block.arcs())
-
-    invariant every side: Side, end: Pose {
-      ends.on_diagram(diagram, side, end)
-        == (ends.on_diagram(before, side, end) or any i in 0..index {
-          meeting.has_end(
-            @children[i].block,
-            side,
-            ends.pose_inside(ends.pose_inside(end, frame), @children[i].frame),
-          )
-        })
+  for index, child in reverse @block.children {
+    invariant waiting.size == old waiting.size + @block.children.size - index
+    invariant every i, each in waiting {
+      if i < old waiting.size {
+        identical(each, (old waiting)[i])
+      } else {
+        drawing.is_child(
+          each,
+          self,
+          @block.children[old waiting.size + @block.children.size - 1 - i],
+        )
+      }
     }
 
-    invariant every move: Move<T> {
-      is_move(diagram, move)
-        == (is_move(before, move) or any i in 0..index {
-          has_move(@children[i].block, move_inside(move_inside(move, frame), @children[i].frame))
-        })
-    }
-
-    // Each child draws only in its own area, so the later children's areas stay vacant.
-    invariant is_well_drawn(diagram, @style) and area.grew_within(old diagram, diagram, own)
-    invariant every i in index..@children.size {
-      area.is_vacant(area.placed(@children[i].area(), frame), diagram, @style.clearance)
-    }
-
-    invariant frames.are_clear(diagram, @style.clearance)
-      and frames.grew_within(old diagram.frames, diagram.frames, own)
-    invariant every i in index..@children.size {
-      frames.leave_free(diagram.frames, area.placed(@children[i].area(), frame), @style.clearance)
-    }
-
-    // That also keeps its boxes out of the other children's frames.
-    invariant diagram.frames.size >= before.frames.size
-      and identical(diagram.frames[..before.frames.size], before.frames)
-    invariant identical(
-      framing.groups_since(before, diagram),
-      @children[..index].flat_map(each => each.block.groups()),
-    )
-    invariant every i in index..@children.size {
-      framing.keep_off(before, diagram, area.placed(@children[i].area(), frame), @style.clearance)
-    }
-
-    spec so_far = diagram
-    child.block.draw(frame.inner(child.frame), edit diagram)
-    proof framing.add_block(
-      before,
-      so_far,
-      diagram,
-      area.placed(child.area(), frame),
-      @style.clearance,
-    )
+    waiting.push(Placed { block: child.block, frame: @frame.inner(child.frame) })
   }
+}
 
-  prove identical(framing.groups_since(old diagram, diagram), @groups()) by {
-    if @outline is not none { framing.add_outline(old diagram, before, diagram) }
-  }
+// Draws all of the block but its children.
+fn Placed.draw<T: Owned + Copy>(self, edit diagram: Diagram<T>) {
+  proved require drawing.is_sound(diagram, @block.style) and drawing.is_free(diagram, self)
+  claim drawing.is_sound(diagram, @block.style)
+  claim drawing.is_added(old diagram, self, diagram)
+
+  @block.draw_step(@frame, edit diagram.boxes)
+  @block.draw_outline(@frame, edit diagram.frames)
+  @block.draw_tracks(@frame, edit diagram.tracks)
+}
+
+fn Block.draw_step<T: Owned + Copy>(self, frame: Frame, edit drawn: List<StepBox<T>>) {
+  step = @step else return
+  drawn.push(StepBox {
+    value: step.value,
+    x: min(frame.origin.x, frame.point(@exit()).x),
+    y: frame.origin.y + @top,
+    width: step.width,
+    height: step.height,
+    heading: frame.heading(:right),
+  })
 }
 
 fn Block.draw_outline<T: Owned + Copy>(self, frame: Frame, edit drawn: List<GroupFrame<T>>) {

@@ -1,105 +1,158 @@
 // Why each frame has just its own group's boxes in it, as blocks are drawn one after another. None
 // of this is compiled.
 
+import ./drawing { area_of }
+import ../block { Placed }
 import ../geometry { Diagram, GroupFrame, StepBox }
-import ../rules/area { Area, are_apart, is_within, of_box }
-import ../rules/frames { edge_of }
-import ../rules/groups { Grouped, boxes_in, of_frame, of_frames }
-import ../rules/steps
-
-// The groups that can be read from what has been drawn since `start`.
-pub spec fn groups_since<T: Owned>(start: Diagram<T>, diagram: Diagram<T>) -> [Grouped<T>] {
-  opaque
-  if start.frames.size > diagram.frames.size or start.boxes.size > diagram.boxes.size { return [] }
-  of_frames(diagram.frames[start.frames.size..], diagram.boxes[start.boxes.size..])
-}
+import ../rules/area { are_apart, is_within, of_box }
+import ../rules/frames { edge_of, inside_of }
+import ../rules/groups { Grouped, boxes_in }
+import ../rules/steps { Measured }
 
 pub spec fn have_sizes<T: Owned>(boxes: [StepBox<T>]) -> Bool {
   every box in boxes { box.width > 0 and box.height > 0 }
 }
 
-// The frames that have been drawn since `start` are all clear of the area.
-pub spec fn keep_off<T: Owned>(
-  start: Diagram<T>,
+// The steps of those waiting blocks that are inside the frame.
+spec fn steps_to_come<T: Owned>(
+  frame: GroupFrame<T>,
+  waiting: [Placed<T>],
+  clearance: Int,
+) -> [Measured<T>] {
+  waiting
+    .filter(each => is_within(area_of(each), inside_of(frame, clearance)))
+    .flat_map(each => each.block.steps())
+}
+
+spec fn final_group<T: Owned>(
+  frame: GroupFrame<T>,
+  boxes: [StepBox<T>],
+  waiting: [Placed<T>],
+  clearance: Int,
+) -> Grouped<T> {
+  opaque
+  so_far = groups.of_frame(frame, boxes)
+  Grouped { ..so_far, steps: so_far.steps + steps_to_come(frame, waiting, clearance) }
+}
+
+// The groups that the frames so far will show, once the waiting blocks have been drawn.
+pub spec fn when_drawn<T: Owned>(
   diagram: Diagram<T>,
-  a: Area,
+  waiting: [Placed<T>],
   clearance: Int,
-) -> Bool {
-  every i, frame in diagram.frames {
-    i < start.frames.size or are_apart(edge_of(frame), a, clearance)
-  }
+) -> [Grouped<T>] {
+  opaque
+  diagram.frames.map(frame => final_group(frame, diagram.boxes, waiting, clearance))
 }
 
-// A block has been drawn in an area of its own, so its groups come after the others.
-pub proof fn add_block<T: Owned>(
-  start: Diagram<T>,
+// The block's own box or frame has been drawn, if it has one, and no other.
+pub spec fn is_added<T: Owned>(before: Diagram<T>, placed: Placed<T>, after: Diagram<T>) -> Bool {
+  block = placed.block
+  (if block.is_step() {
+    after.boxes.last() is some(box)
+      and identical(after.boxes, before.boxes + [box])
+      and of_box(box) == area_of(placed)
+      and identical(steps.of_boxes([box]), block.steps())
+  } else {
+    identical(after.boxes, before.boxes)
+  })
+    and if block.outline is none {
+      identical(after.frames, before.frames)
+    } else {
+      after.frames.last() is some(frame)
+        and identical(after.frames, before.frames + [frame])
+        and edge_of(frame) == area_of(placed)
+        and identical(
+          [
+            Grouped {
+              value: frame.value,
+              caption: groups.of_place(frame.caption),
+              steps: block.steps(),
+            },
+          ],
+          block.own_group(),
+        )
+        and every child in block.children {
+          is_within(
+            area.placed(child.area(), placed.frame),
+            inside_of(frame, block.style.clearance),
+          )
+        }
+    }
+}
+
+// Drawing the next block changes no frame's group, and its own frame gets its own group.
+pub proof fn stays_the_same<T: Owned>(
   before: Diagram<T>,
+  next: Placed<T>,
+  rest: [Placed<T>],
   after: Diagram<T>,
-  a: Area,
+  inner: [Placed<T>],
   clearance: Int,
 ) {
-  require start.frames.size <= before.frames.size and start.boxes.size <= before.boxes.size
-  require clearance > 0
-    and area.is_vacant(a, before, clearance)
-    and keep_off(start, before, a, clearance)
-  require area.grew_within(before, after, a) and frames.grew_within(before.frames, after.frames, a)
-  require identical(after.boxes[..before.boxes.size], before.boxes) and have_sizes(after.boxes)
+  require clearance == next.block.style.clearance and is_added(before, next, after)
+  require have_sizes(after.boxes) and frames.are_clear(after, clearance)
+  require drawing.is_free(before, next)
+  require every each in rest { are_apart(area_of(next), area_of(each), clearance) }
+  require inner.size == next.block.children.size and every i, each in inner {
+    area_of(each) == area.placed(next.block.children[i].area(), next.frame)
+      and is_within(area_of(each), area_of(next))
+  }
+
+  require identical(
+    inner.flat_map(each => each.block.steps()),
+    next.block.children.flat_map(child => child.block.steps()),
+  )
   claim identical(
-    groups_since(start, after),
-    groups_since(start, before) + groups_since(before, after),
+    when_drawn(after, inner + rest, clearance),
+    when_drawn(before, [next] + rest, clearance) + next.block.own_group(),
   )
 
-  (earlier, later) = (before.frames[start.frames.size..], after.frames[before.frames.size..])
-  (first, rest) = (before.boxes[start.boxes.size..], after.boxes[before.boxes.size..])
-  keep_to_their_own(earlier, first, later, rest)
+  added = after.boxes[before.boxes.size..]
+  prove identical(after.boxes, before.boxes + added)
+  prove identical(
+    next.block.steps(),
+    steps.of_boxes(added) + inner.flat_map(each => each.block.steps()),
+  )
+  prove every frame in before.frames {
+    identical(
+      final_group(frame, after.boxes, inner + rest, clearance),
+      final_group(frame, before.boxes, [next] + rest, clearance),
+    )
+  } by {
+    is_all_in_or_all_out(frame, next, added, inner, clearance)
+  }
+
+  if next.block.outline is not none and after.frames.last() is some(frame) {
+    prove boxes_in(frame, after.boxes).is_empty()
+    prove steps_to_come(frame, rest, clearance).is_empty()
+    prove identical(steps_to_come(frame, inner, clearance), next.block.steps())
+    prove identical(
+      [final_group(frame, after.boxes, inner + rest, clearance)],
+      next.block.own_group(),
+    )
+  }
 }
 
-spec fn is_outside_all<T: Owned>(boxes: [StepBox<T>], frame: GroupFrame<T>) -> Bool {
-  every box in boxes { not is_within(of_box(box), edge_of(frame)) }
-}
-
-proof fn keep_to_their_own<T: Owned>(
-  earlier: [GroupFrame<T>],
-  first: [StepBox<T>],
-  later: [GroupFrame<T>],
-  rest: [StepBox<T>],
+proof fn is_all_in_or_all_out<T: Owned>(
+  frame: GroupFrame<T>,
+  next: Placed<T>,
+  added: [StepBox<T>],
+  inner: [Placed<T>],
+  clearance: Int,
 ) {
-  require every frame in earlier { is_outside_all(rest, frame) }
-  require every frame in later { is_outside_all(first, frame) }
+  require clearance > 0 and frames.is_well_formed(frame, clearance)
+  require frames.respects(area_of(next), frame, clearance) and have_sizes(added)
+  require every box in added { of_box(box) == area_of(next) }
+  require every each in inner { is_within(area_of(each), area_of(next)) }
+  require identical(
+    next.block.steps(),
+    steps.of_boxes(added) + inner.flat_map(each => each.block.steps()),
+  )
   claim identical(
-    of_frames(earlier + later, first + rest),
-    of_frames(earlier, first) + of_frames(later, rest),
+    steps_to_come(frame, [next], clearance),
+    steps.of_boxes(boxes_in(frame, added)) + steps_to_come(frame, inner, clearance),
   )
 
-  // The later boxes add nothing to an earlier frame.
-  prove every frame in earlier {
-    identical(of_frame(frame, first + rest), of_frame(frame, first))
-  }
-
-  // Nor do the earlier boxes add to a later one.
-  prove every frame in later {
-    identical(of_frame(frame, first + rest), of_frame(frame, rest))
-  }
-}
-
-// One frame was drawn first, and it's around all the boxes that followed.
-pub proof fn add_outline<T: Owned>(start: Diagram<T>, outlined: Diagram<T>, after: Diagram<T>) {
-  require outlined.frames.size == start.frames.size + 1 and outlined.boxes.size == start.boxes.size
-  require outlined.frames.size <= after.frames.size and start.boxes.size <= after.boxes.size
-
-  spec frame = after.frames[start.frames.size]
-  spec boxes = after.boxes[start.boxes.size..]
-
-  require every box in boxes { is_within(of_box(box), edge_of(frame)) }
-
-  claim identical(
-    groups_since(start, after),
-    [
-      Grouped {
-        value: frame.value,
-        caption: groups.of_place(frame.caption),
-        steps: steps.of_boxes(boxes),
-      },
-    ] + groups_since(outlined, after),
-  )
+  cases is_within(area_of(next), inside_of(frame, clearance))
 }

@@ -36,7 +36,7 @@ pub spec fn allows_in_turn<T: Owned>(children: [Child<T>], count: Int, span: Spa
 }
 
 // This shows that the recursion ends.
-spec fn node_count<T: Owned>(block: Block<T>) -> Int {
+pub spec fn node_count<T: Owned>(block: Block<T>) -> Int {
   claim result >= 1
 
   1 + block.children.sum(child => node_count(child.block))
