@@ -1,6 +1,7 @@
 // Decides which of the sequences inside a sequence stay whole, and which give up their parts to it.
 
-import ./rules/fit { Neighbors }
+import ./proof/splitting
+import ./rules/fit
 import ./rules/routes { node_count }
 import ./rules/runs
 import ./tree { Part, Style }
@@ -10,18 +11,24 @@ import ./unwrapped { Unwrapped }
 pub data Piece<T: Owned> { part: read Part<T>, measured: read Unwrapped }
 
 // The piece is a step, or a sequence that holds only one step.
-// allow(deep-input): It goes no deeper than the tree, and README.md gives the depths that work.
 pub fn Piece.is_one_step(self, style: ProofOnly<Style>) -> Bool {
   proved require unwrapped.is_of(@measured, @part, style)
   claim result == runs.is_one_step(@part)
   claim terminates
-  decreases node_count(@part)
 
-  :sequence(parts) = @part else return @part is :step(_)
-  measured = @measured.inner
-  first = measured.find_where(own => not own.is_empty()) else return false
-  measured.find_last_where(own => not own.is_empty()) == first
-    and Piece { part: parts[first], measured: measured[first] }.is_one_step(style)
+  var piece = self
+  while piece.part is :sequence(parts) {
+    invariant unwrapped.is_of(piece.measured, piece.part, style)
+    invariant runs.is_one_step(piece.part) == runs.is_one_step(@part)
+    decreases node_count(piece.part)
+
+    measured = piece.measured.inner[..]
+    first = measured.find_where(own => not own.is_empty()) else return false
+    if measured.find_last_where(own => not own.is_empty()) != first { return false }
+    piece = Piece { part: parts[first], measured: measured[first] }
+  }
+
+  piece.part is :step(_)
 }
 
 // What a sequence of these parts puts on its rows, in order.
@@ -35,50 +42,60 @@ pub fn pieces_of<T: Owned>(
   claim identical(parts_of(result), fit.pieces_of(parts, room, style))
     and are_measured(result, style)
 
-  var pieces = List<Piece<T>>()
+  // The last of those that are waiting comes next.
+  var pieces = List<Piece<T>>(), waiting = List<Piece<T>>()
   pieces.reserve(parts.size)
-  with_pieces(pieces, parts, measured, false, room, style)
-}
-
-// `goes_on` says that more of the run follows these parts.
-fn with_pieces<T: Owned>(
-  take pieces: List<Piece<T>>,
-  parts: [Part<T>],
-  measured: [Unwrapped],
-  goes_on: Bool,
-  room: Int,
-  style: Style,
-) -> List<Piece<T>> {
-  spec around = Neighbors { before: old pieces.size > 0, after: goes_on }
-
-  proved require unwrapped.are_of(measured, parts, style) and are_measured(pieces, style)
-  claim are_measured(result, style)
-  claim identical(
-    parts_of(result),
-    parts_of(old pieces) + fit.pieces(parts, parts.size, around, room, style),
-  )
-
-  last = measured.find_last_where(own => not own.is_empty()) else return pieces
-  for index, part in parts {
-    invariant are_measured(pieces, style)
+  proof splitting.opens(parts, parts_of(waiting), false, room, style)
+  add_in_reverse(parts, measured, edit waiting, proof_only(style))
+  while waiting.pop() is some(next) {
+    invariant are_measured(pieces, style) and are_measured(waiting, style)
+    invariant every each in waiting { not runs.is_empty(each.part) }
     invariant identical(
-      parts_of(pieces),
-      parts_of(old pieces) + fit.pieces(parts, index, around, room, style),
+      parts_of(pieces) + splitting.to_come(parts_of(waiting), pieces.size > 0, room, style),
+      fit.pieces_of(parts, room, style),
     )
+    decreases runs.nodes_in(parts_of(waiting))
 
-    own = measured[index]
-    if own.is_empty() { continue }
+    proof if next.part is :sequence(held) {
+      splitting.opens(held, parts_of(waiting), pieces.size > 0, room, style)
+    }
 
-    is_followed = goes_on or index < last
-    margins = style.margin_before(pieces.size) + if is_followed { style.gap() } else { 0 }
-    if part is :sequence(inner) and own.width + margins > room {
-      pieces = with_pieces(pieces, inner, own.inner, is_followed, room, style)
+    margins = style.margin_before(pieces.size) + if waiting.is_empty() { 0 } else { style.gap() }
+    if next.part is :sequence(inner) and next.measured.width + margins > room {
+      add_in_reverse(inner, next.measured.inner, edit waiting, proof_only(style))
     } else {
-      pieces.push(Piece { part, measured: own })
+      pieces.push(next)
     }
   }
 
   pieces
+}
+
+// Adds those of the parts that aren't empty, from the last to the first.
+fn add_in_reverse<T: Owned>(
+  parts: [Part<T>],
+  measured: [Unwrapped],
+  edit waiting: List<Piece<T>>,
+  style: ProofOnly<Style>,
+) {
+  from parts, measured
+
+  proved require unwrapped.are_of(measured, parts, style) and are_measured(waiting, style)
+  claim are_measured(waiting, style)
+  claim identical(
+    parts_of(waiting),
+    parts_of(old waiting) + splitting.in_reverse(parts, parts.size),
+  )
+
+  for index, part in reverse parts {
+    invariant are_measured(waiting, style)
+    invariant identical(
+      parts_of(waiting) + splitting.in_reverse(parts, index),
+      parts_of(old waiting) + splitting.in_reverse(parts, parts.size),
+    )
+
+    if not measured[index].is_empty() { waiting.push(Piece { part, measured: measured[index] }) }
+  }
 }
 
 pub spec fn parts_of<T: Owned>(pieces: [Piece<T>]) -> [Part<T>] { pieces.map(piece => piece.part) }
