@@ -4,6 +4,7 @@ pub module
 
 import ./src/arrange
 import ./src/geometry
+import ./src/narrowest
 import ./src/proof/brackets
 import ./src/proof/company
 import ./src/proof/wrapping
@@ -153,7 +154,7 @@ pub fn group<T: Owned>(take value: T, take part: Part<T>, caption: Caption? = no
 pub fn minimum_width<T: Owned>(part: Part<T>, style: Style = Style {}) -> Int {
   claim result == fit.needed(part, style)
 
-  arrange.minimum_width(part, style)
+  narrowest.width_of(part, style)
 }
 
 // Lays out the part within `width`. The diagram takes only as much of that as it needs.

@@ -12,51 +12,9 @@ import ./routing
 import ./rules/fit { needed }
 import ./rules/groups
 import ./rules/routes { node_count }
-import ./rules/runs { run_of }
 import ./rules/steps
 import ./tree { Part, Style }
 import ./unwrapped { Unwrapped }
-
-// The width of the part when every run in it has one part on each row.
-pub fn minimum_width<T: Owned>(part: Part<T>, style: Style) -> Int {
-  claim result == needed(part, style)
-
-  match part {
-    :step(step) => step.width
-    :sequence(parts) => {
-      var widths = List<Int>()
-      add_minimums(parts, style, edit widths)
-
-      var width = 0
-      for index, own in widths { width = max(width, own + style.margins(index, widths.size)) }
-
-      width
-    }
-    :choice(alternatives) => {
-      var width = 0
-      for each in alternatives { width = max(width, minimum_width(each, style)) }
-
-      width + 2 * style.gap()
-    }
-    :optional(body) => minimum_width(body, style) + 2 * style.gap()
-    :repeat(body, separator) =>
-      max(minimum_width(body, style), minimum_width(separator, style)) + 2 * style.gap()
-    :group(group, body) => group.width_around(minimum_width(body, style), style)
-  }
-}
-
-// Adds the minimum width of each part of the run, however it's bracketed.
-fn add_minimums<T: Owned>(parts: [Part<T>], style: Style, edit widths: List<Int>) {
-  claim widths == old widths + run_of(parts, parts.size).map(part => needed(part, style))
-
-  for each in parts {
-    if each is :sequence(inner) {
-      add_minimums(inner, style, edit widths)
-    } else {
-      widths.push(minimum_width(each, style))
-    }
-  }
-}
 
 // allow(deep-input): It goes no deeper than the tree, and README.md gives the depths that work.
 pub fn arrange<T: Owned + Copy>(

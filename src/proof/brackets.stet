@@ -88,7 +88,7 @@ proof fn runs_join<T: Owned>(first: [Part<T>], second: [Part<T>], count: Int) {
   if count > 0 { runs_join(first, second, count - 1) }
 }
 
-proof fn ignores_the_rest<T: Owned>(parts: [Part<T>], rest: [Part<T>], count: Int) {
+pub proof fn ignores_the_rest<T: Owned>(parts: [Part<T>], rest: [Part<T>], count: Int) {
   require 0 <= count <= parts.size
   claim identical(run_of(parts + rest, count), run_of(parts, count))
   claim every span: Span<T> {

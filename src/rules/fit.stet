@@ -22,6 +22,7 @@ pub spec fn framed<T: Owned>(width: Int, group: Group<T>, style: Style) -> Int {
 // The width that a part needs: that of its widest step or caption, counting the tracks and frames
 // of all that it's in. A run counts once, however it's bracketed.
 pub spec fn needed<T: Owned>(part: Part<T>, style: Style) -> Int {
+  claim result >= 0
   decreases (node_count(part), 0, 0)
 
   gap = gap_of(style)
