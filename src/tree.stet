@@ -29,6 +29,42 @@ pub type Part<T: Owned> =
 
 pub type Alternatives<T: Owned> = List<Part<T>> where it.size >= 2
 
+// The parts that are directly inside this one, in order.
+pub spec fn inner_parts<T: Owned>(part: Part<T>) -> [Part<T>] {
+  match part {
+    :step(_) => []
+    :sequence(parts) => parts
+    :choice(alternatives) => alternatives
+    :optional(body) | :group(_, body) => [body]
+    :repeat(body, separator) => [body, separator]
+  }
+}
+
+pub fn inner_count<T: Owned>(part: Part<T>) -> Size {
+  claim result == inner_parts(part).size
+
+  match part {
+    :step(_) => 0
+    :sequence(parts) => parts.size
+    :choice(alternatives) => alternatives.size
+    :optional(_) | :group(_, _) => 1
+    :repeat(_, _) => 2
+  }
+}
+
+pub fn inner_part<T: Owned>(part: Part<T>, index: Int) -> read Part<T> {
+  proved require 0 <= index < inner_parts(part).size
+  claim identical(result, inner_parts(part)[index])
+
+  match part {
+    :step(_) => panic("a step has no parts inside it")
+    :sequence(parts) => parts[index]
+    :choice(alternatives) => alternatives[index]
+    :optional(body) | :group(_, body) => body
+    :repeat(body, separator) => if index == 0 { body } else { separator }
+  }
+}
+
 pub data Style {
   // The radius of every arc.
   radius: Length = 8,

@@ -2,7 +2,8 @@
 // answers are kept. Otherwise a run that's joined in pairs would take the square of its size.
 
 import ./rules/fit
-import ./tree { Group, Part, Style }
+import ./rules/runs
+import ./tree { Part, Style, inner_parts }
 
 // The width of a part when nothing in it wraps, and the same for each part that's directly inside.
 pub data Unwrapped { width: Int, inner: List<Unwrapped> = [] }
@@ -30,13 +31,65 @@ pub spec fn are_of<T: Owned>(measured: [Unwrapped], parts: [Part<T>], style: Sty
 pub fn measure<T: Owned>(part: Part<T>, style: Style) -> Unwrapped {
   claim is_of(result, part, style)
 
+  // Each of the outer parts is waiting for the next of them, and the last for the current one.
+  var outer = List<Measuring<T>>(), current = Measuring.new(part)
+  loop {
+    invariant current.is_sound(style)
+      and identical(some(current.part), awaited(outer, outer.size, part))
+    invariant every i, each in outer {
+      each.is_sound(style) and identical(some(each.part), awaited(outer, i, part))
+    }
+
+    decreases outer.sum(each => each.turns_left(1)) + current.turns_left(0)
+
+    if current.inner.size < tree.inner_count(current.part) {
+      next = Measuring.new(tree.inner_part(current.part, current.inner.size))
+      outer.push(replace(edit current, next))
+    } else {
+      measured = around(current.part, take current.inner, style)
+      current = outer.pop() else return measured
+      current.inner.push(measured)
+    }
+  }
+}
+
+// A part, and the widths of those inside it that have been measured so far.
+data Measuring<T: Owned> { part: read Part<T>, inner: List<Unwrapped> }
+
+fn Measuring.new(part: Part<T>) -> Measuring<T> {
+  var inner = List<Unwrapped>()
+  inner.reserve(tree.inner_count(part))
+  Measuring { part, inner }
+}
+
+spec fn Measuring.is_sound(self, style: Style) -> Bool {
+  parts = inner_parts(@part)
+  @inner.size <= parts.size and every i, own in @inner { is_of(own, parts[i], style) }
+}
+
+// This shows that measuring ends. Each part takes a turn to begin, and another to finish.
+spec fn Measuring.turns_left(self, begun: Int) -> Int {
+  claim result >= 1
+
+  1 + 2 * runs.nodes_from(inner_parts(@part), @inner.size + begun)
+}
+
+// The part that the first `count` of the outer ones are waiting for.
+spec fn awaited<T: Owned>(outer: [Measuring<T>], count: Int, whole: Part<T>) -> Part<T>? {
+  last = outer.get(count - 1) else return whole
+  inner_parts(last.part).get(last.inner.size)
+}
+
+// Measures the part, given the widths of all those that are directly inside it.
+fn around<T: Owned>(part: Part<T>, take inner: List<Unwrapped>, style: Style) -> Unwrapped {
+  proved require are_of(inner, inner_parts(part), style)
+  claim is_of(result, part, style)
+
   match part {
     :step(step) => Unwrapped { width: step.width }
-    :sequence(parts) => in_a_row(parts.map(each => measure(each, style)), style)
-    :choice(alternatives) => stacked(alternatives.map(each => measure(each, style)), style)
-    :optional(body) => stacked([measure(body, style)], style)
-    :repeat(body, separator) => stacked([measure(body, style), measure(separator, style)], style)
-    :group(group, body) => framed(group, measure(body, style), style)
+    :sequence(_) => in_a_row(inner, style)
+    :choice(_) | :optional(_) | :repeat(_, _) => stacked(inner, style)
+    :group(group, _) => Unwrapped { width: group.width_around(inner[0].width, style), inner }
   }
 }
 
@@ -57,8 +110,4 @@ fn stacked(take inner: List<Unwrapped>, style: Style) -> Unwrapped {
   }
 
   Unwrapped { width: widest + 2 * style.gap(), inner }
-}
-
-fn framed<T: Owned>(group: Group<T>, take body: Unwrapped, style: Style) -> Unwrapped {
-  Unwrapped { width: group.width_around(body.width, style), inner: [body] }
 }

@@ -48,3 +48,9 @@ pub spec fn are_the_same_run<T: Owned>(a: Part<T>, b: Part<T>) -> Bool {
 
 // This shows that a recursion over a run ends.
 pub spec fn nodes_in<T: Owned>(parts: [Part<T>]) -> Int { parts.sum(each => node_count(each)) }
+
+pub spec fn nodes_from<T: Owned>(parts: [Part<T>], first: Int) -> Int {
+  claim result >= 0
+
+  if 0 <= first <= parts.size { nodes_in(parts[first..]) } else { 0 }
+}
