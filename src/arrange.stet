@@ -1,22 +1,23 @@
 // Decides how wide each part is, and where sequences wrap. The width is shared downward: each part
 // passes on the room that it was given, less what its own tracks need.
 
-import ./block { Block, arcs_in, groups_in, steps_in }
+import ./block { Block }
 import ./pieces { Piece, are_measured, parts_of, pieces_of }
 import ./proof/brackets
 import ./proof/company
 import ./proof/grouping
+import ./proof/jobs { Job, widths_of }
 import ./proof/meaning
-import ./proof/wrapping { needs_no_more }
+import ./proof/wrapping
 import ./routing
 import ./rules/fit { needed }
 import ./rules/groups
 import ./rules/routes { node_count }
+import ./rules/runs
 import ./rules/steps
 import ./tree { Part, Style }
 import ./unwrapped { Unwrapped }
 
-// allow(deep-input): It goes no deeper than the tree, and README.md gives the depths that work.
 pub fn arrange<T: Owned + Copy>(
   part: Part<T>,
   measured: Unwrapped,
@@ -30,34 +31,120 @@ pub fn arrange<T: Owned + Copy>(
   claim result.width == fit.width(part, room, style)
   claim result.arcs() == fit.arcs(part, room, style)
   claim terminates
-  decreases node_count(part)
 
-  inner_room = room - 2 * style.gap()
+  // Each of the outer parts is waiting for the next of them, and the last for the current one.
+  var outer = List<Arranging<T>>(), current = Arranging.new(part, measured, room, style)
+  spec whole = Job { part, room }
+  loop {
+    invariant current.is_sound(style)
+      and identical(some(current.job()), awaited(outer, outer.size, whole, style))
+    invariant every i, each in outer {
+      each.is_sound(style) and identical(some(each.job()), awaited(outer, i, whole, style))
+    }
+
+    decreases outer.sum(each => each.turns_left(1)) + current.turns_left(0)
+
+    index = current.blocks.size
+    if index < current.pieces.size {
+      piece = current.pieces[index]
+      own_room = room_inside(current.part, current.room, index, current.pieces.size, style)
+      proof jobs.has_room_inside(current.job(), index, style)
+      next = Arranging.new(piece.part, piece.measured, own_room, style)
+      outer.push(replace(edit current, next))
+    } else {
+      block = assemble(current.part, current.room, current.pieces, take current.blocks, style)
+      current = outer.pop() else return block
+      current.blocks.push(block)
+    }
+  }
+}
+
+// A part, the pieces that are directly inside it, and the blocks of those that are laid out so far.
+data Arranging<T: Owned> {
+  part: read Part<T>,
+  room: Int,
+  pieces: List<Piece<T>>,
+  blocks: List<Block<T>>,
+}
+
+fn Arranging.new(part: Part<T>, measured: Unwrapped, room: Int, style: Style) -> Arranging<T> {
+  from part, measured
+
+  proved require room >= needed(part, style) and unwrapped.is_of(measured, part, style)
+  claim identical(result.job(), Job { part, room }) and result.blocks.is_empty()
+  claim result.is_sound(style) and result.turns_left(0) < 2 * node_count(part)
+
+  pieces = if part is :sequence(parts) {
+    pieces_of(parts, measured.inner, room, style)
+  } else {
+    List.filled_by(tree.inner_count(part), i => Piece {
+      part: tree.inner_part(part, i),
+      measured: measured.inner[i],
+    })
+  }
+
+  var blocks = List<Block<T>>()
+  blocks.reserve(pieces.size)
+  Arranging { part, room, pieces, blocks }
+}
+
+spec fn Arranging.job(self) -> Job<T> { Job { part: @part, room: @room } }
+
+spec fn Arranging.is_sound(self, style: Style) -> Bool {
+  @room >= needed(@part, style)
+    and identical(parts_of(@pieces), @job().inner_parts(style))
+    and are_measured(@pieces, style)
+    and @job().is_begun_by(@blocks, style)
+}
+
+// This shows that arranging ends. Each part takes a turn to begin, and another to finish.
+spec fn Arranging.turns_left(self, begun: Int) -> Int {
+  claim result >= 1
+
+  1 + 2 * runs.nodes_from(parts_of(@pieces), @blocks.size + begun)
+}
+
+// The job that the first `count` of the outer parts are waiting for.
+spec fn awaited<T: Owned>(
+  outer: [Arranging<T>],
+  count: Int,
+  whole: Job<T>,
+  style: Style,
+) -> Job<T>? {
+  last = outer.get(count - 1) else return whole
+  last.job().inner(last.blocks.size, style)
+}
+
+// The room that a part passes on to one of its `count` pieces.
+fn room_inside<T: Owned>(part: Part<T>, room: Int, index: Int, count: Int, style: Style) -> Int {
+  match part {
+    :step(_) => room
+    :sequence(_) => room - style.margins(index, count)
+    :choice(_) | :optional(_) | :repeat(_, _) => room - 2 * style.gap()
+    :group(_, _) => room - 2 * style.clearance
+  }
+}
+
+// Makes a part's block from those of its pieces.
+fn assemble<T: Owned + Copy>(
+  part: Part<T>,
+  room: Int,
+  pieces: [Piece<T>],
+  take blocks: List<Block<T>>,
+  style: Style,
+) -> Block<T> {
+  spec job = Job { part, room }
+
+  proved require room >= needed(part, style) and are_measured(pieces, style)
+  proved require identical(parts_of(pieces), job.inner_parts(style))
+  proved require blocks.size == pieces.size and job.is_begun_by(blocks, style)
+  claim job.is_done_by(result, style)
+
   match part {
     :step(step) => Block.of_step(step, style)
     :sequence(parts) => {
-      pieces = pieces_of(parts, measured.inner, room, style)
-      var blocks = List<Block<T>>()
       spec placed = fit.pieces_of(parts, room, style)
-      proof wrapping.pieces_have_room(part, room, style)
-      for index, piece in pieces {
-        invariant blocks.size == index and meaning.mean_each(blocks, placed)
-        invariant widths_of(blocks) == fit.widths(placed, index, room, style.gap(), style)
-        invariant arcs_in(blocks)
-          == placed[..index].sum(done => fit.unwrapped_arcs(done))
-            + 4 * fit.breaks_inside(placed, index, room, style.gap(), style)
-        invariant identical(steps_in(blocks), placed[..index].flat_map(done => steps.of_part(done)))
-        invariant identical(
-          groups_in(blocks),
-          placed[..index].flat_map(done => groups.of_part(done)),
-        )
-        invariant every block in blocks { block.style == style }
-        invariant every i, block in blocks { block.width + style.margins(i, pieces.size) <= room }
-
-        prove identical(piece.part, placed[index])
-        own_room = room - style.margins(index, pieces.size)
-        blocks.push(arrange(piece.part, piece.measured, own_room, style))
-      }
+      proof jobs.add_up(blocks, placed, room, style.gap(), style)
 
       spec arranged = blocks
       rows = fill_rows(blocks, pieces, room, style)
@@ -74,41 +161,15 @@ pub fn arrange<T: Owned + Copy>(
       whole
     }
     :choice(alternatives) => {
-      var blocks = List<Block<T>>()
-      blocks.reserve(alternatives.size)
-      for index, each in alternatives {
-        invariant blocks.size == index and meaning.mean_each(blocks, alternatives)
-        invariant every block in blocks { block.width <= inner_room and block.style == style }
-        invariant widths_of(blocks) == fit.widths(alternatives, index, inner_room, 0, style)
-        invariant identical(
-          steps_in(blocks),
-          alternatives[..index].flat_map(done => steps.of_part(done)),
-        )
-        invariant identical(
-          groups_in(blocks),
-          alternatives[..index].flat_map(done => groups.of_part(done)),
-        )
-        invariant arcs_in(blocks)
-          == alternatives[..index].sum(done => fit.unwrapped_arcs(done))
-            + 4 * fit.breaks_inside(alternatives, index, inner_room, 0, style)
-
-        proof needs_no_more(alternatives, alternatives.size, index, 0, style)
-        blocks.push(arrange(each, measured.inner[index], inner_room, style))
-      }
-
+      proof jobs.add_up(blocks, alternatives, room - 2 * style.gap(), 0, style)
       routing.branch(blocks, style)
     }
-    :optional(body) => routing.bypass(arrange(body, measured.inner[0], inner_room, style), style)
-    :repeat(body, separator) => routing.loop_back(
-      arrange(body, measured.inner[0], inner_room, style),
-      arrange(separator, measured.inner[1], inner_room, style),
-      style,
-    )
-    :group(group, body) => routing.enclose(
-      group,
-      arrange(body, measured.inner[0], room - 2 * style.clearance, style),
-      style,
-    )
+    :optional(_) => routing.bypass(blocks.remove(0), style)
+    :repeat(_, _) => {
+      separator = blocks.remove(1)
+      routing.loop_back(blocks.remove(0), separator, style)
+    }
+    :group(group, _) => routing.enclose(group, blocks.remove(0), style)
   }
 }
 
@@ -211,14 +272,11 @@ fn comes_down<T: Owned>(
   pieces[pieces.size - 1].is_one_step(proof_only(style)) and not leaves_one_step
 }
 
-// This is apart from `arrange`, where it would take more of Wasm's stack at each level of the tree.
 fn join_rows<T: Owned>(take rows: List<Block<T>>, style: Style) -> Block<T> {
   proved require every row in rows { row.style == style }
 
   if rows.size >= 2 { routing.fold(rows, style) } else { rows.pop() else Block<T>.empty(style) }
 }
-
-spec fn widths_of<T: Owned>(blocks: [Block<T>]) -> [Int] { blocks.map(block => block.width) }
 
 // The rows are the ones in the model. If the sequence goes on, the last row needs a margin too.
 spec fn are_rows<T: Owned>(rows: [Block<T>], model: fit.Rows, goes_on: Bool, style: Style) -> Bool {
