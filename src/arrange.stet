@@ -49,8 +49,14 @@ pub fn arrange<T: Owned + Copy>(
       piece = current.pieces[index]
       own_room = room_inside(current.part, current.room, index, current.pieces.size, style)
       proof jobs.has_room_inside(current.job(), index, style)
-      next = Arranging.new(piece.part, piece.measured, own_room, style)
-      outer.push(replace(edit current, next))
+
+      // Most parts are steps, and it's quicker not to set the current part aside for one.
+      if piece.part is :step(step) {
+        current.blocks.push(Block.of_step(step, style))
+      } else {
+        next = Arranging.new(piece.part, piece.measured, own_room, style)
+        outer.push(replace(edit current, next))
+      }
     } else {
       block = assemble(current.part, current.room, current.pieces, take current.blocks, style)
       current = outer.pop() else return block

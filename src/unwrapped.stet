@@ -43,8 +43,14 @@ pub fn measure<T: Owned>(part: Part<T>, style: Style) -> Unwrapped {
     decreases outer.sum(each => each.turns_left(1)) + current.turns_left(0)
 
     if current.inner.size < tree.inner_count(current.part) {
-      next = Measuring.new(tree.inner_part(current.part, current.inner.size))
-      outer.push(replace(edit current, next))
+      next = tree.inner_part(current.part, current.inner.size)
+
+      // Most parts are steps, and it's quicker not to set the current part aside for one.
+      if next is :step(step) {
+        current.inner.push(Unwrapped { width: step.width })
+      } else {
+        outer.push(replace(edit current, Measuring.new(next)))
+      }
     } else {
       measured = around(current.part, take current.inner, style)
       current = outer.pop() else return measured
