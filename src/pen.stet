@@ -60,6 +60,9 @@ pub fn Pen.new(radius: Int) -> Pen {
   }
 }
 
+// Makes room for this many more tracks, which is quicker than growing as they're laid.
+pub fn Pen.reserve(edit self, count: Size) { @tracks.reserve(count) }
+
 // Moves the pen without laying any track, and begins a stroke.
 pub fn Pen.jump(edit self, to: Point, heading: Heading) {
   spec from = ends.pose(to, heading)

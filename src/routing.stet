@@ -203,6 +203,7 @@ pub fn bypass<T: Owned>(take body: Block<T>, style: Style) -> Block<T> {
   lane = min(-2 * radius, child.top() - style.clearance)
 
   var pen = Pen.new(radius)
+  pen.reserve(9)
   pen.run(child.entry())
   pen.jump(child.exit(), :right)
   pen.run(exit)
@@ -242,6 +243,7 @@ pub fn loop_back<T: Owned>(
   fork = exit.moved(:left, radius)
 
   var pen = Pen.new(radius)
+  pen.reserve(12)
   pen.run(Point { x: radius, y: 0 })
   pen.mark_junction()
   pen.run(forward.entry())
