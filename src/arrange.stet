@@ -97,6 +97,7 @@ fn Arranging.new(part: Part<T>, measured: Unwrapped, room: Int, style: Style) ->
 spec fn Arranging.job(self) -> Job<T> { Job { part: @part, room: @room } }
 
 spec fn Arranging.is_sound(self, style: Style) -> Bool {
+  opaque
   @room >= needed(@part, style)
     and identical(parts_of(@pieces), @job().inner_parts(style))
     and are_measured(@pieces, style)
@@ -163,6 +164,13 @@ fn assemble<T: Owned + Copy>(
         brackets.pieces_allow_the_same(parts, room, style)
         grouping.sequence_means(whole, filled, arranged, placed)
       }
+
+      // Without these steps, an importer's search can reach its limit.
+      prove whole.width <= room and whole.style == style
+      prove identical(whole.steps(), steps.of_part(part))
+      prove identical(whole.groups(), groups.of_part(part))
+      prove whole.width == fit.width(part, room, style)
+      prove whole.arcs() == fit.arcs(part, room, style)
 
       whole
     }

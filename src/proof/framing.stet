@@ -154,5 +154,12 @@ proof fn is_all_in_or_all_out<T: Owned>(
     steps.of_boxes(boxes_in(frame, added)) + steps_to_come(frame, inner, clearance),
   )
 
-  cases is_within(area_of(next), inside_of(frame, clearance))
+  inside = inside_of(frame, clearance)
+  if is_within(area_of(next), inside) {
+    prove identical(boxes_in(frame, added), added)
+    prove identical(inner.filter(each => is_within(area_of(each), inside)), inner)
+  } else {
+    prove boxes_in(frame, added).is_empty()
+    prove inner.filter(each => is_within(area_of(each), inside)).is_empty()
+  }
 }
