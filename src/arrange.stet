@@ -2,7 +2,7 @@
 // passes on the room that it was given, less what its own tracks need.
 
 import ./block { Block }
-import ./pieces { Piece, are_measured, parts_of, pieces_of }
+import ./pieces { Piece, are_measured, parts_of, pieces_inside }
 import ./proof/brackets
 import ./proof/company
 import ./proof/grouping
@@ -80,15 +80,7 @@ fn Arranging.new(part: Part<T>, measured: Unwrapped, room: Int, style: Style) ->
   claim identical(result.job(), Job { part, room }) and result.blocks.is_empty()
   claim result.is_sound(style) and result.turns_left(0) < 2 * node_count(part)
 
-  pieces = if part is :sequence(parts) {
-    pieces_of(parts, measured.inner, room, style)
-  } else {
-    List.filled_by(tree.inner_count(part), i => Piece {
-      part: tree.inner_part(part, i),
-      measured: measured.inner[i],
-    })
-  }
-
+  pieces = pieces_inside(part, measured, room, style)
   var blocks = List<Block<T>>()
   blocks.reserve(pieces.size)
   Arranging { part, room, pieces, blocks }

@@ -1,5 +1,6 @@
 // Decides which of the sequences inside a sequence stay whole, and which give up their parts to it.
 
+import ./proof/jobs { Job }
 import ./proof/splitting
 import ./rules/fit
 import ./rules/routes { node_count }
@@ -31,8 +32,34 @@ pub fn Piece.is_one_step(self, style: ProofOnly<Style>) -> Bool {
   piece.part is :step(_)
 }
 
+// What a sequence puts on its rows, or the parts that are directly inside any other part.
+pub fn pieces_inside<T: Owned>(
+  part: Part<T>,
+  measured: Unwrapped,
+  room: Int,
+  style: Style,
+) -> List<Piece<T>> {
+  proved require unwrapped.is_of(measured, part, style)
+  claim identical(parts_of(result), Job { part, room }.inner_parts(style))
+    and are_measured(result, style)
+
+  if part is :sequence(parts) { return pieces_of(parts, measured.inner, room, style) }
+
+  // With `List.filled_by`, an importer's proof of what `inner_part` requires is sometimes refused.
+  var pieces = List<Piece<T>>()
+  pieces.reserve(tree.inner_count(part))
+  for index in 0..tree.inner_count(part) {
+    invariant identical(parts_of(pieces), tree.inner_parts(part)[..index])
+      and are_measured(pieces, style)
+
+    pieces.push(Piece { part: tree.inner_part(part, index), measured: measured.inner[index] })
+  }
+
+  pieces
+}
+
 // What a sequence of these parts puts on its rows, in order.
-pub fn pieces_of<T: Owned>(
+fn pieces_of<T: Owned>(
   parts: [Part<T>],
   measured: [Unwrapped],
   room: Int,
