@@ -20,6 +20,8 @@
 14. Putting a part in a group never changes the routes.
 15. Avoiding a lone last step never changes the routes or the minimum width.
 16. Avoiding a lone last step never changes how many rows a plain list of steps takes.
+17. A tree within the depth that README.md gives for my kind of build never panics for being deep.
+18. README.md's example takes an empty remark as well as any other.
 
 ## Other rules
 - Rows are filled in order, each with as many parts as fit. Rows after the first are indented by the distance between neighbors.

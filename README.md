@@ -108,10 +108,21 @@ A sequence that's a little too long can end with a row that holds just one step.
 - This applies to every sequence that has rows of its own, at any depth. The sequence is then as wide and as high as its new rows need. That may be more or less than before, so a sequence around it can gain or lose a row.
 
 ### Size and depth
-Time and memory grow in step with the size of the tree, however it's nested: a million optional steps, which have 11 million tracks, take about 3 seconds and 2.3 GB. Layout is recursive: in a native build a tree 30,000 levels deep works, and one of 100,000 can run out of stack and panic. Under Node those depths are 3,000 and 5,000 for JavaScript, and 1,000 and 1,500 for Wasm. A browser may allow fewer. A run that's joined in pairs has a level for each step. If your trees come from outside, limit their depth as you read them.
+Time and memory grow in step with the size of the tree, however it's nested: a million optional steps, which have 11 million tracks, take about 3 seconds and 2 GB.
+
+A step or an empty sequence is one level deep. Each sequence, choice, optional part, one-or-more or group around it adds one, and a zero-or-more adds two. So a run that's joined in pairs has a level for each step.
+
+| Your build | The levels that it takes |
+|-|-|
+| A native program | 30,000 |
+| A native library, called from another language | 1,500 for each MiB of the calling thread's stack, from 1 to 8 MiB |
+| JavaScript, under Node | 3,000 |
+| Wasm, under Node | 1,000 |
+
+Those depths go for every kind of nesting, wrapped or not, and for any type of value. A deeper tree may panic, and a browser may allow fewer levels. If your trees come from outside, limit their depth as you read them.
 
 ## What's proved
-These hold for every tree, width and style, whenever `layout` doesn't panic. Each is checked for steps that hold an Int or one of the demo's labels, and layout never looks inside a value. They don't fix the exact place of each box and frame, or the diagram's height, which are only tested.
+These hold for every tree, width and style, whenever `layout` doesn't panic. Each is checked for steps that hold an Int, one of the demo's labels or a large record, and layout never looks inside a value. They don't fix the exact place of each box and frame, or the diagram's height, which are only tested.
 - **The routes are exactly the tree's sequences.** A list of step values can be traced from the entry to the exit if the tree allows it, and only then. A route may go on wherever one end has the same coordinates as another, so two ends that met by accident would count. That no track crosses, overlaps or ends in the middle of another is only tested.
 - **Each step has one box,** with its value and its size, in the tree's order.
 - **Each group has one frame,** with its value and its caption's size, in the tree's order. The steps of the boxes that lie inside a frame are those of its group's part, in order.
@@ -127,7 +138,7 @@ These hold for every tree, width and style, whenever `layout` doesn't panic. Eac
 - **Avoiding a lone last step changes neither the minimum nor the routes.** A tree that's one plain list of steps also has as many return curves, and so as many rows, with the setting on as with it off.
 - **Each part allows what you asked for.** A function that builds a part allows just the sequences that its name says, and keeps your steps and groups, with their sizes and in your order. A group allows just what its part does. `choice` fails exactly when it has no alternatives.
 
-The claims are in railroad.stet, and the terms that they use are defined in src/rules/. The lemmas in src/proof/ are checked, so you needn't read them to trust the claims. Your own `stet prove` repeats some of them for your type of value, which takes about 30 seconds the first time.
+The claims are in railroad.stet, and the terms that they use are defined in src/rules/. The lemmas in src/proof/ are checked, so you needn't read them to trust the claims. Your own `stet prove` repeats some of them for your type of value, which takes about a minute the first time.
 
 ## What's only tested
 The first eight are tried on every tree of up to five nodes, at every width and in two styles, and on larger random trees in random styles, with `avoids_lone_step` on and off. The same runs check the proved rules again, with a separate model of the tree and by reading the diagram's coordinates.
@@ -141,6 +152,7 @@ The first eight are tried on every tree of up to five nodes, at every width and 
 - New brackets on every run in a tree, at any depth, leave its minimum and its routes as they were.
 - One list of steps takes the fewest rows, and no other row breaks would fit in less than the minimum. This is tried on runs of up to seven steps, against a search of all breaks.
 - `layout` doesn't panic, short of the limits that are given here. This is also tried on trees of four nodes, with steps, captions and styles up to the largest.
+- A tree of the depth that's given here doesn't run out of stack. test/depth.py tries each kind of nesting, alone and in turn with each other, wrapped and not, in development builds and releases. Its native library is called from Python, and its JavaScript and Wasm are programs. The steps hold an Int, and for each nesting alone also a value of 1 KiB.
 - The demo's SVG, and the example above, which test/import.sh runs from another project. Their helpers are also given generated words and remarks, including empty ones.
 
 ## What's checked at run time

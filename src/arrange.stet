@@ -1,5 +1,8 @@
 // Decides how wide each part is, and where sequences wrap. The width is shared downward: each part
 // passes on the room that it was given, less what its own tracks need.
+//
+// No stage of layout is recursive, since the caller's stack may be small. In JavaScript, even a
+// small recursive function can run out short of the depth that README.md promises.
 
 import ./block { Block }
 import ./pieces { Piece, are_measured, parts_of, pieces_inside }

@@ -52,6 +52,8 @@ export fn check(nesting_name: Str, levels: Int) fails EmptyChoice | TooNarrow {
     check_in_brackets(0, levels)
     check_in_brackets(Bulky {}, levels)
   }
+
+  if nesting == :zero_or_more { check_nested_loops() }
 }
 
 fn check_nested<T: Owned + Copy>(value: T, nestings: [Nesting], levels: Int) {
@@ -65,12 +67,12 @@ fn check_nested<T: Owned + Copy>(value: T, nestings: [Nesting], levels: Int) {
     turn += 1
   }
 
-  // At the minimum nearly every sequence wraps, and at the largest width none does.
-  for width in [railroad.minimum_width(part), Int.max_value()] {
-    for avoids_lone_step in [true, false] {
-      diagram = railroad.layout(part, width, Style { avoids_lone_step })
-      if diagram.boxes.size != step_count { panic("{nestings}: the boxes aren't the steps") }
-    }
+  // At the minimum nearly every sequence wraps. At the largest width none does, so the setting
+  // makes no difference.
+  minimum = railroad.minimum_width(part)
+  for (width, avoids_lone_step) in [(minimum, true), (minimum, false), (Int.max_value(), true)] {
+    diagram = railroad.layout(part, width, Style { avoids_lone_step })
+    if diagram.boxes.size != step_count { panic("{nestings}: the boxes aren't the steps") }
   }
 }
 
@@ -86,6 +88,18 @@ fn check_in_brackets<T: Owned + Copy>(value: T, levels: Int) {
   part = sequence([one, one, one, lone, nothing])
   diagram = railroad.layout(part, 219, Style { avoids_lone_step: true })
   if diagram.boxes.map(box => box.y) != [0, 0, 40, 40] { panic("the rows aren't two and two") }
+}
+
+// This tree has 999 levels, so every kind of build has to take it.
+fn check_nested_loops() {
+  var part = step(0, 40, 20)
+  for _ in 0..499 { part = railroad.zero_or_more(part) }
+
+  diagram = railroad.layout(part, 40_000)
+  corners = diagram.boxes.map(box => (box.x, box.y))
+  if (diagram.width, diagram.height) != (39_960, 10_000) or corners != [(19_960, 4_990)] {
+    panic("the nested loops are out of place")
+  }
 }
 
 // The diagram's width and height, for `count` steps that are joined in pairs from the left.
