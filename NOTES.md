@@ -1,7 +1,7 @@
 # Notes
 
 ## Open questions
-- What should `avoids_lone_step` do when the part that would come down doesn't fit beside the last step? The ticket lists no exception for that, but the move would break rule 4. So nothing moves, and the step stays alone. An example is three steps of 40 and then one of 140, at a width of 219.
+None.
 
 ## Rules that must always hold
 1. I can trace exactly the sequences that my tree allows, and no others.

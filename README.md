@@ -105,7 +105,9 @@ A sequence that's a little too long can end with a row that holds just one step.
 - Nothing moves if that would leave the row above empty or with just one step, or if the part doesn't fit beside the last step.
 - A sequence that holds only one step counts as that step, whatever brackets or empty sequences it has. A choice of two or more alternatives, an optional part, a repeat or a group isn't a step.
 - Only one part moves, and it keeps its own layout. It may be of any kind, or an inner sequence that stayed whole.
-- This applies to every sequence that has rows of its own, at any depth. The sequence is then as wide and as high as its new rows need. That may be more or less than before, so a sequence around it can gain or lose a row.
+- This applies to every sequence that has rows of its own, at any depth. The sequence is then as wide and as high as its new rows need. That may be more or less than before, so a sequence around it can gain or lose a row, and that one's last step may be left alone.
+
+**A run that's joined in pairs can keep its lone step, so gather such a run into one list.** The tree can't tell a parser's brackets from those that you meant, and an inner sequence that stays whole is one part. Take `do statement while ( expression ) ;` at 480, measured as in the example above. As one list, it has rows of five steps and two. Joined in pairs from the left it still has `;` alone, and from the right it has `do` alone.
 
 ### Size and depth
 Time and memory grow in step with the size of the tree, however it's nested: a million optional steps, which have 11 million tracks, take about 3 seconds and 2 GB.

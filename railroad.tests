@@ -558,6 +558,7 @@ test "what's around a sequence is laid out from the size of its new rows" {
 test "a part comes down only if it fits beside the last step" {
   part = after_three(word("d", 140))
   expect_nothing_moves(part, 219)
+  expect corners(layout(part, 219, avoiding)) == [(0, 0), (60, 0), (120, 0), (20, 40)]
 
   diagram = layout(part, 220, avoiding)
   expect size_of(diagram) == (220, 60) and corners(diagram) == [(0, 0), (60, 0), (20, 40), (80, 40)]
@@ -567,4 +568,22 @@ test "new rows that are wider can cost the sequence around them a row" {
   part = sequence([framed(after_three(word("d", 140))), word("e")])
   expect corners(layout(part, 260))[3..] == [(30, 50), (220, 50)]
   expect corners(layout(part, 260, avoiding))[3..] == [(90, 50), (20, 100)]
+}
+
+test "a run that's joined in pairs keeps its lone step, and one list doesn't" {
+  run = "do statement while ( expression ) ;".words()
+    .map(text => step(Text(text), 8 * text.size + 20, 24))
+
+  var from_left = run[0], from_right = run[6]
+  for next in run[1..] { from_left = sequence([from_left, next]) }
+  for next in reverse run[..6] { from_right = sequence([next, from_right]) }
+
+  listed = layout(sequence(run), 480, avoiding)
+  expect size_of(listed) == (416, 68) and rows_of(listed) == [(0, 5), (20, 2)]
+
+  left = layout(from_left, 480, avoiding)
+  expect size_of(left) == (464, 68) and rows_of(left) == [(0, 6), (20, 1)]
+
+  right = layout(from_right, 480, avoiding)
+  expect size_of(right) == (456, 68) and rows_of(right) == [(0, 1), (20, 6)]
 }
