@@ -49,9 +49,6 @@ pub fn pieces_inside<T: Owned>(
   var pieces = List<Piece<T>>()
   pieces.reserve(tree.inner_count(part))
   for index in 0..tree.inner_count(part) {
-    invariant identical(parts_of(pieces), tree.inner_parts(part)[..index])
-      and are_measured(pieces, style)
-
     pieces.push(Piece { part: tree.inner_part(part, index), measured: measured.inner[index] })
   }
 

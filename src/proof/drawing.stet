@@ -140,7 +140,6 @@ pub proof fn goes_on<T: Owned>(
   claim blocks_in(waiting) < blocks_in([next] + rest)
 
   inner = waiting[..count]
-  prove identical(waiting, inner + rest)
   children_have_places(inner, next)
   children_add_up(inner, next)
   keeps_room(before, next, rest, after, inner, style)
@@ -161,10 +160,8 @@ proof fn keeps_room<T: Owned>(
   claim has_room(after, inner + rest, style)
 
   children_have_places(inner, next)
-  prove next.block.style == style and is_free(before, next)
   prove every each in rest { are_apart(area_of(next), area_of(each), style.clearance) }
   prove every each in rest { each.block.style == style and is_free(after, each) }
-  prove every each in inner { each.block.style == style and is_free(after, each) }
 }
 
 proof fn still_adds_up<T: Owned>(

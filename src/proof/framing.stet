@@ -159,6 +159,7 @@ proof fn is_all_in_or_all_out<T: Owned>(
     prove identical(boxes_in(frame, added), added)
     prove identical(inner.filter(each => is_within(area_of(each), inside)), inner)
   } else {
+    // The block is clear of the frame, so its box and its children are too.
     prove boxes_in(frame, added).is_empty()
     prove inner.filter(each => is_within(area_of(each), inside)).is_empty()
   }

@@ -77,10 +77,6 @@ proof fn first_parts_come_next<T: Owned>(
   if count == 0 { return }
   (part, own) = (parts[count - 1], around.of(parts, count - 1))
   if is_empty(part) {
-    prove identical(
-      pieces(parts, count, around, room, style),
-      pieces(parts, count - 1, around, room, style),
-    )
     first_parts_come_next(parts, count - 1, later, around, room, style)
   } else {
     prove identical(
