@@ -1,8 +1,76 @@
+// Worked examples, with exact coordinates. The tests in tests/ try the rules on many more trees.
+
+// Trees and settings. A step is 40 wide and 20 high, unless a test gives its size.
+
 fn word(name: Str, width: Length = 40) -> Part<Text> { step(Text(name), width, 20) }
+
+fn words(names: Str) -> Part<Text> { sequence(names.words().map(name => word(name))) }
+
+fn nothing() -> Part<Text> { sequence([]) }
+
+fn framed(take part: Part<Text>) -> Part<Text> { group("group", part) }
+
+fn captioned(take part: Part<Text>, width: Length = 30) -> Part<Text> {
+  group("group", part, Caption { width, height: 12 })
+}
+
+fn clause() -> Part<Text> { sequence([word("a"), captioned(words("b c d")), word("e")]) }
+
+fn after_three(take last: Part<Text>) -> Part<Text> {
+  sequence([word("a"), word("b"), word("c"), last])
+}
+
+fn joined_from_the_left(count: Int) -> Part<Text> {
+  var pairs = word("a")
+  for _ in 1..count { pairs = sequence([pairs, word("a")]) }
+  pairs
+}
+
+const unlimited = Int.max_value()
+
+const avoiding = Style { avoids_lone_step: true }
+
+fn gap_of(style: Style) -> Int { 2 * style.radius + style.padding }
+
+// Reading a diagram.
+
+fn size_of(diagram: Diagram<Text>) -> (Int, Int) { (diagram.width, diagram.height) }
 
 fn corners(diagram: Diagram<Text>) -> List<(Int, Int)> { diagram.boxes.map(box => (box.x, box.y)) }
 
-test "a lone step is the whole diagram" {
+// Where each row starts, and how many steps it has.
+fn rows_of(diagram: Diagram<Text>) -> List<(Int, Int)> {
+  diagram.boxes.chunks_by(box => box.y).map(row => (row[0].x, row.size))
+}
+
+// A rectangle's x, y, width and height.
+fn numbers_of(rectangle: Rectangle) -> (Int, Int, Int, Int) {
+  (rectangle.x, rectangle.y, rectangle.width, rectangle.height)
+}
+
+fn frames_of(diagram: Diagram<Text>) -> List<(Int, Int, Int, Int)> {
+  diagram.frames.map(frame => numbers_of(frame.rectangle))
+}
+
+fn captions_of(diagram: Diagram<Text>) -> List<(Int, Int, Int, Int)> {
+  diagram.frames.filter_map(frame => frame.caption.map(numbers_of))
+}
+
+fn has_straight(diagram: Diagram<Text>, from: (Int, Int), to: (Int, Int)) -> Bool {
+  diagram.tracks.any(track => {
+    track.shape == :straight
+      and (track.from.x, track.from.y) == from
+      and (track.to.x, track.to.y) == to
+  })
+}
+
+fn expect_nothing_moves(part: Part<Text>, width: Int) {
+  expect layout(part, width, avoiding) == layout(part, width)
+}
+
+// Each kind of part.
+
+test "a tree of one step is one box, with no track" {
   diagram = layout(word("a"), 500)
   expect diagram.boxes
     == [StepBox { value: "a", x: 0, y: 0, width: 40, height: 20, heading: :right }]
@@ -73,7 +141,7 @@ test "zero or more is a loop with a bypass" {
   expect zero_or_more(word("a"), word(",")) == optional(one_or_more(word("a"), word(",")))
 }
 
-fn words(names: Str) -> Part<Text> { sequence(names.words().map(name => word(name))) }
+// Widths and wrapping.
 
 test "a sequence wraps when it's one unit too wide, and no sooner" {
   expect corners(layout(words("a b c"), 160)) == [(0, 0), (60, 0), (120, 0)]
@@ -123,10 +191,6 @@ test "the largest width, steps and style don't overflow" {
 
 // NOTES.md's rules about where things go, in any style.
 
-fn gap_of(style: Style) -> Int { 2 * style.radius + style.padding }
-
-const unlimited = Int.max_value()
-
 test "alternatives, and a body and its separator, are centered" (
   a: Length,
   b: Length,
@@ -168,10 +232,6 @@ test "an empty sequence takes no place in a row" (style: Style) {
 
 // Empty sequences.
 
-fn nothing() -> Part<Text> { sequence([]) }
-
-fn size_of(diagram: Diagram<Text>) -> (Int, Int) { (diagram.width, diagram.height) }
-
 test "empty sequences need no width, however they're nested" {
   part = sequence([nothing(), word("a"), sequence([nothing(), nothing()]), word("b"), nothing()])
   expect minimum_width(part) == 60
@@ -202,17 +262,6 @@ test "outside a sequence, a sequence of empty ones is a plain track" {
 }
 
 // A sequence directly inside another.
-
-fn joined_from_the_left(count: Int) -> Part<Text> {
-  var pairs = word("a")
-  for _ in 1..count { pairs = sequence([pairs, word("a")]) }
-  pairs
-}
-
-// Where each row starts, and how many steps it has.
-fn rows_of(diagram: Diagram<Text>) -> List<(Int, Int)> {
-  diagram.boxes.chunks_by(box => box.y).map(row => (row[0].x, row.size))
-}
 
 test "a run that's joined in pairs from the left is laid out as one list is" {
   pairs = joined_from_the_left(50)
@@ -282,33 +331,6 @@ test "an arc's upright end can be nearer to the line above than the clearance" {
 
 // Groups.
 
-fn framed(take part: Part<Text>) -> Part<Text> { group("group", part) }
-
-fn captioned(take part: Part<Text>, width: Length = 30) -> Part<Text> {
-  group("group", part, Caption { width, height: 12 })
-}
-
-// A rectangle's x, y, width and height.
-fn numbers_of(rectangle: Rectangle) -> (Int, Int, Int, Int) {
-  (rectangle.x, rectangle.y, rectangle.width, rectangle.height)
-}
-
-fn frames_of(diagram: Diagram<Text>) -> List<(Int, Int, Int, Int)> {
-  diagram.frames.map(frame => numbers_of(frame.rectangle))
-}
-
-fn captions_of(diagram: Diagram<Text>) -> List<(Int, Int, Int, Int)> {
-  diagram.frames.filter_map(frame => frame.caption.map(numbers_of))
-}
-
-fn has_straight(diagram: Diagram<Text>, from: (Int, Int), to: (Int, Int)) -> Bool {
-  diagram.tracks.any(track => {
-    track.shape == :straight
-      and (track.from.x, track.from.y) == from
-      and (track.to.x, track.to.y) == to
-  })
-}
-
 test "a group's frame is a clearance from its part on every side" {
   part = framed(word("a"))
   expect minimum_width(part) == 60
@@ -352,8 +374,6 @@ test "a wide caption sets the minimum, and the part is centered under it" {
   expect layout(part, 120) fails TooNarrow { minimum: 121 }
   expect corners(layout(part, 121)) == [(40, 32)]
 }
-
-fn clause() -> Part<Text> { sequence([word("a"), captioned(words("b c d")), word("e")]) }
 
 test "a group that fits shares a row with its neighbors" {
   diagram = layout(clause(), 300)
@@ -447,12 +467,6 @@ test "a frame and its caption follow the style's clearance" {
 
 // A lone last step.
 
-const avoiding = Style { avoids_lone_step: true }
-
-fn expect_nothing_moves(part: Part<Text>, width: Int) {
-  expect layout(part, width, avoiding) == layout(part, width)
-}
-
 test "a lone last step is joined by the part before it, but only if the style asks" {
   part = words("a b c d")
   expect minimum_width(part, avoiding) == 80
@@ -503,10 +517,6 @@ test "an inner sequence that stayed whole comes down as one part" {
 test "a sequence of one step is a lone step, whatever its brackets" {
   part = sequence([word("a"), word("b"), word("c"), sequence([nothing(), word("d")]), nothing()])
   expect layout(part, 219, avoiding) == layout(words("a b c d"), 219, avoiding)
-}
-
-fn after_three(take last: Part<Text>) -> Part<Text> {
-  sequence([word("a"), word("b"), word("c"), last])
 }
 
 test "an optional part, a group, a choice or a repeat may be alone on the last row" {
