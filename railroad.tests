@@ -36,7 +36,14 @@ fn gap_of(style: Style) -> Int { 2 * style.radius + style.padding }
 
 fn size_of(diagram: Diagram<Text>) -> (Int, Int) { (diagram.width, diagram.height) }
 
+// The entry, and then the exit.
+fn ends_of(diagram: Diagram<Text>) -> List<(Int, Int)> {
+  [(diagram.entry.x, diagram.entry.y), (diagram.exit.x, diagram.exit.y)]
+}
+
 fn corners(diagram: Diagram<Text>) -> List<(Int, Int)> { diagram.boxes.map(box => (box.x, box.y)) }
+
+fn headings_of(diagram: Diagram<Text>) -> List<Heading> { diagram.boxes.map(box => box.heading) }
 
 // Where each row starts, and how many steps it has.
 fn rows_of(diagram: Diagram<Text>) -> List<(Int, Int)> {
@@ -91,6 +98,14 @@ test "an empty sequence is left where it's entered" {
   expect diagram.entry == diagram.exit and diagram.tracks == []
 }
 
+test "an empty sequence fits in a width of 0, and in no less" {
+  expect minimum_width(nothing()) == 0
+  expect layout(nothing(), -1) fails TooNarrow { minimum: 0 }
+
+  diagram = layout(nothing(), 0)
+  expect size_of(diagram) == (0, 0) and ends_of(diagram) == [(0, 0), (0, 0)]
+}
+
 test "a choice stacks its alternatives, centered, under the first" {
   diagram = layout(choice([word("a"), word("b", 60), word("c")]), 500)
   expect corners(diagram) == [(30, 0), (20, 30), (30, 60)]
@@ -126,19 +141,34 @@ test "an optional part has a bypass above it" {
 test "a separator's steps run from right to left, under the body" {
   diagram = layout(one_or_more(word("a"), sequence([word("b"), word("c")])), 500)
   expect corners(diagram) == [(50, 0), (80, 30), (20, 30)]
-  expect diagram.boxes.map(box => box.heading) == [:right, :left, :left]
+  expect headings_of(diagram) == [:right, :left, :left]
   expect diagram.boxes[1].entry() == Point { x: 120, y: 40 }
   expect diagram.boxes[1].exit() == Point { x: 80, y: 40 }
 }
 
 test "a separator inside a separator runs from left to right again" {
   diagram = layout(one_or_more(word("a"), one_or_more(word("b"), word("c"))), 500)
-  expect diagram.boxes.map(box => box.heading) == [:right, :left, :right]
+  expect headings_of(diagram) == [:right, :left, :right]
 }
 
 test "zero or more is a loop with a bypass" {
   expect zero_or_more(word("a")) == optional(one_or_more(word("a")))
   expect zero_or_more(word("a"), word(",")) == optional(one_or_more(word("a"), word(",")))
+}
+
+test "zero or more has its bypass above the body, and its separator below" {
+  part = zero_or_more(word("a"), word("b"))
+  expect minimum_width(part) == 120
+
+  diagram = layout(part, 120)
+  expect size_of(diagram) == (120, 60) and diagram.entry == Point { x: 0, y: 20 }
+  expect corners(diagram) == [(40, 10), (40, 40)] and headings_of(diagram) == [:right, :left]
+}
+
+test "a bypass is still above its part on a way back" {
+  diagram = layout(one_or_more(word("a"), optional(word("b"))), 200)
+  expect size_of(diagram) == (120, 60) and has_straight(diagram, (84, 30), (36, 30))
+  expect corners(diagram) == [(40, 0), (40, 40)] and headings_of(diagram) == [:right, :left]
 }
 
 // Widths and wrapping.
@@ -161,6 +191,18 @@ test "a wrapped separator is read from right to left, and then downward" {
   expect corners(diagram) == [(60, 0), (100, 30), (40, 30), (80, 70)]
 }
 
+test "a choice or a loop is left at the last row of its main line" {
+  (part, heading) = each(
+    (choice([words("a b c"), word("d")]), Heading.right),
+    (one_or_more(words("a b c"), word("d")), Heading.left),
+  )
+
+  diagram = layout(part, 199)
+  expect size_of(diagram) == (160, 90) and ends_of(diagram) == [(0, 10), (160, 50)]
+  expect corners(diagram) == [(20, 0), (80, 0), (40, 40), (60, 70)]
+  expect headings_of(diagram) == [:right, :right, :right, heading]
+}
+
 test "alternatives, bypasses, loops and rows are exactly the clearance apart" {
   clearance = each(7, 11, 500, 1 << 32)
   style = Style { radius: 2, clearance }
@@ -171,6 +213,11 @@ test "alternatives, bypasses, loops and rows are exactly the clearance apart" {
 
   // The return track runs between the rows.
   expect layout(words("a b"), 50, style).boxes[1].y == 20 + 2 * clearance
+}
+
+test "a return curve keeps rows four radii apart, however small the clearance" {
+  diagram = layout(words("a b"), 119, Style { radius: 20, padding: 0, clearance: 1 })
+  expect size_of(diagram) == (80, 100) and corners(diagram) == [(0, 0), (40, 80)]
 }
 
 test "an impossible width is answered with the minimum" {
@@ -261,6 +308,17 @@ test "outside a sequence, a sequence of empty ones is a plain track" {
   expect layout(one_or_more(empties, empties), 40) == layout(one_or_more(nothing()), 40)
 }
 
+test "an empty first alternative or body runs along the diagram's top" {
+  (part, heading) = each(
+    (choice([nothing(), word("a")]), Heading.right),
+    (one_or_more(nothing(), word("a")), Heading.left),
+  )
+
+  diagram = layout(part, 200)
+  expect size_of(diagram) == (80, 30) and ends_of(diagram) == [(0, 0), (80, 0)]
+  expect corners(diagram) == [(20, 10)] and headings_of(diagram) == [heading]
+}
+
 // A sequence directly inside another.
 
 test "a run that's joined in pairs from the left is laid out as one list is" {
@@ -315,7 +373,7 @@ test "nested sequences share rows on a loop's way back" {
 
   diagram = layout(part, 160)
   expect corners(diagram) == [(60, 0), (100, 30), (40, 30), (80, 70), (20, 70)]
-  expect diagram.boxes.map(box => box.heading) == [:right, :left, :left, :left, :left]
+  expect headings_of(diagram) == [:right, :left, :left, :left, :left]
   expect size_of(diagram) == (160, 90)
 }
 
