@@ -1,7 +1,7 @@
 // A part that has been laid out, in coordinates of its own. A block can be put anywhere without
 // touching what's inside it, so the work doesn't grow with the depth of the tree.
 
-import ./frame { Frame, is_placed }
+import ./position { Position, is_placed }
 import ./geometry { Diagram, GroupFrame, Point, Rectangle, StepBox, Track }
 import ./proof/completeness
 import ./proof/drawing
@@ -83,15 +83,15 @@ pub type Block<T: Owned> {
 pub data Outline<T: Owned> { value: T, caption: Rectangle? }
 
 // A block that has been given a place in another one.
-pub data Child<T: Owned> { block: Block<T>, frame: Frame }
+pub data Child<T: Owned> { block: Block<T>, position: Position }
 
-pub fn Child.entry(self) -> Point { @frame.origin }
-pub fn Child.exit(self) -> Point { @frame.point(@block.exit()) }
-pub fn Child.top(self) -> Int { @frame.origin.y + @block.top }
-pub fn Child.bottom(self) -> Int { @frame.origin.y + @block.bottom }
+pub fn Child.entry(self) -> Point { @position.origin }
+pub fn Child.exit(self) -> Point { @position.point(@block.exit()) }
+pub fn Child.top(self) -> Int { @position.origin.y + @block.top }
+pub fn Child.bottom(self) -> Int { @position.origin.y + @block.bottom }
 
 pub spec fn Block.area(self) -> Area { Area { left: 0, top: @top, right: @width, bottom: @bottom } }
-pub spec fn Child.area(self) -> Area { area.placed(@block.area(), @frame) }
+pub spec fn Child.area(self) -> Area { area.placed(@block.area(), @position) }
 
 // Everything is in bounds, and nothing reaches into a child's area or the clearance above and below
 // it.
@@ -148,10 +148,10 @@ pub spec fn Child.end(self, side: Side) -> Pose {
   (x, y) = if side == :start { (0, 0) } else { (@block.width, @block.exit_y) }
   Pose {
     at: ends.Spot {
-      x: @frame.origin.x + (if @frame.is_mirrored { -x } else { x }),
-      y: @frame.origin.y + y,
+      x: @position.origin.x + (if @position.is_mirrored { -x } else { x }),
+      y: @position.origin.y + y,
     },
-    heading: if @frame.is_mirrored { :left } else { :right },
+    heading: if @position.is_mirrored { :left } else { :right },
   }
 }
 
@@ -286,7 +286,7 @@ pub fn Block.append(edit self, gap: Int, take next: Block<T>) {
   proved require @outline is none
   proved require gap > 0 or (@width == 0 and @children.is_empty())
 
-  child = Child { block: next, frame: Frame { origin: @exit().moved(:right, gap) } }
+  child = Child { block: next, position: Position { origin: @exit().moved(:right, gap) } }
   spec was = self
   spec done = @wiring.strokes[..@children.size]
   spec var last = @wiring.strokes[@children.size]
@@ -336,19 +336,19 @@ pub fn Block.to_diagram<T: Owned + Copy>(self) -> Diagram<T> {
     completeness.allowed_is_traced(result, self, word)
   }
 
-  frame = Frame { origin: Point { x: 0, y: -@top } }
+  position = Position { origin: Point { x: 0, y: -@top } }
   var diagram = Diagram<T> {
     width: @width,
     height: @bottom - @top,
-    entry: frame.origin,
-    exit: frame.point(@exit()),
+    entry: position.origin,
+    exit: position.point(@exit()),
     boxes: [],
     tracks: [],
     frames: [],
   }
 
   // The last of these is drawn next.
-  var waiting: List<Placed<T>> = [Placed { block: self, frame }]
+  var waiting: List<Placed<T>> = [Placed { block: self, position }]
   spec whole = waiting[0]
   spec blank = diagram
   while waiting.pop() is some(next) {
@@ -369,7 +369,7 @@ pub fn Block.to_diagram<T: Owned + Copy>(self) -> Diagram<T> {
 }
 
 // A block, and its place in the diagram.
-pub data Placed<T: Owned> { block: read Block<T>, frame: Frame }
+pub data Placed<T: Owned> { block: read Block<T>, position: Position }
 
 fn Placed.add_children(self, edit waiting: List<Placed<T>>) {
   from self
@@ -392,7 +392,7 @@ fn Placed.add_children(self, edit waiting: List<Placed<T>>) {
       }
     }
 
-    waiting.push(Placed { block: child.block, frame: @frame.inner(child.frame) })
+    waiting.push(Placed { block: child.block, position: @position.inner(child.position) })
   }
 }
 
@@ -402,24 +402,24 @@ fn Placed.draw<T: Owned + Copy>(self, edit diagram: Diagram<T>) {
   claim drawing.is_sound(diagram, @block.style)
   claim drawing.is_added(old diagram, self, diagram)
 
-  @block.draw_step(@frame, edit diagram.boxes)
-  @block.draw_outline(@frame, edit diagram.frames)
-  @block.draw_tracks(@frame, edit diagram.tracks)
+  @block.draw_step(@position, edit diagram.boxes)
+  @block.draw_outline(@position, edit diagram.frames)
+  @block.draw_tracks(@position, edit diagram.tracks)
 }
 
-fn Block.draw_step<T: Owned + Copy>(self, frame: Frame, edit drawn: List<StepBox<T>>) {
+fn Block.draw_step<T: Owned + Copy>(self, position: Position, edit drawn: List<StepBox<T>>) {
   step = @step else return
   drawn.push(StepBox {
     value: step.value,
-    x: min(frame.origin.x, frame.point(@exit()).x),
-    y: frame.origin.y + @top,
+    x: min(position.origin.x, position.point(@exit()).x),
+    y: position.origin.y + @top,
     width: step.width,
     height: step.height,
-    heading: frame.heading(:right),
+    heading: position.heading(:right),
   })
 }
 
-fn Block.draw_outline<T: Owned + Copy>(self, frame: Frame, edit drawn: List<GroupFrame<T>>) {
+fn Block.draw_outline<T: Owned + Copy>(self, position: Position, edit drawn: List<GroupFrame<T>>) {
   spec clearance = @style.clearance
 
   claim if @outline is none {
@@ -427,14 +427,14 @@ fn Block.draw_outline<T: Owned + Copy>(self, frame: Frame, edit drawn: List<Grou
   } else {
     drawn.last() is some(added)
       and identical(drawn, old drawn + [added])
-      and frames.edge_of(added) == area.placed(@area(), frame)
+      and frames.edge_of(added) == area.placed(@area(), position)
       and frames.is_well_formed(added, clearance)
       and (every child in @children {
-        is_within(area.placed(child.area(), frame), frames.inside_of(added, clearance))
+        is_within(area.placed(child.area(), position), frames.inside_of(added, clearance))
       })
       and every track in @tracks {
         frames.is_way_through(
-          area.placed(area.of_track(track), frame),
+          area.placed(area.of_track(track), position),
           frames.inside_of(added, clearance),
           clearance,
         )
@@ -443,8 +443,8 @@ fn Block.draw_outline<T: Owned + Copy>(self, frame: Frame, edit drawn: List<Grou
 
   outline: Outline<T> = @outline else return
   rectangle = Rectangle {
-    x: min(frame.origin.x, frame.point(@exit()).x),
-    y: frame.origin.y + @top,
+    x: min(position.origin.x, position.point(@exit()).x),
+    y: position.origin.y + @top,
     width: @width,
     height: @bottom - @top,
   }
@@ -454,15 +454,15 @@ fn Block.draw_outline<T: Owned + Copy>(self, frame: Frame, edit drawn: List<Grou
   drawn.push(GroupFrame { value: outline.value, rectangle, caption })
 }
 
-fn Block.draw_tracks(self, frame: Frame, edit drawn: List<Track>) {
-  spec own = area.placed(@area(), frame)
+fn Block.draw_tracks(self, position: Position, edit drawn: List<Track>) {
+  spec own = area.placed(@area(), position)
   spec count = old drawn.size
 
   proved require area.are_all_spaced(drawn, @style.clearance)
   proved require every track in drawn { are_apart(area.of_track(track), own, @style.clearance) }
   claim drawn.size == count + @tracks.size
   claim every i, track in drawn {
-    if i < count { track == (old drawn)[i] } else { is_placed(@tracks[i - count], frame, track) }
+    if i < count { track == (old drawn)[i] } else { is_placed(@tracks[i - count], position, track) }
   }
 
   claim area.are_all_spaced(drawn, @style.clearance)
@@ -470,12 +470,12 @@ fn Block.draw_tracks(self, frame: Frame, edit drawn: List<Track>) {
   claim every side: Side, end: Pose {
     ends.on_tracks(drawn, side, end)
       == (ends.on_tracks(old drawn, side, end)
-        or ends.on_tracks(@tracks, side, ends.pose_inside(end, frame)))
+        or ends.on_tracks(@tracks, side, ends.pose_inside(end, position)))
   }
 
   claim every move: Move<T> {
     follows_track(move, drawn)
-      == (follows_track(move, old drawn) or follows_track(move_inside(move, frame), @tracks))
+      == (follows_track(move, old drawn) or follows_track(move_inside(move, position), @tracks))
   }
 
   claim if shape.are_true(old drawn, @style.radius) { shape.are_true(drawn, @style.radius) }
@@ -483,12 +483,12 @@ fn Block.draw_tracks(self, frame: Frame, edit drawn: List<Track>) {
   for index, track in @tracks {
     invariant drawn.size == count + index
     invariant every i, each in drawn {
-      if i < count { each == (old drawn)[i] } else { is_placed(@tracks[i - count], frame, each) }
+      if i < count { each == (old drawn)[i] } else { is_placed(@tracks[i - count], position, each) }
     }
 
     invariant fit.arcs_in(drawn) == fit.arcs_in(old drawn) + fit.arcs_in(@tracks[..index])
 
-    drawn.push(frame.track(track))
+    drawn.push(position.track(track))
   }
 
   prove every i in count..drawn.size { is_within(area.of_track(drawn[i]), own) }

@@ -2,7 +2,7 @@
 // on each side, and to lanes above and below the blocks.
 
 import ./block { Block, Child, Outline, blocks_of }
-import ./frame { Frame }
+import ./position { Position }
 import ./geometry { Point, Rectangle }
 import ./pen { Pen }
 import ./proof/around
@@ -43,7 +43,7 @@ pub fn fold<T: Owned>(take rows: List<Block<T>>, style: Style) -> Block<T> {
     invariant pen.history.arcs == 4 * max(index - 1, 0)
     invariant wiring.is_in_turn(pen.strokes(), children, pen.pose())
     invariant if children.last() is some(above) {
-      not above.frame.is_mirrored
+      not above.position.is_mirrored
         and pen.at == above.exit()
         and above.exit().x + style.margin_after(index - 1, (old rows).size) <= width
         and above.entry().x >= 0
@@ -68,7 +68,7 @@ pub fn fold<T: Owned>(take rows: List<Block<T>>, style: Style) -> Block<T> {
 
     child = Child {
       block: row,
-      frame: Frame { origin: Point { x: style.margin_before(index), y } },
+      position: Position { origin: Point { x: style.margin_before(index), y } },
     }
 
     pen.run(child.entry())
@@ -325,12 +325,12 @@ fn line_below(y: Int, bottom: Int, top: Int, style: Style) -> Int {
 }
 
 fn centered<T: Owned>(take block: Block<T>, width: Int, y: Int) -> Child<T> {
-  Child { frame: Frame { origin: Point { x: (width - block.width) / 2, y } }, block }
+  Child { position: Position { origin: Point { x: (width - block.width) / 2, y } }, block }
 }
 
 fn centered_backward<T: Owned>(take block: Block<T>, width: Int, y: Int) -> Child<T> {
   Child {
-    frame: Frame { origin: Point { x: (width + block.width) / 2, y }, is_mirrored: true },
+    position: Position { origin: Point { x: (width + block.width) / 2, y }, is_mirrored: true },
     block,
   }
 }

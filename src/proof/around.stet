@@ -30,7 +30,7 @@ pub spec fn bends_in_margin(track: Track, width: Int, style: Style) -> Bool {
 pub spec fn is_beside<T: Owned>(track: Track, child: Child<T>, side: Side) -> Bool {
   end = child.end(side).at
   (near, far) = if side == :start { (track.to.x, track.from.x) } else { (track.from.x, track.to.x) }
-  is_on_left = (side == :start) != child.frame.is_mirrored
+  is_on_left = (side == :start) != child.position.is_mirrored
   level_of(track) == end.y
     and if is_on_left { far < end.x and near <= end.x } else { far > end.x and near >= end.x }
 }
@@ -52,7 +52,7 @@ pub spec fn are_stacked<T: Owned>(
 ) -> Bool {
   (every i, child in children {
     a = child.area()
-    child.frame.is_mirrored == (kind == :looped and i == 1)
+    child.position.is_mirrored == (kind == :looped and i == 1)
       and 2 * style.radius <= a.left
       and a.right <= width - 2 * style.radius
       and width - 1 <= a.left + a.right <= width

@@ -6,7 +6,7 @@ import ./moves { has_move, inside, move_inside }
 import ./strokes { Stroke, is_laid }
 import ./wiring { entry }
 import ../block { Block }
-import ../frame { Frame }
+import ../position { Position }
 import ../geometry { Diagram }
 import ../rules/ends { Pose, Spot }
 import ../rules/routes { Move, Progress, Route, Span, Word }
@@ -64,24 +64,24 @@ pub proof fn allowed_is_traced<T: Owned>(diagram: Diagram<T>, block: Block<T>, w
   claim if allows(block, word.whole()) { routes.can_trace(diagram, word) }
 
   traces_all(block)
-  frame = Frame { origin: diagram.entry }
+  position = Position { origin: diagram.entry }
   prove every route: Route {
     if is_way(block, word, route, at(entry(), 0), at(block.exit_pose(), word.values.size)) {
       routes.can_trace(diagram, word)
     }
   } by {
-    stops = route.stops.map(stop => outside(stop, frame))
+    stops = route.stops.map(stop => outside(stop, position))
 
     prove routes.is_route(diagram, word, Route { stops })
   }
 }
 
-spec fn outside(progress: Progress, frame: Frame) -> Progress {
-  claim inside(result, frame) == progress
+spec fn outside(progress: Progress, position: Position) -> Progress {
+  claim inside(result, position) == progress
 
-  x = if frame.is_mirrored { -progress.at.x } else { progress.at.x }
+  x = if position.is_mirrored { -progress.at.x } else { progress.at.x }
   Progress {
-    at: Spot { x: frame.origin.x + x, y: frame.origin.y + progress.at.y },
+    at: Spot { x: position.origin.x + x, y: position.origin.y + progress.at.y },
     passed: progress.passed,
   }
 }
@@ -188,14 +188,14 @@ proof fn through<T: Owned>(block: Block<T>, index: Int, span: Span<T>) {
       leads(block, child.end(:start), child.end(:finish), span)
     }
   } by {
-    stops = route.stops.map(stop => outside(stop, child.frame))
+    stops = route.stops.map(stop => outside(stop, child.position))
 
     // Each of the child's moves is one of the block's.
     prove every i in 1..stops.size {
       has_move(block, Move { word, from: stops[i - 1], to: stops[i] })
     } by {
       prove identical(
-        move_inside(Move { word, from: stops[i - 1], to: stops[i] }, child.frame),
+        move_inside(Move { word, from: stops[i - 1], to: stops[i] }, child.position),
         Move { word, from: route.stops[i - 1], to: route.stops[i] },
       )
     }

@@ -17,15 +17,15 @@ import ../rules/steps
 import ../tree { Style }
 
 pub spec fn area_of<T: Owned>(placed: Placed<T>) -> Area {
-  area.placed(placed.block.area(), placed.frame)
+  area.placed(placed.block.area(), placed.position)
 }
 
 spec fn has_end<T: Owned>(placed: Placed<T>, side: Side, end: Pose) -> Bool {
-  meeting.has_end(placed.block, side, ends.pose_inside(end, placed.frame))
+  meeting.has_end(placed.block, side, ends.pose_inside(end, placed.position))
 }
 
 spec fn has_move<T: Owned>(placed: Placed<T>, move: Move<T>) -> Bool {
-  moves.has_move(placed.block, move_inside(move, placed.frame))
+  moves.has_move(placed.block, move_inside(move, placed.position))
 }
 
 // This shows that the drawing ends.
@@ -35,8 +35,9 @@ pub spec fn blocks_in<T: Owned>(waiting: [Placed<T>]) -> Int {
 
 pub spec fn is_child<T: Owned>(placed: Placed<T>, parent: Placed<T>, child: Child<T>) -> Bool {
   identical(placed.block, child.block)
-    and ends.inside(ends.spot(placed.frame.origin), parent.frame) == ends.spot(child.frame.origin)
-    and placed.frame.is_mirrored == (parent.frame.is_mirrored != child.frame.is_mirrored)
+    and ends.inside(ends.spot(placed.position.origin), parent.position)
+      == ends.spot(child.position.origin)
+    and placed.position.is_mirrored == (parent.position.is_mirrored != child.position.is_mirrored)
 }
 
 pub spec fn are_children<T: Owned>(inner: [Placed<T>], parent: Placed<T>) -> Bool {
@@ -94,25 +95,29 @@ pub spec fn adds_up<T: Owned>(diagram: Diagram<T>, waiting: [Placed<T>], whole: 
 
 // The only change is that the block's own box, frame and tracks have been drawn.
 pub spec fn is_added<T: Owned>(before: Diagram<T>, placed: Placed<T>, after: Diagram<T>) -> Bool {
-  (block, frame, own) = (placed.block, placed.frame, area_of(placed))
+  (block, position, own) = (placed.block, placed.position, area_of(placed))
   area.grew_within(before, after, own)
     and frames.grew_within(before.frames, after.frames, own)
     and framing.is_added(before, placed, after)
     and (every child in block.children {
-      area.is_vacant(area.placed(child.area(), frame), after, block.style.clearance)
-        and frames.leave_free(after.frames, area.placed(child.area(), frame), block.style.clearance)
+      area.is_vacant(area.placed(child.area(), position), after, block.style.clearance)
+        and frames.leave_free(
+          after.frames,
+          area.placed(child.area(), position),
+          block.style.clearance,
+        )
     })
     and fit.arcs_in(after.tracks) == fit.arcs_in(before.tracks) + block.wiring.arcs
     and (every side: Side, end: Pose {
       ends.on_diagram(after, side, end)
         == (ends.on_diagram(before, side, end)
-          or ends.on_tracks(block.tracks, side, ends.pose_inside(end, frame))
+          or ends.on_tracks(block.tracks, side, ends.pose_inside(end, position))
           or (block.is_step() and has_end(placed, side, end)))
     })
     and every move: Move<T> {
       is_move(after, move)
         == (is_move(before, move)
-          or follows_track(move_inside(move, frame), block.tracks)
+          or follows_track(move_inside(move, position), block.tracks)
           or (block.is_step() and has_move(placed, move)))
     }
 }
@@ -189,7 +194,7 @@ proof fn still_adds_up<T: Owned>(
 proof fn children_have_places<T: Owned>(inner: [Placed<T>], parent: Placed<T>) {
   require are_children(inner, parent)
   claim every i, each in inner {
-    area_of(each) == area.placed(parent.block.children[i].area(), parent.frame)
+    area_of(each) == area.placed(parent.block.children[i].area(), parent.position)
       and is_within(area_of(each), area_of(parent))
       and each.block.style == parent.block.style
   }
@@ -219,14 +224,14 @@ proof fn children_add_up<T: Owned>(inner: [Placed<T>], parent: Placed<T>) {
   claim every side: Side, end: Pose {
     parent.block.is_step()
       or has_end(parent, side, end)
-        == (ends.on_tracks(parent.block.tracks, side, ends.pose_inside(end, parent.frame))
+        == (ends.on_tracks(parent.block.tracks, side, ends.pose_inside(end, parent.position))
           or any each in inner { has_end(each, side, end) })
   }
 
   claim every move: Move<T> {
     parent.block.is_step()
       or has_move(parent, move)
-        == (follows_track(move_inside(move, parent.frame), parent.block.tracks)
+        == (follows_track(move_inside(move, parent.position), parent.block.tracks)
           or any each in inner { has_move(each, move) })
   }
 
@@ -234,8 +239,10 @@ proof fn children_add_up<T: Owned>(inner: [Placed<T>], parent: Placed<T>) {
   flat_map_same(inner, each => each.block.groups(), children, child => child.block.groups())
   prove every i, child in children {
     every move: Move<T> {
-      has_move(inner[i], move)
-        == moves.has_move(child.block, move_inside(move_inside(move, parent.frame), child.frame))
+      has_move(inner[i], move) == moves.has_move(
+        child.block,
+        move_inside(move_inside(move, parent.position), child.position),
+      )
     }
   }
 }

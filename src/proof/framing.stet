@@ -74,7 +74,7 @@ pub spec fn is_added<T: Owned>(before: Diagram<T>, placed: Placed<T>, after: Dia
         )
         and every child in block.children {
           is_within(
-            area.placed(child.area(), placed.frame),
+            area.placed(child.area(), placed.position),
             inside_of(frame, block.style.clearance),
           )
         }
@@ -95,7 +95,7 @@ pub proof fn stays_the_same<T: Owned>(
   require drawing.is_free(before, next)
   require every each in rest { are_apart(area_of(next), area_of(each), clearance) }
   require inner.size == next.block.children.size and every i, each in inner {
-    area_of(each) == area.placed(next.block.children[i].area(), next.frame)
+    area_of(each) == area.placed(next.block.children[i].area(), next.position)
       and is_within(area_of(each), area_of(next))
   }
 

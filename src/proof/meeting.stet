@@ -12,7 +12,7 @@ pub spec fn has_end<T: Owned>(block: Block<T>, side: Side, end: Pose) -> Bool {
   }
 
   ends.on_tracks(block.tracks, side, end)
-    or any child in block.children { has_end(child.block, side, pose_inside(end, child.frame)) }
+    or any child in block.children { has_end(child.block, side, pose_inside(end, child.position)) }
 }
 
 pub spec fn is_reached<T: Owned>(block: Block<T>, end: Pose) -> Bool {
@@ -89,8 +89,8 @@ proof fn child_spans<T: Owned>(block: Block<T>, index: Int) {
 
   claim spans(block, child.end(:start), child.end(:finish))
 
-  prove pose_inside(child.end(:start), child.frame) == entry()
-  prove pose_inside(child.end(:finish), child.frame) == child.block.exit_pose()
+  prove pose_inside(child.end(:start), child.position) == entry()
+  prove pose_inside(child.end(:finish), child.position) == child.block.exit_pose()
 }
 
 proof fn joints_meet_in_turn<T: Owned>(block: Block<T>) {
@@ -191,12 +191,12 @@ proof fn end_meets<T: Owned>(block: Block<T>, end: Pose) {
   }
 
   prove every child in block.children {
-    if has_end(child.block, :start, pose_inside(end, child.frame))
-        or has_end(child.block, :finish, pose_inside(end, child.frame)) {
+    if has_end(child.block, :start, pose_inside(end, child.position))
+        or has_end(child.block, :finish, pose_inside(end, child.position)) {
       is_met(block, end)
     }
   } by {
-    inner = pose_inside(end, child.frame)
+    inner = pose_inside(end, child.position)
     prove is_met(child.block, inner)
   }
 }

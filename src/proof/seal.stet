@@ -73,7 +73,7 @@ pub spec fn keeps_turn<T: Owned>(child: Child<T>, from: Spot, to: Spot) -> Bool 
 pub spec fn keep_turns<T: Owned>(children: [Child<T>], tracks: [Track], exit_y: Int) -> Bool {
   (every track in tracks { track.from.y <= exit_y and track.to.y <= exit_y })
     and (every child in children {
-      not child.frame.is_mirrored
+      not child.position.is_mirrored
         and child.end(:finish).at.y <= exit_y
         and (child.block.width == 0 or not is_past(child, Spot { x: 0, y: 0 }))
     })
@@ -93,7 +93,7 @@ pub spec fn keep_sides<T: Owned>(
   width: Int,
 ) -> Bool {
   (every i, child in children {
-    is_backward = child.frame.is_mirrored
+    is_backward = child.position.is_mirrored
     is_backward == (kind == :looped and i == 1)
       and (child.block.width == 0
         or (is_on_right(child.end(:start).at, width) == is_backward
@@ -104,7 +104,7 @@ pub spec fn keep_sides<T: Owned>(
       is_on_right(spot(track.to), width) == is_backward
         or (kind == :bypassed and not is_backward)
         or any child in children {
-          child.block.width == 0 and child.frame.is_mirrored == is_backward
+          child.block.width == 0 and child.position.is_mirrored == is_backward
         }
     }
 }
@@ -113,7 +113,7 @@ pub spec fn keep_sides<T: Owned>(
 pub proof fn append<T: Owned>(row: Block<T>, child: Child<T>, tracks: [Track]) {
   spec (exit, start) = (row.exit_pose().at, child.end(:start).at)
 
-  require row.wiring.kind == :in_turn and not child.frame.is_mirrored and start.y == exit.y
+  require row.wiring.kind == :in_turn and not child.position.is_mirrored and start.y == exit.y
   require if tracks.size == row.tracks.size {
     start.x == 0 and row.width == 0 and row.children.is_empty()
   } else {

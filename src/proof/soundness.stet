@@ -7,7 +7,7 @@ import ./moves { has_move, inside, move_inside, origin }
 import ./seal { covers }
 import ./stages { leads_to }
 import ../block { Block }
-import ../frame { Frame }
+import ../position { Position }
 import ../geometry { Diagram }
 import ../rules/ends { Spot }
 import ../rules/routes { Move, Progress, Route, Span, Word }
@@ -34,8 +34,8 @@ proof fn stays_on_course<T: Owned>(
   require moves.is_drawing_of(diagram, block) and routes.is_route(diagram, word, route)
   require 0 <= index < route.stops.size
 
-  spec frame = Frame { origin: diagram.entry }
-  spec stop = inside(route.stops[index], frame)
+  spec position = Position { origin: diagram.entry }
+  spec stop = inside(route.stops[index], position)
   claim is_on_course(block, stop.at, Span { word, from: 0, to: stop.passed })
 
   if index == 0 {
@@ -43,7 +43,7 @@ proof fn stays_on_course<T: Owned>(
   } else {
     stays_on_course(diagram, block, word, route, index - 1)
     move = Move { word, from: route.stops[index - 1], to: route.stops[index] }
-    moves_on(block, move_inside(move, frame), 0)
+    moves_on(block, move_inside(move, position), 0)
   }
 }
 
@@ -57,7 +57,7 @@ spec fn is_on_course<T: Owned>(block: Block<T>, at: Spot, span: Span<T>) -> Bool
     or any child in block.children {
       covers(child, at) and any middle in span.from..=span.to {
         leads_to(block, child.end(:start).at, span.before(middle))
-          and is_on_course(child.block, ends.inside(at, child.frame), span.after(middle))
+          and is_on_course(child.block, ends.inside(at, child.position), span.after(middle))
       }
     }
 }
@@ -72,13 +72,13 @@ proof fn moves_stay_inside<T: Owned>(block: Block<T>, move: Move<T>) {
   claim move.from.passed <= move.to.passed
 
   prove every child in block.children {
-    if has_move(child.block, move_inside(move, child.frame)) {
+    if has_move(child.block, move_inside(move, child.position)) {
       covers(child, move.from.at)
         and covers(child, move.to.at)
         and move.from.passed <= move.to.passed
     }
   } by {
-    moves_stay_inside(child.block, move_inside(move, child.frame))
+    moves_stay_inside(child.block, move_inside(move, child.position))
   }
 }
 
@@ -154,7 +154,7 @@ spec fn is_in_child<T: Owned>(
   block.children.get(index) is some(child)
     and covers(child, at)
     and leads_to(block, child.end(:start).at, span.before(middle))
-    and is_on_course(child.block, ends.inside(at, child.frame), span.after(middle))
+    and is_on_course(child.block, ends.inside(at, child.position), span.after(middle))
 }
 
 proof fn moves_on<T: Owned>(block: Block<T>, move: Move<T>, start: Int) {
@@ -179,18 +179,18 @@ proof fn moves_on<T: Owned>(block: Block<T>, move: Move<T>, start: Int) {
     }
 
     prove every i, child in block.children {
-      if has_move(child.block, move_inside(move, child.frame)) {
+      if has_move(child.block, move_inside(move, child.position)) {
         is_on_course(block, move.to.at, after)
       }
     } by {
-      moves_stay_inside(child.block, move_inside(move, child.frame))
+      moves_stay_inside(child.block, move_inside(move, child.position))
       is_in_only(block, i, move.from.at, before)
       prove every middle in start..=move.from.passed {
         if is_in_child(block, i, move.from.at, before, middle) {
           is_in_child(block, i, move.to.at, after, middle)
         }
       } by {
-        moves_on(child.block, move_inside(move, child.frame), middle)
+        moves_on(child.block, move_inside(move, child.position), middle)
       }
     }
   }

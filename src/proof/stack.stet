@@ -26,7 +26,7 @@ pub spec fn is_stack<T: Owned>(
     and area.are_all_spaced(tracks, style.clearance)
     and seal.are_separate(rows, tracks)
     and seal.keep_turns(rows, tracks, last.end(:finish).at.y)
-    and last.frame.origin.y >= 0
+    and last.position.origin.y >= 0
     and (every row in rows { seal.may_arrive(row, Spot { x: 0, y: 0 }) })
     and (every track in tracks { is_on_way_to(track, last, style) })
     and every i in 0..rows.size - 1 { rows[i].area().bottom + style.clearance <= last.area().top }
@@ -80,7 +80,7 @@ pub proof fn add_row<T: Owned>(
   width: Int,
   style: Style,
 ) {
-  require not row.frame.is_mirrored and 0 <= row.area().left and row.area().right <= width
+  require not row.position.is_mirrored and 0 <= row.area().left and row.area().right <= width
   require if rows.last() is some(above) {
     is_stack(rows, before, top, width, style)
       and above.area().bottom + style.clearance <= row.area().top

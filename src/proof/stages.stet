@@ -107,7 +107,7 @@ pub proof fn follows_track<T: Owned>(block: Block<T>, index: Int, span: Span<T>)
     passes_the_same(block.children, block.children.size, from, to)
   } else if is_on_right(from, block.width) != is_on_right(to, block.width) {
     prove every i, child in block.children {
-      if child.block.width == 0 and child.frame.is_mirrored == is_on_right(from, block.width) {
+      if child.block.width == 0 and child.position.is_mirrored == is_on_right(from, block.width) {
         leads_to(block, to, span)
       }
     } by {
@@ -180,7 +180,7 @@ proof fn passes_one_more<T: Owned>(
 
   spec child = children[index]
 
-  require every each in children { not each.frame.is_mirrored }
+  require every each in children { not each.position.is_mirrored }
   require every i in 0..children.size {
     every j in 0..i { seal.is_before(children[j], children[i]) }
   }

@@ -1,6 +1,6 @@
 // The rectangles that the claims about overlapping are stated in. None of this is compiled.
 
-import ../frame { Frame }
+import ../position { Position }
 import ../geometry { Diagram, StepBox, Track }
 
 pub spec data Area { left: Int, top: Int, right: Int, bottom: Int }
@@ -59,13 +59,21 @@ pub spec fn of_box<T: Owned>(box: StepBox<T>) -> Area {
   Area { left: box.x, top: box.y, right: box.x + box.width, bottom: box.y + box.height }
 }
 
-// Where a frame puts an area.
-pub spec fn placed(a: Area, frame: Frame) -> Area {
+// Where an area in a block goes, when the block is at this position.
+pub spec fn placed(a: Area, position: Position) -> Area {
   Area {
-    left: if frame.is_mirrored { frame.origin.x - a.right } else { frame.origin.x + a.left },
-    top: frame.origin.y + a.top,
-    right: if frame.is_mirrored { frame.origin.x - a.left } else { frame.origin.x + a.right },
-    bottom: frame.origin.y + a.bottom,
+    left: if position.is_mirrored {
+      position.origin.x - a.right
+    } else {
+      position.origin.x + a.left
+    },
+    top: position.origin.y + a.top,
+    right: if position.is_mirrored {
+      position.origin.x - a.left
+    } else {
+      position.origin.x + a.right
+    },
+    bottom: position.origin.y + a.bottom,
   }
 }
 

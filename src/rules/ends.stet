@@ -1,6 +1,6 @@
 // Where tracks and boxes start and finish. None of this is compiled.
 
-import ../frame { Frame }
+import ../position { Position }
 import ../geometry { Diagram, Heading, Point, StepBox, Track }
 
 // A Point whose coordinates have no limit.
@@ -46,18 +46,18 @@ pub spec fn all_meet<T: Owned>(diagram: Diagram<T>) -> Bool {
   }
 }
 
-// The same spot, in the coordinates of the block that has this frame.
-pub spec fn inside(at: Spot, frame: Frame) -> Spot {
-  x = at.x - frame.origin.x
-  Spot { x: if frame.is_mirrored { -x } else { x }, y: at.y - frame.origin.y }
+// The same spot, in the coordinates of the block that's at this position.
+pub spec fn inside(at: Spot, position: Position) -> Spot {
+  x = at.x - position.origin.x
+  Spot { x: if position.is_mirrored { -x } else { x }, y: at.y - position.origin.y }
 }
 
-pub spec fn pose_inside(end: Pose, frame: Frame) -> Pose {
+pub spec fn pose_inside(end: Pose, position: Position) -> Pose {
   heading: Heading = match end.heading {
-    :right if frame.is_mirrored => :left
-    :left if frame.is_mirrored => :right
+    :right if position.is_mirrored => :left
+    :left if position.is_mirrored => :right
     else => end.heading
   }
 
-  Pose { at: inside(end.at, frame), heading }
+  Pose { at: inside(end.at, position), heading }
 }
