@@ -223,10 +223,7 @@ fn fill_rows<T: Owned>(
     )
     invariant grouping.holds_all(rows, old blocks, index)
     invariant every row in rows {
-      row.style == style
-        and not row.is_step()
-        and row.wiring.kind == :in_turn
-        and row.outline is none
+      row.style == style and not row.is_step() and row.wiring.kind == :in_turn and row.frame is none
     }
 
     invariant every i, row in rows {

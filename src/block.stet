@@ -34,7 +34,7 @@ pub type Block<T: Owned> {
   pub readonly wiring: ProofOnly<Wiring>,
   pub readonly step: Step<T>? = none,
   // Most blocks have none, and the Box keeps those small.
-  pub readonly outline: Box<Outline<T>>? = none,
+  pub readonly frame: Box<Frame<T>>? = none,
   pub readonly children: List<Child<T>> = [],
   pub readonly tracks: List<Track> = [],
 }
@@ -67,10 +67,10 @@ pub type Block<T: Owned> {
   claim if @width == 0 {
     @tracks.is_empty() and @wiring.kind == :in_turn and @exit_y == 0
   }
-  claim if @outline is some(outline) {
+  claim if @frame is some(frame) {
     @step is none
       and is_framed(
-        outline,
+        frame,
         @children,
         @tracks,
         Area { left: 0, top: @top, right: @width, bottom: @bottom },
@@ -78,9 +78,9 @@ pub type Block<T: Owned> {
       )
   }
 
-// A group's block has this. The block's own edges are the group's frame. A caption is never
-// mirrored, so it's measured from the corner that ends up at the top left of the page.
-pub data Outline<T: Owned> { value: T, caption: Rectangle? }
+// A group's frame, which runs along its block's edges. Drawing it gives a GroupFrame. A caption is
+// never mirrored, so it's measured from the corner that ends up at the top left of the page.
+pub data Frame<T: Owned> { value: T, caption: Rectangle? }
 
 // A block that has been given a place in another one.
 pub data Child<T: Owned> { block: Block<T>, position: Position }
@@ -114,14 +114,14 @@ pub spec fn is_tidy<T: Owned>(
 
 // The caption is in its place, and the children and tracks keep to the space under it.
 pub spec fn is_framed<T: Owned>(
-  outline: Outline<T>,
+  frame: Frame<T>,
   children: [Child<T>],
   tracks: [Track],
   bounds: Area,
   clearance: Int,
 ) -> Bool {
   opaque
-  above = if outline.caption is some(caption) { caption.y + caption.height } else { 0 }
+  above = if frame.caption is some(caption) { caption.y + caption.height } else { 0 }
   inside = Area {
     left: bounds.left + clearance,
     top: bounds.top + above + clearance,
@@ -134,7 +134,7 @@ pub spec fn is_framed<T: Owned>(
     and (every track in tracks {
       frames.is_way_through(area.of_track(track), inside, clearance)
     })
-    and if outline.caption is some(caption) {
+    and if frame.caption is some(caption) {
       caption.x == clearance
         and caption.y == clearance
         and 0 < caption.width <= inside.right - inside.left
@@ -217,11 +217,10 @@ pub fn Block.of_children(
   }
 }
 
-pub fn Block.outlined(take self, take outline: Outline<T>) -> Block<T> {
-  proved require not @is_step()
-    and is_framed(outline, @children, @tracks, @area(), @style.clearance)
+pub fn Block.framed(take self, take frame: Frame<T>) -> Block<T> {
+  proved require not @is_step() and is_framed(frame, @children, @tracks, @area(), @style.clearance)
 
-  Block { ..self, outline: Box.of(outline) }
+  Block { ..self, frame: Box.of(frame) }
 }
 
 // The steps that the block draws, in order.
@@ -240,8 +239,8 @@ pub spec fn Block.groups(self) -> [Grouped<T>] {
 }
 
 pub spec fn Block.own_group(self) -> [Grouped<T>] {
-  outline: Outline<T> = @outline else return []
-  [Grouped { value: outline.value, caption: groups.of_place(outline.caption), steps: @steps() }]
+  frame: Frame<T> = @frame else return []
+  [Grouped { value: frame.value, caption: groups.of_place(frame.caption), steps: @steps() }]
 }
 
 pub spec fn groups_in<T: Owned>(blocks: [Block<T>]) -> [Grouped<T>] {
@@ -283,7 +282,7 @@ pub fn Block.exit(self) -> Point { Point { x: @width, y: @exit_y } }
 // Lays `gap` of track from the exit, and adds `next` at the end of it.
 pub fn Block.append(edit self, gap: Int, take next: Block<T>) {
   proved require gap >= 0 and not @is_step() and @wiring.kind == :in_turn and next.style == @style
-  proved require @outline is none
+  proved require @frame is none
   proved require gap > 0 or (@width == 0 and @children.is_empty())
 
   child = Child { block: next, position: Position { origin: @exit().moved(:right, gap) } }
@@ -403,7 +402,7 @@ fn Placed.draw<T: Owned + Copy>(self, edit diagram: Diagram<T>) {
   claim drawing.is_added(old diagram, self, diagram)
 
   @block.draw_step(@position, edit diagram.boxes)
-  @block.draw_outline(@position, edit diagram.frames)
+  @block.draw_frame(@position, edit diagram.frames)
   @block.draw_tracks(@position, edit diagram.tracks)
 }
 
@@ -419,10 +418,10 @@ fn Block.draw_step<T: Owned + Copy>(self, position: Position, edit drawn: List<S
   })
 }
 
-fn Block.draw_outline<T: Owned + Copy>(self, position: Position, edit drawn: List<GroupFrame<T>>) {
+fn Block.draw_frame<T: Owned + Copy>(self, position: Position, edit drawn: List<GroupFrame<T>>) {
   spec clearance = @style.clearance
 
-  claim if @outline is none {
+  claim if @frame is none {
     identical(drawn, old drawn)
   } else {
     drawn.last() is some(added)
@@ -441,7 +440,7 @@ fn Block.draw_outline<T: Owned + Copy>(self, position: Position, edit drawn: Lis
       }
   }
 
-  outline: Outline<T> = @outline else return
+  frame: Frame<T> = @frame else return
   rectangle = Rectangle {
     x: min(position.origin.x, position.point(@exit()).x),
     y: position.origin.y + @top,
@@ -450,8 +449,8 @@ fn Block.draw_outline<T: Owned + Copy>(self, position: Position, edit drawn: Lis
   }
 
   caption =
-    outline.caption.map(own => Rectangle { ..own, x: rectangle.x + own.x, y: rectangle.y + own.y })
-  drawn.push(GroupFrame { value: outline.value, rectangle, caption })
+    frame.caption.map(own => Rectangle { ..own, x: rectangle.x + own.x, y: rectangle.y + own.y })
+  drawn.push(GroupFrame { value: frame.value, rectangle, caption })
 }
 
 fn Block.draw_tracks(self, position: Position, edit drawn: List<Track>) {

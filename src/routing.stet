@@ -1,7 +1,7 @@
 // Lays tracks around blocks that already have their sizes. The tracks keep to a margin of one gap
 // on each side, and to lanes above and below the blocks.
 
-import ./block { Block, Child, Outline, blocks_of }
+import ./block { Block, Child, Frame, blocks_of }
 import ./position { Position }
 import ./geometry { Point, Rectangle }
 import ./pen { Pen }
@@ -21,7 +21,7 @@ import ./tree { Group, Style }
 pub fn fold<T: Owned>(take rows: List<Block<T>>, style: Style) -> Block<T> {
   proved require rows.size >= 2 and every row in rows { row.style == style }
   claim result.style == style and result.holds(rows) and result.wiring.kind == :in_turn
-  claim result.wiring.arcs == 4 * (rows.size - 1) and result.outline is none
+  claim result.wiring.arcs == 4 * (rows.size - 1) and result.frame is none
   claim every i, row in rows { result.width >= row.width + style.margins(i, rows.size) }
   claim any i, row in rows { result.width == row.width + style.margins(i, rows.size) }
 
@@ -96,7 +96,7 @@ pub fn branch<T: Owned>(take alternatives: List<Block<T>>, style: Style) -> Bloc
   proved require alternatives.size >= 2
   proved require every block in alternatives { block.style == style }
   claim result.style == style and result.holds(alternatives) and result.wiring.kind == :branched
-  claim result.wiring.arcs == 2 * alternatives.size and result.outline is none
+  claim result.wiring.arcs == 2 * alternatives.size and result.frame is none
   claim every block in alternatives { result.width >= block.width + 2 * style.gap() }
   claim any block in alternatives { result.width == block.width + 2 * style.gap() }
 
@@ -193,7 +193,7 @@ pub fn branch<T: Owned>(take alternatives: List<Block<T>>, style: Style) -> Bloc
 pub fn bypass<T: Owned>(take body: Block<T>, style: Style) -> Block<T> {
   proved require body.style == style
   claim result.style == style and result.holds([body]) and result.wiring.kind == :bypassed
-  claim result.wiring.arcs == 4 and result.outline is none
+  claim result.wiring.arcs == 4 and result.frame is none
   claim result.width == body.width + 2 * style.gap()
 
   radius = style.radius
@@ -231,7 +231,7 @@ pub fn loop_back<T: Owned>(
 ) -> Block<T> {
   proved require body.style == style and separator.style == style
   claim result.style == style and result.holds([body, separator]) and result.wiring.kind == :looped
-  claim result.wiring.arcs == 4 and result.outline is none
+  claim result.wiring.arcs == 4 and result.frame is none
   claim result.width == max(body.width, separator.width) + 2 * style.gap()
 
   radius = style.radius
@@ -315,7 +315,7 @@ pub fn enclose<T: Owned + Copy>(group: Group<T>, take body: Block<T>, style: Sty
 
   spec wired = pen.wiring(:in_turn)
   Block.of_children(exit, top, bottom, [child], pen.finish(), style, proof_only(wired))
-    .outlined(Outline { value: group.value, caption })
+    .framed(Frame { value: group.value, caption })
 }
 
 // The y of a line that goes under the one at `y`, whose contents reach down to `bottom`. There's

@@ -56,7 +56,7 @@ pub spec fn is_added<T: Owned>(before: Diagram<T>, placed: Placed<T>, after: Dia
   } else {
     identical(after.boxes, before.boxes)
   })
-    and if block.outline is none {
+    and if block.frame is none {
       identical(after.frames, before.frames)
     } else {
       after.frames.last() is some(frame)
@@ -123,7 +123,7 @@ pub proof fn stays_the_same<T: Owned>(
     is_all_in_or_all_out(frame, next, added, inner, clearance)
   }
 
-  if next.block.outline is not none and after.frames.last() is some(frame) {
+  if next.block.frame is not none and after.frames.last() is some(frame) {
     prove boxes_in(frame, after.boxes).is_empty()
     prove steps_to_come(frame, rest, clearance).is_empty()
     prove identical(steps_to_come(frame, inner, clearance), next.block.steps())

@@ -16,7 +16,7 @@ pub spec fn holds_all<T: Owned>(rows: [Block<T>], blocks: [Block<T>], count: Int
 }
 
 spec fn is_row_of<T: Owned>(row: Block<T>, blocks: [Block<T>]) -> Bool {
-  row.holds(blocks) and row.wiring.kind == :in_turn and row.outline is none
+  row.holds(blocks) and row.wiring.kind == :in_turn and row.frame is none
 }
 
 pub proof fn start_row<T: Owned>(
