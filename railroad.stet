@@ -57,7 +57,7 @@ TooNarrow is Shown {
 // A box of the size that you measured. `value` is yours, and comes back in the step's StepBox.
 pub fn step<T: Owned>(take value: T, width: Length, height: Length) -> Part<T> {
   claim every span: Span<T> { allows(result, span) == span.is_just(value) }
-  claim identical(steps.of_part(result), [steps.Measured { value, width, height }])
+  claim identical(steps.of_part(result), [steps.SizedStep { value, width, height }])
   claim groups.of_part(result).is_empty()
 
   :step(tree.Step { value, width, height })

@@ -8,7 +8,7 @@ import ./block { Block }
 import ./pieces { Piece, are_measured, parts_of, pieces_inside }
 import ./proof/brackets
 import ./proof/company
-import ./proof/grouping
+import ./proof/filling
 import ./proof/jobs { Job, widths_of }
 import ./proof/meaning
 import ./proof/wrapping
@@ -23,11 +23,11 @@ import ./unwrapped { Unwrapped }
 
 pub fn arrange<T: Owned + Copy>(
   part: Part<T>,
-  measured: Unwrapped,
+  unwrapped: Unwrapped,
   room: Int,
   style: Style,
 ) -> Block<T> {
-  proved require room >= needed(part, style) and unwrapped.is_of(measured, part, style)
+  proved require room >= needed(part, style) and unwrapped.is_of(part, style)
   claim result.width <= room and result.style == style
   claim identical(result.steps(), steps.of_part(part)) and meaning.means(result, part)
   claim identical(result.groups(), groups.of_part(part))
@@ -36,7 +36,7 @@ pub fn arrange<T: Owned + Copy>(
   claim terminates
 
   // Each of the outer parts is waiting for the next of them, and the last for the current one.
-  var outer = List<Arranging<T>>(), current = Arranging.new(part, measured, room, style)
+  var outer = List<Arranging<T>>(), current = Arranging.new(part, unwrapped, room, style)
   spec whole = Job { part, room }
   loop {
     invariant current.is_sound(style)
@@ -57,7 +57,7 @@ pub fn arrange<T: Owned + Copy>(
       if piece.part is :step(step) {
         current.blocks.push(Block.of_step(step, style))
       } else {
-        next = Arranging.new(piece.part, piece.measured, own_room, style)
+        next = Arranging.new(piece.part, piece.unwrapped, own_room, style)
         outer.push(replace(edit current, next))
       }
     } else {
@@ -76,14 +76,14 @@ data Arranging<T: Owned> {
   blocks: List<Block<T>>,
 }
 
-fn Arranging.new(part: Part<T>, measured: Unwrapped, room: Int, style: Style) -> Arranging<T> {
-  from part, measured
+fn Arranging.new(part: Part<T>, unwrapped: Unwrapped, room: Int, style: Style) -> Arranging<T> {
+  from part, unwrapped
 
-  proved require room >= needed(part, style) and unwrapped.is_of(measured, part, style)
+  proved require room >= needed(part, style) and unwrapped.is_of(part, style)
   claim identical(result.job(), Job { part, room }) and result.blocks.is_empty()
   claim result.is_sound(style) and result.turns_left(0) < 2 * node_count(part)
 
-  pieces = pieces_inside(part, measured, room, style)
+  pieces = pieces_inside(part, unwrapped, room, style)
   var blocks = List<Block<T>>()
   blocks.reserve(pieces.size)
   Arranging { part, room, pieces, blocks }
@@ -157,7 +157,7 @@ fn assemble<T: Owned + Copy>(
       proof brackets.pieces_keep_groups(parts, parts.size, fit.alone(), room, style)
       prove meaning.means(whole, part) by {
         brackets.pieces_allow_the_same(parts, room, style)
-        grouping.sequence_means(whole, filled, arranged, placed)
+        filling.sequence_means(whole, filled, arranged, placed)
       }
 
       // Without these steps, an importer's search can reach its limit.
@@ -196,7 +196,7 @@ fn fill_rows<T: Owned>(
   proved require every i, block in blocks { block.width + style.margins(i, blocks.size) <= room }
   proved require every block in blocks { block.style == style }
   claim every row in result { row.style == style }
-  claim grouping.holds_all(result, blocks, blocks.size)
+  claim filling.holds_all(result, blocks, blocks.size)
   claim every i, row in result { row.width + style.margins(i, result.size) <= room }
 
   claim are_rows(result, fit.final_rows(placed, widths_of(blocks), room, style), false, style)
@@ -221,7 +221,7 @@ fn fill_rows<T: Owned>(
       index < count,
       style,
     )
-    invariant grouping.holds_all(rows, old blocks, index)
+    invariant filling.holds_all(rows, old blocks, index)
     invariant every row in rows {
       row.style == style and not row.is_step() and row.wiring.kind == :in_turn and row.frame is none
     }
@@ -240,12 +240,12 @@ fn fill_rows<T: Owned>(
         and not (index == count - 2
           and comes_down(rows, pieces, block.width + style.gap() + last_width, room, style)) {
       rows[rows.size - 1].append(style.gap(), block)
-      proof grouping.join_last_row(before, rows, old blocks, index)
+      proof filling.join_last_row(before, rows, old blocks, index)
     } else {
       var started = Block<T>.empty(style)
       started.append(0, block)
       rows.push(started)
-      proof grouping.start_row(before, rows, old blocks, index)
+      proof filling.start_row(before, rows, old blocks, index)
     }
   }
 

@@ -20,7 +20,7 @@ import ./rules/frames
 import ./rules/groups { Grouped }
 import ./rules/routes { Move, Word, follows_track }
 import ./rules/shape
-import ./rules/steps { Measured }
+import ./rules/steps { SizedStep }
 import ./tree { Step, Style }
 
 // Routes enter at (0, 0) and leave at (width, exit_y), heading right. The block reaches from `top`,
@@ -224,12 +224,12 @@ pub fn Block.framed(take self, take frame: Frame<T>) -> Block<T> {
 }
 
 // The steps that the block draws, in order.
-pub spec fn Block.steps(self) -> [Measured<T>] {
+pub spec fn Block.steps(self) -> [SizedStep<T>] {
   if @step is some(step) { return [steps.of_step(step)] }
   @children.flat_map(child => child.block.steps())
 }
 
-pub spec fn steps_in<T: Owned>(blocks: [Block<T>]) -> [Measured<T>] {
+pub spec fn steps_in<T: Owned>(blocks: [Block<T>]) -> [SizedStep<T>] {
   blocks.flat_map(block => block.steps())
 }
 

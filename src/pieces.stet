@@ -6,27 +6,27 @@ import ./rules/fit
 import ./rules/routes { node_count }
 import ./rules/runs
 import ./tree { Part, Style }
-import ./unwrapped { Unwrapped }
+import ./unwrapped { Unwrapped, are_of }
 
 // A part that moves to a new row as a whole.
-pub data Piece<T: Owned> { part: read Part<T>, measured: read Unwrapped }
+pub data Piece<T: Owned> { part: read Part<T>, unwrapped: read Unwrapped }
 
 // The piece is a step, or a sequence that holds only one step.
 pub fn Piece.is_one_step(self, style: ProofOnly<Style>) -> Bool {
-  proved require unwrapped.is_of(@measured, @part, style)
+  proved require @unwrapped.is_of(@part, style)
   claim result == runs.is_one_step(@part)
   claim terminates
 
   var piece = self
   while piece.part is :sequence(parts) {
-    invariant unwrapped.is_of(piece.measured, piece.part, style)
+    invariant piece.unwrapped.is_of(piece.part, style)
     invariant runs.is_one_step(piece.part) == runs.is_one_step(@part)
     decreases node_count(piece.part)
 
-    measured = piece.measured.inner[..]
-    first = measured.find_where(own => not own.is_empty()) else return false
-    if measured.find_last_where(own => not own.is_empty()) != first { return false }
-    piece = Piece { part: parts[first], measured: measured[first] }
+    unwrapped = piece.unwrapped.inner[..]
+    first = unwrapped.find_where(own => not own.is_empty()) else return false
+    if unwrapped.find_last_where(own => not own.is_empty()) != first { return false }
+    piece = Piece { part: parts[first], unwrapped: unwrapped[first] }
   }
 
   piece.part is :step(_)
@@ -35,21 +35,21 @@ pub fn Piece.is_one_step(self, style: ProofOnly<Style>) -> Bool {
 // What a sequence puts on its rows, or the parts that are directly inside any other part.
 pub fn pieces_inside<T: Owned>(
   part: Part<T>,
-  measured: Unwrapped,
+  unwrapped: Unwrapped,
   room: Int,
   style: Style,
 ) -> List<Piece<T>> {
-  proved require unwrapped.is_of(measured, part, style)
+  proved require unwrapped.is_of(part, style)
   claim identical(parts_of(result), Job { part, room }.inner_parts(style))
     and are_measured(result, style)
 
-  if part is :sequence(parts) { return pieces_of(parts, measured.inner, room, style) }
+  if part is :sequence(parts) { return pieces_of(parts, unwrapped.inner, room, style) }
 
   // With `List.filled_by`, an importer's proof of what `inner_part` requires is sometimes refused.
   var pieces = List<Piece<T>>()
   pieces.reserve(tree.inner_count(part))
   for index in 0..tree.inner_count(part) {
-    pieces.push(Piece { part: tree.inner_part(part, index), measured: measured.inner[index] })
+    pieces.push(Piece { part: tree.inner_part(part, index), unwrapped: unwrapped.inner[index] })
   }
 
   pieces
@@ -58,11 +58,11 @@ pub fn pieces_inside<T: Owned>(
 // What a sequence of these parts puts on its rows, in order.
 fn pieces_of<T: Owned>(
   parts: [Part<T>],
-  measured: [Unwrapped],
+  unwrapped: [Unwrapped],
   room: Int,
   style: Style,
 ) -> List<Piece<T>> {
-  proved require unwrapped.are_of(measured, parts, style)
+  proved require are_of(unwrapped, parts, style)
   claim identical(parts_of(result), fit.pieces_of(parts, room, style))
     and are_measured(result, style)
 
@@ -70,7 +70,7 @@ fn pieces_of<T: Owned>(
   var pieces = List<Piece<T>>(), waiting = List<Piece<T>>()
   pieces.reserve(parts.size)
   proof splitting.opens(parts, parts_of(waiting), false, room, style)
-  add_in_reverse(parts, measured, edit waiting, proof_only(style))
+  add_in_reverse(parts, unwrapped, edit waiting, proof_only(style))
   while waiting.pop() is some(next) {
     invariant are_measured(pieces, style) and are_measured(waiting, style)
     invariant every each in waiting { not runs.is_empty(each.part) }
@@ -85,8 +85,8 @@ fn pieces_of<T: Owned>(
     }
 
     margins = style.margin_before(pieces.size) + if waiting.is_empty() { 0 } else { style.gap() }
-    if next.part is :sequence(inner) and next.measured.width + margins > room {
-      add_in_reverse(inner, next.measured.inner, edit waiting, proof_only(style))
+    if next.part is :sequence(inner) and next.unwrapped.width + margins > room {
+      add_in_reverse(inner, next.unwrapped.inner, edit waiting, proof_only(style))
     } else {
       pieces.push(next)
     }
@@ -98,13 +98,13 @@ fn pieces_of<T: Owned>(
 // Adds those of the parts that aren't empty, from the last to the first.
 fn add_in_reverse<T: Owned>(
   parts: [Part<T>],
-  measured: [Unwrapped],
+  unwrapped: [Unwrapped],
   edit waiting: List<Piece<T>>,
   style: ProofOnly<Style>,
 ) {
-  from parts, measured
+  from parts, unwrapped
 
-  proved require unwrapped.are_of(measured, parts, style) and are_measured(waiting, style)
+  proved require are_of(unwrapped, parts, style) and are_measured(waiting, style)
   claim are_measured(waiting, style)
   claim identical(
     parts_of(waiting),
@@ -118,12 +118,12 @@ fn add_in_reverse<T: Owned>(
       parts_of(old waiting) + splitting.in_reverse(parts, parts.size),
     )
 
-    if not measured[index].is_empty() { waiting.push(Piece { part, measured: measured[index] }) }
+    if not unwrapped[index].is_empty() { waiting.push(Piece { part, unwrapped: unwrapped[index] }) }
   }
 }
 
 pub spec fn parts_of<T: Owned>(pieces: [Piece<T>]) -> [Part<T>] { pieces.map(piece => piece.part) }
 
 pub spec fn are_measured<T: Owned>(pieces: [Piece<T>], style: Style) -> Bool {
-  every piece in pieces { unwrapped.is_of(piece.measured, piece.part, style) }
+  every piece in pieces { piece.unwrapped.is_of(piece.part, style) }
 }

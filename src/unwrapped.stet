@@ -12,24 +12,23 @@ pub data Unwrapped { width: Int, inner: List<Unwrapped> = [] }
 pub fn Unwrapped.is_empty(self) -> Bool { @width == 0 }
 
 // These are the part's widths, at every depth.
-pub spec fn is_of<T: Owned>(measured: Unwrapped, part: Part<T>, style: Style) -> Bool {
-  measured.width == fit.unwrapped_width(part, style) and match part {
+pub spec fn Unwrapped.is_of<T: Owned>(self, part: Part<T>, style: Style) -> Bool {
+  @width == fit.unwrapped_width(part, style) and match part {
     :step(_) => true
-    :sequence(parts) => are_of(measured.inner, parts, style)
-    :choice(alternatives) => are_of(measured.inner, alternatives, style)
-    :optional(body) | :group(_, body) => measured.inner is [own] and is_of(own, body, style)
-    :repeat(body, separator) => measured.inner is [first, second]
-      and is_of(first, body, style)
-      and is_of(second, separator, style)
+    :sequence(parts) => are_of(@inner, parts, style)
+    :choice(alternatives) => are_of(@inner, alternatives, style)
+    :optional(body) | :group(_, body) => @inner is [own] and own.is_of(body, style)
+    :repeat(body, separator) =>
+      @inner is [first, second] and first.is_of(body, style) and second.is_of(separator, style)
   }
 }
 
-pub spec fn are_of<T: Owned>(measured: [Unwrapped], parts: [Part<T>], style: Style) -> Bool {
-  measured.size == parts.size and every i, part in parts { is_of(measured[i], part, style) }
+pub spec fn are_of<T: Owned>(unwrapped: [Unwrapped], parts: [Part<T>], style: Style) -> Bool {
+  unwrapped.size == parts.size and every i, part in parts { unwrapped[i].is_of(part, style) }
 }
 
 pub fn measure<T: Owned>(part: Part<T>, style: Style) -> Unwrapped {
-  claim is_of(result, part, style)
+  claim result.is_of(part, style)
 
   // Each of the outer parts is waiting for the next of them, and the last for the current one.
   var outer = List<Measuring<T>>(), current = Measuring.new(part)
@@ -52,9 +51,9 @@ pub fn measure<T: Owned>(part: Part<T>, style: Style) -> Unwrapped {
         outer.push(replace(edit current, Measuring.new(next)))
       }
     } else {
-      measured = around(current.part, take current.inner, style)
-      current = outer.pop() else return measured
-      current.inner.push(measured)
+      unwrapped = around(current.part, take current.inner, style)
+      current = outer.pop() else return unwrapped
+      current.inner.push(unwrapped)
     }
   }
 }
@@ -70,7 +69,7 @@ fn Measuring.new(part: Part<T>) -> Measuring<T> {
 
 spec fn Measuring.is_sound(self, style: Style) -> Bool {
   parts = inner_parts(@part)
-  @inner.size <= parts.size and every i, own in @inner { is_of(own, parts[i], style) }
+  @inner.size <= parts.size and every i, own in @inner { own.is_of(parts[i], style) }
 }
 
 // This shows that measuring ends. Each part takes a turn to begin, and another to finish.
@@ -89,7 +88,7 @@ spec fn awaited<T: Owned>(outer: [Measuring<T>], count: Int, whole: Part<T>) -> 
 // Measures the part, given the widths of all those that are directly inside it.
 fn around<T: Owned>(part: Part<T>, take inner: List<Unwrapped>, style: Style) -> Unwrapped {
   proved require are_of(inner, inner_parts(part), style)
-  claim is_of(result, part, style)
+  claim result.is_of(part, style)
 
   match part {
     :step(step) => Unwrapped { width: step.width }

@@ -23,8 +23,8 @@ fn with_new_brackets(parts: [Grammar], edit rng: random.Rng) -> List<Grammar> {
   for _ in 0..rng.below(run.size + 2) {
     start = rng.below(run.size + 1)
     end = start + rng.below(run.size - start + 1)
-    group: List<Grammar> = [:all_of(run[start..end])]
-    run = run[..start] + group + run[end..]
+    bracketed: List<Grammar> = [:all_of(run[start..end])]
+    run = run[..start] + bracketed + run[end..]
   }
 
   run

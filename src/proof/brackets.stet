@@ -155,13 +155,13 @@ proof fn routes_join<T: Owned>(first: [Part<T>], second: [Part<T>], count: Int) 
       ignores_the_rest(first, second, first.size)
     } else {
       routes_join(first, second, count - 1)
-      regroup(first, second, count, span)
+      reassociate(first, second, count, span)
     }
   }
 }
 
 // (a b) c is a (b c), where a is `first` and c is the last of the `count` parts.
-proof fn regroup<T: Owned>(first: [Part<T>], second: [Part<T>], count: Int, span: Span<T>) {
+proof fn reassociate<T: Owned>(first: [Part<T>], second: [Part<T>], count: Int, span: Span<T>) {
   require 1 <= count <= second.size
   require every other: Span<T> {
     allows_in_turn(first + second, first.size + count - 1, other)

@@ -7,7 +7,7 @@ import ../geometry { Diagram, GroupFrame, StepBox }
 import ../rules/area { are_apart, is_within, of_box }
 import ../rules/frames { edge_of, inside_of }
 import ../rules/groups { Grouped, boxes_in }
-import ../rules/steps { Measured }
+import ../rules/steps { SizedStep }
 
 pub spec fn have_sizes<T: Owned>(boxes: [StepBox<T>]) -> Bool {
   every box in boxes { box.width > 0 and box.height > 0 }
@@ -18,7 +18,7 @@ spec fn steps_to_come<T: Owned>(
   frame: GroupFrame<T>,
   waiting: [Placed<T>],
   clearance: Int,
-) -> [Measured<T>] {
+) -> [SizedStep<T>] {
   waiting
     .filter(each => is_within(area_of(each), inside_of(frame, clearance)))
     .flat_map(each => each.block.steps())

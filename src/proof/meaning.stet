@@ -107,7 +107,7 @@ pub proof fn parts_chain<T: Owned>(blocks: [Block<T>], parts: [Part<T>], count: 
   if count > 0 { parts_chain(blocks, parts, count - 1) }
 }
 
-// The block has been built around its children as the part says. For a sequence, see grouping.stet.
+// The block has been built around its children as the part says. For a sequence, see filling.stet.
 pub proof fn construct_means<T: Owned>(block: Block<T>, inner: [Block<T>], part: Part<T>) {
   about block.holds(inner), means(block, part)
 

@@ -5,7 +5,7 @@
 import ./meaning { allows }
 import ./moves { has_move, inside, move_inside, origin }
 import ./seal { covers }
-import ./stages { leads_to }
+import ./passing { leads_to }
 import ../block { Block }
 import ../position { Position }
 import ../geometry { Diagram }
@@ -87,7 +87,7 @@ proof fn starts<T: Owned>(block: Block<T>, span: Span<T>) {
   claim is_on_course(block, origin(), span)
 
   if not block.is_step() {
-    stages.starts(block, span)
+    passing.starts(block, span)
     prove every child in block.children {
       seal.may_arrive(child, origin()) and is_on_course(child.block, origin(), span)
     } by {
@@ -123,10 +123,10 @@ proof fn finishes<T: Owned>(block: Block<T>, span: Span<T>) {
       if is_in_child(block, i, exit, span, middle) { leads_to(block, exit, span) }
     } by {
       finishes(block.children[i].block, span.after(middle))
-      stages.passes_child(block, i, span, middle)
+      passing.passes_child(block, i, span, middle)
     }
 
-    stages.finishes(block, span)
+    passing.finishes(block, span)
   }
 }
 
@@ -139,7 +139,7 @@ proof fn departs<T: Owned>(block: Block<T>, at: Spot, span: Span<T>) {
     if is_in_child(block, i, at, span, middle) { leads_to(block, at, span) }
   } by {
     finishes(block.children[i].block, span.after(middle))
-    stages.passes_child(block, i, span, middle)
+    passing.passes_child(block, i, span, middle)
   }
 }
 
@@ -174,7 +174,7 @@ proof fn moves_on<T: Owned>(block: Block<T>, move: Move<T>, start: Int) {
       }
     } by {
       departs(block, move.from.at, before)
-      stages.follows_track(block, i, before)
+      passing.follows_track(block, i, before)
       arrives(block, move.to.at, after)
     }
 

@@ -2,14 +2,14 @@
 
 import ./area
 import ./frames
-import ./steps { Measured }
+import ./steps { SizedStep }
 import ../geometry { GroupFrame, Rectangle, StepBox }
 import ../tree { Caption, Group, Part }
 
 pub spec data Extent { width: Int, height: Int }
 
 // What a group and its frame have in common: the value, the caption's size and the steps inside.
-pub spec data Grouped<T: Owned> { value: T, caption: Extent?, steps: List<Measured<T>> }
+pub spec data Grouped<T: Owned> { value: T, caption: Extent?, steps: List<SizedStep<T>> }
 
 pub spec fn of_caption(caption: Caption?) -> Extent? {
   if caption is some(own) { Extent { width: own.width, height: own.height } } else { none }
@@ -19,7 +19,7 @@ pub spec fn of_place(caption: Rectangle?) -> Extent? {
   if caption is some(own) { Extent { width: own.width, height: own.height } } else { none }
 }
 
-pub spec fn of_group<T: Owned>(group: Group<T>, inside: [Measured<T>]) -> Grouped<T> {
+pub spec fn of_group<T: Owned>(group: Group<T>, inside: [SizedStep<T>]) -> Grouped<T> {
   Grouped { value: group.value, caption: of_caption(group.caption), steps: inside }
 }
 

@@ -4,17 +4,17 @@ import ../geometry { StepBox }
 import ../tree { Part, Step }
 
 // What a step and its box have in common.
-pub spec data Measured<T: Owned> { value: T, width: Int, height: Int }
+pub spec data SizedStep<T: Owned> { value: T, width: Int, height: Int }
 
-pub spec fn of_step<T: Owned>(step: Step<T>) -> Measured<T> {
-  Measured { value: step.value, width: step.width, height: step.height }
+pub spec fn of_step<T: Owned>(step: Step<T>) -> SizedStep<T> {
+  SizedStep { value: step.value, width: step.width, height: step.height }
 }
 
-pub spec fn of_boxes<T: Owned>(boxes: [StepBox<T>]) -> [Measured<T>] {
-  boxes.map(box => Measured { value: box.value, width: box.width, height: box.height })
+pub spec fn of_boxes<T: Owned>(boxes: [StepBox<T>]) -> [SizedStep<T>] {
+  boxes.map(box => SizedStep { value: box.value, width: box.width, height: box.height })
 }
 
-pub spec fn of_part<T: Owned>(part: Part<T>) -> [Measured<T>] {
+pub spec fn of_part<T: Owned>(part: Part<T>) -> [SizedStep<T>] {
   match part {
     :step(step) => [of_step(step)]
     :sequence(parts) => parts.flat_map(each => of_part(each))
@@ -24,6 +24,6 @@ pub spec fn of_part<T: Owned>(part: Part<T>) -> [Measured<T>] {
   }
 }
 
-pub spec fn of_parts<T: Owned>(parts: [Part<T>]) -> [Measured<T>] {
+pub spec fn of_parts<T: Owned>(parts: [Part<T>]) -> [SizedStep<T>] {
   parts.flat_map(each => of_part(each))
 }

@@ -64,14 +64,14 @@ pub proof fn join_last_row<T: Owned>(
   prove every span: Span<T> {
     chains(after, after.size, span) == chains(blocks, index + 1, span)
   } by {
-    regroup(before, after, blocks, index, span)
+    reassociate(before, after, blocks, index, span)
   }
 
   prove identical(after, before[..last] + [after[last]])
 }
 
 // (a b) c is a (b c), where b is the last row and c is the block that joins it.
-proof fn regroup<T: Owned>(
+proof fn reassociate<T: Owned>(
   before: [Block<T>],
   after: [Block<T>],
   blocks: [Block<T>],
