@@ -3,6 +3,7 @@
 pub module
 
 import ./src/arrange
+import ./src/draw
 import ./src/geometry
 import ./src/narrowest
 import ./src/proof/brackets
@@ -228,7 +229,7 @@ pub fn layout<T: Owned + Copy>(part: Part<T>, width: Int, style: Style = Style {
 
   minimum = minimum_width(part, style)
   if width < minimum { fail TooNarrow { minimum } }
-  arrange.arrange(part, unwrapped.measure(part, style), width, style).to_diagram()
+  draw.diagram_of(arrange.arrange(part, unwrapped.measure(part, style), width, style))
 }
 
 // Two sequences that differ only in their brackets have the same minimum, and the same routes.

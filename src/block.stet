@@ -1,16 +1,9 @@
 // A part that has been laid out, in coordinates of its own. A block can be put anywhere without
 // touching what's inside it, so the work doesn't grow with the depth of the tree.
 
-import ./position { Position, is_placed }
-import ./geometry { Diagram, GroupFrame, Point, Rectangle, StepBox, Track }
-import ./proof/completeness
-import ./proof/drawing
-import ./proof/framing
-import ./proof/meaning
-import ./proof/meeting
-import ./proof/moves { move_inside }
+import ./geometry { Point, Rectangle, Track }
+import ./position { Position }
 import ./proof/seal { is_sealed }
-import ./proof/soundness
 import ./proof/strokes
 import ./proof/wiring { Wiring, is_wired }
 import ./rules/area { Area, are_apart, is_within }
@@ -18,7 +11,6 @@ import ./rules/ends { Pose, Side }
 import ./rules/fit
 import ./rules/frames
 import ./rules/groups { Grouped }
-import ./rules/routes { Move, Word, follows_track }
 import ./rules/shape
 import ./rules/steps { SizedStep }
 import ./tree { Step, Style }
@@ -308,193 +300,4 @@ pub fn Block.append(edit self, gap: Int, take next: Block<T>) {
   @top = min(@top, child.top())
   @bottom = max(@bottom, child.bottom())
   @children.push(child)
-}
-
-pub spec fn is_well_drawn<T: Owned>(diagram: Diagram<T>, style: Style) -> Bool {
-  area.has_clear_boxes(diagram, style.clearance)
-    and area.are_all_spaced(diagram.tracks, style.clearance)
-    and shape.are_true(diagram.tracks, style.radius)
-    and framing.have_sizes(diagram.boxes)
-    and every box in diagram.boxes { box.heading is :left | :right }
-}
-
-// Moves the block's top left corner to (0, 0), and lists all that's in it.
-pub fn Block.to_diagram<T: Owned + Copy>(self) -> Diagram<T> {
-  claim result.width == @width and area.is_in_bounds(result) and is_well_drawn(result, @style)
-  claim identical(steps.of_boxes(result.boxes), @steps())
-  claim identical(groups.of_frames(result.frames, result.boxes), @groups())
-  claim fit.arcs_in(result.tracks) == @arcs()
-  claim area.has_ends_on_edges(result)
-  claim frames.are_clear(result, @style.clearance) and frames.are_in_bounds(result)
-  claim ends.all_meet(result) by { meeting.ends_meet(self) }
-  claim moves.is_drawing_of(result, self)
-  claim every word: Word<T> {
-    routes.can_trace(result, word) == meaning.allows(self, word.whole())
-  } by {
-    soundness.traced_is_allowed(result, self, word)
-    completeness.allowed_is_traced(result, self, word)
-  }
-
-  position = Position { origin: Point { x: 0, y: -@top } }
-  var diagram = Diagram<T> {
-    width: @width,
-    height: @bottom - @top,
-    entry: position.origin,
-    exit: position.point(@exit()),
-    boxes: [],
-    tracks: [],
-    frames: [],
-  }
-
-  // The last of these is drawn next.
-  var waiting: List<Placed<T>> = [Placed { block: self, position }]
-  spec whole = waiting[0]
-  spec blank = diagram
-  while waiting.pop() is some(next) {
-    invariant diagram.width == blank.width and diagram.height == blank.height
-    invariant diagram.entry == blank.entry and diagram.exit == blank.exit
-    invariant drawing.has_room(diagram, waiting.reversed(), @style)
-    invariant drawing.adds_up(diagram, waiting.reversed(), whole)
-    decreases drawing.blocks_in(waiting.reversed())
-
-    spec before = diagram
-    spec rest = waiting.reversed()
-    next.draw(edit diagram)
-    next.add_children(edit waiting)
-    proof drawing.goes_on(before, next, rest, diagram, waiting.reversed(), whole)
-  }
-
-  diagram
-}
-
-// A block, and its place in the diagram.
-pub data Placed<T: Owned> { block: read Block<T>, position: Position }
-
-fn Placed.add_children(self, edit waiting: List<Placed<T>>) {
-  from self
-
-  claim waiting.size == old waiting.size + @block.children.size
-  claim identical(waiting.reversed()[@block.children.size..], (old waiting).reversed())
-  claim drawing.are_children(waiting.reversed()[..@block.children.size], self)
-
-  for index, child in reverse @block.children {
-    invariant waiting.size == old waiting.size + @block.children.size - index
-    invariant every i, each in waiting {
-      if i < old waiting.size {
-        identical(each, (old waiting)[i])
-      } else {
-        drawing.is_child(
-          each,
-          self,
-          @block.children[old waiting.size + @block.children.size - 1 - i],
-        )
-      }
-    }
-
-    waiting.push(Placed { block: child.block, position: @position.inner(child.position) })
-  }
-}
-
-// Draws all of the block but its children.
-fn Placed.draw<T: Owned + Copy>(self, edit diagram: Diagram<T>) {
-  proved require drawing.is_sound(diagram, @block.style) and drawing.is_free(diagram, self)
-  claim drawing.is_sound(diagram, @block.style)
-  claim drawing.is_added(old diagram, self, diagram)
-
-  @block.draw_step(@position, edit diagram.boxes)
-  @block.draw_frame(@position, edit diagram.frames)
-  @block.draw_tracks(@position, edit diagram.tracks)
-}
-
-fn Block.draw_step<T: Owned + Copy>(self, position: Position, edit drawn: List<StepBox<T>>) {
-  step = @step else return
-  drawn.push(StepBox {
-    value: step.value,
-    x: min(position.origin.x, position.point(@exit()).x),
-    y: position.origin.y + @top,
-    width: step.width,
-    height: step.height,
-    heading: position.heading(:right),
-  })
-}
-
-fn Block.draw_frame<T: Owned + Copy>(self, position: Position, edit drawn: List<GroupFrame<T>>) {
-  spec clearance = @style.clearance
-
-  claim if @frame is none {
-    identical(drawn, old drawn)
-  } else {
-    drawn.last() is some(added)
-      and identical(drawn, old drawn + [added])
-      and frames.edge_of(added) == area.placed(@area(), position)
-      and frames.is_well_formed(added, clearance)
-      and (every child in @children {
-        is_within(area.placed(child.area(), position), frames.inside_of(added, clearance))
-      })
-      and every track in @tracks {
-        frames.is_way_through(
-          area.placed(area.of_track(track), position),
-          frames.inside_of(added, clearance),
-          clearance,
-        )
-      }
-  }
-
-  frame: Frame<T> = @frame else return
-  rectangle = Rectangle {
-    x: min(position.origin.x, position.point(@exit()).x),
-    y: position.origin.y + @top,
-    width: @width,
-    height: @bottom - @top,
-  }
-
-  caption =
-    frame.caption.map(own => Rectangle { ..own, x: rectangle.x + own.x, y: rectangle.y + own.y })
-  drawn.push(GroupFrame { value: frame.value, rectangle, caption })
-}
-
-fn Block.draw_tracks(self, position: Position, edit drawn: List<Track>) {
-  spec own = area.placed(@area(), position)
-  spec count = old drawn.size
-
-  proved require area.are_all_spaced(drawn, @style.clearance)
-  proved require every track in drawn { are_apart(area.of_track(track), own, @style.clearance) }
-  claim drawn.size == count + @tracks.size
-  claim every i, track in drawn {
-    if i < count { track == (old drawn)[i] } else { is_placed(@tracks[i - count], position, track) }
-  }
-
-  claim area.are_all_spaced(drawn, @style.clearance)
-  claim fit.arcs_in(drawn) == fit.arcs_in(old drawn) + @wiring.arcs
-  claim every side: Side, end: Pose {
-    ends.on_tracks(drawn, side, end)
-      == (ends.on_tracks(old drawn, side, end)
-        or ends.on_tracks(@tracks, side, ends.pose_inside(end, position)))
-  }
-
-  claim every move: Move<T> {
-    follows_track(move, drawn)
-      == (follows_track(move, old drawn) or follows_track(move_inside(move, position), @tracks))
-  }
-
-  claim if shape.are_true(old drawn, @style.radius) { shape.are_true(drawn, @style.radius) }
-
-  for index, track in @tracks {
-    invariant drawn.size == count + index
-    invariant every i, each in drawn {
-      if i < count { each == (old drawn)[i] } else { is_placed(@tracks[i - count], position, each) }
-    }
-
-    invariant fit.arcs_in(drawn) == fit.arcs_in(old drawn) + fit.arcs_in(@tracks[..index])
-
-    drawn.push(position.track(track))
-  }
-
-  prove every i in count..drawn.size { is_within(area.of_track(drawn[i]), own) }
-  prove every i in count..drawn.size {
-    every j in count..i {
-      area.are_spaced(@tracks[j - count], @tracks[i - count], @style.clearance)
-        and area.are_spaced(drawn[j], drawn[i], @style.clearance)
-    }
-  }
 }

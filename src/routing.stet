@@ -2,9 +2,9 @@
 // on each side, and to lanes above and below the blocks.
 
 import ./block { Block, Child, Frame, blocks_of }
-import ./position { Position }
 import ./geometry { Point, Rectangle }
 import ./pen { Pen }
+import ./position { Position }
 import ./proof/around
 import ./proof/stack
 import ./proof/wiring

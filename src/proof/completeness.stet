@@ -6,8 +6,8 @@ import ./moves { has_move, inside, move_inside }
 import ./strokes { Stroke, is_laid }
 import ./wiring { entry }
 import ../block { Block }
-import ../position { Position }
 import ../geometry { Diagram }
+import ../position { Position }
 import ../rules/ends { Pose, Spot }
 import ../rules/routes { Move, Progress, Route, Span, Word }
 

@@ -5,14 +5,15 @@ import ./framing
 import ./meaning
 import ./meeting
 import ./moves { move_inside }
-import ../block { Child, Placed, is_well_drawn }
+import ../block { Child }
+import ../draw { Placed }
 import ../geometry { Diagram }
 import ../rules/area { Area, are_apart, is_within }
 import ../rules/ends { Pose, Side }
 import ../rules/fit
 import ../rules/frames
-import ../rules/groups
 import ../rules/routes { Move, follows_track, is_move }
+import ../rules/shape
 import ../rules/steps
 import ../tree { Style }
 
@@ -43,6 +44,14 @@ pub spec fn is_child<T: Owned>(placed: Placed<T>, parent: Placed<T>, child: Chil
 pub spec fn are_children<T: Owned>(inner: [Placed<T>], parent: Placed<T>) -> Bool {
   inner.size == parent.block.children.size
     and every i, each in inner { is_child(each, parent, parent.block.children[i]) }
+}
+
+pub spec fn is_well_drawn<T: Owned>(diagram: Diagram<T>, style: Style) -> Bool {
+  area.has_clear_boxes(diagram, style.clearance)
+    and area.are_all_spaced(diagram.tracks, style.clearance)
+    and shape.are_true(diagram.tracks, style.radius)
+    and framing.have_sizes(diagram.boxes)
+    and every box in diagram.boxes { box.heading is :left | :right }
 }
 
 pub spec fn is_sound<T: Owned>(diagram: Diagram<T>, style: Style) -> Bool {

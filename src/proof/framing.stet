@@ -2,7 +2,7 @@
 // of this is compiled.
 
 import ./drawing { area_of }
-import ../block { Placed }
+import ../draw { Placed }
 import ../geometry { Diagram, GroupFrame, StepBox }
 import ../rules/area { are_apart, is_within, of_box }
 import ../rules/frames { edge_of, inside_of }

@@ -1,6 +1,6 @@
 // Proves that every end in a block meets another. None of this is compiled.
 
-import ./strokes { Stroke, is_laid }
+import ./strokes { is_laid }
 import ./wiring { entry }
 import ../block { Block }
 import ../rules/ends { Pose, Side, pose_inside }

@@ -1,8 +1,8 @@
 // The moves that a block has, in its own coordinates. None of this is compiled.
 
 import ../block { Block }
-import ../position { Position }
 import ../geometry { Diagram }
+import ../position { Position }
 import ../rules/ends { Spot }
 import ../rules/routes { Move, Progress }
 

@@ -4,7 +4,6 @@
 import ./meaning { allows }
 import ./moves { origin }
 import ./seal { is_on_right, is_past, keeps_turn }
-import ./wiring
 import ../block { Block, Child }
 import ../rules/ends { Spot, spot }
 import ../rules/routes { Span }

@@ -4,13 +4,13 @@
 
 import ./meaning { allows }
 import ./moves { has_move, inside, move_inside, origin }
-import ./seal { covers }
 import ./passing { leads_to }
+import ./seal { covers }
 import ../block { Block }
-import ../position { Position }
 import ../geometry { Diagram }
+import ../position { Position }
 import ../rules/ends { Spot }
-import ../rules/routes { Move, Progress, Route, Span, Word }
+import ../rules/routes { Move, Route, Span, Word }
 
 pub proof fn traced_is_allowed<T: Owned>(diagram: Diagram<T>, block: Block<T>, word: Word<T>) {
   require moves.is_drawing_of(diagram, block)

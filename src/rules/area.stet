@@ -1,7 +1,7 @@
 // The rectangles that the claims about overlapping are stated in. None of this is compiled.
 
-import ../position { Position }
 import ../geometry { Diagram, StepBox, Track }
+import ../position { Position }
 
 pub spec data Area { left: Int, top: Int, right: Int, bottom: Int }
 

@@ -1,7 +1,7 @@
 // Where tracks and boxes start and finish. None of this is compiled.
 
-import ../position { Position }
 import ../geometry { Diagram, Heading, Point, StepBox, Track }
+import ../position { Position }
 
 // A Point whose coordinates have no limit.
 pub spec data Spot { x: Int, y: Int }

@@ -1,7 +1,7 @@
 // What it means for a track's shape to agree with its ends. None of this is compiled.
 
 import ./area
-import ../geometry { Arc, Heading, Point, Track, Turn }
+import ../geometry { Heading, Point, Track, Turn }
 
 // From one point to another.
 spec data Offset { x: Int, y: Int }
