@@ -122,8 +122,8 @@ fn room_inside<T: Owned>(part: Part<T>, room: Int, index: Int, count: Int, style
   match part {
     :step(_) => room
     :sequence(_) => room - style.margins(index, count)
-    :choice(_) | :optional(_) | :repeat(_, _) => room - 2 * style.gap()
-    :group(_, _) => room - 2 * style.clearance
+    :choice(_) | :optional(_) | :repeat(_, _) => room - style.width_for_tracks()
+    :group(_, _) => room - style.width_for_frame()
   }
 }
 
@@ -170,7 +170,7 @@ fn assemble<T: Owned + Copy>(
       whole
     }
     :choice(alternatives) => {
-      proof jobs.add_up(blocks, alternatives, room - 2 * style.gap(), 0, style)
+      proof jobs.add_up(blocks, alternatives, room - style.width_for_tracks(), 0, style)
       routing.branch(blocks, style)
     }
     :optional(_) => routing.bypass(blocks.remove(0), style)

@@ -34,7 +34,7 @@ fn visit<T: Owned>(part: Part<T>, taken: Int, edit waiting: List<Inset<T>>, styl
     == max(taken + needed(part, style), needed_by(old waiting, style))
   claim nodes_left(waiting) < nodes_left(old waiting) + node_count(part)
 
-  with_tracks = taken + 2 * style.gap()
+  with_tracks = taken + style.width_for_tracks()
   match part {
     :step(step) => return taken + step.width
     :sequence(parts) => {
@@ -73,7 +73,7 @@ fn visit<T: Owned>(part: Part<T>, taken: Int, edit waiting: List<Inset<T>>, styl
       waiting.push(Inset { part: separator, taken: with_tracks })
     }
     :group(group, body) => {
-      waiting.push(Inset { part: body, taken: taken + 2 * style.clearance })
+      waiting.push(Inset { part: body, taken: taken + style.width_for_frame() })
       return taken + group.width_around(0, style)
     }
   }

@@ -84,7 +84,8 @@ fn pieces_of<T: Owned>(
       splitting.opens(held, parts_of(waiting), pieces.size > 0, room, style)
     }
 
-    margins = style.margin_before(pieces.size) + if waiting.is_empty() { 0 } else { style.gap() }
+    // If it stays whole, it comes between the pieces so far and those that are waiting.
+    margins = style.margins(pieces.size, pieces.size + 1 + waiting.size)
     if next.part is :sequence(inner) and next.unwrapped.width + margins > room {
       add_in_reverse(inner, next.unwrapped.inner, edit waiting, proof_only(style))
     } else {

@@ -13,6 +13,17 @@ import ./rules/ends
 import ./rules/groups
 import ./tree { Group, Style }
 
+// A bend lays an arc, and may lay a straight that leads to it.
+const max_bend_tracks = 2
+
+// There's a straight on each side of the body, and four bends. The first has no straight, since its
+// arc starts at the entry.
+const max_bypass_tracks = 2 + (4 * max_bend_tracks - 1)
+
+// There are two straights on each side of the body, four bends, and a straight to the separator.
+// The first bend has no straight, since its arc starts at the fork.
+const max_loop_tracks = 4 + (4 * max_bend_tracks - 1) + 1
+
 // Stacks two or more rows of a sequence, with a return curve from the end of each to the next.
 //
 //     ── a ── b ─╮
@@ -97,11 +108,11 @@ pub fn branch<T: Owned>(take alternatives: List<Block<T>>, style: Style) -> Bloc
   proved require every block in alternatives { block.style == style }
   claim result.style == style and result.holds(alternatives) and result.wiring.kind == :branched
   claim result.wiring.arcs == 2 * alternatives.size and result.frame is none
-  claim every block in alternatives { result.width >= block.width + 2 * style.gap() }
-  claim any block in alternatives { result.width == block.width + 2 * style.gap() }
+  claim every block in alternatives { result.width >= block.width + style.width_for_tracks() }
+  claim any block in alternatives { result.width == block.width + style.width_for_tracks() }
 
   radius = style.radius
-  width = widest(alternatives) + 2 * style.gap()
+  width = widest(alternatives) + style.width_for_tracks()
   exit = Point { x: width, y: alternatives[0].exit_y }
   top = alternatives[0].top
 
@@ -194,16 +205,16 @@ pub fn bypass<T: Owned>(take body: Block<T>, style: Style) -> Block<T> {
   proved require body.style == style
   claim result.style == style and result.holds([body]) and result.wiring.kind == :bypassed
   claim result.wiring.arcs == 4 and result.frame is none
-  claim result.width == body.width + 2 * style.gap()
+  claim result.width == body.width + style.width_for_tracks()
 
   radius = style.radius
-  width = body.width + 2 * style.gap()
+  width = body.width + style.width_for_tracks()
   child = centered(body, width, 0)
   exit = Point { x: width, y: child.exit().y }
   lane = min(-2 * radius, child.top() - style.clearance)
 
   var pen = Pen.new(radius)
-  pen.reserve(9)
+  pen.reserve(max_bypass_tracks)
   pen.run(child.entry())
   pen.jump(child.exit(), :right)
   pen.run(exit)
@@ -232,10 +243,10 @@ pub fn loop_back<T: Owned>(
   proved require body.style == style and separator.style == style
   claim result.style == style and result.holds([body, separator]) and result.wiring.kind == :looped
   claim result.wiring.arcs == 4 and result.frame is none
-  claim result.width == max(body.width, separator.width) + 2 * style.gap()
+  claim result.width == max(body.width, separator.width) + style.width_for_tracks()
 
   radius = style.radius
-  width = max(body.width, separator.width) + 2 * style.gap()
+  width = max(body.width, separator.width) + style.width_for_tracks()
   lane = line_below(body.exit_y, body.bottom, separator.top, style)
   forward = centered(body, width, 0)
   backward = centered_backward(separator, width, lane)
@@ -243,7 +254,7 @@ pub fn loop_back<T: Owned>(
   fork = exit.moved(:left, radius)
 
   var pen = Pen.new(radius)
-  pen.reserve(12)
+  pen.reserve(max_loop_tracks)
   pen.run(Point { x: radius, y: 0 })
   pen.mark_junction()
   pen.run(forward.entry())

@@ -15,7 +15,7 @@ pub data Group<T: Owned> { value: T, caption: Caption? }
 
 // The width of the group's frame, around a part of the given width.
 pub fn Group.width_around(self, part_width: Int, style: Style) -> Int {
-  max(part_width, @caption?.width else 0) + 2 * style.clearance
+  max(part_width, @caption?.width else 0) + style.width_for_frame()
 }
 
 pub type Part<T: Owned> =
@@ -78,6 +78,12 @@ pub data Style {
 
 // The length of track between neighbors in a row, and the width that curves take beside a part.
 pub fn Style.gap(self) -> Int { 2 * @radius + @padding }
+
+// The width that a choice, an optional part or a repeat takes for its tracks: a gap on each side.
+pub fn Style.width_for_tracks(self) -> Int { 2 * @gap() }
+
+// The width that a group takes for its frame: a clearance on each side.
+pub fn Style.width_for_frame(self) -> Int { 2 * @clearance }
 
 // In a sequence, a row needs a margin for its return curve on each side where the sequence goes on.
 // A margin is one gap, so a part takes the same width whether its neighbor is beside it or on

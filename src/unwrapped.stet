@@ -105,7 +105,7 @@ fn in_a_row(take inner: List<Unwrapped>, style: Style) -> Unwrapped {
 
 fn stacked(take inner: List<Unwrapped>, style: Style) -> Unwrapped {
   claim identical(result.inner, inner)
-  claim result.width == fit.largest(inner.map(each => each.width)) + 2 * style.gap()
+  claim result.width == fit.largest(inner.map(each => each.width)) + style.width_for_tracks()
 
   var widest = 0
   for index, each in inner {
@@ -114,5 +114,5 @@ fn stacked(take inner: List<Unwrapped>, style: Style) -> Unwrapped {
     widest = max(widest, each.width)
   }
 
-  Unwrapped { width: widest + 2 * style.gap(), inner }
+  Unwrapped { width: widest + style.width_for_tracks(), inner }
 }
