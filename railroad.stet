@@ -8,6 +8,8 @@ import ./src/geometry
 import ./src/narrowest
 import ./src/proof/brackets
 import ./src/proof/company
+import ./src/proof/curves
+import ./src/proof/framing
 import ./src/proof/wrapping
 import ./src/rules/area
 import ./src/rules/ends
@@ -210,7 +212,7 @@ pub fn layout<T: Owned + Copy>(part: Part<T>, width: Int, style: Style = Style {
     frames.have_clear_captions(result, style.clearance)
       and frames.have_clear_edges(result, style.clearance)
   } by {
-    frames.keep_the_clearance(result, style.clearance)
+    framing.keep_the_clearance(result, style.clearance)
   }
 
   // Its width and its number of row breaks are those of a model that gives each part all its room.
@@ -230,6 +232,17 @@ pub fn layout<T: Owned + Copy>(part: Part<T>, width: Int, style: Style = Style {
   minimum = minimum_width(part, style)
   if width < minimum { fail TooNarrow { minimum } }
   draw.diagram_of(arrange.arrange(part, unwrapped.measure(part, style), width, style))
+}
+
+// Those claims take each track as the rectangle that its ends span. An arc's curve stays inside it.
+claim every track: Track, radius: Int, x: Int, y: Int, scale: Int {
+  if shape.is_true(track, radius) and radius > 0 and scale > 0 {
+    shape.stays_in_its_area(track, radius, x, y, scale)
+  }
+} by {
+  if x * x + y * y <= (radius * scale) * (radius * scale) {
+    curves.point_stays_inside(track, radius, x, y, scale)
+  }
 }
 
 // Two sequences that differ only in their brackets have the same minimum, and the same routes.

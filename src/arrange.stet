@@ -11,12 +11,11 @@ import ./proof/company
 import ./proof/filling
 import ./proof/jobs { Job, widths_of }
 import ./proof/meaning
+import ./proof/nodes { node_count, nodes_from }
 import ./proof/wrapping
 import ./routing
 import ./rules/fit { needed }
 import ./rules/groups
-import ./rules/routes { node_count }
-import ./rules/runs
 import ./rules/steps
 import ./tree { Part, Style }
 import ./unwrapped { Unwrapped }
@@ -103,7 +102,7 @@ spec fn Arranging.is_sound(self, style: Style) -> Bool {
 spec fn Arranging.turns_left(self, begun: Int) -> Int {
   claim result >= 1
 
-  1 + 2 * runs.nodes_from(parts_of(@pieces), @blocks.size + begun)
+  1 + 2 * nodes_from(parts_of(@pieces), @blocks.size + begun)
 }
 
 // The job that the first `count` of the outer parts are waiting for.

@@ -3,9 +3,10 @@
 
 import ./geometry { Point, Rectangle, Track }
 import ./position { Position }
+import ./proof/placing { placed_area }
 import ./proof/seal { is_sealed }
 import ./proof/strokes
-import ./proof/wiring { Wiring, is_wired }
+import ./proof/wiring { Wiring, is_wired, rightward }
 import ./rules/area { Area, are_apart, is_within }
 import ./rules/ends { Pose, Side }
 import ./rules/fit
@@ -52,9 +53,7 @@ pub type Block<T: Owned> {
   claim if @wiring.kind == :in_turn and @wiring.strokes.last() is some(last) {
     last.end == @tracks.size
   }
-  claim if @step is none {
-    is_wired(@wiring, @children, ends.rightward(@width, @exit_y))
-  }
+  claim if @step is none { is_wired(@wiring, @children, rightward(@width, @exit_y)) }
   claim is_sealed(@wiring.kind, @children, @tracks, ends.Spot { x: @width, y: @exit_y })
   claim if @width == 0 {
     @tracks.is_empty() and @wiring.kind == :in_turn and @exit_y == 0
@@ -83,7 +82,7 @@ pub fn Child.top(self) -> Int { @position.origin.y + @block.top }
 pub fn Child.bottom(self) -> Int { @position.origin.y + @block.bottom }
 
 pub spec fn Block.area(self) -> Area { Area { left: 0, top: @top, right: @width, bottom: @bottom } }
-pub spec fn Child.area(self) -> Area { area.placed(@block.area(), @position) }
+pub spec fn Child.area(self) -> Area { placed_area(@block.area(), @position) }
 
 // Everything is in bounds, and nothing reaches into a child's area or the clearance above and below
 // it.
@@ -267,7 +266,7 @@ pub proof fn has_their_contents<T: Owned>(block: Block<T>, inner: [Block<T>]) {
 
 pub spec fn Block.is_step(self) -> Bool { @step is not none }
 
-pub spec fn Block.exit_pose(self) -> Pose { ends.rightward(@width, @exit_y) }
+pub spec fn Block.exit_pose(self) -> Pose { rightward(@width, @exit_y) }
 
 pub fn Block.exit(self) -> Point { Point { x: @width, y: @exit_y } }
 

@@ -2,12 +2,13 @@
 
 import ./block { Block, Frame }
 import ./geometry { Diagram, GroupFrame, Point, Rectangle, StepBox, Track }
-import ./position { Position, is_placed }
+import ./position { Position }
 import ./proof/completeness
 import ./proof/drawing { is_well_drawn }
 import ./proof/meaning
 import ./proof/meeting
 import ./proof/moves { move_inside }
+import ./proof/placing { is_placed, placed_area, pose_inside }
 import ./proof/soundness
 import ./rules/area { are_apart, is_within }
 import ./rules/ends { Pose, Side }
@@ -132,14 +133,14 @@ fn Placed.draw_frame<T: Owned + Copy>(self, edit drawn: List<GroupFrame<T>>) {
   } else {
     drawn.last() is some(added)
       and identical(drawn, old drawn + [added])
-      and frames.edge_of(added) == area.placed(@block.area(), @position)
+      and frames.edge_of(added) == placed_area(@block.area(), @position)
       and frames.is_well_formed(added, clearance)
       and (every child in @block.children {
-        is_within(area.placed(child.area(), @position), frames.inside_of(added, clearance))
+        is_within(placed_area(child.area(), @position), frames.inside_of(added, clearance))
       })
       and every track in @block.tracks {
         frames.is_way_through(
-          area.placed(area.of_track(track), @position),
+          placed_area(area.of_track(track), @position),
           frames.inside_of(added, clearance),
           clearance,
         )
@@ -154,7 +155,7 @@ fn Placed.draw_frame<T: Owned + Copy>(self, edit drawn: List<GroupFrame<T>>) {
 }
 
 fn Placed.draw_tracks(self, edit drawn: List<Track>) {
-  spec own = area.placed(@block.area(), @position)
+  spec own = placed_area(@block.area(), @position)
   spec count = old drawn.size
 
   proved require area.are_all_spaced(drawn, @block.style.clearance)
@@ -176,7 +177,7 @@ fn Placed.draw_tracks(self, edit drawn: List<Track>) {
   claim every side: Side, end: Pose {
     ends.on_tracks(drawn, side, end)
       == (ends.on_tracks(old drawn, side, end)
-        or ends.on_tracks(@block.tracks, side, ends.pose_inside(end, @position)))
+        or ends.on_tracks(@block.tracks, side, pose_inside(end, @position)))
   }
 
   claim every move: Move<T> {

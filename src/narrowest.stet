@@ -2,9 +2,9 @@
 // frames of all that it's in.
 
 import ./proof/brackets
+import ./proof/nodes { node_count, nodes_in }
 import ./rules/fit { most_needed, needed }
-import ./rules/routes { node_count }
-import ./rules/runs { nodes_in, run_of }
+import ./rules/runs { run_of }
 import ./tree { Part, Style }
 
 // A part, and the width that the tracks and frames around it take.

@@ -2,7 +2,7 @@
 
 import ./geometry { Arc, Heading, Point, Track, Turn }
 import ./proof/strokes { Stroke }
-import ./proof/wiring { Kind, Wiring }
+import ./proof/wiring { Kind, Wiring, rightward }
 import ./rules/ends { Pose }
 import ./rules/fit
 import ./rules/shape
@@ -36,6 +36,16 @@ spec fn is_between(track: Track, from: Pose, to: ends.Spot) -> Bool {
   ends.pose(track.from, track.heading) == from and ends.spot(track.to) == to and to != from.at
 }
 
+// `to` is `distance` or more in front of someone at `from`.
+spec fn is_ahead(from: Point, heading: Heading, distance: Int, to: Point) -> Bool {
+  match heading {
+    :right => to.y == from.y and to.x >= from.x + distance
+    :down => to.x == from.x and to.y >= from.y + distance
+    :left => to.y == from.y and to.x <= from.x - distance
+    :up => to.x == from.x and to.y <= from.y - distance
+  }
+}
+
 spec fn beyond(x: Int, y: Int, heading: Heading, distance: Int) -> ends.Spot {
   match heading {
     :right => ends.Spot { x: x + distance, y }
@@ -49,7 +59,7 @@ spec fn beyond(x: Int, y: Int, heading: Heading, distance: Int) -> ends.Spot {
 pub fn Pen.new(radius: Int) -> Pen {
   proved require radius > 0
 
-  spec history = History { arcs: 0, done: [], from: ends.rightward(0, 0), first: 0 }
+  spec history = History { arcs: 0, done: [], from: rightward(0, 0), first: 0 }
   proof strokes.begin([], [], history.from)
   Pen {
     radius,
@@ -77,7 +87,7 @@ pub fn Pen.mark_junction(edit self) { @jump(@at, @heading) }
 
 // Goes straight on to a point that's ahead.
 pub fn Pen.run(edit self, to: Point) {
-  proved require shape.is_ahead(@at, @heading, 0, to)
+  proved require is_ahead(@at, @heading, 0, to)
   claim @radius == old @radius and @at == to and @heading == old @heading
   claim @history == old @history and @tracks.size >= old @tracks.size
   claim every i, track in @tracks {
@@ -95,7 +105,7 @@ pub fn Pen.run(edit self, to: Point) {
 
 // Goes straight on toward the corner at (x, y), and rounds it with an arc.
 pub fn Pen.bend(edit self, x: Int, y: Int, turn: Turn) {
-  proved require shape.is_ahead(@at, @heading, @radius, Point { x, y })
+  proved require is_ahead(@at, @heading, @radius, Point { x, y })
   spec start = ends.Pose { at: beyond(x, y, old @heading, -old @radius), heading: old @heading }
   claim @radius == old @radius and @heading == (old @heading).turned(turn)
   claim ends.spot(@at) == beyond(x, y, @heading, @radius)

@@ -1,9 +1,9 @@
 // Decides which of the sequences inside a sequence stay whole, and which give up their parts to it.
 
 import ./proof/jobs { Job }
+import ./proof/nodes { node_count, nodes_in }
 import ./proof/splitting
 import ./rules/fit
-import ./rules/routes { node_count }
 import ./rules/runs
 import ./tree { Part, Style }
 import ./unwrapped { Unwrapped, are_of }
@@ -78,7 +78,7 @@ fn pieces_of<T: Owned>(
       parts_of(pieces) + splitting.to_come(parts_of(waiting), pieces.size > 0, room, style),
       fit.pieces_of(parts, room, style),
     )
-    decreases runs.nodes_in(parts_of(waiting))
+    decreases nodes_in(parts_of(waiting))
 
     proof if next.part is :sequence(held) {
       splitting.opens(held, parts_of(waiting), pieces.size > 0, room, style)

@@ -1,8 +1,7 @@
 // Converts from a block's own coordinates to those of whatever it's in.
 
 import ./geometry { Arc, Heading, Point, Shape, Track, Turn }
-import ./rules/area
-import ./rules/ends
+import ./proof/placing { is_placed }
 import ./rules/shape { is_true }
 
 // Where a block's entry goes, and whether the block is mirrored so that it runs from right to left.
@@ -25,15 +24,6 @@ pub fn Position.heading(self, heading: Heading) -> Heading {
 
 fn Position.turn(self, turn: Turn) -> Turn {
   if not @is_mirrored { turn } else if turn == :clockwise { :counterclockwise } else { :clockwise }
-}
-
-// What the proofs need to know of a track once it has been put in its place.
-pub spec fn is_placed(track: Track, position: Position, placed: Track) -> Bool {
-  area.of_track(placed) == area.placed(area.of_track(track), position)
-    and area.level_of(placed) == position.origin.y + area.level_of(track)
-    and (placed.shape is :arc(_)) == (track.shape is :arc(_))
-    and ends.pose_inside(ends.of_track(placed, :start), position) == ends.of_track(track, :start)
-    and ends.pose_inside(ends.of_track(placed, :finish), position) == ends.of_track(track, :finish)
 }
 
 pub fn Position.track(self, track: Track) -> Track {

@@ -1,8 +1,8 @@
 // Measures a tree with nothing wrapped. Layout asks about every level of a nested sequence, so the
 // answers are kept. Otherwise a run that's joined in pairs would take the square of its size.
 
+import ./proof/nodes { nodes_from }
 import ./rules/fit
-import ./rules/runs
 import ./tree { Part, Style, inner_parts }
 
 // The width of a part when nothing in it wraps, and the same for each part that's directly inside.
@@ -76,7 +76,7 @@ spec fn Measuring.is_sound(self, style: Style) -> Bool {
 spec fn Measuring.turns_left(self, begun: Int) -> Int {
   claim result >= 1
 
-  1 + 2 * runs.nodes_from(inner_parts(@part), @inner.size + begun)
+  1 + 2 * nodes_from(inner_parts(@part), @inner.size + begun)
 }
 
 // The part that the first `count` of the outer ones are waiting for.

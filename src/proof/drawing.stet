@@ -5,6 +5,7 @@ import ./framing
 import ./meaning
 import ./meeting
 import ./moves { move_inside }
+import ./placing { placed_area, pose_inside, spot_inside }
 import ../block { Child }
 import ../draw { Placed }
 import ../geometry { Diagram }
@@ -18,11 +19,11 @@ import ../rules/steps
 import ../tree { Style }
 
 pub spec fn area_of<T: Owned>(placed: Placed<T>) -> Area {
-  area.placed(placed.block.area(), placed.position)
+  placed_area(placed.block.area(), placed.position)
 }
 
 spec fn has_end<T: Owned>(placed: Placed<T>, side: Side, end: Pose) -> Bool {
-  meeting.has_end(placed.block, side, ends.pose_inside(end, placed.position))
+  meeting.has_end(placed.block, side, pose_inside(end, placed.position))
 }
 
 spec fn has_move<T: Owned>(placed: Placed<T>, move: Move<T>) -> Bool {
@@ -36,7 +37,7 @@ pub spec fn blocks_in<T: Owned>(waiting: [Placed<T>]) -> Int {
 
 pub spec fn is_child<T: Owned>(placed: Placed<T>, parent: Placed<T>, child: Child<T>) -> Bool {
   identical(placed.block, child.block)
-    and ends.inside(ends.spot(placed.position.origin), parent.position)
+    and spot_inside(ends.spot(placed.position.origin), parent.position)
       == ends.spot(child.position.origin)
     and placed.position.is_mirrored == (parent.position.is_mirrored != child.position.is_mirrored)
 }
@@ -61,12 +62,18 @@ pub spec fn is_sound<T: Owned>(diagram: Diagram<T>, style: Style) -> Bool {
     and frames.are_in_bounds(diagram)
 }
 
+// Nothing has been drawn in the area, or within the clearance above or below it.
+spec fn is_vacant<T: Owned>(a: Area, diagram: Diagram<T>, clearance: Int) -> Bool {
+  (every box in diagram.boxes { are_apart(area.of_box(box), a, clearance) })
+    and every track in diagram.tracks { are_apart(area.of_track(track), a, clearance) }
+}
+
 // The block's place is in bounds, and nothing that has been drawn is in its way.
 pub spec fn is_free<T: Owned>(diagram: Diagram<T>, placed: Placed<T>) -> Bool {
   (own, clearance) = (area_of(placed), placed.block.style.clearance)
   is_within(own, Area { left: 0, top: 0, right: diagram.width, bottom: diagram.height })
-    and area.is_vacant(own, diagram, clearance)
-    and frames.leave_free(diagram.frames, own, clearance)
+    and is_vacant(own, diagram, clearance)
+    and framing.leave_free(diagram.frames, own, clearance)
 }
 
 // Each waiting block has a free place of its own.
@@ -102,17 +109,39 @@ pub spec fn adds_up<T: Owned>(diagram: Diagram<T>, waiting: [Placed<T>], whole: 
     }
 }
 
+// The only change is that boxes and tracks have been added inside the area.
+spec fn grew_within<T: Owned>(before: Diagram<T>, after: Diagram<T>, a: Area) -> Bool {
+  after.width == before.width
+    and after.height == before.height
+    and after.boxes.size >= before.boxes.size
+    and after.tracks.size >= before.tracks.size
+    and (every i, box in after.boxes {
+      if i < before.boxes.size {
+        area.of_box(box) == area.of_box(before.boxes[i])
+      } else {
+        is_within(area.of_box(box), a)
+      }
+    })
+    and every i, track in after.tracks {
+      if i < before.tracks.size {
+        track == before.tracks[i]
+      } else {
+        is_within(area.of_track(track), a)
+      }
+    }
+}
+
 // The only change is that the block's own box, frame and tracks have been drawn.
 pub spec fn is_added<T: Owned>(before: Diagram<T>, placed: Placed<T>, after: Diagram<T>) -> Bool {
   (block, position, own) = (placed.block, placed.position, area_of(placed))
-  area.grew_within(before, after, own)
-    and frames.grew_within(before.frames, after.frames, own)
+  grew_within(before, after, own)
+    and framing.grew_within(before.frames, after.frames, own)
     and framing.is_added(before, placed, after)
     and (every child in block.children {
-      area.is_vacant(area.placed(child.area(), position), after, block.style.clearance)
-        and frames.leave_free(
+      is_vacant(placed_area(child.area(), position), after, block.style.clearance)
+        and framing.leave_free(
           after.frames,
-          area.placed(child.area(), position),
+          placed_area(child.area(), position),
           block.style.clearance,
         )
     })
@@ -120,7 +149,7 @@ pub spec fn is_added<T: Owned>(before: Diagram<T>, placed: Placed<T>, after: Dia
     and (every side: Side, end: Pose {
       ends.on_diagram(after, side, end)
         == (ends.on_diagram(before, side, end)
-          or ends.on_tracks(block.tracks, side, ends.pose_inside(end, position))
+          or ends.on_tracks(block.tracks, side, pose_inside(end, position))
           or (block.is_step() and has_end(placed, side, end)))
     })
     and every move: Move<T> {
@@ -203,7 +232,7 @@ proof fn still_adds_up<T: Owned>(
 proof fn children_have_places<T: Owned>(inner: [Placed<T>], parent: Placed<T>) {
   require are_children(inner, parent)
   claim every i, each in inner {
-    area_of(each) == area.placed(parent.block.children[i].area(), parent.position)
+    area_of(each) == placed_area(parent.block.children[i].area(), parent.position)
       and is_within(area_of(each), area_of(parent))
       and each.block.style == parent.block.style
   }
@@ -233,7 +262,7 @@ proof fn children_add_up<T: Owned>(inner: [Placed<T>], parent: Placed<T>) {
   claim every side: Side, end: Pose {
     parent.block.is_step()
       or has_end(parent, side, end)
-        == (ends.on_tracks(parent.block.tracks, side, ends.pose_inside(end, parent.position))
+        == (ends.on_tracks(parent.block.tracks, side, pose_inside(end, parent.position))
           or any each in inner { has_end(each, side, end) })
   }
 

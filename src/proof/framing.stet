@@ -1,16 +1,33 @@
-// Why each frame has just its own group's boxes in it, as blocks are drawn one after another. None
-// of this is compiled.
+// Why each frame keeps clear, and has just its own group's boxes in it, as blocks are drawn one
+// after another. None of this is compiled.
 
 import ./drawing { area_of }
+import ./placing { placed_area }
 import ../draw { Placed }
 import ../geometry { Diagram, GroupFrame, StepBox }
-import ../rules/area { are_apart, is_within, of_box }
+import ../rules/area { Area, are_apart, is_within, of_box }
 import ../rules/frames { edge_of, inside_of }
 import ../rules/groups { Grouped, boxes_in }
 import ../rules/steps { SizedStep }
 
 pub spec fn have_sizes<T: Owned>(boxes: [StepBox<T>]) -> Bool {
   every box in boxes { box.width > 0 and box.height > 0 }
+}
+
+// Whatever is drawn in the area will respect the frames so far.
+pub spec fn leave_free<T: Owned>(drawn: [GroupFrame<T>], a: Area, clearance: Int) -> Bool {
+  every frame in drawn { frames.respects(a, frame, clearance) }
+}
+
+// The only change is that frames have been added inside the area.
+pub spec fn grew_within<T: Owned>(
+  before: [GroupFrame<T>],
+  after: [GroupFrame<T>],
+  a: Area,
+) -> Bool {
+  after.size >= before.size and every i, frame in after {
+    if i < before.size { identical(frame, before[i]) } else { is_within(edge_of(frame), a) }
+  }
 }
 
 // The steps of those waiting blocks that are inside the frame.
@@ -74,7 +91,7 @@ pub spec fn is_added<T: Owned>(before: Diagram<T>, placed: Placed<T>, after: Dia
         )
         and every child in block.children {
           is_within(
-            area.placed(child.area(), placed.position),
+            placed_area(child.area(), placed.position),
             inside_of(frame, block.style.clearance),
           )
         }
@@ -95,7 +112,7 @@ pub proof fn stays_the_same<T: Owned>(
   require drawing.is_free(before, next)
   require every each in rest { are_apart(area_of(next), area_of(each), clearance) }
   require inner.size == next.block.children.size and every i, each in inner {
-    area_of(each) == area.placed(next.block.children[i].area(), next.position)
+    area_of(each) == placed_area(next.block.children[i].area(), next.position)
       and is_within(area_of(each), area_of(next))
   }
 
@@ -163,4 +180,11 @@ proof fn is_all_in_or_all_out<T: Owned>(
     prove boxes_in(frame, added).is_empty()
     prove inner.filter(each => is_within(area_of(each), inside)).is_empty()
   }
+}
+
+// If everything respects each frame, then it keeps clear of the captions and the edges.
+pub proof fn keep_the_clearance<T: Owned>(diagram: Diagram<T>, clearance: Int) {
+  require clearance > 0 and frames.are_clear(diagram, clearance)
+  claim frames.have_clear_captions(diagram, clearance)
+  claim frames.have_clear_edges(diagram, clearance)
 }

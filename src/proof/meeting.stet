@@ -1,9 +1,10 @@
 // Proves that every end in a block meets another. None of this is compiled.
 
+import ./placing { pose_inside }
 import ./strokes { is_laid }
 import ./wiring { entry }
 import ../block { Block }
-import ../rules/ends { Pose, Side, pose_inside }
+import ../rules/ends { Pose, Side }
 
 // A track or a box starts or finishes here, in the block or in one that's inside it.
 pub spec fn has_end<T: Owned>(block: Block<T>, side: Side, end: Pose) -> Bool {

@@ -1,5 +1,6 @@
 // The moves that a block has, in its own coordinates. None of this is compiled.
 
+import ./placing { spot_inside }
 import ../block { Block }
 import ../geometry { Diagram }
 import ../position { Position }
@@ -7,7 +8,7 @@ import ../rules/ends { Spot }
 import ../rules/routes { Move, Progress }
 
 pub spec fn inside(progress: Progress, position: Position) -> Progress {
-  Progress { at: ends.inside(progress.at, position), passed: progress.passed }
+  Progress { at: spot_inside(progress.at, position), passed: progress.passed }
 }
 
 pub spec fn move_inside<T: Owned>(move: Move<T>, position: Position) -> Move<T> {
@@ -30,7 +31,7 @@ pub spec fn has_move<T: Owned>(block: Block<T>, move: Move<T>) -> Bool {
 // The diagram has just the block's moves, and the same entry and exit.
 pub spec fn is_drawing_of<T: Owned>(diagram: Diagram<T>, block: Block<T>) -> Bool {
   position = Position { origin: diagram.entry }
-  ends.inside(ends.spot(diagram.exit), position) == block.exit_pose().at and every move: Move<T> {
+  spot_inside(ends.spot(diagram.exit), position) == block.exit_pose().at and every move: Move<T> {
     routes.is_move(diagram, move) == has_move(block, move_inside(move, position))
   }
 }

@@ -5,6 +5,7 @@
 import ./meaning { allows }
 import ./moves { has_move, inside, move_inside, origin }
 import ./passing { leads_to }
+import ./placing { spot_inside }
 import ./seal { covers }
 import ../block { Block }
 import ../geometry { Diagram }
@@ -57,7 +58,7 @@ spec fn is_on_course<T: Owned>(block: Block<T>, at: Spot, span: Span<T>) -> Bool
     or any child in block.children {
       covers(child, at) and any middle in span.from..=span.to {
         leads_to(block, child.end(:start).at, span.before(middle))
-          and is_on_course(child.block, ends.inside(at, child.position), span.after(middle))
+          and is_on_course(child.block, spot_inside(at, child.position), span.after(middle))
       }
     }
 }
@@ -154,7 +155,7 @@ spec fn is_in_child<T: Owned>(
   block.children.get(index) is some(child)
     and covers(child, at)
     and leads_to(block, child.end(:start).at, span.before(middle))
-    and is_on_course(child.block, ends.inside(at, child.position), span.after(middle))
+    and is_on_course(child.block, spot_inside(at, child.position), span.after(middle))
 }
 
 proof fn moves_on<T: Owned>(block: Block<T>, move: Move<T>, start: Int) {

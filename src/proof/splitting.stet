@@ -1,8 +1,9 @@
 // Why a list of waiting parts gives the same pieces as the model. The last in such a list comes
 // next. None of this is compiled.
 
+import ./nodes { nodes_in }
 import ../rules/fit { Neighbors, pieces, unwrapped_width }
-import ../rules/runs { has_part, is_empty, nodes_in }
+import ../rules/runs { has_part, is_empty }
 import ../tree { Part, Style }
 
 // Those of the first `count` parts that aren't empty, from the last to the first.

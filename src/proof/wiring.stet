@@ -2,14 +2,15 @@
 
 import ./strokes { Stroke }
 import ../block { Child }
-import ../rules/ends { Pose }
+import ../rules/ends { Pose, Spot }
 
 // A row and a stack of rows both take their children in turn.
 pub type Kind = in_turn | branched | bypassed | looped
 
 pub spec data Wiring { kind: Kind, strokes: List<Stroke>, arcs: Int }
 
-pub spec fn entry() -> Pose { ends.rightward(0, 0) }
+pub spec fn rightward(x: Int, y: Int) -> Pose { Pose { at: Spot { x, y }, heading: :right } }
+pub spec fn entry() -> Pose { rightward(0, 0) }
 
 pub spec fn is_wired<T: Owned>(wiring: Wiring, children: [Child<T>], exit: Pose) -> Bool {
   opaque

@@ -1,11 +1,11 @@
 // What follows from the model of widths and row breaks. None of this is compiled.
 
 import ./brackets
+import ./nodes { node_count }
 import ../rules/fit {
   beside, breaks, breaks_inside, gap_of, largest, most_needed, needed, pieces_of, rows,
   unwrapped_width, width, widths,
 }
-import ../rules/routes { node_count }
 import ../rules/runs { is_empty }
 import ../tree { Part, Style }
 

@@ -1,7 +1,6 @@
 // The rectangles that the claims about overlapping are stated in. None of this is compiled.
 
 import ../geometry { Diagram, StepBox, Track }
-import ../position { Position }
 
 pub spec data Area { left: Int, top: Int, right: Int, bottom: Int }
 
@@ -20,7 +19,7 @@ pub spec fn are_apart(a: Area, b: Area, clearance: Int) -> Bool {
     or b.bottom + clearance <= a.top
 }
 
-// The rectangle that a track's ends span. shape.stet proves that an arc stays inside it.
+// The rectangle that a track's ends span. railroad.stet claims that an arc stays inside it.
 pub spec fn of_track(track: Track) -> Area {
   Area {
     left: min(track.from.x, track.to.x),
@@ -59,24 +58,6 @@ pub spec fn of_box<T: Owned>(box: StepBox<T>) -> Area {
   Area { left: box.x, top: box.y, right: box.x + box.width, bottom: box.y + box.height }
 }
 
-// Where an area in a block goes, when the block is at this position.
-pub spec fn placed(a: Area, position: Position) -> Area {
-  Area {
-    left: if position.is_mirrored {
-      position.origin.x - a.right
-    } else {
-      position.origin.x + a.left
-    },
-    top: position.origin.y + a.top,
-    right: if position.is_mirrored {
-      position.origin.x - a.left
-    } else {
-      position.origin.x + a.right
-    },
-    bottom: position.origin.y + a.bottom,
-  }
-}
-
 // No track runs through a box, and no two boxes overlap. Nothing that's above or below a box is
 // nearer than the clearance.
 pub spec fn has_clear_boxes<T: Owned>(diagram: Diagram<T>, clearance: Int) -> Bool {
@@ -103,28 +84,4 @@ pub spec fn has_ends_on_edges<T: Owned>(diagram: Diagram<T>) -> Bool {
     and diagram.exit.x == diagram.width
     and 0 <= diagram.entry.y <= diagram.height
     and 0 <= diagram.exit.y <= diagram.height
-}
-
-// Nothing has been drawn in the area, or within the clearance above or below it.
-pub spec fn is_vacant<T: Owned>(a: Area, diagram: Diagram<T>, clearance: Int) -> Bool {
-  (every box in diagram.boxes { are_apart(of_box(box), a, clearance) })
-    and every track in diagram.tracks { are_apart(of_track(track), a, clearance) }
-}
-
-// The only change is that boxes and tracks have been added inside the area.
-pub spec fn grew_within<T: Owned>(before: Diagram<T>, after: Diagram<T>, a: Area) -> Bool {
-  after.width == before.width
-    and after.height == before.height
-    and after.boxes.size >= before.boxes.size
-    and after.tracks.size >= before.tracks.size
-    and (every i, box in after.boxes {
-      if i < before.boxes.size {
-        of_box(box) == of_box(before.boxes[i])
-      } else {
-        is_within(of_box(box), a)
-      }
-    })
-    and every i, track in after.tracks {
-      if i < before.tracks.size { track == before.tracks[i] } else { is_within(of_track(track), a) }
-    }
 }

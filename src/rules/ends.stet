@@ -1,7 +1,6 @@
 // Where tracks and boxes start and finish. None of this is compiled.
 
 import ../geometry { Diagram, Heading, Point, StepBox, Track }
-import ../position { Position }
 
 // A Point whose coordinates have no limit.
 pub spec data Spot { x: Int, y: Int }
@@ -13,7 +12,6 @@ pub type Side = start | finish
 
 pub spec fn spot(point: Point) -> Spot { Spot { x: point.x, y: point.y } }
 pub spec fn pose(point: Point, heading: Heading) -> Pose { Pose { at: spot(point), heading } }
-pub spec fn rightward(x: Int, y: Int) -> Pose { Pose { at: Spot { x, y }, heading: :right } }
 
 pub spec fn of_track(track: Track, side: Side) -> Pose {
   if side == :start { pose(track.from, track.heading) } else { pose(track.to, track.end_heading()) }
@@ -44,20 +42,4 @@ pub spec fn all_meet<T: Owned>(diagram: Diagram<T>) -> Bool {
     (end == pose(diagram.entry, :right) or on_diagram(diagram, :finish, end))
       == (end == pose(diagram.exit, :right) or on_diagram(diagram, :start, end))
   }
-}
-
-// The same spot, in the coordinates of the block that's at this position.
-pub spec fn inside(at: Spot, position: Position) -> Spot {
-  x = at.x - position.origin.x
-  Spot { x: if position.is_mirrored { -x } else { x }, y: at.y - position.origin.y }
-}
-
-pub spec fn pose_inside(end: Pose, position: Position) -> Pose {
-  heading: Heading = match end.heading {
-    :right if position.is_mirrored => :left
-    :left if position.is_mirrored => :right
-    else => end.heading
-  }
-
-  Pose { at: inside(end.at, position), heading }
 }

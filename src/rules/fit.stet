@@ -1,9 +1,9 @@
 // How wide a part is and how often it wraps, worked out from the tree alone. None of this is
 // compiled, and it calls nothing that layout does.
 
-import ./routes { node_count }
-import ./runs { has_part, is_empty, is_one_step, nodes_in, run_of }
+import ./runs { has_part, is_empty, is_one_step, run_of }
 import ../geometry { Track }
+import ../proof/nodes { node_count, nodes_in }
 import ../tree { Group, Part, Style }
 
 pub spec fn gap_of(style: Style) -> Int { 2 * style.radius + style.padding }

@@ -132,30 +132,8 @@ pub spec fn have_clear_edges<T: Owned>(diagram: Diagram<T>, clearance: Int) -> B
   }
 }
 
-pub proof fn keep_the_clearance<T: Owned>(diagram: Diagram<T>, clearance: Int) {
-  require clearance > 0 and are_clear(diagram, clearance)
-  claim have_clear_captions(diagram, clearance)
-  claim have_clear_edges(diagram, clearance)
-}
-
 // Every frame is inside the diagram's width and height.
 pub spec fn are_in_bounds<T: Owned>(diagram: Diagram<T>) -> Bool {
   bounds = Area { left: 0, top: 0, right: diagram.width, bottom: diagram.height }
   every frame in diagram.frames { is_within(edge_of(frame), bounds) }
-}
-
-// Whatever is drawn in the area will respect the frames so far.
-pub spec fn leave_free<T: Owned>(frames: [GroupFrame<T>], a: Area, clearance: Int) -> Bool {
-  every frame in frames { respects(a, frame, clearance) }
-}
-
-// The only change is that frames have been added inside the area.
-pub spec fn grew_within<T: Owned>(
-  before: [GroupFrame<T>],
-  after: [GroupFrame<T>],
-  a: Area,
-) -> Bool {
-  after.size >= before.size and every i, frame in after {
-    if i < before.size { identical(frame, before[i]) } else { is_within(edge_of(frame), a) }
-  }
 }

@@ -3,6 +3,7 @@
 
 import ./ends { Spot }
 import ../geometry { Diagram, Track }
+import ../proof/nodes { node_count }
 import ../tree { Part }
 
 // A sequence of steps, by their values.
@@ -45,19 +46,6 @@ pub spec fn allows_in_turn<T: Owned>(parts: [Part<T>], count: Int, span: Span<T>
   any middle in span.from..=span.to {
     allows_in_turn(parts, count - 1, span.before(middle))
       and allows(parts[count - 1], span.after(middle))
-  }
-}
-
-// This shows that the recursion ends.
-pub spec fn node_count<T: Owned>(part: Part<T>) -> Int {
-  claim result >= 1
-
-  match part {
-    :step(_) => 1
-    :sequence(parts) => 1 + parts.sum(each => node_count(each))
-    :choice(alternatives) => 1 + alternatives.sum(each => node_count(each))
-    :optional(body) | :group(_, body) => 1 + node_count(body)
-    :repeat(body, separator) => 1 + node_count(body) + node_count(separator)
   }
 }
 

@@ -1,6 +1,6 @@
 // A run is the parts of a sequence without their brackets. None of this is compiled.
 
-import ./routes { node_count }
+import ../proof/nodes { nodes_in }
 import ../tree { Part }
 
 // The part is a sequence that holds nothing but empty sequences.
@@ -44,13 +44,4 @@ pub spec fn are_the_same_run<T: Owned>(a: Part<T>, b: Part<T>) -> Bool {
   a is :sequence(first)
     and b is :sequence(second)
     and identical(run_of(first, first.size), run_of(second, second.size))
-}
-
-// This shows that a recursion over a run ends.
-pub spec fn nodes_in<T: Owned>(parts: [Part<T>]) -> Int { parts.sum(each => node_count(each)) }
-
-pub spec fn nodes_from<T: Owned>(parts: [Part<T>], first: Int) -> Int {
-  claim result >= 0
-
-  if 0 <= first <= parts.size { nodes_in(parts[first..]) } else { 0 }
 }
