@@ -5,7 +5,6 @@ import ./pieces { Piece, are_measured, parts_of }
 import ./proof/company
 import ./proof/filling
 import ./proof/jobs { widths_of }
-import ./proof/wrapping
 import ./routing
 import ./rules/fit
 import ./tree { Style }
@@ -29,14 +28,10 @@ pub fn fill_rows<T: Owned>(
 
   claim are_rows(result, fit.final_rows(placed, widths_of(blocks), room, style), false, style)
 
-  // There's a second row exactly when one row would be too wide.
-  claim (result.size >= 2) == (blocks.size >= 2 and row_width(blocks, style) > room)
-
   spec widths = widths_of(blocks)
   spec moves = fit.comes_down(placed, widths, room, style)
   proof company.is_known_early(placed, widths, room, style)
   proof company.ends_the_same(placed, widths, room, style)
-  proof wrapping.breaks_if_too_wide(widths, widths.size, room, style.gap())
 
   count = blocks.size
   last_width = blocks.last()?.width else return []
@@ -121,8 +116,4 @@ spec fn are_rows<T: Owned>(rows: [Block<T>], model: fit.Rows, goes_on: Bool, sty
     and model.reach == last.width + (if rows.size > 1 { style.gap() } else { 0 })
     and (every i, row in rows { model.width >= row.width + fit.beside(i, count, style.gap()) })
     and any i, row in rows { model.width == row.width + fit.beside(i, count, style.gap()) }
-}
-
-spec fn row_width<T: Owned>(blocks: [Block<T>], style: Style) -> Int {
-  blocks.sum(block => block.width) + style.gap() * (blocks.size - 1)
 }

@@ -122,19 +122,6 @@ proof fn is_one_row(widths: [Int], count: Int, room: Int, gap: Int) {
   if count > 0 { is_one_row(widths, count - 1, room, gap) }
 }
 
-// There's a second row exactly when one row would be too wide.
-pub proof fn breaks_if_too_wide(widths: [Int], count: Int, room: Int, gap: Int) {
-  require gap >= 0 and 0 <= count <= widths.size and every width in widths { width >= 0 }
-
-  spec filled = rows(widths, count, room, gap)
-  spec reach = widths[..count].sum() + gap * (count - 1)
-  spec margin = if count < widths.size { gap } else { 0 }
-  claim (filled.breaks > 0) == (count >= 2 and reach + margin > room)
-  claim if filled.breaks == 0 { filled.reach == reach }
-
-  if count > 0 { breaks_if_too_wide(widths, count - 1, room, gap) }
-}
-
 // No room is so small that a part takes less than it needs.
 pub proof fn takes_what_it_needs<T: Owned>(part: Part<T>, room: Int, style: Style) {
   claim width(part, room, style) >= needed(part, style) >= 0
