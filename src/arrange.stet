@@ -12,7 +12,7 @@ import ./proof/jobs { Job }
 import ./proof/meaning
 import ./proof/nodes { node_count, nodes_from }
 import ./routing
-import ./rows { fill_rows, join_rows }
+import ./rows { join_rows, rows_of }
 import ./rules/fit { needed }
 import ./rules/groups
 import ./rules/steps
@@ -147,7 +147,7 @@ fn assemble<T: Owned + Copy>(
       proof jobs.add_up(blocks, placed, room, style.gap(), style)
 
       spec arranged = blocks
-      rows = fill_rows(blocks, pieces, room, style)
+      rows = rows_of(blocks, pieces, room, style)
       spec filled = rows
       whole = join_rows(rows, style)
 

@@ -3,21 +3,21 @@
 import ./block { Block }
 import ./pieces { Piece, are_measured, parts_of }
 import ./proof/company
-import ./proof/filling
+import ./proof/filling { Plan }
 import ./proof/jobs { widths_of }
 import ./routing
 import ./rules/fit
 import ./tree { Style }
 
-// Joins the pieces' blocks into rows. It starts a new row only for a block that doesn't fit on the
-// last, or for one that comes down to a lone last step.
-pub fn fill_rows<T: Owned>(
+// Puts the pieces' blocks into rows.
+pub fn rows_of<T: Owned>(
   take blocks: List<Block<T>>,
   pieces: [Piece<T>],
   room: Int,
   style: Style,
 ) -> List<Block<T>> {
-  spec placed = parts_of(pieces)
+  spec parts = parts_of(pieces)
+  spec widths = widths_of(old blocks)
 
   proved require pieces.size == blocks.size and are_measured(pieces, style)
   proved require every i, block in blocks { block.width + style.margins(i, blocks.size) <= room }
@@ -25,95 +25,127 @@ pub fn fill_rows<T: Owned>(
   claim every row in result { row.style == style }
   claim filling.holds_all(result, blocks, blocks.size)
   claim every i, row in result { row.width + style.margins(i, result.size) <= room }
+  claim filling.are_rows(result, fit.final_rows(parts, widths, room, style), false, style)
 
-  claim are_rows(result, fit.final_rows(placed, widths_of(blocks), room, style), false, style)
-
-  spec widths = widths_of(blocks)
-  spec moves = fit.comes_down(placed, widths, room, style)
-  proof company.is_known_early(placed, widths, room, style)
-  proof company.ends_the_same(placed, widths, room, style)
+  spec plan = Plan { blocks, comes_down: fit.comes_down(parts, widths, room, style), room, style }
+  proof company.is_known_early(parts, widths, room, style)
+  proof company.ends_the_same(parts, widths, room, style)
 
   count = blocks.size
-  last_width = blocks.last()?.width else return []
+  ending =
+    ending_of(pieces, style) else return fill_rows(blocks, count, room, style, proof_only(plan))
+
+  // The last two blocks wait until the rows before them show whether they go down together.
+  last = blocks.remove(count - 1)
+  neighbor = blocks.remove(count - 2)
+  var rows = fill_rows(blocks, count, room, style, proof_only(plan))
+
+  spec before_neighbor = rows
+  if ending.comes_down(rows, neighbor.width + style.gap() + last.width, room, style) {
+    start_row(edit rows, neighbor, style)
+  } else {
+    add_block(edit rows, neighbor, room - style.gap(), style)
+  }
+
+  proof filling.goes_on(plan, before_neighbor, rows, count - 2)
+
+  spec before_last = rows
+  add_block(edit rows, last, room, style)
+  proof filling.goes_on(plan, before_last, rows, count - 1)
+  rows
+}
+
+// Fills each row in turn with as many blocks as fit. They're the first of a sequence's `count`.
+fn fill_rows<T: Owned>(
+  take blocks: List<Block<T>>,
+  count: Int,
+  room: Int,
+  style: Style,
+  plan: ProofOnly<Plan<T>>,
+) -> List<Block<T>> {
+  proved require plan.is_sound() and plan.room == room and plan.style == style
+  proved require blocks.size <= count and count == plan.blocks.size
+  proved require identical(blocks, plan.blocks[..blocks.size])
+  proved require if plan.comes_down { blocks.size <= count - 2 }
+  claim plan.is_begun_by(result, blocks.size)
+
   var rows = List<Block<T>>()
   for index, block in take blocks {
-    invariant rows.size <= index and (index == 0 or rows.size >= 1)
-    invariant are_rows(
-      rows,
-      company.rows_so_far(widths, index, moves, room, style.gap()),
-      index < count,
-      style,
-    )
-    invariant filling.holds_all(rows, old blocks, index)
-    invariant every row in rows {
-      row.style == style and not row.is_step() and row.wiring.kind == :in_turn and row.frame is none
-    }
-
-    invariant every i, row in rows {
-      row.width
-          + style.margin_before(i)
-          + (if i < rows.size - 1 or index < count { style.gap() } else { 0 })
-        <= room
-    }
+    invariant plan.is_begun_by(rows, index)
 
     spec before = rows
-    margins = style.margin_before(rows.size - 1) + style.margin_after(index, count)
-    if rows.last() is some(row)
-        and row.width + style.gap() + block.width + margins <= room
-        and not (index == count - 2
-          and comes_down(rows, pieces, block.width + style.gap() + last_width, room, style)) {
-      rows[rows.size - 1].append(style.gap(), block)
-      proof filling.join_last_row(before, rows, old blocks, index)
-    } else {
-      var started = Block<T>.empty(style)
-      started.append(0, block)
-      rows.push(started)
-      proof filling.start_row(before, rows, old blocks, index)
-    }
+    add_block(edit rows, block, room - style.margin_after(index, count), style)
+    proof filling.goes_on(plan, before, rows, index)
   }
 
   rows
 }
 
-// Whether the last piece but one, which would fit on the last of `rows`, goes on a new row with the
-// last piece instead. Side by side, those two are `pair_width` wide.
-fn comes_down<T: Owned>(
-  rows: [Block<T>],
-  pieces: [Piece<T>],
-  pair_width: Int,
-  room: Int,
+// Puts the block on the last row if it would end by `limit` there, and otherwise on a new row.
+// This and `start_row` are inline, since moving each block through a call is measurably slower.
+inline fn add_block<T: Owned>(
+  edit rows: List<Block<T>>,
+  take block: Block<T>,
+  limit: Int,
   style: Style,
-) -> Bool {
-  proved require are_measured(pieces, style)
+) {
+  proved require block.style == style and filling.are_open(rows, style)
+  claim if filling.fits_on_last(old rows, block, limit, style) {
+    filling.is_extended(old rows, block, rows, style)
+  } else {
+    filling.is_started(old rows, block, rows, style)
+  }
 
-  if not style.avoids_lone_step { return false }
+  if not rows.is_empty() and reach_with(rows, block.width, style) <= limit {
+    rows[rows.size - 1].append(style.gap(), block)
+  } else {
+    start_row(edit rows, block, style)
+  }
+}
 
-  above = rows[rows.size - 1]
-  reach = style.margin_before(rows.size - 1) + above.width
-  fits_above = reach + style.gap() + pair_width <= room
-  fits_below = style.gap() + pair_width <= room
+inline fn start_row<T: Owned>(edit rows: List<Block<T>>, take block: Block<T>, style: Style) {
+  proved require block.style == style
+  claim filling.is_started(old rows, block, rows, style)
+
+  var row = Block<T>.empty(style)
+  row.append(0, block)
+  rows.push(row)
+}
+
+// Where the last row would end, if something this wide were added to it.
+fn reach_with<T: Owned>(rows: [Block<T>], width: Int, style: Style) -> Int {
+  style.margin_before(rows.size - 1) + rows[rows.size - 1].width + style.gap() + width
+}
+
+// A sequence's last piece, which may be a lone step, and the one that would end the row above if
+// the piece between them came down.
+data Ending<T: Owned> { staying: Piece<T>, last: Piece<T> }
+
+// This is none if nothing can come down. It takes three pieces, or the row above would be empty.
+fn ending_of<T: Owned>(pieces: [Piece<T>], style: Style) -> Ending<T>? {
+  if not style.avoids_lone_step { return none }
+  [staying, _, last] = pieces.last_items(3) else return none
+  Ending { staying, last }
+}
+
+// Whether the last piece's neighbor goes on a new row with it, under `rows`. Side by side, those
+// two are `pair_width` wide.
+fn Ending.comes_down(self, rows: [Block<T>], pair_width: Int, room: Int, style: Style) -> Bool {
+  proved require not rows.is_empty() and are_measured([@staying, @last], style)
+
+  fits_above = reach_with(rows, pair_width, style) <= room
+  fits_below = style.margin_before(rows.size) + pair_width <= room
 
   // Only a sequence that wraps gets to look inside its pieces. Those that are sequences never wrap,
   // so nested brackets aren't searched again at each level.
   if fits_above or not fits_below { return false }
   leaves_one_step =
-    above.children.size == 1 and pieces[pieces.size - 3].is_one_step(proof_only(style))
-  pieces[pieces.size - 1].is_one_step(proof_only(style)) and not leaves_one_step
+    rows[rows.size - 1].children.size == 1 and @staying.is_one_step(proof_only(style))
+  @last.is_one_step(proof_only(style)) and not leaves_one_step
 }
 
 pub fn join_rows<T: Owned>(take rows: List<Block<T>>, style: Style) -> Block<T> {
   proved require every row in rows { row.style == style }
 
   if rows.size >= 2 { routing.fold(rows, style) } else { rows.pop() else Block<T>.empty(style) }
-}
-
-// The rows are the ones in the model. If the sequence goes on, the last row needs a margin too.
-spec fn are_rows<T: Owned>(rows: [Block<T>], model: fit.Rows, goes_on: Bool, style: Style) -> Bool {
-  last = rows.last() else return model.breaks == 0 and model.width == 0
-  count = rows.size + (if goes_on { 1 } else { 0 })
-  rows.size == model.breaks + 1
-    and model.on_last == last.children.size
-    and model.reach == last.width + (if rows.size > 1 { style.gap() } else { 0 })
-    and (every i, row in rows { model.width >= row.width + fit.beside(i, count, style.gap()) })
-    and any i, row in rows { model.width == row.width + fit.beside(i, count, style.gap()) }
 }
