@@ -109,20 +109,25 @@ fn Placed.draw<T: Owned + Copy>(self, edit diagram: Diagram<T>) {
   @draw_tracks(edit diagram.tracks)
 }
 
-// The block's edges, which are also those of its box or its frame.
-fn Placed.rectangle(self) -> Rectangle {
-  Rectangle {
+// The block's top left corner on the page, whichever way it runs.
+fn Placed.corner(self) -> Point {
+  Point {
     x: min(@position.origin.x, @position.point(@block.exit()).x),
     y: @position.origin.y + @block.top,
-    width: @block.width,
-    height: @block.bottom - @block.top,
   }
 }
 
 fn Placed.draw_step<T: Owned + Copy>(self, edit drawn: List<StepBox<T>>) {
   step = @block.step else return
-  Rectangle { x, y, width, height } = @rectangle()
-  drawn.push(StepBox { value: step.value, x, y, width, height, heading: @position.heading(:right) })
+  Point { x, y } = @corner()
+  drawn.push(StepBox {
+    value: step.value,
+    x,
+    y,
+    width: step.width,
+    height: step.height,
+    heading: @position.heading(:right),
+  })
 }
 
 fn Placed.draw_frame<T: Owned + Copy>(self, edit drawn: List<GroupFrame<T>>) {
@@ -148,7 +153,8 @@ fn Placed.draw_frame<T: Owned + Copy>(self, edit drawn: List<GroupFrame<T>>) {
   }
 
   frame: Frame<T> = @block.frame else return
-  rectangle = @rectangle()
+  Point { x, y } = @corner()
+  rectangle = Rectangle { x, y, width: @block.width, height: @block.bottom - @block.top }
   caption =
     frame.caption.map(own => Rectangle { ..own, x: rectangle.x + own.x, y: rectangle.y + own.y })
   drawn.push(GroupFrame { value: frame.value, rectangle, caption })
