@@ -1,5 +1,7 @@
 // Worked examples, with exact coordinates. The tests in tests/ try the rules on many more trees.
 
+import ./tests/grammar { gap_of }
+
 // Trees and settings. A step is 40 wide and 20 high, unless a test gives its size.
 
 fn word(name: Str, width: Length = 40) -> Part<Text> { step(Text(name), width, 20) }
@@ -29,8 +31,6 @@ fn joined_from_the_left(count: Int) -> Part<Text> {
 const unlimited = Int.max_value()
 
 const avoiding = Style { avoids_lone_step: true }
-
-fn gap_of(style: Style) -> Int { 2 * style.radius + style.padding }
 
 // Reading a diagram.
 

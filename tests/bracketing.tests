@@ -1,11 +1,9 @@
 // Checks that brackets and empty sequences, which a parser adds as it likes, do no harm.
 
-import railroad { Style }
+import railroad
 import random
-import ./grammar {
-  Grammar, avoiding, every_grammar, fixed_styles, random_grammar, random_run, random_style,
-  sequence_parts, to_part, width_range,
-}
+import ./grammar { Grammar, sequence_parts, to_part }
+import ./trials { Trial, lone_step_trials, random_trials, small_trials }
 import ./inspect { traced_language }
 
 // The parts of a run, without its brackets.
@@ -61,50 +59,37 @@ fn changed(grammar: Grammar, change: Change, edit rng: random.Rng) -> Grammar {
   }
 }
 
-fn expect_brackets_ignored(grammar: Grammar, width: Int, style: Style, edit rng: random.Rng) {
+fn expect_brackets_ignored(trial: Trial, edit rng: random.Rng) {
+  Trial { grammar, width, style } = trial
   (part, other) = (to_part(grammar), to_part(changed(grammar, :new_brackets, edit rng)))
   expect railroad.minimum_width(other, style) == railroad.minimum_width(part, style)
   expect traced_language(railroad.layout(other, width, style))
     == traced_language(railroad.layout(part, width, style))
 }
 
-fn expect_empties_ignored(grammar: Grammar, width: Int, style: Style, edit rng: random.Rng) {
+fn expect_empties_ignored(trial: Trial, edit rng: random.Rng) {
+  Trial { grammar, width, style } = trial
   (part, other) = (to_part(grammar), to_part(changed(grammar, :empties, edit rng)))
   expect railroad.minimum_width(other, style) == railroad.minimum_width(part, style)
   expect railroad.layout(other, width, style) == railroad.layout(part, width, style)
 }
 
+fn expect_no_harm(trial: Trial, edit rng: random.Rng) {
+  expect_brackets_ignored(trial, edit rng)
+  expect_empties_ignored(trial, edit rng)
+}
+
 test "brackets and empty sequences do no harm, in any small tree at any width" {
   var rng = random.new(1)
-  style = each(fixed_styles)
-  for grammar in every_grammar(each(1..=5), :word(9, 12)) {
-    (narrowest, widest) = width_range(grammar, style)
-    for width in narrowest..=widest {
-      expect_brackets_ignored(grammar, width, style, edit rng)
-      expect_empties_ignored(grammar, width, style, edit rng)
-    }
-  }
+  for trial in small_trials() { expect_no_harm(trial, edit rng) }
 }
 
 test "brackets and empty sequences do no harm, in random trees, styles and widths" (seed: u32) {
   var rng = random.new(seed)
-  style = random_style(edit rng)
-  grammar = random_grammar(edit rng, 1 + rng.below(40))
-  (narrowest, widest) = width_range(grammar, style)
-  for width in [narrowest, narrowest + rng.below(widest - narrowest + 1), widest] {
-    expect_brackets_ignored(grammar, width, style, edit rng)
-    expect_empties_ignored(grammar, width, style, edit rng)
-  }
+  for trial in random_trials(edit rng) { expect_no_harm(trial, edit rng) }
 }
 
 test "brackets and empty sequences do no harm when lone steps are avoided" (seed: u32) {
   var rng = random.new(seed)
-  style = avoiding(random_style(edit rng))
-  grammar = random_run(edit rng, 2)
-  (narrowest, widest) = width_range(grammar, style)
-  for _ in 0..4 {
-    width = narrowest + rng.below(widest - narrowest + 1)
-    expect_brackets_ignored(grammar, width, style, edit rng)
-    expect_empties_ignored(grammar, width, style, edit rng)
-  }
+  for trial in lone_step_trials(edit rng) { expect_no_harm(trial, edit rng) }
 }

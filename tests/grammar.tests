@@ -1,7 +1,6 @@
 // A model of the user's tree, which says what sequences it allows without laying anything out.
 
 import railroad { Caption, Length, Part, Style }
-import random
 
 pub type Grammar =
   | word(Length, Length)
@@ -94,8 +93,11 @@ pub fn without_empties(parts: [Grammar]) -> List<Grammar> {
   parts.filter(part => not is_empty(part))
 }
 
+// The distance between neighbors in a row. The tests don't use `Style.gap`, which they check.
+pub fn gap_of(style: Style) -> Int { 2 * style.radius + style.padding }
+
 pub fn unwrapped_width(grammar: Grammar, style: Style) -> Int {
-  gap = 2 * style.radius + style.padding
+  gap = gap_of(style)
   match grammar {
     :word(width, _) => width
     :all_of(parts) => {
@@ -176,118 +178,4 @@ fn followed(a: Language, b: Language) -> Language {
 
 fn any_number_of(a: Language) -> Language {
   Language { ..a, allows_empty: true, pairs: followed(a, a).pairs }
-}
-
-// Every grammar that has exactly `size` nodes, whose leaves are empty or are `word`. A caption is
-// as wide as the word is high, and as high as it's wide.
-pub fn every_grammar(size: Int, word: Grammar) -> List<Grammar> {
-  if size == 1 { return [word, :all_of([])] }
-  var grammars = List<Grammar>()
-  for parts in every_list(size - 1, word) {
-    grammars.push(:all_of(parts))
-    grammars.push(:one_of(parts))
-    if parts is [part] { grammars.push(:many(part, :all_of([]))) }
-    if parts is [part, between] { grammars.push(:many(part, between)) }
-  }
-
-  :word(width, height) = word else panic("a leaf is a word")
-  for part in every_grammar(size - 1, word) {
-    grammars.push(:maybe(part))
-    grammars.push(:framed(part, none))
-    grammars.push(:framed(part, Caption { width: height, height: width }))
-  }
-
-  grammars
-}
-
-fn every_list(size: Int, word: Grammar) -> List<List<Grammar>> {
-  if size == 0 { return [[]] }
-  var lists = List<List<Grammar>>()
-  for first_size in 1..=size {
-    rests = every_list(size - first_size, word)
-    for first in every_grammar(first_size, word) {
-      for rest in rests { lists.push([first] + rest) }
-    }
-  }
-
-  lists
-}
-
-// A grammar of about `size` nodes. Some of its steps are far smaller than an arc.
-pub fn random_grammar(edit rng: random.Rng, size: Int) -> Grammar {
-  if size <= 1 {
-    if size == 0 or rng.chance(0.1) { return :all_of([]) }
-    largest = if rng.chance(0.3) { 3 } else { 90 }
-    return :word(1 + rng.below(largest), 1 + rng.below(largest))
-  }
-
-  match rng.below(7) {
-    0 => :one_of(random_list(edit rng, size - 1))
-    1 => :maybe(random_grammar(edit rng, size - 1))
-    2 => {
-      between = rng.below(size - 1)
-      :many(random_grammar(edit rng, size - 1 - between), random_grammar(edit rng, between))
-    }
-    3 => :framed(random_grammar(edit rng, size - 1 - rng.below(2)), random_caption(edit rng))
-    else => :all_of(random_list(edit rng, size - 1))
-  }
-}
-
-// A sequence that's mostly steps, so its last row often holds just one. Some of its other parts
-// have such sequences in them, to the given depth.
-pub fn random_run(edit rng: random.Rng, depth: Int) -> Grammar {
-  :all_of(List.filled_by(rng.below(7), _ => match rng.below(12) {
-    0 if depth > 0 => random_run(edit rng, depth - 1)
-    1 if depth > 0 => :framed(random_run(edit rng, depth - 1), none)
-    2 if depth > 0 => :many(random_run(edit rng, depth - 1), random_run(edit rng, depth - 1))
-    3 | 4 => random_grammar(edit rng, 2 + rng.below(3))
-    5 | 6 => :word(1 + rng.below(150), 1 + rng.below(30))
-    else => :word(1 + rng.below(30), 1 + rng.below(30))
-  }))
-}
-
-// Some are far wider than what they're above.
-fn random_caption(edit rng: random.Rng) -> Caption? {
-  if rng.chance(0.3) { return none }
-  largest = if rng.chance(0.3) { 400 } else { 40 }
-  Caption { width: 1 + rng.below(largest), height: 1 + rng.below(30) }
-}
-
-fn random_list(edit rng: random.Rng, size: Int) -> List<Grammar> {
-  var parts = List<Grammar>(), left = size
-  while left > 0 {
-    share = 1 + rng.below(if rng.chance(0.5) { left } else { min(left, 3) })
-    parts.push(random_grammar(edit rng, share))
-    left -= share
-  }
-
-  parts
-}
-
-// With no padding, junctions come as close together as they ever can.
-const cramped = Style { radius: 2, padding: 0, clearance: 1 }
-
-// Here it's the clearance that keeps lines apart, and never the room that their arcs need.
-const airy = Style { radius: 1, padding: 5, clearance: 25 }
-
-pub fn avoiding(style: Style) -> Style { Style { ..style, avoids_lone_step: true } }
-
-// The styles that every small tree is tried in.
-pub const fixed_styles = [cramped, airy, avoiding(cramped), avoiding(airy)]
-
-pub fn random_style(edit rng: random.Rng) -> Style {
-  Style {
-    radius: 1 + rng.below(12),
-    padding: rng.below(3) * rng.below(8),
-    clearance: 1 + rng.below(3) * rng.below(12),
-    avoids_lone_step: rng.chance(0.5),
-  }
-}
-
-// The widths at which the tree is narrowest, and at which nothing in it wraps.
-pub fn width_range(grammar: Grammar, style: Style) -> (Int, Int) {
-  part = to_part(grammar)
-  minimum = railroad.minimum_width(part, style)
-  expect railroad.layout(part, minimum, style).width == minimum
-  (minimum, railroad.layout(part, Int.max_value(), style).width)
 }

@@ -1,12 +1,12 @@
-// Checks where every box, frame and caption goes, against a model of the rules in NOTES.md. The
-// claims leave that open: they count the row breaks without placing them, and allow any amount of
-// spare height.
+// Checks where every box, frame and caption goes, against a model of the rules in README.md and
+// NOTES.md. The claims leave that open: they count the row breaks without placing them, and allow
+// any amount of spare height.
 
 import railroad { Caption, Heading, Point, Rectangle, Style }
 import random
-import ./grammar {
-  Grammar, avoiding, every_grammar, fixed_styles, random_grammar, random_run, random_style,
-  sequence_parts, to_part, unwrapped_width, width_range, without_empties,
+import ./grammar { Grammar, gap_of, sequence_parts, to_part, unwrapped_width, without_empties }
+import ./trials {
+  Trial, at_every_width, avoiding, random_run, random_style, random_trials, small_trials,
 }
 
 // Where a box is entered, and in which direction.
@@ -64,8 +64,6 @@ fn Sketch.mirrored(self) -> Sketch {
   )
   Sketch { ..self, stops, borders }
 }
-
-fn gap_of(style: Style) -> Int { 2 * style.radius + style.padding }
 
 fn sketch(grammar: Grammar, room: Int, style: Style) -> Sketch {
   inner = room - 2 * gap_of(style)
@@ -204,7 +202,8 @@ fn folded(rows: [Sketch], style: Style) -> Sketch {
   all
 }
 
-fn expect_as_sketched(grammar: Grammar, width: Int, style: Style) {
+fn expect_as_sketched(trial: Trial) {
+  Trial { grammar, width, style } = trial
   diagram = railroad.layout(to_part(grammar), width, style)
   model = sketch(grammar, width, style)
   expect (diagram.width, diagram.height) == (model.width, model.bottom - model.top)
@@ -218,28 +217,16 @@ fn expect_as_sketched(grammar: Grammar, width: Int, style: Style) {
 }
 
 test "every box and frame is in its place, in any small tree at any width" {
-  word: Grammar = each(:word(1, 1), :word(9, 12))
-  style = each(fixed_styles)
-  for grammar in every_grammar(each(1..=5), word) {
-    (narrowest, widest) = width_range(grammar, style)
-    for width in narrowest..=widest { expect_as_sketched(grammar, width, style) }
-  }
+  for trial in small_trials() { expect_as_sketched(trial) }
 }
 
 test "every box and frame is in its place, in random trees, styles and widths" (seed: u32) {
   var rng = random.new(seed)
-  style = random_style(edit rng)
-  grammar = random_grammar(edit rng, 1 + rng.below(60))
-  (narrowest, widest) = width_range(grammar, style)
-  for width in [narrowest, narrowest + rng.below(widest - narrowest + 1), widest] {
-    expect_as_sketched(grammar, width, style)
-  }
+  for trial in random_trials(edit rng) { expect_as_sketched(trial) }
 }
 
 test "every box and frame is in its place when lone steps are avoided, at any width" (seed: u32) {
   var rng = random.new(seed)
   style = avoiding(random_style(edit rng))
-  grammar = random_run(edit rng, 2)
-  (narrowest, widest) = width_range(grammar, style)
-  for width in narrowest..=widest { expect_as_sketched(grammar, width, style) }
+  for trial in at_every_width(random_run(edit rng, 2), style) { expect_as_sketched(trial) }
 }

@@ -1,16 +1,18 @@
 // Tries the rules in NOTES.md on every small tree, and on large random ones.
 
-import railroad { Length, Style }
+import railroad { Diagram, Length, Style }
 import random
-import ./grammar {
-  Grammar, avoiding, every_grammar, fixed_styles, group_contents, language_of, random_grammar,
-  random_run, random_style, step_sizes, to_part, width_range,
+import ./grammar { Grammar, Language, group_contents, language_of, step_sizes, to_part }
+import ./trials {
+  Trial, at_some_widths, every_grammar, lone_step_trials, random_grammar, random_style,
+  random_trials, small_trials, width_range,
 }
 import ./inspect
 
-fn expect_rules(grammar: Grammar, width: Int, style: Style) {
+fn expect_rules(trial: Trial) {
+  Trial { grammar, width, style } = trial
   diagram = railroad.layout(to_part(grammar), width, style)
-  expect diagram.width <= width
+  expect_width_in_range(diagram, trial)
   expect diagram.boxes.map(box => box.value) == List.filled_by(diagram.boxes.size, i => i)
   expect diagram.boxes.map(box => (box.width, box.height)) == step_sizes(grammar)
   expect inspect.traced_language(diagram) == language_of(grammar)
@@ -24,23 +26,23 @@ fn expect_rules(grammar: Grammar, width: Int, style: Style) {
   inspect.expect_tight_bounds(diagram)
 }
 
-test "the rules hold for every small tree, at every width" {
-  word: Grammar = each(:word(1, 1), :word(9, 12))
-  style = each(fixed_styles)
-  for grammar in every_grammar(each(1..=5), word) {
-    (narrowest, widest) = width_range(grammar, style)
-    for width in narrowest..=widest { expect_rules(grammar, width, style) }
+// A diagram takes all of its minimum width, and has no use for more than its unwrapped width.
+fn expect_width_in_range(diagram: Diagram<Int>, trial: Trial) {
+  (narrowest, widest) = width_range(trial.grammar, trial.style)
+  expect narrowest <= diagram.width <= trial.width
+  if trial.width == widest {
+    expect diagram.width == widest
+    expect railroad.layout(to_part(trial.grammar), Int.max_value(), trial.style) == diagram
   }
+}
+
+test "the rules hold for every small tree, at every width" {
+  for trial in small_trials() { expect_rules(trial) }
 }
 
 test "the rules hold for random trees, styles and widths" (seed: u32) {
   var rng = random.new(seed)
-  style = random_style(edit rng)
-  grammar = random_grammar(edit rng, 1 + rng.below(40))
-  (narrowest, widest) = width_range(grammar, style)
-  for width in [narrowest, narrowest + rng.below(widest - narrowest + 1), widest] {
-    expect_rules(grammar, width, style)
-  }
+  for trial in random_trials(edit rng) { expect_rules(trial) }
 }
 
 // The claims say nothing about a call that panics, and the other trees' numbers are all small.
@@ -51,7 +53,9 @@ test "the rules hold for steps and styles of any size" (
 ) {
   for grammar in every_grammar(4, :word(width, height)) {
     (narrowest, widest) = width_range(grammar, style)
-    for room in [narrowest, (narrowest + widest) / 2, widest] { expect_rules(grammar, room, style) }
+    for room in [narrowest, (narrowest + widest) / 2, widest] {
+      expect_rules(Trial { grammar, width: room, style })
+    }
   }
 }
 
@@ -69,30 +73,29 @@ fn grouped(grammar: Grammar) -> Grammar {
   :framed(inner, railroad.Caption { width: 30, height: 12 })
 }
 
+fn routes_of(trial: Trial) -> Language {
+  inspect.traced_language(railroad.layout(to_part(trial.grammar), trial.width, trial.style))
+}
+
 test "a group around every part leaves the routes as they were" (seed: u32) {
   var rng = random.new(seed)
   style = random_style(edit rng)
   grammar = random_grammar(edit rng, 1 + rng.below(20))
-  before = inspect.traced_language(railroad.layout(to_part(grammar), Int.max_value(), style))
-  (narrowest, widest) = width_range(grouped(grammar), style)
-  for width in [narrowest, narrowest + rng.below(widest - narrowest + 1), widest] {
-    expect inspect.traced_language(railroad.layout(to_part(grouped(grammar)), width, style))
-      == before
-    expect_rules(grouped(grammar), width, style)
+  before = routes_of(Trial { grammar, width: Int.max_value(), style })
+  for trial in at_some_widths(grouped(grammar), style, 1, edit rng) {
+    expect routes_of(trial) == before
+    expect_rules(trial)
   }
 }
 
 test "avoiding lone steps keeps the rules, the routes and the minimum" (seed: u32) {
   var rng = random.new(seed)
-  off = Style { ..random_style(edit rng), avoids_lone_step: false }
-  grammar = random_run(edit rng, 2)
-  part = to_part(grammar)
-  (narrowest, widest) = width_range(grammar, off)
-  expect width_range(grammar, avoiding(off)) == (narrowest, widest)
-  for _ in 0..4 {
-    width = narrowest + rng.below(widest - narrowest + 1)
-    expect inspect.traced_language(railroad.layout(part, width, avoiding(off)))
-      == inspect.traced_language(railroad.layout(part, width, off))
-    expect_rules(grammar, width, avoiding(off))
+  for on in lone_step_trials(edit rng) {
+    off = Trial { ..on, style: Style { ..on.style, avoids_lone_step: false } }
+    part = to_part(on.grammar)
+    expect railroad.minimum_width(part, on.style) == railroad.minimum_width(part, off.style)
+    expect routes_of(on) == routes_of(off)
+    expect_rules(on)
+    expect_rules(off)
   }
 }

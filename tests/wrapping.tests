@@ -2,12 +2,8 @@
 
 import railroad { Diagram, Length, StepBox, Style }
 import random
-import ./grammar {
-  Grammar, avoiding, every_grammar, fixed_styles, random_grammar, random_style, to_part,
-  unwrapped_width, without_empties,
-}
-
-fn gap_of(style: Style) -> Int { 2 * style.radius + style.padding }
+import ./grammar { Grammar, gap_of, to_part, unwrapped_width, without_empties }
+import ./trials { Trial, at_some_widths, avoiding, random_grammar, random_style, small_trials }
 
 // How far each box is from the first, in a way that mirroring doesn't change.
 fn spacing(boxes: [StepBox<Int>]) -> List<(Int, Int)> {
@@ -63,7 +59,8 @@ fn inner_parts(grammar: Grammar) -> List<Grammar> {
   }
 }
 
-fn expect_no_needless_wrap(grammar: Grammar, width: Int, style: Style) {
+fn expect_no_needless_wrap(trial: Trial) {
+  Trial { grammar, width, style } = trial
   var next = 0
   diagram = railroad.layout(to_part(grammar), width, style)
   expect_unwrapped_where_it_fits(grammar, width, Margins {}, style, diagram, edit next)
@@ -71,22 +68,14 @@ fn expect_no_needless_wrap(grammar: Grammar, width: Int, style: Style) {
 }
 
 test "a part that fits isn't wrapped, in any small tree at any width" {
-  style = each(fixed_styles)
-  for grammar in every_grammar(each(1..=5), :word(9, 12)) {
-    minimum = railroad.minimum_width(to_part(grammar), style)
-    for width in minimum..=unwrapped_width(grammar, style) {
-      expect_no_needless_wrap(grammar, width, style)
-    }
-  }
+  for trial in small_trials() { expect_no_needless_wrap(trial) }
 }
 
 test "a part that fits isn't wrapped, however deep it is" (seed: u32) {
   var rng = random.new(seed)
   grammar = random_grammar(edit rng, 1 + rng.below(60))
   for style in [Style {}, avoiding(Style {}), random_style(edit rng)] {
-    minimum = railroad.minimum_width(to_part(grammar), style)
-    width = minimum + rng.below(unwrapped_width(grammar, style) - minimum + 1)
-    expect_no_needless_wrap(grammar, width, style)
+    for trial in at_some_widths(grammar, style, 1, edit rng) { expect_no_needless_wrap(trial) }
   }
 }
 
