@@ -32,8 +32,8 @@ def stet(*arguments):
 
 
 def check_program(options, nestings, levels):
-    for nesting in nestings:
-        stet("run", "test/depth/main.stet", *options, "--", nesting, str(levels))
+    for name in [*nestings, "places"]:
+        stet("run", "test/depth/main.stet", *options, "--", name, str(levels))
 
 
 def check_library(command, nestings, mebibytes):
@@ -53,7 +53,8 @@ def check_library(command, nestings, mebibytes):
 
     levels = LIBRARY_LEVELS_PER_MIB * mebibytes
     for nesting in nestings:
-        on_thread(deep.check, nesting, levels)
+        on_thread(deep.check_nesting, nesting, levels)
+    on_thread(deep.check_places, levels)
     for width, size in SIZES_OF_PAIRS[levels].items():
         for is_bulky in False, True:
             assert on_thread(deep.size_of_pairs, levels, width, is_bulky) == size

@@ -42,21 +42,21 @@ fn Nesting.around<T: Owned + Copy>(self, take part: Part<T>, value: T) -> Part<T
 
 // Lays out trees that are `levels` deep: with this nesting alone, and then taking turns with each
 // other one. It panics if any is too deep, or loses a step.
-export fn check(nesting_name: Str, levels: Int) fails EmptyChoice | TooNarrow {
+export fn check_nesting(nesting_name: Str, levels: Int) fails EmptyChoice | TooNarrow {
   nesting = Nesting.from_name(nesting_name) else panic("there's no such nesting")
-  check_nested(0, [nesting], levels)
-  check_nested(Bulky {}, [nesting], levels)
-  for other in Nesting.all[..Int(nesting)] { check_nested(0, [nesting, other], levels) }
-
-  if nesting == :brackets {
-    check_in_brackets(0, levels)
-    check_in_brackets(Bulky {}, levels)
-  }
-
-  if nesting == :zero_or_more { check_nested_loops() }
+  check_in_turn(0, [nesting], levels)
+  check_in_turn(Bulky {}, [nesting], levels)
+  for other in Nesting.all[..Int(nesting)] { check_in_turn(0, [nesting, other], levels) }
 }
 
-fn check_nested<T: Owned + Copy>(value: T, nestings: [Nesting], levels: Int) {
+// Lays out deep trees whose boxes have known places. It panics if any is out of place.
+export fn check_places(levels: Int) fails TooNarrow {
+  check_in_brackets(0, levels)
+  check_in_brackets(Bulky {}, levels)
+  check_nested_loops()
+}
+
+fn check_in_turn<T: Owned + Copy>(value: T, nestings: [Nesting], levels: Int) {
   var part = step(value, 40, 20), depth = 1, step_count = 1, turn = 0
   while depth < levels {
     var nesting = nestings[turn % nestings.size]
