@@ -1,4 +1,18 @@
 // Lays out railroad diagrams within a given width.
+//
+// `layout` turns a tree (tree.stet) into a diagram (geometry.stet) in four stages, all in src/:
+// 1. narrowest.stet finds the minimum width.
+// 2. unwrapped.stet measures every part with nothing wrapped.
+// 3. arrange.stet shares the width downward, and makes a block (block.stet) of each part. For a
+//    sequence, pieces.stet says what stays whole, and rows.stet says where the rows break. Then
+//    routing.stet gives the blocks their positions (position.stet), and lays track (pen.stet).
+// 4. draw.stet lists the blocks' boxes, frames and tracks, in the diagram's coordinates.
+//
+// No stage may recurse, since the caller's stack may be small. In JavaScript, even a small
+// recursive function can run out short of the depth that README.md promises. So each walk over a
+// tree keeps a stack of its own, in a List.
+//
+// src/rules/ defines the terms in this file's claims. src/proof/ has what only the proofs need.
 
 pub module
 
@@ -231,7 +245,9 @@ pub fn layout<T: Owned + Copy>(part: Part<T>, width: Int, style: Style = Style {
 
   minimum = minimum_width(part, style)
   if width < minimum { fail TooNarrow { minimum } }
-  draw.diagram_of(arrange.arrange(part, unwrapped.measure(part, style), width, style))
+
+  block = arrange.arrange(part, unwrapped.measure(part, style), width, style)
+  draw.diagram_of(block)
 }
 
 // Those claims take each track as the rectangle that its ends span. An arc's curve stays inside it.

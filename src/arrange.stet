@@ -1,8 +1,7 @@
 // Walks the tree, and makes a block of each part. The width is shared downward: each part passes on
 // the room that it was given, less what its own tracks need.
 //
-// No stage of layout is recursive, since the caller's stack may be small. In JavaScript, even a
-// small recursive function can run out short of the depth that README.md promises.
+// This mustn't recurse, or a deep tree could overflow the caller's stack (see railroad.stet).
 
 import ./block { Block }
 import ./pieces { Piece, are_measured, parts_of, pieces_inside }

@@ -1,4 +1,6 @@
 // Turns a block into a diagram, by listing the boxes, frames and tracks of all that's in it.
+//
+// This mustn't recurse, or a deep tree could overflow the caller's stack (see railroad.stet).
 
 import ./block { Block, Frame }
 import ./geometry { Diagram, GroupFrame, Point, Rectangle, StepBox, Track }

@@ -1,5 +1,7 @@
 // Finds how narrow a tree can get. Its widest step or caption decides that, counting the tracks and
 // frames of all that it's in.
+//
+// This mustn't recurse, or a deep tree could overflow the caller's stack (see railroad.stet).
 
 import ./proof/brackets
 import ./proof/nodes { node_count, nodes_in }

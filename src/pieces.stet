@@ -1,4 +1,6 @@
 // Decides which of the sequences inside a sequence stay whole, and which give up their parts to it.
+//
+// This mustn't recurse, or a deep tree could overflow the caller's stack (see railroad.stet).
 
 import ./proof/jobs { Job }
 import ./proof/nodes { node_count, nodes_in }

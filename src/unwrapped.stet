@@ -1,5 +1,7 @@
 // Measures a tree with nothing wrapped. Layout asks about every level of a nested sequence, so the
 // answers are kept. Otherwise a run that's joined in pairs would take the square of its size.
+//
+// This mustn't recurse, or a deep tree could overflow the caller's stack (see railroad.stet).
 
 import ./proof/nodes { nodes_from }
 import ./rules/fit
