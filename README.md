@@ -1,6 +1,8 @@
 # railroad
 
-Lays out railroad diagrams within a given width. You build a tree of measured steps, choices, optional parts, repeats and groups. You get back boxes, straight tracks and arcs, each with its direction of travel, and a frame for each group, to draw however you like. A sequence that doesn't fit folds onto new rows:
+This Stet package lays out railroad diagrams within a given width. Such a diagram shows a command's syntax, a file format or a procedure as tracks that a reader follows from left to right.
+
+You build a tree of measured steps, choices, optional parts, repeats and groups. You get back boxes, straight tracks and arcs, each with its direction of travel, and a frame for each group, to draw however you like. A sequence that doesn't fit folds onto new rows:
 
                 ╭──────────────╮
     ├─ SELECT ──┴── DISTINCT ──┴──╮
@@ -8,8 +10,15 @@ Lays out railroad diagrams within a given width. You build a tree of measured st
     ╰──╭── column ──╮── FROM ─────┤
        ╰──── , ─────╯
 
-## Using it
-Add it to your project with `stet add DIR local/railroad`, where DIR is this folder.
+## A first diagram
+You need `stet` on your PATH, and the shell variable `RAILROAD` set to the full path of the folder that holds this file. In an empty folder outside that one, make a project and add the package to it:
+
+```sh
+stet new . tool empty
+stet add "$RAILROAD" local/railroad
+```
+
+Replace all of the new project's src/main.stet with this example:
 
 ```stet
 import local/railroad { Caption, Part, group, layout, one_or_more, optional, sequence, step }
@@ -48,10 +57,33 @@ fn main() {
 }
 ```
 
-The demo draws a longer statement as SVG, and demo/svg.stet is a renderer that you can copy:
+Run it from the same folder:
+
+```sh
+stet run src/main.stet
+```
+
+It prints five boxes, a frame, a caption and 35 tracks. The output begins like this:
+
+```text
+SELECT at (0, 10)
+DISTINCT at (108, 10)
+column at (47, 54)
+, at (68, 120)
+FROM at (163, 54)
+frame in Rectangle { x: 40, y: 88, width: 83, height: 66 }
+at most 3 in Rectangle { x: 50, y: 98, width: 63, height: 12 }
+line from Point { x: 212, y: 22 } to Point { x: 224, y: 22 }, going right
+arc from Point { x: 224, y: 22 } to Point { x: 232, y: 30 }, clockwise
+```
+
+To see a picture, run the demo in this package's own folder. It draws a longer statement as SVG, within the width that you give it, and you can copy its renderer from demo/svg.stet.
 
     stet build demo/main.stet -o tmp/demo
     tmp/demo 480 > tmp/select.svg
+
+## Using it
+These calls build a tree and lay it out.
 
 | Call | What it gives |
 |-|-|
@@ -124,38 +156,46 @@ A step or an empty sequence is one level deep. Each sequence, choice, optional p
 Those depths go for every kind of nesting, wrapped or not, and for any type of value. A deeper tree may panic, and a browser may allow fewer levels. If your trees come from outside, limit their depth as you read them.
 
 ## What's proved
-These hold for every tree, width and style, whenever `layout` doesn't panic. Each is checked for steps that hold an Int, one of the demo's labels or a large record, and layout never looks inside a value. They don't fix the exact place of each box and frame, or the diagram's height, which are only tested.
-- **The routes are exactly the tree's sequences.** A list of step values can be traced from the entry to the exit if the tree allows it, and only then. A route may go on wherever one end has the same coordinates as another, so two ends that met by accident would count. That no track crosses, overlaps or ends in the middle of another is only tested.
+These hold for every tree, width and style, whenever `layout` doesn't panic. Each is proved for steps that hold an Int, one of the demo's labels or a large record, and layout never looks inside a value.
+- **The routes are exactly the tree's sequences.** A list of step values can be traced from the entry to the exit if the tree allows it, and only then. A route may go on wherever one end has the same coordinates as another, so two ends that met by accident would count.
 - **Each step has one box,** with its value and its size, in the tree's order.
 - **Each group has one frame,** with its value and its caption's size, in the tree's order. The steps of the boxes that lie inside a frame are those of its group's part, in order.
 - **Ends meet.** Wherever a track or a box finishes, another starts at identical coordinates and with the same heading, or the exit is there. Wherever one starts, another finishes, or the entry is there.
 - **Tracks have the shapes that they say.** A straight leads along its heading. An arc is a quarter circle of the style's radius, and its center, turn and headings agree with its ends.
 - **No track runs through a box,** counting the whole of an arc's curve, and no two boxes overlap.
 - **The clearance is kept** between a box and anything that's above or below it. Two tracks that are above one another keep it too, unless they're on the same line. An arc counts as being at its level end there, and upright tracks are left out.
-- **Frames keep clear.** Each box and track is either outside a frame, or a clearance inside it and under its caption. Only a level track can run on from there to the frame's side. Two frames don't overlap, unless one is inside the other in the same way. It's only tested that nothing but the part's way in and way out touches a frame's sides, and that the frames inside it are those of its own groups.
+- **Frames keep clear.** Each box and track is either outside a frame, or a clearance inside it and under its caption. Only a level track can run on from there to the frame's side. Two frames don't overlap, unless one is inside the other in the same way.
 - **Nothing touches a caption:** no track, box, other caption or frame's edge. A caption is inside its frame, one clearance from the top and from the left. A caption, and a frame's top and bottom edges, keep the clearance from all that's above or below them.
-- **The diagram fits.** It's no wider than you asked and no narrower than the minimum, everything is inside it, and its entry and exit are on its edges. `layout` fails exactly when the width is less than `minimum_width`, and the failure holds that number. That no other row breaks would fit in less is only tested.
-- **A sequence wraps only when it doesn't fit.** That's proved of the tree as a whole: a diagram has no return curve exactly when the tree fits without one. If it does wrap, its width and its number of return curves are those that the rules above give, with each row filled in turn. Which sequences wrap, where their rows break and which part comes down to a lone last step are only tested.
-- **A run's brackets change neither its minimum nor its routes.** Two sequences that have the same parts, once their inner brackets and empty sequences are gone, have the same `minimum_width` and the same routes. That's proved of a tree's outermost run. For a run inside a choice, an optional part, a repeat or a group, it's only tested.
+- **The diagram fits.** It's no wider than you asked and no narrower than the minimum, everything is inside it, and its entry and exit are on its edges. `layout` fails exactly when the width is less than `minimum_width`, and the failure holds that number.
+- **A diagram wraps only when its tree doesn't fit.** It has no return curve exactly when the whole tree fits without one. If it does wrap, its width and its number of return curves are those that the rules above give, with each row filled in turn.
+- **The brackets in a tree's outermost run change neither its minimum nor its routes.** If two trees are sequences of the same parts, once their inner brackets and empty sequences are gone, they have the same `minimum_width` and the same routes.
 - **Avoiding a lone last step changes neither the minimum nor the routes.** A tree that's one plain list of steps also has as many return curves, and so as many rows, with the setting on as with it off.
 - **Each part allows what you asked for.** A function that builds a part allows just the sequences that its name says, and keeps your steps and groups, with their sizes and in your order. A group allows just what its part does. `choice` fails exactly when it has no alternatives.
 
-The claims are in railroad.stet, and the terms that they use are defined in src/rules/. The lemmas in src/proof/ are checked, so you needn't read them to trust the claims. Your own `stet prove` repeats some of them for your type of value, which takes about a minute the first time.
+To trust these, read the claims in railroad.stet, the terms that they use in src/rules/, and the types that they're about in src/tree.stet and src/geometry.stet. The prover checks the rest, including all of src/proof/ and the `claim` and `decreases` lines inside a term's definition. Your own `stet prove` repeats some of the proofs for your type of value, which takes about a minute the first time.
 
 ## What's only tested
-The first eight are tried on every tree of up to five nodes, at every width and in two styles, and on larger random trees in random styles, with `avoids_lone_step` on and off. The same runs check the proved rules again, with a separate model of the tree and by reading the diagram's coordinates.
+The following are tried on every tree of up to five nodes, at every width and in two styles, and on larger random trees in random styles, with `avoids_lone_step` on and off. The same runs check the proved rules again, with a separate model of the tree and by reading the diagram's coordinates.
 - Tracks don't cross or overlap, and touch one another or a box only at their ends.
 - Everything that meets at a point has the same heading there.
 - A frame has one level track in from one side and one out to the other, and other tracks meet its edge only at those two ends. It holds the frames of its own groups, and no other frame or box touches it.
 - The diagram's edges touch what's drawn.
-- Each box, frame and caption is where a separate model puts it, and each box faces the same way. That covers where rows break, when a part comes down to a lone last step, the rows' indent, the centering of alternatives and of a group's part, and that no more height is left between parts than the clearance and the arcs need.
+- Each box, frame and caption is exactly where a separate model puts it, each box faces the same way, and the diagram has the same height. That covers which sequences wrap, where their rows break, which part comes down to a lone last step, the rows' indent, the centering of alternatives and of a group's part, and that no more height is left between parts than the clearance and the arcs need.
 - A part that fits in its room has its boxes placed just as it would with no limit on the width. So a sequence that fits unwrapped on a row of its own is never split.
 - Putting empty sequences into a tree's sequences changes nothing in its diagram.
-- New brackets on every run in a tree, at any depth, leave its minimum and its routes as they were.
+- New brackets on a run inside a choice, an optional part, a repeat or a group leave the tree's minimum and its routes as they were.
+
+Each of the rest has tests of its own.
 - One list of steps takes the fewest rows, and no other row breaks would fit in less than the minimum. This is tried on runs of up to seven steps, against a search of all breaks.
-- `layout` doesn't panic, short of the limits that are given here. This is also tried on trees of four nodes, with steps, captions and styles up to the largest.
+- `layout` doesn't panic, short of the limits that are given here. Besides the runs above, this is tried on trees of four nodes, with steps, captions and styles up to the largest.
 - A tree of the depth that's given here doesn't run out of stack. test/depth.py tries each kind of nesting, alone and in turn with each other, wrapped and not, in development builds and releases. Its native library is called from Python, and its JavaScript and Wasm are programs. The steps hold an Int, and for each nesting alone also a value of 1 KiB.
-- The demo's SVG, and the example above, which test/import.sh runs from another project. Their helpers are also given generated words and remarks, including empty ones.
+- The demo draws its diagram as SVG, and the example prints what's shown above. test/import.sh runs the example's commands in an empty folder. The helpers of both are also given generated words and remarks, including empty ones.
 
 ## What's checked at run time
 The sizes of a step, a caption and a style are checked at run time, and one that's out of range panics. `Length.of(n)` tests a number first. Overflow is checked at run time too, and would take hundreds of millions of steps or groups of the largest size.
+
+## Working on it
+The comment at the top of railroad.stet lists layout's stages and their files, and NOTES.md has the rules that a change has to keep. In this folder, these commands prove the claims and run all the tests, which takes a few minutes:
+
+    stet prove --thorough
+    stet test --thorough --scripts

@@ -3,20 +3,27 @@
 # users do. Some imports work here and are refused there.
 set -eu
 
-package=$PWD
+RAILROAD=$PWD
 scratch=$(mktemp -d)
 trap 'rm -rf "$scratch"' EXIT
 
-cd "$scratch"
-stet new user tool empty
-cd user
-stet add "$package" local/railroad
-rm -f src/main.tests
-sed -n '/^```stet$/,/^```$/p' "$package/README.md" | sed '/^```/d' > src/main.stet
-stet run src/main.stet > printed
-grep -qx 'SELECT at (0, 10)' printed
+# Prints one of the README's fenced blocks, given its language and its number among those.
+readme_block() {
+  awk -v language="$1" -v wanted="$2" '
+    /^```/ { is_inside = substr($0, 4) == language && ++count == wanted; next }
+    is_inside
+  ' "$RAILROAD/README.md"
+}
+
+mkdir "$scratch/user"
+cd "$scratch/user"
+eval "$(readme_block sh 1)"
+readme_block stet 1 > src/main.stet
+eval "$(readme_block sh 2)" > printed
+readme_block text 1 > shown
+head -n 9 printed | diff shown -
 test "$(grep -c ' at (' printed)" = 5
-grep -qxF 'at most 3 in Rectangle { x: 50, y: 98, width: 63, height: 12 }' printed
+test "$(grep -c ' from ' printed)" = 35
 
 # The same example, with an empty remark, has a frame and no caption.
 sed 's/"at most 3"/""/' src/main.stet > src/unremarked.stet
