@@ -148,7 +148,6 @@ pub spec fn Child.end(self, side: Side) -> Pose {
 
 pub fn Block.empty(style: Style) -> Block<T> {
   spec first = strokes.begun(wiring.entry(), [])
-  proof strokes.begin([], [], wiring.entry())
   Block {
     width: 0,
     top: 0,

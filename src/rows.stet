@@ -28,7 +28,11 @@ pub fn rows_of<T: Owned>(
   claim filling.are_rows(result, fit.final_rows(parts, widths, room, style), false, style)
 
   spec plan = Plan { blocks, comes_down: fit.comes_down(parts, widths, room, style), room, style }
+
+  // The model fills every row and then moves a piece down. That can be decided earlier.
   proof company.is_known_early(parts, widths, room, style)
+
+  // So the plan's rows end as the model's do.
   proof company.ends_the_same(parts, widths, room, style)
 
   count = blocks.size
@@ -71,6 +75,7 @@ fn fill_rows<T: Owned>(
 
   var rows = List<Block<T>>()
   for index, block in take blocks {
+    // The rows are the model's, as far as this block.
     invariant plan.is_begun_by(rows, index)
 
     spec before = rows

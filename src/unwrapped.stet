@@ -110,11 +110,7 @@ fn stacked(take inner: List<Unwrapped>, style: Style) -> Unwrapped {
   claim result.width == fit.largest(inner.map(each => each.width)) + style.width_for_tracks()
 
   var widest = 0
-  for index, each in inner {
-    invariant widest == fit.largest(inner[..index].map(done => done.width))
-
-    widest = max(widest, each.width)
-  }
+  for each in inner { widest = max(widest, each.width) }
 
   Unwrapped { width: widest + style.width_for_tracks(), inner }
 }

@@ -16,15 +16,8 @@ pub proof fn point_stays_inside(track: Track, radius: Int, x: Int, y: Int, scale
     (start, end) = (offset(arc.center, track.from), offset(arc.center, track.to))
     if is_swept(start, Offset { x, y }, arc.turn) and is_swept(Offset { x, y }, end, arc.turn) {
       // The sweep puts the point in the same quadrant as the rectangle, across and then down.
-      prove (if span.left == arc.center.x { x >= 0 } else { x <= 0 }) by {
-        cases track.heading
-        cases arc.turn
-      }
-
-      prove (if span.top == arc.center.y { y >= 0 } else { y <= 0 }) by {
-        cases track.heading
-        cases arc.turn
-      }
+      prove (if span.left == arc.center.x { x >= 0 } else { x <= 0 }) by { cases track.heading }
+      prove (if span.top == arc.center.y { y >= 0 } else { y <= 0 }) by { cases track.heading }
 
       is_within_side(x, span.left - arc.center.x, span.right - arc.center.x, radius, scale)
 

@@ -1,7 +1,6 @@
 // Proves that every end in a block meets another. None of this is compiled.
 
 import ./placing { pose_inside }
-import ./strokes { is_laid }
 import ./wiring { entry }
 import ../block { Block }
 import ../rules/ends { Pose, Side }
@@ -211,8 +210,4 @@ proof fn track_meets<T: Owned>(block: Block<T>, index: Int) {
   spec (start, finish) =
     (ends.of_track(block.tracks[index], :start), ends.of_track(block.tracks[index], :finish))
   claim is_met(block, start) and is_met(block, finish)
-
-  if block.wiring.strokes.first_where(each => each.first <= index < each.end) is some(stroke) {
-    prove is_laid(stroke, block.tracks)
-  }
 }

@@ -94,8 +94,6 @@ proof fn starts<T: Owned>(block: Block<T>, span: Span<T>) {
     } by {
       starts(child.block, span)
     }
-
-    prove identical(span.before(span.to), span) and identical(span.after(span.to), span)
   }
 }
 
